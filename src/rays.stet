@@ -1,0 +1,93 @@
+// The paths of growing tips, in exact arithmetic. Points and velocities are whole numbers and times
+// are fractions, so a tie is really a tie, and rounding never lets a needle slip past another.
+//
+// Lengths are in ångströms and times are in milliseconds, called ticks. The ranges below are chosen
+// so that comparing two times fits in an i128.
+
+pub const units_per_mm = 10_000_000
+pub const ticks_per_second = 1000
+
+pub type Coordinate = Int where 0 <= it <= 100_000_000_000
+pub type Rate = Int where -10_000_000 <= it <= 10_000_000
+pub type Tick = Int where 0 <= it <= 2_000_000_000
+type Numerator = i128 where 0 <= it <= 500_000_000_000_000_000_000_000
+type Denominator = Int where 1 <= it <= 200_000_000_000_000
+
+// x runs from the frame's left edge, and y runs down from its top.
+pub data Point { x: Coordinate, y: Coordinate }
+
+pub data Velocity { x: Rate, y: Rate } where x != 0 or y != 0
+
+pub fn Velocity.reversed(self) -> Velocity { Velocity { x: -@x, y: -@y } }
+
+// Positive if `other` is a clockwise turn from this, as seen on the page, and 0 if it's parallel.
+pub fn Velocity.cross(self, other: Velocity) -> Int { @x * other.y - @y * other.x }
+
+// A number of ticks. It isn't reduced, so compare times by their methods and not by `==`.
+pub data Time { numerator: Numerator, denominator: Denominator }
+
+pub fn Time.at(tick: Tick) -> Time { Time { numerator: tick, denominator: 1 } }
+
+pub fn Time.is_before(self, other: Time) -> Bool {
+  @numerator * other.denominator < other.numerator * @denominator
+}
+
+pub fn Time.is_same(self, other: Time) -> Bool {
+  @numerator * other.denominator == other.numerator * @denominator
+}
+
+// Where a tip would go if nothing stopped it.
+pub data Ray { origin: Point, start: Tick, velocity: Velocity }
+
+// A point that's on two rays, given by when each of them gets there.
+pub data Meeting { time: Time, other_time: Time }
+
+// Returns the time that's `ticks / divisor` after the start, or none if that's before it.
+fn Ray.time_after(self, ticks: Int, divisor: Int) -> Time? {
+  (age, denominator) = if divisor < 0 { (-ticks, -divisor) } else { (ticks, divisor) }
+  if age < 0 { return none }
+  Time { numerator: i128(@start) * denominator + age, denominator }
+}
+
+// Returns where two rays cross, or none if they're parallel or one points away from the other.
+pub fn Ray.crossing(self, other: Ray) -> Meeting? {
+  turn = @velocity.cross(other.velocity)
+  if turn == 0 { return none }
+
+  dx = other.origin.x - @origin.x
+  dy = other.origin.y - @origin.y
+  Meeting {
+    time: try @time_after(dx * other.velocity.y - dy * other.velocity.x, turn),
+    other_time: try other.time_after(dx * @velocity.y - dy * @velocity.x, turn),
+  }
+}
+
+fn Ray.is_in_line_with(self, point: Point) -> Bool {
+  (point.x - @origin.x) * @velocity.y == (point.y - @origin.y) * @velocity.x
+}
+
+// Returns when the ray gets to a point, or none if it never does.
+pub fn Ray.arrival_at(self, point: Point) -> Time? {
+  if not @is_in_line_with(point) { return none }
+  if @velocity.x != 0 {
+    @time_after(point.x - @origin.x, @velocity.x)
+  } else {
+    @time_after(point.y - @origin.y, @velocity.y)
+  }
+}
+
+// Returns when two tips that grow toward each other on one line would touch.
+pub fn Ray.head_on_time(self, other: Ray) -> Time? {
+  if @velocity.cross(other.velocity) != 0 or not @is_in_line_with(other.origin) { return none }
+
+  // On one line, either axis tells the whole story, unless the line is square to it.
+  (gap, rate, other_rate) = if @velocity.x != 0 {
+    (other.origin.x - @origin.x, @velocity.x, other.velocity.x)
+  } else {
+    (other.origin.y - @origin.y, @velocity.y, other.velocity.y)
+  }
+
+  if (rate > 0) == (other_rate > 0) { return none }
+  time = try @time_after(gap + other_rate * (@start - other.start), rate - other_rate)
+  if time.is_before(Time.at(other.start)) { none } else { time }
+}
