@@ -1,0 +1,58 @@
+// The record of a film as it grows: the tips so far, and why each has stopped.
+import ./collisions { Contact, Track }
+import ./frames { Side }
+import ./rays { Time }
+
+// `blocker` is the position of another tip, whose needle was in the way.
+pub type Cause = frame(Side) | needle(blocker: Size, contact: Contact)
+
+// `blocker_time` says where the tip is on the ray of the needle or the side that stopped it.
+pub data Stop { cause: Cause, time: Time, blocker_time: Time }
+
+// A tip that has finished growing.
+pub data Tip { track: Track, stop: Stop }
+
+pub type Film {
+  pub readonly tracks: List<Track> = [],
+  pub readonly stops: List<Stop?> = [],
+  pub readonly now: Time = Time.at(0),
+}
+
+pub fn Film.new() -> Film { Film {} }
+
+// Adds a growing tip, and returns its position.
+pub fn Film.add(edit self, track: Track) -> Size {
+  @tracks.push(track)
+  @stops.push(none)
+  @tracks.size - 1
+}
+
+pub fn Film.is_growing(self, tip: Size) -> Bool { @stops[tip] is none }
+
+// Whether a tip is still growing, or kept going at least until this time.
+fn Film.lasts_until(self, tip: Size, time: Time) -> Bool {
+  if @stops[tip] is some(stop) { not stop.time.is_before(time) } else { true }
+}
+
+// Whether nothing so far rules this stop out.
+pub fn Film.allows(self, tip: Size, stop: Stop) -> Bool {
+  @is_growing(tip) and match stop.cause {
+    :frame(_) => true
+    :needle(blocker, _) => @lasts_until(blocker, stop.blocker_time)
+  }
+}
+
+// Stops a tip, unless it has stopped already or its blocker never got that far.
+pub fn Film.settle(edit self, tip: Size, stop: Stop) {
+  require not stop.time.is_before(@now), "collisions are settled in time order"
+
+  @now = stop.time
+  if @allows(tip, stop) { @stops[tip] = stop }
+}
+
+pub fn Film.finished_tips(self) -> List<Tip> {
+  List.filled_by(@tracks.size, tip => Tip {
+    track: @tracks[tip],
+    stop: @stops[tip] else panic("a tip is still growing"),
+  })
+}
