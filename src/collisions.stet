@@ -2,7 +2,12 @@
 import ./rays { Meeting, Ray, Time }
 
 // One tip's way forward. Both tips of a seed have the same needle number.
-pub data Track { needle: Size, ray: Ray, is_offshoot: Bool = false }
+pub data Track {
+  needle: Size,
+  ray: Ray,
+  parent: Size? = none,  // For an offshoot, the position of the tip that it sprouted from.
+  generation: Size = 0,  // 0 for a seed, 1 for its offshoots, and so on.
+}
 
 // Why a tip has to give way to another needle.
 pub table Contact | label: Str {
@@ -17,7 +22,7 @@ pub data Collision { contact: Contact, time: Time, blocker_time: Time }
 // Decides a point that's on both tracks. The later tip stops, or in a tie the higher number.
 fn give_way(track: Track, blocker: Track, meeting: Meeting) -> Collision? {
   // An offshoot begins on its parent, which mustn't stop it there.
-  if track.is_offshoot and meeting.time.is_same(Time.at(track.ray.start)) { return none }
+  if track.parent is not none and meeting.time.is_same(Time.at(track.ray.start)) { return none }
   if meeting.time.is_before(meeting.other_time) { return none }
 
   is_tie = meeting.time.is_same(meeting.other_time)

@@ -35,6 +35,6 @@ test "a seed that starts just as a tip gets to it is in a tie" {
 
 test "a needle isn't stopped by its own other half, nor an offshoot by its parent" {
   expect contacts(track(0, 5, 5, 1, 0), track(0, 5, 5, -1, 0)) == (none, none)
-  offshoot = Track { ..track(1, 3, 5, 0, 1, start: 3), is_offshoot: true }
+  offshoot = Track { ..track(1, 3, 5, 0, 1, start: 3), parent: 0 }
   expect contacts(track(0, 0, 5, 1, 0), offshoot) == (none, none)
 }

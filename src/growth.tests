@@ -1,5 +1,5 @@
 import ./films { Cause }
-import ./rays { Point, Time, Velocity }
+import ./rays { Point }
 
 const square = Frame { width: 20, height: 20 }
 
@@ -9,12 +9,12 @@ fn seed(x: Int, y: Int, dx: Int, dy: Int, start: Int = 0) -> Ray {
 
 // Why each seed's first tip stopped.
 fn causes(seeds: [Ray]) -> List<Cause> {
-  tips = grow(square, seeds)
+  tips = grow(square, seeds, _ => none)
   List.filled_by(seeds.size, needle => tips[2 * needle].stop.cause)
 }
 
 test "a lone needle grows at both ends until it reaches the frame" {
-  tips = grow(square, [seed(5, 5, 1, 0, start: 2)])
+  tips = grow(square, [seed(5, 5, 1, 0, start: 2)], _ => none)
   expect tips.map(tip => tip.stop.cause) == [:frame(:right), :frame(:left)]
   expect tips[0].stop.time.is_same(Time.at(17)) and tips[1].stop.time.is_same(Time.at(7))
 }
@@ -45,9 +45,33 @@ test "tips that tie on the border are stopped by the frame" {
 }
 
 test "of two seeds at one spot, one grows" {
-  tips = grow(square, [seed(5, 5, 1, 0), seed(5, 5, 1, 0)])
+  tips = grow(square, [seed(5, 5, 1, 0), seed(5, 5, 1, 0)], _ => none)
   expect tips.map(tip => tip.stop.cause)
     == [:frame(:right), :frame(:left), :needle(0, :tie), :needle(0, :tie)]
 }
 
-test "no seeds make no tips" { expect grow(square, []).is_empty() }
+test "no seeds make no tips" { expect grow(square, [], _ => none).is_empty() }
+
+// The first needle's eastward tip sprouts downward every 5 ticks.
+fn comb(track: Track) -> Bud? {
+  if track.needle != 0 or track.ray.velocity.x < 0 { return none }
+  Bud { delay: 5, velocity: Velocity { x: 0, y: 1 } }
+}
+
+test "offshoots sprout as the tip goes by, and grow away from their parent" {
+  offshoots = grow(square, [seed(5, 5, 1, 0)], comb)[2..].map(tip => (tip.track, tip.stop.cause))
+  expect offshoots == [
+    (Track { needle: 1, ray: seed(10, 5, 0, 1, 5), parent: 0, generation: 1 }, :frame(:bottom)),
+    (Track { needle: 2, ray: seed(15, 5, 0, 1, 10), parent: 0, generation: 1 }, :frame(:bottom)),
+  ]
+}
+
+test "nothing sprouts where a tip stops, or beyond it" {
+  expect grow(square, [seed(5, 5, 1, 0), seed(10, 6, 0, 1)], comb).size == 4
+}
+
+test "an offshoot doesn't grow into a needle that has just stopped at its root" {
+  tips = grow(square, [seed(5, 5, 1, 0), seed(10, 10, 0, -1)], comb)
+  expect tips[2].stop.cause == :needle(0, :tie)
+  expect tips[4].stop.cause == :needle(2, :head_on) and tips[4].stop.time.is_same(Time.at(5))
+}

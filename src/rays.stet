@@ -39,6 +39,15 @@ pub fn Time.is_same(self, other: Time) -> Bool {
 // Where a tip would go if nothing stopped it.
 pub data Ray { origin: Point, start: Tick, velocity: Velocity }
 
+// Returns where the tip is at a tick, or none if that's outside the range of a Point.
+pub fn Ray.point_at(self, tick: Int) -> Point? {
+  age = tick - @start
+  Point {
+    x: try Coordinate.of(@origin.x + @velocity.x * age),
+    y: try Coordinate.of(@origin.y + @velocity.y * age),
+  }
+}
+
 // A point that's on two rays, given by when each of them gets there.
 pub data Meeting { time: Time, other_time: Time }
 
