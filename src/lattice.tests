@@ -1,0 +1,37 @@
+// Crowded little scenes on a lattice, in which ties, head-on meetings and shared seeds are common.
+import random
+import ./collisions { Track }
+import ./frames { Frame }
+import ./growth { Bud }
+import ./rays { Point, Ray, Velocity }
+
+const compass = [(1, 0), (1, 1), (0, 1), (-1, 1), (-1, 0), (-1, -1), (0, -1), (1, -1)]
+
+fn velocity(heading: Int, speed: Int) -> Velocity {
+  (x, y) = compass[heading % 8]
+  Velocity { x: x * speed, y: y * speed }
+}
+
+pub data Scene { frame: Frame, seeds: List<Ray>, generations: Int }
+
+pub fn Scene.new(number: Int) -> Scene {
+  var rng = random.new(number)
+  frame = Frame { width: rng.between(2, 12), height: rng.between(2, 12) }
+  latest_start = rng.below(5)
+  seeds = List.filled_by(rng.below(14), _ => Ray {
+    origin: Point { x: rng.between(1, frame.width - 1), y: rng.between(1, frame.height - 1) },
+    start: rng.between(0, latest_start),
+    velocity: velocity(rng.below(8), rng.between(1, 2)),
+  })
+
+  Scene { frame, seeds, generations: rng.below(4) }
+}
+
+// This depends only on the track, so it doesn't matter in what order it's asked.
+pub fn Scene.next_bud(self, track: Track) -> Bud? {
+  if track.generation >= @generations { return none }
+  step = (track.ray.velocity.x.sign(), track.ray.velocity.y.sign())
+  heading = compass.find(step) else panic("not a compass direction")
+  turn = [1, 2, 3, 5, 6, 7][(track.needle + heading) % 6]
+  Bud { delay: 1 + track.needle % 3, velocity: velocity(heading + turn, 1 + track.needle / 2 % 2) }
+}
