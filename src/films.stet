@@ -1,7 +1,7 @@
 // The record of a film as it grows: the tips so far, and why each has stopped.
 import ./collisions { Contact, Track }
 import ./frames { Side }
-import ./rays { Time }
+import ./rays { Position, Time }
 
 // `blocker` is the position of another tip, whose needle was in the way.
 pub type Cause = frame(Side) | needle(blocker: Size, contact: Contact)
@@ -11,6 +11,10 @@ pub data Stop { cause: Cause, time: Time, blocker_time: Time }
 
 // A tip that has finished growing.
 pub data Tip { track: Track, stop: Stop }
+
+pub fn Tip.origin(self) -> Position { @track.ray.spot_at(Time.at(@track.ray.start)).position() }
+
+pub fn Tip.end(self) -> Position { @track.ray.spot_at(@stop.time).position() }
 
 pub type Film {
   pub readonly tracks: List<Track> = [],

@@ -26,6 +26,10 @@ pub fn Frame.ray(self, side: Side) -> Ray {
   Ray { origin: Point { x, y }, start: 0, velocity: Velocity { x: dx, y: dy } }
 }
 
+pub fn Frame.length(self, side: Side) -> Extent {
+  if side is :top | :bottom { @width } else { @height }
+}
+
 // Returns where a ray leaves the frame. A corner counts as the side that's first in Side.
 pub fn Frame.exit(self, ray: Ray) -> (Side, Meeting) {
   require @surrounds(ray.origin)

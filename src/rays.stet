@@ -3,6 +3,7 @@
 //
 // Lengths are in ångströms and times are in milliseconds, called ticks. The ranges below are chosen
 // so that comparing two times fits in an i128.
+import vectors { Vec2, vec2 }
 
 pub const units_per_mm = 10_000_000
 pub const ticks_per_second = 1000
@@ -22,6 +23,8 @@ pub fn Velocity.reversed(self) -> Velocity { Velocity { x: -@x, y: -@y } }
 
 // Positive if `other` is a clockwise turn from this, as seen on the page, and 0 if it's parallel.
 pub fn Velocity.cross(self, other: Velocity) -> Int { @x * other.y - @y * other.x }
+
+pub fn Velocity.dot(self, other: Velocity) -> Int { @x * other.x + @y * other.y }
 
 // A number of ticks. It isn't reduced, so compare times by their methods and not by `==`.
 pub data Time { numerator: Numerator, denominator: Denominator }
@@ -99,4 +102,22 @@ pub fn Ray.head_on_time(self, other: Ray) -> Time? {
   if (rate > 0) == (other_rate > 0) { return none }
   time = try @time_after(gap + other_rate * (@start - other.start), rate - other_rate)
   if time.is_before(Time.at(other.start)) { none } else { time }
+}
+
+// Any point that a ray passes, as (x, y) / divisor. It's in lowest terms, so `==` is exact.
+pub type Spot { x: i128, y: i128, divisor: Denominator }
+
+pub fn Ray.spot_at(self, time: Time) -> Spot {
+  age = time.numerator - i128(@start) * time.denominator
+  x = i128(@origin.x) * time.denominator + age * @velocity.x
+  y = i128(@origin.y) * time.denominator + age * @velocity.y
+  common = time.denominator.gcd(Int(x % time.denominator)).gcd(Int(y % time.denominator))
+  Spot { x: x / common, y: y / common, divisor: time.denominator / common }
+}
+
+// A position in millimeters. It's rounded, so it's only for drawing.
+pub type Position = Vec2<F64>
+
+pub fn Spot.position(self) -> Position {
+  vec2(F64(@x), F64(@y)) / (F64(@divisor) * F64(units_per_mm))
 }
