@@ -1,0 +1,98 @@
+// Turns what the etcher asks for into seeds and buds. Lengths here are in millimeters, times are in
+// seconds, and angles are in degrees, counterclockwise from the horizontal.
+//
+// The ranges are those that keep growth within the exact arithmetic of rays.stet.
+import random { Rng }
+import vectors { vec2 }
+import ./collisions { Track }
+import ./films { Tip }
+import ./frames { Frame }
+import ./growth { Bud }
+import ./rays { Point, Position, Ray, Velocity, ticks_per_second, units_per_mm }
+
+pub type Length = F64 where 0.01 <= it <= 10_000.0, "must be from 0.01 to 10000 mm"
+pub type Spread = F64 where 0.0 <= it <= 90.0, "must be from 0 to 90 degrees"
+pub type BranchAngle = F64 where 1.0 <= it <= 179.0, "must be from 1 to 179 degrees"
+pub type Generations = Int where 0 <= it <= 10
+
+pub data Span { low: F64, high: F64 } where low <= high
+pub type Starts = Span where 0.0 <= it.low and it.high <= 86_400.0, "must be from 0 to 86400 s"
+pub type Speeds = Span where 0.1 <= it.low and it.high <= 1000.0, "must be from 0.1 to 1000 mm/s"
+
+// A disc in which seeds prefer these directions.
+pub data Patch { center: Position, radius: F64, directions: List<F64> } where directions.size > 0
+
+pub data Recipe {
+  frame: Frame,
+  seed_count: Size,
+  patches: List<Patch>,
+  spread: Spread,  // How far a seed may turn from its patch's direction, either way.
+  starts: Starts,
+  speeds: Speeds,
+  offshoot_gap: Length,
+  offshoot_angle: BranchAngle,
+  generations: Generations,
+}
+
+fn rounded(x: F64) -> Int {
+  x.round().to_int() else panic("a number was outside its range")
+}
+
+pub fn to_units(length: Length) -> Int { rounded(length * F64(units_per_mm)) }
+
+fn Span.draw(self, edit rng: Rng) -> F64 { @low + (@high - @low) * rng.float() }
+
+fn velocity_of(degrees: F64, mm_per_second: F64) -> Velocity {
+  rate = mm_per_second * F64(units_per_mm / ticks_per_second)
+  angle = degrees.to_radians()
+  Velocity { x: rounded(rate * angle.cos()), y: rounded(-rate * angle.sin()) }
+}
+
+fn degrees_of(velocity: Velocity) -> F64 { F64(-velocity.y).atan2(F64(velocity.x)).to_degrees() }
+
+// Where patches overlap, a seed belongs to the one whose center is nearest.
+fn Recipe.patch_at(self, position: Position) -> Patch? {
+  covering = @patches.filter(patch => (patch.center - position).length() <= patch.radius)
+  covering.min_by(patch => (patch.center - position).length())
+}
+
+fn Recipe.draw_direction(self, position: Position, edit rng: Rng) -> F64 {
+  patch = @patch_at(position) else return 180.0 * rng.float()
+  preferred = patch.directions[rng.below(patch.directions.size)]
+  preferred % 180.0 + Span { low: -@spread, high: @spread }.draw(edit rng)
+}
+
+fn Recipe.draw_seed(self, edit rng: Rng) -> Ray {
+  origin = Point { x: rng.between(1, @frame.width - 1), y: rng.between(1, @frame.height - 1) }
+  position = vec2(F64(origin.x), F64(origin.y)) / F64(units_per_mm)
+  start = rounded(@starts.draw(edit rng) * F64(ticks_per_second))
+  speed = @speeds.draw(edit rng)
+  Ray { origin, start, velocity: velocity_of(@draw_direction(position, edit rng), speed) }
+}
+
+fn Recipe.draw_bud(self, parent: Track, edit rng: Rng) -> Bud? {
+  if parent.generation >= @generations { return none }
+
+  velocity = parent.ray.velocity
+  gap = F64(to_units(@offshoot_gap)) * Span { low: 0.25, high: 1.75 }.draw(edit rng)
+  ticks = gap / F64(velocity.dot(velocity)).sqrt()
+  turn = if rng.chance(0.5) { @offshoot_angle } else { -@offshoot_angle }
+  Bud {
+    delay: rounded(ticks.ceil()),
+    velocity: velocity_of(degrees_of(velocity) + turn, @speeds.draw(edit rng)),
+  }
+}
+
+// Each seed has a generator of its own, so changing a patch leaves the seeds outside it alone.
+fn Recipe.scatter(self, variation: Int) -> List<Ray> {
+  List.filled_by(@seed_count, needle => {
+    var rng = random.stream(variation, 1 + needle)
+    @draw_seed(edit rng)
+  })
+}
+
+// The same recipe and variation always give the same tips.
+pub fn Recipe.grow(self, variation: Int) -> List<Tip> {
+  var rng = random.stream(variation, 0)
+  growth.grow(@frame, @scatter(variation), parent => @draw_bud(parent, edit rng))
+}

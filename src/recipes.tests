@@ -1,0 +1,96 @@
+import ./cells
+import ./rays { Time }
+import ./tiling
+
+const plain = Recipe {
+  frame: Frame { width: 100 * units_per_mm, height: 60 * units_per_mm },
+  seed_count: 200,
+  patches: [],
+  spread: 0.0,
+  starts: Span { low: 2.0, high: 3.0 },
+  speeds: Span { low: 5.0, high: 8.0 },
+  offshoot_gap: 5.0,
+  offshoot_angle: 60.0,
+  generations: 2,
+}
+
+fn speed_of(ray: Ray) -> F64 { F64(ray.velocity.dot(ray.velocity)).sqrt() / 10_000.0 }
+
+// The angle between two lines, from 0 to 90 degrees.
+fn angle_between(a: F64, b: F64) -> F64 { (((a - b).abs() + 90.0) % 180.0 - 90.0).abs() }
+
+test "seeds start and grow within their ranges, and use the whole of them" {
+  seeds = plain.scatter(1)
+  expect seeds.size == 200
+  expect seeds.all(seed => 2000 <= seed.start <= 3000 and 4.999 < speed_of(seed) < 8.001)
+  expect seeds.any(seed => seed.start < 2100) and seeds.any(seed => seed.start > 2900)
+  expect seeds.any(seed => speed_of(seed) < 5.2) and seeds.any(seed => speed_of(seed) > 7.8)
+}
+
+test "angles are counterclockwise on the page" {
+  expect velocity_of(90.0, 1.0) == Velocity { x: 0, y: -10_000 }
+}
+
+test "a seed follows the nearest patch that covers it, and the others are left alone" {
+  west = Patch { center: vec2(30.0, 30.0), radius: 25.0, directions: [20.0, 110.0] }
+  east = Patch { center: vec2(60.0, 30.0), radius: 25.0, directions: [-30.0] }
+  seeds = Recipe { ..plain, patches: [west, east], spread: 3.0 }.scatter(1)
+  unpatched = plain.scatter(1)
+  var followed = Set<Int>()
+  for needle, seed in seeds {
+    at = seed.spot_at(Time.at(seed.start)).position()
+    patch = if at.x < 45.0 { west } else { east }
+    if (at - patch.center).length() > 25.0 {
+      expect seed == unpatched[needle]
+      continue
+    }
+
+    near = patch.directions.filter(angle => angle_between(angle, degrees_of(seed.velocity)) < 3.01)
+    expect near.size == 1
+    followed.add(rounded(near[0]))
+  }
+
+  expect followed == Set.of([20, 110, -30])
+}
+
+test "offshoots leave at the given angle, on both sides, for the given generations" {
+  tips = plain.grow(1)
+  var sides = Set<Int>()
+  for tip in tips {
+    parent = tips[tip.track.parent else continue].track.ray.velocity
+    velocity = tip.track.ray.velocity
+    expect (angle_between(degrees_of(parent), degrees_of(velocity)) - 60.0).abs() < 0.01
+    expect parent.dot(velocity) > 0
+    sides.add(parent.cross(velocity).sign())
+  }
+
+  expect sides.size == 2
+  expect tips.map(tip => tip.track.generation).max() == 2
+}
+
+test "a variation can be repeated, and another one differs" {
+  expect plain.grow(7) == plain.grow(7)
+  expect plain.grow(7) != plain.grow(8)
+}
+
+test "cells tile the frame at the ends of every range" {
+  (width, height) = each((0.01, 0.01), (10_000.0, 10_000.0), (10_000.0, 1.0))
+  frame = Frame { width: to_units(width), height: to_units(height) }
+  recipe = Recipe {
+    ..plain,
+    frame,
+    seed_count: each(1, 30),
+    starts: Span { low: each(0.0, 86_400.0), high: 86_400.0 },
+    speeds: each(
+      Span { low: 0.1, high: 0.1 },
+      Span { low: 0.1, high: 1000.0 },
+      Span { low: 1000.0, high: 1000.0 },
+    ),
+    offshoot_gap: max(width / 4.0, 0.01),
+    offshoot_angle: each(1.0, 90.0, 179.0),
+    generations: 10,
+  }
+
+  tips = recipe.grow(1)
+  tiling.expect_tiling(frame, tips, cells.enclosed_cells(frame, tips))
+}
