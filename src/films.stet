@@ -12,9 +12,11 @@ pub data Stop { cause: Cause, time: Time, blocker_time: Time }
 // A tip that has finished growing.
 pub data Tip { track: Track, stop: Stop }
 
-pub fn Tip.origin(self) -> Position { @track.ray.spot_at(Time.at(@track.ray.start)).position() }
+pub fn Tip.origin(self) -> Position { @track.ray.origin.position() }
 
 pub fn Tip.end(self) -> Position { @track.ray.spot_at(@stop.time).position() }
+
+pub fn Tip.has_grown(self) -> Bool { Time.at(@track.ray.start).is_before(@stop.time) }
 
 pub type Film {
   pub readonly tracks: List<Track> = [],

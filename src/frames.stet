@@ -1,5 +1,5 @@
 // The panel's border.
-import ./rays { Coordinate, Meeting, Point, Ray, Velocity }
+import ./rays { Coordinate, Meeting, Point, Position, Ray, Velocity }
 
 // There has to be room for a point between the two sides.
 pub type Extent = Coordinate where it >= 2
@@ -7,6 +7,9 @@ pub type Extent = Coordinate where it >= 2
 pub data Frame { width: Extent, height: Extent }
 
 pub type Side = top | right | bottom | left
+
+// The bottom right corner.
+pub fn Frame.size(self) -> Position { Point { x: @width, y: @height }.position() }
 
 // A point on the border itself isn't inside.
 pub fn Frame.surrounds(self, point: Point) -> Bool {

@@ -118,6 +118,8 @@ pub fn Ray.spot_at(self, time: Time) -> Spot {
 // A position in millimeters. It's rounded, so it's only for drawing.
 pub type Position = Vec2<F64>
 
+pub fn Point.position(self) -> Position { vec2(F64(@x), F64(@y)) / F64(units_per_mm) }
+
 pub fn Spot.position(self) -> Position {
   vec2(F64(@x), F64(@y)) / (F64(@divisor) * F64(units_per_mm))
 }

@@ -15,12 +15,75 @@ pub type Spread = F64 where 0.0 <= it <= 90.0, "must be from 0 to 90 degrees"
 pub type BranchAngle = F64 where 1.0 <= it <= 179.0, "must be from 1 to 179 degrees"
 pub type Generations = Int where 0 <= it <= 10
 
+pub data Dimensions { width: Length, height: Length }
+
+pub Dimensions is Shown {
+  fn text(self) -> Text { "{@width}x{@height}" }
+}
+
+pub Dimensions is FromText {
+  misfit = "must be like 300x200, each from 0.01 to 10000 mm"
+
+  fn read(text: Str) -> Dimensions? {
+    [width, height] = (try read_numbers(text, 'x')) else return none
+    Dimensions { width: try Length.of(width), height: try Length.of(height) }
+  }
+}
+
+pub fn Dimensions.frame(self) -> Frame {
+  Frame { width: to_units(@width), height: to_units(@height) }
+}
+
 pub data Span { low: F64, high: F64 } where low <= high
 pub type Starts = Span where 0.0 <= it.low and it.high <= 86_400.0, "must be from 0 to 86400 s"
 pub type Speeds = Span where 0.1 <= it.low and it.high <= 1000.0, "must be from 0.1 to 1000 mm/s"
 
+pub Span is Shown {
+  fn text(self) -> Text { "{@low}..{@high}" }
+}
+
+pub Span is FromText {
+  misfit = "must be a number, or a range like 2..5 with the lower end first"
+
+  fn read(text: Str) -> Span? {
+    (first, second) = text.cut_text("..")
+    low = try read_number(first)
+    high = try read_number(second else first)
+    if low <= high { Span { low, high } } else { none }
+  }
+}
+
 // A disc in which seeds prefer these directions.
 pub data Patch { center: Position, radius: F64, directions: List<F64> } where directions.size > 0
+
+pub Patch is Shown {
+  fn text(self) -> Text {
+    angles = @directions.map(angle => "{angle}").join(",")
+    "{@center.x},{@center.y},{@radius}:{angles}"
+  }
+}
+
+pub Patch is FromText {
+  misfit = "must be X,Y,RADIUS:ANGLES, like 80,60,50:30,120, with a radius above 0"
+
+  fn read(text: Str) -> Patch? {
+    (disc, angles) = text.cut(':')
+    [x, y, radius] = (try read_numbers(disc, ',')) else return none
+    if radius <= 0.0 { return none }
+    Patch { center: vec2(x, y), radius, directions: try read_numbers(try angles, ',') }
+  }
+}
+
+fn read_number(text: Str) -> F64? {
+  number = try text.to_float()
+  if number.is_finite() { number } else { none }
+}
+
+fn read_numbers(text: Str, separator: u8) -> List<F64>? {
+  var numbers = List<F64>()
+  for part in text.split(separator) { numbers.push(try read_number(part)) }
+  numbers
+}
 
 pub data Recipe {
   frame: Frame,
@@ -38,7 +101,7 @@ fn rounded(x: F64) -> Int {
   x.round().to_int() else panic("a number was outside its range")
 }
 
-pub fn to_units(length: Length) -> Int { rounded(length * F64(units_per_mm)) }
+fn to_units(length: Length) -> Int { rounded(length * F64(units_per_mm)) }
 
 fn Span.draw(self, edit rng: Rng) -> F64 { @low + (@high - @low) * rng.float() }
 
@@ -64,10 +127,9 @@ fn Recipe.draw_direction(self, position: Position, edit rng: Rng) -> F64 {
 
 fn Recipe.draw_seed(self, edit rng: Rng) -> Ray {
   origin = Point { x: rng.between(1, @frame.width - 1), y: rng.between(1, @frame.height - 1) }
-  position = vec2(F64(origin.x), F64(origin.y)) / F64(units_per_mm)
   start = rounded(@starts.draw(edit rng) * F64(ticks_per_second))
   speed = @speeds.draw(edit rng)
-  Ray { origin, start, velocity: velocity_of(@draw_direction(position, edit rng), speed) }
+  Ray { origin, start, velocity: velocity_of(@draw_direction(origin.position(), edit rng), speed) }
 }
 
 fn Recipe.draw_bud(self, parent: Track, edit rng: Rng) -> Bud? {

@@ -1,5 +1,5 @@
+import vectors { vec2 }
 import ./cells
-import ./rays { Time }
 import ./tiling
 
 const plain = Recipe {
@@ -38,7 +38,7 @@ test "a seed follows the nearest patch that covers it, and the others are left a
   unpatched = plain.scatter(1)
   var followed = Set<Int>()
   for needle, seed in seeds {
-    at = seed.spot_at(Time.at(seed.start)).position()
+    at = seed.origin.position()
     patch = if at.x < 45.0 { west } else { east }
     if (at - patch.center).length() > 25.0 {
       expect seed == unpatched[needle]

@@ -4,7 +4,7 @@ import vectors { vec2 }
 import ./cells { Cell }
 import ./films { Tip }
 import ./frames { Frame }
-import ./rays { Position, units_per_mm }
+import ./rays { Position }
 
 fn is_close(a: F64, b: F64) -> Bool { (a - b).abs() <= 1e-9 * b }
 
@@ -13,7 +13,7 @@ fn holds(cell: Cell, point: Position) -> Bool {
 }
 
 pub fn expect_tiling(frame: Frame, tips: [Tip], cells: [Cell]) {
-  size = vec2(F64(frame.width), F64(frame.height)) / F64(units_per_mm)
+  size = frame.size()
   var area = 0.0, wall_length = 0.0, needle_length = 0.0
   for (from, to) in cells.flat_map(cell => cell.walls()) {
     area += from.cross(to) / 2.0
