@@ -18,6 +18,7 @@ data Options {
   offshoot_gap: Length = 18.0,  // the average distance between a needle's offshoots
   offshoot_angle: BranchAngle = 90.0,  // how far an offshoot turns from its parent
   generations: Generations = 2,  // how many generations of offshoots, or 0 for none
+  hatch: Length = 1.0,  // the distance between hatch lines
   variation: Int = 1,  // another number gives another panel
   out: cli.File?,  // save to this file instead of printing
 }
@@ -32,6 +33,7 @@ Options is cli.Cli {
   offshoot_gap as "--offshoot-gap MM",
   offshoot_angle as "--offshoot-angle DEGREES",
   generations as "--generations N",
+  hatch as "--hatch MM",
   variation as "--variation N",
   out as "-o --out FILE"
 }
@@ -53,7 +55,7 @@ fn Options.recipe(self) -> Recipe {
 fn Options.output(self) -> Text {
   recipe = @recipe()
   tips = recipe.grow(@variation)
-  drawing.svg(recipe.frame, tips, cells.enclosed_cells(recipe.frame, tips))
+  drawing.svg(recipe.frame, tips, cells.enclosed_cells(recipe.frame, tips), @hatch)
 }
 
 fn main() -> u8 {

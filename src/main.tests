@@ -17,6 +17,13 @@ test "the panel is drawn at its real size" with scenarios {
   })
 }
 
+test "a cell is hatched along its longest wall" with scenarios {
+  with_tool(() => {
+    expect printed("--frame 30x20 --seeds 0 --hatch 10").contains("d='M30,10L0,10'")
+    expect printed("--frame 20x30 --seeds 0 --hatch 10").contains("d='M10,0L10,30'")
+  })
+}
+
 test "needles in one direction cut the frame into strips" with scenarios {
   with_tool(() => {
     svg = printed("--seeds 5 --patch 0,0,1000:90 --spread 0 --generations 0")
@@ -35,6 +42,7 @@ test "every option changes the panel" with scenarios {
       "--offshoot-gap 9",
       "--offshoot-angle 60",
       "--generations 0",
+      "--hatch 2",
       "--variation 2",
     )
 
@@ -71,6 +79,7 @@ test "a bad value is refused, by its option's name" with scenarios {
     ("--offshoot-gap", "0"),
     ("--offshoot-angle", "180"),
     ("--generations", "11"),
+    ("--hatch", "0"),
   )
 
   with_tool(() => {
