@@ -1,10 +1,19 @@
-// Draws a panel as SVG, at its real size.
+// Draws a panel as SVG, at its real size. Cells, hatching and needles are separate groups of plain
+// shapes, with no patterns or clipping, so that a plotter or a laser can follow any one of them.
 import markup
+import random
+import vectors { vec2 }
 import ./cells { Cell }
 import ./films { Tip }
 import ./frames { Frame }
-import ./hatching
+import ./hatching { Grain }
+import ./palettes { Paint, Palette }
 import ./rays { Position }
+
+pub data Style { palette: Palette, hatch_spacing: F64, needle_width: F64 }
+
+// Hatch lines are thin enough not to be taken for needles, or to run together.
+fn Style.hatch_width(self) -> F64 { min(@needle_width, @hatch_spacing) / 3.0 }
 
 // To a tenth of a micrometer, which is finer than anyone etches.
 pub fn millimeters(length: F64) -> Text { length.to_fixed(4).trim_end_chars("0").trim_suffix(".") }
@@ -13,35 +22,57 @@ fn pair(at: Position) -> Text { "{millimeters(at.x)},{millimeters(at.y)}" }
 
 fn stroke(from: Position, to: Position) -> Text { "M{pair(from)}L{pair(to)}" }
 
-fn cell_shape(cell: Cell) -> Html {
+fn gradient(id: Str, grain: Grain, paint: Paint) -> Html {
+  near = grain.base
+  far = near + vec2(-grain.along.y, grain.along.x) * grain.depth
+  """
+    <linearGradient id="{id}" gradientUnits="userSpaceOnUse" x1="{millimeters(near.x)}" y1="{millimeters(near.y)}" x2="{millimeters(far.x)}" y2="{millimeters(far.y)}"><stop stop-color="{paint.near}"/><stop offset="1" stop-color="{paint.far}"/></linearGradient>
+
+    """
+}
+
+fn cell_shape(number: Int, cell: Cell, grain: Grain, paint: Paint) -> Html {
   points = cell.corners.map(pair).join(" ")
-  "<polygon points='{points}'/>\n"
+  if paint.near == paint.far { return "<polygon fill='{paint.near}' points='{points}'/>\n" }
+  id = "c{number}"
+  "{gradient(id, grain, paint)}<polygon fill='url(#{id})' points='{points}'/>\n"
 }
 
-fn hatch_shape(cell: Cell, spacing: F64) -> Html {
-  strokes = hatching.hatch(cell, spacing).map(((from, to)) => stroke(from, to)).join("")
-  "<path d='{strokes}'/>\n"
+fn hatch_shape(cell: Cell, paint: Paint, style: Style) -> Html {
+  lines = hatching.hatch(cell, style.hatch_spacing)
+  strokes = lines.map(((from, to)) => stroke(from, to)).join("")
+  "<path stroke='{paint.hatching}' d='{strokes}'/>\n"
 }
 
-// A seed that was grown over before it started has nothing to draw.
-fn needle_shape(tip: Tip) -> Html? {
+// Each generation of offshoots is thinner. A seed that was grown over has nothing to draw.
+fn needle_shape(tip: Tip, style: Style) -> Html? {
   if not tip.has_grown() { return none }
-  "<path d='{stroke(tip.origin(), tip.end())}'/>\n"
+  width = style.needle_width * (0.4 + 0.6 / F64(1 + tip.track.generation))
+  "<path stroke-width='{millimeters(width)}' d='{stroke(tip.origin(), tip.end())}'/>\n"
 }
 
-pub fn svg(frame: Frame, tips: [Tip], cells: [Cell], spacing: F64) -> Text {
+pub fn svg(frame: Frame, tips: [Tip], cells: [Cell], style: Style) -> Text {
+  var fills = List<Html>(), hatches = List<Html>(), rng = random.new(0)
+  for number, cell in cells {
+    grain = hatching.grain_of(cell)
+    paint = style.palette.paint(grain.along, 2.0 * rng.float() - 1.0)
+    fills.push(cell_shape(number, cell, grain, paint))
+    hatches.push(hatch_shape(cell, paint, style))
+  }
+
   (width, height) = (millimeters(frame.size().x), millimeters(frame.size().y))
   page: Html = """
     <svg xmlns="http://www.w3.org/2000/svg" width="{width}mm" height="{height}mm" viewBox="0 0 {width} {height}">
-    <g id="cells" fill="white">
-    {cells.map(cell_shape)}</g>
-    <g id="hatching" fill="none" stroke="black" stroke-width="{millimeters(spacing / 8.0)}">
-    {cells.map(cell => hatch_shape(cell, spacing))}</g>
-    <g id="needles" fill="none" stroke="black" stroke-width="0.3" stroke-linecap="round">
-    {tips.filter_map(needle_shape)}</g>
-    <rect id="frame" width="{width}" height="{height}" fill="none" stroke="black"/>
+    <g id="cells">
+    {fills}</g>
+    <g id="hatching" fill="none" stroke-width="{millimeters(style.hatch_width())}">
+    {hatches}</g>
+    <g id="needles" fill="none" stroke="{style.palette.needles}">
+    {tips.filter_map(tip => needle_shape(tip, style))}</g>
+    <rect id="frame" width="{width}" height="{height}" fill="none" stroke="{style.palette.needles}" stroke-width="{millimeters(style.needle_width * 3.0)}"/>
     </svg>
 
     """
+
   page.into_text()
 }

@@ -2,30 +2,29 @@
 import ./cells { Cell }
 import ./rays { Position }
 
-// Returns the ends of the longest wall. Of equal walls, it's the first.
-fn longest_wall(cell: Cell) -> (Position, Position) {
-  cell.walls().max_by(((from, to)) => (to - from).length()) else panic("a cell has no walls")
-}
+// How a cell lies on its longest wall, which starts at `base`. `along` is a unit vector, and
+// `depth` is the distance from that wall to the farthest corner.
+pub data Grain { base: Position, along: Position, depth: F64 }
 
-// The direction of the hatching, as a vector along the longest wall.
-pub fn grain(cell: Cell) -> Position {
-  (from, to) = longest_wall(cell)
-  to - from
+// Of equal walls, this takes the first.
+pub fn grain_of(cell: Cell) -> Grain {
+  longest = cell.walls().max_by(((from, to)) => (to - from).length())
+  (base, end) = longest else panic("a cell has no walls")
+
+  // A cell can be so small that its corners round to one point. Its depth is then 0.
+  along = (end - base).normalize_or_zero()
+  depth = cell.corners.map(corner => along.cross(corner - base)).max()
+  Grain { base, along, depth: depth else panic("a cell has no corners") }
 }
 
 // Returns the ends of each line. The spacing is stretched or squeezed so that the lines divide the
 // cell evenly, and even a narrow cell gets one.
 pub fn hatch(cell: Cell, spacing: F64) -> List<(Position, Position)> {
-  (base, base_end) = longest_wall(cell)
-
-  // A cell can be so small that its corners round to one point, which leaves nothing to hatch.
-  along = (base_end - base).normalize() else return []
+  Grain { base, along, depth } = grain_of(cell)
   heights = cell.corners.map(corner => along.cross(corner - base))
-  depth = heights.max() else panic("a cell has no corners")
   bands = max(2, (depth / spacing).round().to_int() else panic("the spacing is too small"))
-  List
-    .filled_by(bands - 1, line => depth * F64(line + 1) / F64(bands))
-    .filter_map(height => chord(cell, heights, height))
+  levels = List.filled_by(bands - 1, line => depth * F64(line + 1) / F64(bands))
+  levels.filter_map(height => chord(cell, heights, height))
 }
 
 // Returns where the cell's outline rises through a height, and where it falls back through it.

@@ -3,6 +3,7 @@ import cli
 import io
 import ./cells
 import ./drawing
+import ./palettes { Palette }
 import ./recipes { BranchAngle, Dimensions, Generations, Length, Patch, Recipe, Span, Speeds }
 import ./recipes { Spread, Starts }
 
@@ -18,7 +19,9 @@ data Options {
   offshoot_gap: Length = 18.0,  // the average distance between a needle's offshoots
   offshoot_angle: BranchAngle = 90.0,  // how far an offshoot turns from its parent
   generations: Generations = 2,  // how many generations of offshoots, or 0 for none
-  hatch: Length = 1.0,  // the distance between hatch lines
+  hatch: Length = 1.25,  // the distance between hatch lines
+  line: Length = 0.5,  // the width of a seed's needle
+  palette: Palette = :frost,  // the colors, where ink is black on white
   variation: Int = 1,  // another number gives another panel
   out: cli.File?,  // save to this file instead of printing
 }
@@ -34,6 +37,8 @@ Options is cli.Cli {
   offshoot_angle as "--offshoot-angle DEGREES",
   generations as "--generations N",
   hatch as "--hatch MM",
+  line as "--line MM",
+  palette as "--palette",
   variation as "--variation N",
   out as "-o --out FILE"
 }
@@ -55,7 +60,8 @@ fn Options.recipe(self) -> Recipe {
 fn Options.output(self) -> Text {
   recipe = @recipe()
   tips = recipe.grow(@variation)
-  drawing.svg(recipe.frame, tips, cells.enclosed_cells(recipe.frame, tips), @hatch)
+  style = drawing.Style { palette: @palette, hatch_spacing: @hatch, needle_width: @line }
+  drawing.svg(recipe.frame, tips, cells.enclosed_cells(recipe.frame, tips), style)
 }
 
 fn main() -> u8 {

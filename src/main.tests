@@ -24,6 +24,17 @@ test "a cell is hatched along its longest wall" with scenarios {
   })
 }
 
+test "a colored cell fades away from its longest wall, and an ink one is white" with scenarios {
+  with_tool(() => {
+    colored = printed("--frame 20x30 --seeds 0")
+    expect colored.contains(`id="c0" gradientUnits="userSpaceOnUse" x1="20" y1="0" x2="0" y2="0"`)
+    expect colored.contains("fill='url(#c0)'")
+
+    ink = printed("--frame 20x30 --seeds 0 --palette ink")
+    expect ink.contains("<polygon fill='#ffffff'") and not ink.contains("Gradient")
+  })
+}
+
 test "needles in one direction cut the frame into strips" with scenarios {
   with_tool(() => {
     svg = printed("--seeds 5 --patch 0,0,1000:90 --spread 0 --generations 0")
@@ -43,6 +54,8 @@ test "every option changes the panel" with scenarios {
       "--offshoot-angle 60",
       "--generations 0",
       "--hatch 2",
+      "--line 1",
+      "--palette prism",
       "--variation 2",
     )
 
@@ -80,6 +93,8 @@ test "a bad value is refused, by its option's name" with scenarios {
     ("--offshoot-angle", "180"),
     ("--generations", "11"),
     ("--hatch", "0"),
+    ("--line", "0"),
+    ("--palette", "plaid"),
   )
 
   with_tool(() => {
