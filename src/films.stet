@@ -16,7 +16,9 @@ pub fn Tip.origin(self) -> Position { @track.ray.origin.position() }
 
 pub fn Tip.end(self) -> Position { @track.ray.spot_at(@stop.time).position() }
 
-pub fn Tip.has_grown(self) -> Bool { Time.at(@track.ray.start).is_before(@stop.time) }
+pub fn Tip.start(self) -> Time { Time.at(@track.ray.start) }
+
+pub fn Tip.has_grown(self) -> Bool { @start().is_before(@stop.time) }
 
 pub type Film {
   pub readonly tracks: List<Track> = [],

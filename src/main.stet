@@ -6,6 +6,7 @@ import ./drawing
 import ./palettes { Palette }
 import ./recipes { BranchAngle, Dimensions, Generations, Length, Patch, Recipe, Span, Speeds }
 import ./recipes { Spread, Starts }
+import ./report
 
 // Grows needles from scattered seeds, and draws the cells between them as an SVG panel.
 // Lengths are in mm from the top left, and angles are in degrees counterclockwise.
@@ -23,6 +24,7 @@ data Options {
   line: Length = 0.5,  // the width of a seed's needle
   palette: Palette = :frost,  // the colors, where ink is black on white
   variation: Int = 1,  // another number gives another panel
+  tips: Bool,  // list why each tip stopped, as CSV, instead of drawing
   out: cli.File?,  // save to this file instead of printing
 }
 
@@ -60,6 +62,8 @@ fn Options.recipe(self) -> Recipe {
 fn Options.output(self) -> Text {
   recipe = @recipe()
   tips = recipe.grow(@variation)
+  if @tips { return report.csv(tips) }
+
   style = drawing.Style { palette: @palette, hatch_spacing: @hatch, needle_width: @line }
   drawing.svg(recipe.frame, tips, cells.enclosed_cells(recipe.frame, tips), style)
 }

@@ -42,6 +42,14 @@ test "needles in one direction cut the frame into strips" with scenarios {
   })
 }
 
+test "--tips lists both tips of every seed" with scenarios {
+  with_tool(() => {
+    rows = printed("--tips --seeds 5 --patch 0,0,1000:90 --spread 0 --generations 0")
+    expect rows.lines().size == 11
+    expect rows.count(",frame,top\n") == 5 and rows.count(",frame,bottom\n") == 5
+  })
+}
+
 test "every option changes the panel" with scenarios {
   with_tool(() => {
     base = "--frame 80x60 --seeds 9 --patch 0,0,50:10"

@@ -39,6 +39,9 @@ pub fn Time.is_same(self, other: Time) -> Bool {
   @numerator * other.denominator == other.numerator * @denominator
 }
 
+// This is rounded, so it's only for showing.
+pub fn Time.seconds(self) -> F64 { F64(@numerator) / F64(@denominator) / F64(ticks_per_second) }
+
 // Where a tip would go if nothing stopped it.
 pub data Ray { origin: Point, start: Tick, velocity: Velocity }
 

@@ -1,0 +1,22 @@
+// Lists every tip as CSV, with where, when and why it stopped.
+import ./drawing { millimeters }
+import ./films { Tip }
+
+fn row(tip: Tip, tips: [Tip]) -> Text {
+  parent = tip.track.parent.map(position => "{tips[position].track.needle}") else ""
+  (cause, obstacle) = match tip.stop.cause {
+    :frame(side) => ("frame", "{side.name}")
+    :needle(blocker, contact) => (contact.label, "{tips[blocker].track.needle}")
+  }
+
+  (from, to) = (tip.origin(), tip.end())
+  start = "{millimeters(from.x)},{millimeters(from.y)},{tip.start().seconds().to_fixed(6)}"
+  end = "{millimeters(to.x)},{millimeters(to.y)},{tip.stop.time.seconds().to_fixed(6)}"
+  "{tip.track.needle},{parent},{start},{end},{cause},{obstacle}\n"
+}
+
+pub fn csv(tips: [Tip]) -> Text {
+  var text = "needle,parent,start_x,start_y,start_time,end_x,end_y,end_time,cause,stopped_by\n"
+  for tip in tips { text.add(row(tip, tips)) }
+  text
+}
