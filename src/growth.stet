@@ -2,19 +2,21 @@
 import ./collisions { Track, collision }
 import ./films { Film, Stop, Tip }
 import ./frames { Frame }
-import ./rays { Ray, Tick, Time, Velocity }
+import ./grids { Grid }
+import ./rays { Ray, Reach, Tick, Time, Velocity }
 
 // A tip's next offshoot, which sprouts as the tip goes by, `delay` ticks after its last one or its
 // start. It mustn't be parallel to its parent.
 pub data Bud { delay: Int, velocity: Velocity } where delay >= 1
 
 // What will happen to a tip, unless something earlier rules it out.
-type Action = stop(Stop) | sprout(Ray)
+type Action = scout(Time) | stop(Stop) | sprout(Ray)
 
 data Event { tip: Size, action: Action }
 
 fn Event.time(self) -> Time {
   match @action {
+    :scout(time) => time
     :stop(stop) => stop.time
     :sprout(ray) => Time.at(ray.start)
   }
@@ -29,30 +31,70 @@ fn is_better_cause(a: Stop, b: Stop) -> Bool {
   a.blocker_time.is_before(b.blocker_time)
 }
 
-// At one instant, stops come before sprouts, so that a tip doesn't sprout where it ends.
-fn comes_first(a: Event, b: Event) -> Bool {
-  if not a.time().is_same(b.time()) { return a.time().is_before(b.time()) }
-  match (a.action, b.action) {
-    (:stop(a_stop), :stop(b_stop)) => is_better_cause(a_stop, b_stop)
-    (:sprout(_), :sprout(_)) => a.tip < b.tip
-    (:stop(_), :sprout(_)) => true
-    (:sprout(_), :stop(_)) => false
-  }
+// At one instant, scouting comes first, so that every stop at that instant is known. Sprouting
+// comes last, so that a tip doesn't sprout where it ends.
+table phase(action: Action) -> Int {
+  :scout(_)  => 0
+  :stop(_)   => 1
+  :sprout(_) => 2
 }
 
-type Growth { frame: Frame, film: Film = Film.new(), events: Heap<Event> = Heap() }
+fn comes_first(a: Event, b: Event) -> Bool {
+  if not a.time().is_same(b.time()) { return a.time().is_before(b.time()) }
+  if a.action is :stop(a_stop) and b.action is :stop(b_stop) {
+    return is_better_cause(a_stop, b_stop)
+  }
 
+  (phase(a.action), a.tip) < (phase(b.action), b.tip)
+}
+
+type Growth {
+  frame: Frame,
+  grid: Grid,
+  film: Film = Film.new(),
+  events: Heap<Event> = Heap(),
+  horizons: List<Reach> = [],  // How far ahead each tip's path is in the grid.
+}
+
+fn Growth.schedule(edit self, tip: Size, action: Action) {
+  @events.push(Event { tip, action }, comes_first)
+}
+
+fn Growth.horizon_time(self, tip: Size) -> Time { @film.tracks[tip].ray.time_at(@horizons[tip]) }
+
+// A meeting that's beyond either tip's horizon is found again when that tip scouts further.
 fn Growth.foresee_collision(edit self, tip: Size, blocker: Size) {
+  if not @film.is_growing(tip) { return }
   found = collision(@film.tracks[tip], @film.tracks[blocker]) else return
+  if @horizon_time(tip).is_before(found.time) { return }
+  if @horizon_time(blocker).is_before(found.blocker_time) { return }
+
   stop = Stop {
     cause: :needle(blocker, found.contact),
     time: found.time,
     blocker_time: found.blocker_time,
   }
 
-  if @film.allows(tip, stop) {
-    @events.push(Event { tip, action: :stop(stop) }, comes_first)
+  if @film.allows(tip, stop) { @schedule(tip, :stop(stop)) }
+}
+
+// Looks for collisions along the next stretch of a tip's path, before the tip grows along it.
+fn Growth.scout(edit self, tip: Size) {
+  if not @film.is_growing(tip) { return }
+
+  from = @horizons[tip]
+  @horizons[tip] += @grid.side
+  @schedule(tip, :scout(@horizon_time(tip)))
+  for other in @grid.enter(tip, @film.tracks[tip].ray, from, @horizons[tip]) {
+    @foresee_collision(tip, other)
+    @foresee_collision(other, tip)
   }
+}
+
+// Offshoots can far outnumber the seeds that the first grid was sized for.
+fn Growth.refine_grid(edit self) {
+  @grid = Grid(@frame, @film.tracks.size)
+  for tip, track in @film.tracks { @grid.enter_path(tip, track.ray, @horizons[tip]) }
 }
 
 fn Growth.foresee_offshoot(edit self, tip: Size, after: Tick, next_bud: fn(Track) -> Bud?) {
@@ -63,20 +105,17 @@ fn Growth.foresee_offshoot(edit self, tip: Size, after: Tick, next_bud: fn(Track
   start = after + bud.delay
   origin = track.ray.point_at(start) else return
   if not @frame.surrounds(origin) { return }
-  ray = Ray { origin, start, velocity: bud.velocity }
-  @events.push(Event { tip, action: :sprout(ray) }, comes_first)
+  @schedule(tip, :sprout(Ray { origin, start, velocity: bud.velocity }))
 }
 
 fn Growth.add_tip(edit self, track: Track, next_bud: fn(Track) -> Bud?) {
   tip = @film.add(track)
+  @horizons.push(0)
   (side, exit) = @frame.exit(track.ray)
   stop = Stop { cause: :frame(side), time: exit.time, blocker_time: exit.other_time }
-  @events.push(Event { tip, action: :stop(stop) }, comes_first)
+  @schedule(tip, :stop(stop))
+  @schedule(tip, :scout(Time.at(track.ray.start)))
   @foresee_offshoot(tip, track.ray.start, next_bud)
-  for other in 0..tip {
-    @foresee_collision(tip, other)
-    @foresee_collision(other, tip)
-  }
 }
 
 fn Growth.sprout(edit self, parent: Size, ray: Ray, next_bud: fn(Track) -> Bud?) {
@@ -86,12 +125,13 @@ fn Growth.sprout(edit self, parent: Size, ray: Ray, next_bud: fn(Track) -> Bud?)
   generation = @film.tracks[parent].generation + 1
   @add_tip(Track { needle, ray, parent, generation }, next_bud)
   @foresee_offshoot(parent, ray.start, next_bud)
+  if @film.tracks.size > 2 * @grid.capacity { @refine_grid() }
 }
 
 // Returns every tip, in order of needle number. Seed n becomes needle n, and its first tip follows
 // the seed's ray while its second goes the opposite way. Offshoots are numbered as they sprout.
 pub fn grow(frame: Frame, seeds: [Ray], next_bud: fn(Track) -> Bud?) -> List<Tip> {
-  var growth = Growth { frame }
+  var growth = Growth { frame, grid: Grid(frame, 2 * seeds.size) }
   for needle, seed in seeds {
     for velocity in [seed.velocity, seed.velocity.reversed()] {
       growth.add_tip(Track { needle, ray: Ray { ..seed, velocity } }, next_bud)
@@ -100,6 +140,7 @@ pub fn grow(frame: Frame, seeds: [Ray], next_bud: fn(Track) -> Bud?) -> List<Tip
 
   while growth.events.pop(comes_first) is some(event) {
     match event.action {
+      :scout(_) => growth.scout(event.tip)
       :stop(stop) => growth.film.settle(event.tip, stop)
       :sprout(ray) => growth.sprout(event.tip, ray, next_bud)
     }

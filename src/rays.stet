@@ -11,6 +11,11 @@ pub const ticks_per_second = 1000
 pub type Coordinate = Int where 0 <= it <= 100_000_000_000
 pub type Rate = Int where -10_000_000 <= it <= 10_000_000
 pub type Tick = Int where 0 <= it <= 2_000_000_000
+
+// How far a tip has gone on the axis along which it's faster. It may be up to a frame past the
+// edge.
+pub type Reach = Int where 0 <= it <= 200_000_000_000
+
 type Numerator = i128 where 0 <= it <= 500_000_000_000_000_000_000_000
 type Denominator = Int where 1 <= it <= 200_000_000_000_000
 
@@ -25,6 +30,9 @@ pub fn Velocity.reversed(self) -> Velocity { Velocity { x: -@x, y: -@y } }
 pub fn Velocity.cross(self, other: Velocity) -> Int { @x * other.y - @y * other.x }
 
 pub fn Velocity.dot(self, other: Velocity) -> Int { @x * other.x + @y * other.y }
+
+// The reach that's covered in one tick.
+pub fn Velocity.pace(self) -> Int { max(@x.abs(), @y.abs()) }
 
 // A number of ticks. It isn't reduced, so compare times by their methods and not by `==`.
 pub data Time { numerator: Numerator, denominator: Denominator }
@@ -44,6 +52,11 @@ pub fn Time.seconds(self) -> F64 { F64(@numerator) / F64(@denominator) / F64(tic
 
 // Where a tip would go if nothing stopped it.
 pub data Ray { origin: Point, start: Tick, velocity: Velocity }
+
+pub fn Ray.time_at(self, reach: Reach) -> Time {
+  pace = @velocity.pace()
+  Time { numerator: i128(@start) * pace + reach, denominator: pace }
+}
 
 // Returns where the tip is at a tick, or none if that's outside the range of a Point.
 pub fn Ray.point_at(self, tick: Int) -> Point? {

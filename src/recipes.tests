@@ -94,3 +94,36 @@ test "cells tile the frame at the ends of every range" {
   tips = recipe.grow(1)
   tiling.expect_tiling(frame, tips, cells.enclosed_cells(frame, tips))
 }
+
+// Where a tip's line meets another's, as a distance along the first, in millimeters.
+fn distance_to_line(tip: Tip, other: Tip) -> F64 {
+  (other.origin() - tip.origin()).cross(heading(other)) / heading(tip).cross(heading(other))
+}
+
+fn heading(tip: Tip) -> Position {
+  vec2(F64(tip.track.ray.velocity.x), F64(tip.track.ray.velocity.y)).normalize_or_zero()
+}
+
+fn length(tip: Tip) -> F64 { (tip.end() - tip.origin()).length() }
+
+fn passes_through(tip: Tip, other: Tip) -> Bool {
+  1e-6 < distance_to_line(tip, other) < length(tip) - 1e-6
+}
+
+// This measures the finished needles in floats, and compares every pair, with no grid.
+test "at any angles, no needles cross, and a tip stops on a needle that was there first" {
+  recipe = Recipe { ..plain, seed_count: each(2, 80), generations: 4, offshoot_gap: 8.0 }
+  tips = recipe.grow(each(0..8))
+  for tip in tips {
+    expect not tips.any(other => passes_through(tip, other) and passes_through(other, tip))
+
+    :needle(position, _) = tip.stop.cause else continue
+    blocker = tips[position]
+    reach = (tip.end() - blocker.origin()).dot(heading(blocker))
+    expect (blocker.origin() + heading(blocker) * reach - tip.end()).length() < 1e-6
+    expect -1e-6 < reach < length(blocker) + 1e-6
+
+    arrival = blocker.start().seconds() + reach / speed_of(blocker.track.ray)
+    expect arrival < tip.stop.time.seconds() + 1e-6
+  }
+}
