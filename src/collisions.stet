@@ -55,10 +55,37 @@ fn head_on(track: Track, blocker: Track) -> Collision? {
 
 // Returns how `blocker` would stop `track`, supposing that nothing else stops either one first.
 pub fn collision(track: Track, blocker: Track) -> Collision? {
+  // A tip is only stopped at a point on another needle's path, and never by a later arrival.
+  claim if result is some(found) {
+    track.needle != blocker.needle
+      and rays.same_place(track.ray, found.time, blocker.ray, found.blocker_time)
+      and not found.time.is_before(found.blocker_time)
+  }
+
   if track.needle == blocker.needle { return none }
   if track.ray.crossing(blocker.ray) is some(meeting) { return give_way(track, blocker, meeting) }
   if track.ray.velocity.cross(blocker.ray.velocity) != 0 { return none }
 
   // Tracks on one line can first touch at three places, listed as the tip would come to them.
   at_own_seed(track, blocker) else head_on(track, blocker) else at_blockers_seed(track, blocker)
+}
+
+// Whether this is an offshoot at the moment that it leaves its parent.
+spec fn is_at_root(track: Track, time: Time) -> Bool {
+  track.parent is not none and time.is_same(Time.at(track.ray.start))
+}
+
+// Take any point where two needles would cross. Exactly one of them is told to stop, even in a tie.
+// It's told to stop at that very point, and it isn't the one that got there first.
+pub proof fn one_stops_at_a_crossing(a: Track, a_time: Time, b: Track, b_time: Time) {
+  require a.needle != b.needle, a.ray.velocity.cross(b.ray.velocity) != 0
+  require rays.same_place(a.ray, a_time, b.ray, b_time)
+  require not is_at_root(a, a_time), not is_at_root(b, b_time)
+
+  claim (collision(a, b) is none) != (collision(b, a) is none)
+  claim if collision(a, b) is some(found) { found.time.is_same(a_time) }
+  claim if b_time.is_before(a_time) { collision(a, b) is not none }
+
+  rays.crossing_is_found(a.ray, a_time, b.ray, b_time)
+  rays.crossing_is_found(b.ray, b_time, a.ray, a_time)
 }

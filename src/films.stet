@@ -25,6 +25,16 @@ pub type Film {
   pub readonly stops: List<Stop?> = [],
   pub readonly now: Time = Time.at(0),
 }
+  claim @stops.size == @tracks.size
+
+  // A stopped needle blocks nothing beyond its tip. This holds however late the blocker stops.
+  claim every entry in @stops {
+    if entry is some(stop) and stop.cause is :needle(blocker, _) {
+      blocker < @stops.size
+        and not @now.is_before(stop.blocker_time)
+        and if @stops[blocker] is some(end) { not end.time.is_before(stop.blocker_time) }
+    }
+  }
 
 pub fn Film.new() -> Film { Film {} }
 
@@ -53,12 +63,30 @@ pub fn Film.allows(self, tip: Size, stop: Stop) -> Bool {
 // Stops a tip, unless it has stopped already or its blocker never got that far.
 pub fn Film.settle(edit self, tip: Size, stop: Stop) {
   require not stop.time.is_before(@now), "collisions are settled in time order"
+  require stop.cause is :frame(_) or not stop.time.is_before(stop.blocker_time)
+
+  // A cause that's been recorded is never replaced, and no other tip is touched.
+  claim every other in 0..@stops.size {
+    if other != tip or (old @stops)[other] is not none { @stops[other] == (old @stops)[other] }
+  }
+
+  // A growing tip does stop, unless its blocker stopped short of the meeting.
+  claim if (old @stops)[tip] is none and @stops[tip] != stop {
+    stop.cause is :needle(blocker, _)
+      and (old @stops)[blocker] is some(end)
+      and end.time.is_before(stop.blocker_time)
+  }
 
   @now = stop.time
   if @allows(tip, stop) { @stops[tip] = stop }
 }
 
 pub fn Film.finished_tips(self) -> List<Tip> {
+  claim result.size == @tracks.size
+  claim every tip in 0..result.size {
+    result[tip].track == @tracks[tip] and @stops[tip] == result[tip].stop
+  }
+
   List.filled_by(@tracks.size, tip => Tip {
     track: @tracks[tip],
     stop: @stops[tip] else panic("a tip is still growing"),

@@ -3,6 +3,8 @@
 //
 // Lengths are in ångströms and times are in milliseconds, called ticks. The ranges below are chosen
 // so that comparing two times fits in an i128.
+part places
+
 import vectors { Vec2, vec2 }
 
 pub const units_per_mm = 10_000_000
@@ -79,6 +81,8 @@ fn Ray.time_after(self, ticks: Int, divisor: Int) -> Time? {
 
 // Returns where two rays cross, or none if they're parallel or one points away from the other.
 pub fn Ray.crossing(self, other: Ray) -> Meeting? {
+  claim if result is some(meeting) { same_place(self, meeting.time, other, meeting.other_time) }
+
   turn = @velocity.cross(other.velocity)
   if turn == 0 { return none }
 
@@ -96,6 +100,12 @@ fn Ray.is_in_line_with(self, point: Point) -> Bool {
 
 // Returns when the ray gets to a point, or none if it never does.
 pub fn Ray.arrival_at(self, point: Point) -> Time? {
+  claim if result is some(time) {
+    has_started(self, time)
+      and scaled_x(self, time) == point.x * time.denominator
+      and scaled_y(self, time) == point.y * time.denominator
+  }
+
   if not @is_in_line_with(point) { return none }
   if @velocity.x != 0 {
     @time_after(point.x - @origin.x, @velocity.x)
@@ -106,6 +116,8 @@ pub fn Ray.arrival_at(self, point: Point) -> Time? {
 
 // Returns when two tips that grow toward each other on one line would touch.
 pub fn Ray.head_on_time(self, other: Ray) -> Time? {
+  claim if result is some(time) { same_place(self, time, other, time) }
+
   if @velocity.cross(other.velocity) != 0 or not @is_in_line_with(other.origin) { return none }
 
   // On one line, either axis tells the whole story, unless the line is square to it.

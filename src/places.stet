@@ -1,0 +1,68 @@
+// What it means for two tips to be in the same place, and the proof that every crossing is found.
+part of rays
+
+// A tip's age and coordinates at a time, multiplied by that time's denominator.
+spec fn scaled_age(ray: Ray, time: Time) -> Int { time.numerator - ray.start * time.denominator }
+
+spec fn scaled_x(ray: Ray, time: Time) -> Int {
+  ray.origin.x * time.denominator + ray.velocity.x * scaled_age(ray, time)
+}
+
+spec fn scaled_y(ray: Ray, time: Time) -> Int {
+  ray.origin.y * time.denominator + ray.velocity.y * scaled_age(ray, time)
+}
+
+pub spec fn has_started(ray: Ray, time: Time) -> Bool { scaled_age(ray, time) >= 0 }
+
+// Whether `a` at one time is exactly where `b` is at another, with both under way.
+pub spec fn same_place(a: Ray, a_time: Time, b: Ray, b_time: Time) -> Bool {
+  has_started(a, a_time)
+    and has_started(b, b_time)
+    and scaled_x(a, a_time) * b_time.denominator == scaled_x(b, b_time) * a_time.denominator
+    and scaled_y(a, a_time) * b_time.denominator == scaled_y(b, b_time) * a_time.denominator
+}
+
+// No crossing is missed, or given the wrong times.
+pub proof fn crossing_is_found(a: Ray, a_time: Time, b: Ray, b_time: Time) {
+  require a.velocity.cross(b.velocity) != 0, same_place(a, a_time, b, b_time)
+
+  claim a.crossing(b) is some(meeting)
+    and meeting.time.is_same(a_time)
+    and meeting.other_time.is_same(b_time)
+
+  age_at_crossing(a, a_time, b, b_time)
+  age_at_crossing(b, b_time, a, a_time)
+  time_after_is_exact(a, a_time, offset_across(a, b), a.velocity.cross(b.velocity))
+  time_after_is_exact(b, b_time, -offset_across(b, a), a.velocity.cross(b.velocity))
+}
+
+// The cross product of the way from a's origin to b's with b's velocity.
+spec fn offset_across(a: Ray, b: Ray) -> Int {
+  (b.origin.x - a.origin.x) * b.velocity.y - (b.origin.y - a.origin.y) * b.velocity.x
+}
+
+// Cramer's rule.
+proof fn age_at_crossing(a: Ray, a_time: Time, b: Ray, b_time: Time) {
+  require same_place(a, a_time, b, b_time)
+
+  claim scaled_age(a, a_time) * a.velocity.cross(b.velocity)
+    == offset_across(a, b) * a_time.denominator
+
+  (d, e) = (a_time.denominator, b_time.denominator)
+  multiply_both_sides(scaled_x(a, a_time) * e, scaled_x(b, b_time) * d, b.velocity.y)
+  multiply_both_sides(scaled_y(a, a_time) * e, scaled_y(b, b_time) * d, b.velocity.x)
+  prove scaled_age(a, a_time) * a.velocity.cross(b.velocity) * e == offset_across(a, b) * d * e
+  scaling_keeps_order(
+    scaled_age(a, a_time) * a.velocity.cross(b.velocity),
+    offset_across(a, b) * d,
+    e,
+  )
+}
+
+proof fn time_after_is_exact(ray: Ray, time: Time, ticks: Int, divisor: Int) {
+  require divisor != 0, has_started(ray, time)
+  require scaled_age(ray, time) * divisor == ticks * time.denominator
+
+  claim if divisor > 0 { ticks >= 0 } else { ticks <= 0 }
+  claim (ray.start * divisor + ticks) * time.denominator == time.numerator * divisor
+}
