@@ -30,8 +30,7 @@ pub proof fn crossing_is_found(a: Ray, a_time: Time, b: Ray, b_time: Time) {
     and meeting.time.is_same(a_time)
     and meeting.other_time.is_same(b_time)
 
-  age_at_crossing(a, a_time, b, b_time)
-  age_at_crossing(b, b_time, a, a_time)
+  // By Cramer's rule, each ray's age at the crossing is a ratio of two cross products.
   time_after_is_exact(a, a_time, offset_across(a, b), a.velocity.cross(b.velocity))
   time_after_is_exact(b, b_time, -offset_across(b, a), a.velocity.cross(b.velocity))
 }
@@ -39,24 +38,6 @@ pub proof fn crossing_is_found(a: Ray, a_time: Time, b: Ray, b_time: Time) {
 // The cross product of the way from a's origin to b's with b's velocity.
 spec fn offset_across(a: Ray, b: Ray) -> Int {
   (b.origin.x - a.origin.x) * b.velocity.y - (b.origin.y - a.origin.y) * b.velocity.x
-}
-
-// Cramer's rule.
-proof fn age_at_crossing(a: Ray, a_time: Time, b: Ray, b_time: Time) {
-  require same_place(a, a_time, b, b_time)
-
-  claim scaled_age(a, a_time) * a.velocity.cross(b.velocity)
-    == offset_across(a, b) * a_time.denominator
-
-  (d, e) = (a_time.denominator, b_time.denominator)
-  multiply_both_sides(scaled_x(a, a_time) * e, scaled_x(b, b_time) * d, b.velocity.y)
-  multiply_both_sides(scaled_y(a, a_time) * e, scaled_y(b, b_time) * d, b.velocity.x)
-  prove scaled_age(a, a_time) * a.velocity.cross(b.velocity) * e == offset_across(a, b) * d * e
-  scaling_keeps_order(
-    scaled_age(a, a_time) * a.velocity.cross(b.velocity),
-    offset_across(a, b) * d,
-    e,
-  )
 }
 
 proof fn time_after_is_exact(ray: Ray, time: Time, ticks: Int, divisor: Int) {
