@@ -40,6 +40,8 @@ pub fn Film.new() -> Film { Film {} }
 
 // Adds a growing tip, and returns its position.
 pub fn Film.add(edit self, track: Track) -> Size {
+  claim @stops == old @stops + [none]
+
   @tracks.push(track)
   @stops.push(none)
   @tracks.size - 1
