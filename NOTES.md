@@ -12,3 +12,13 @@
 5. The cells cover the whole frame, with no gap and no overlap.
 6. Each cell's hatching runs along its longest wall, and stays inside the cell.
 7. The same options always give the same panel.
+
+## Other rules
+- Seeds are numbered from 0 as they're scattered, and offshoots after them as they sprout.
+- A seed blocks nothing until it starts. If it's been grown over by then, it never grows, and both its tips record that needle.
+- If several things stop a tip at once, it records the frame, or else the needle that was there first, or else the one with the lowest number.
+- Seeds are scattered evenly over the frame. One that's in several patches follows the one with the nearest center, and one that's in none takes any direction. Changing a patch doesn't move any seed.
+- An offshoot takes its direction from its parent and not from a patch, and draws its own speed. Gaps between offshoots are from 0.25 to 1.75 times the average, rounded up to a millisecond of growth.
+- A wall is a whole straight side of a cell, from corner to corner, and may be part of the frame.
+- Hatch spacing is adjusted in each cell to divide it evenly, and even a narrow cell gets one line.
+- Exact arithmetic needs limits, so other values are refused: lengths are from 0.01 mm to 10 m, speeds from 0.1 to 1000 mm/s, starts from 0 to 86,400 s, offshoot angles from 1 to 179 degrees, and generations at most 10. Starts are rounded to a millisecond, and directions by at most 0.05 degrees.
