@@ -43,7 +43,7 @@ The SVG is at real size, with the groups `cells`, `hatching` and `needles`. Hatc
 | `tie` | The needle with the lowest number of those that got there at the same instant |
 | `head-on` | The needle that it met tip to tip |
 
-The exit code is 2 for a bad option, and 1 if the panel can't be saved.
+The exit code is 2 for a bad option, 1 if the panel can't be saved, and 102 if it needs more memory than there is.
 
 A million seeds take about a minute and 3 GB. Needles that are all parallel are slower, since nothing stops them: 10,000 take about 13 seconds.
 
