@@ -1,4 +1,5 @@
 // These tests run the real main on a simulated machine.
+import vectors { vec2 }
 import server/scenarios { CommandResult, read_file, run_command }
 
 fn with_tool(scene: fn()) { scenarios.run(main, autostart: false, scene) }
@@ -68,6 +69,41 @@ test "every option changes the panel" with scenarios {
     )
 
     expect printed("{base} {option}") != printed(base)
+  })
+}
+
+test "each option sets what it names, and nothing is lost on the way out" with scenarios {
+  recipe = Recipe {
+    frame: Dimensions { width: 80.0, height: 60.0 }.frame(),
+    seed_count: 9,
+    patches: [Patch { center: vec2(20.0, 30.0), radius: 25.0, directions: [10.0, 75.0] }],
+    spread: 12.0,
+    starts: Span { low: 1.0, high: 2.0 },
+    speeds: Span { low: 3.0, high: 4.0 },
+    offshoot_gap: 15.0,
+    offshoot_angle: 50.0,
+    generations: 3,
+  }
+
+  tips = recipe.grow(6)
+  style = drawing.Style { palette: :amber, hatch_spacing: 2.5, needle_width: 0.7 }
+  svg = drawing.svg(recipe.frame, tips, cells.enclosed_cells(recipe.frame, tips), style)
+  options = "--frame 80x60 --seeds 9 --patch 20,30,25:10,75 --spread 12 --start 1..2 --speed 3..4"
+    + " --offshoot-gap 15 --offshoot-angle 50 --generations 3 --variation 6"
+    + " --palette amber --hatch 2.5 --line 0.7"
+
+  with_tool(() => {
+    expect printed(options) == svg
+    expect printed("{options} --tips") == report.csv(tips)
+  })
+}
+
+test "the defaults are those in the README" with scenarios {
+  defaults = "--frame 300x200 --seeds 70 --spread 4 --start 0..10 --speed 5..15 --offshoot-gap 18"
+    + " --offshoot-angle 90 --generations 2 --hatch 1.25 --line 0.5 --palette frost --variation 1"
+
+  with_tool(() => {
+    expect printed("--patch 0,0,200:30") == printed("--patch 0,0,200:30 {defaults}")
   })
 }
 

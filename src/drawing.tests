@@ -1,0 +1,186 @@
+// Reads the SVG back, as a plotter would, and measures what's in it.
+import ./cells
+import ./growth
+import ./rays { Point, Ray, Velocity, units_per_mm }
+import ./recipes { Dimensions, Recipe, Span }
+
+// Half of the last decimal place, and a little for the floats themselves.
+const rounding = 0.000_050_001
+
+type Segment = (Position, Position)
+
+data Panel { frame: Frame, tips: List<Tip>, cells: List<Cell>, svg: Text }
+
+const fine = Style { palette: :frost, hatch_spacing: 0.4, needle_width: 0.3 }
+
+fn drawn(frame: Frame, tips: List<Tip>, style: Style) -> Panel {
+  cells = cells.enclosed_cells(frame, tips)
+  Panel { frame, tips, cells, svg: svg(frame, tips, cells, style) }
+}
+
+// It has three generations of offshoots, and cells of many sizes.
+fn feathers(variation: Int, style: Style = fine) -> Panel {
+  recipe = Recipe {
+    frame: Dimensions { width: 90.1234, height: 60.0 }.frame(),
+    seed_count: 6,
+    patches: [],
+    spread: 0.0,
+    starts: Span { low: 0.0, high: 3.0 },
+    speeds: Span { low: 5.0, high: 15.0 },
+    offshoot_gap: 12.0,
+    offshoot_angle: 70.0,
+    generations: 3,
+  }
+
+  drawn(recipe.frame, recipe.grow(variation), style)
+}
+
+fn between(text: Str, opening: Str, closing: Str) -> Text {
+  rest = text.cut_text(opening).1 else panic("{opening} is missing")
+  rest.cut_text(closing).0
+}
+
+// The elements of one kind in a group. Each has a line to itself.
+fn Panel.elements(self, group: Str, tag: Str) -> List<Text> {
+  content = between(@svg, "<g id=\"{group}\"", "</g>")
+  content.lines().filter(line => line.starts_with("<{tag} ")).map(line => "{line}")
+}
+
+fn number(text: Str) -> F64 { text.to_float() else panic("{text} isn't a number") }
+
+fn point(text: Str) -> Position {
+  (x, y) = text.cut(',')
+  vec2(number(x), number(y else ""))
+}
+
+fn corners_of(polygon: Str) -> List<Position> {
+  between(polygon, "points='", "'").words().map(point)
+}
+
+fn segments_of(path: Str) -> List<Segment> {
+  between(path, " d='", "'").split('M').list()[1..].map(segment => {
+    (from, to) = segment.cut('L')
+    (point(from), point(to else ""))
+  })
+}
+
+fn is_at(drawn: Position, exact: Position) -> Bool {
+  (drawn.x - exact.x).abs() <= rounding and (drawn.y - exact.y).abs() <= rounding
+}
+
+fn expect_segments(path: Str, exact: [Segment]) {
+  segments = segments_of(path)
+  expect segments.size == exact.size
+  for i, (from, to) in segments { expect is_at(from, exact[i].0) and is_at(to, exact[i].1) }
+}
+
+test millimeters {
+  0.0       => "0"
+  100.0     => "100"
+  0.5       => "0.5"
+  12.34567  => "12.3457"
+  0.0001    => "0.0001"
+  9.99996   => "10"
+  -3.25     => "-3.25"
+  9999.9999 => "9999.9999"
+}
+
+test "every needle is drawn from its origin to its tip, and each generation is thinner" {
+  panel = feathers(each(0..4))
+  grown = panel.tips.filter(tip => tip.origin() != tip.end())
+  paths = panel.elements("needles", "path")
+  expect paths.size == grown.size and grown.any(tip => tip.track.generation == 3)
+  for i, tip in grown {
+    expect_segments(paths[i], [(tip.origin(), tip.end())])
+    width = between(paths[i], "stroke-width='", "'")
+    expect width == ["0.3", "0.21", "0.18", "0.165"][tip.track.generation]
+  }
+}
+
+test "a seed that was grown over isn't drawn" {
+  frame = Frame { width: 8 * units_per_mm, height: 6 * units_per_mm }
+  origin = Point { x: 2 * units_per_mm, y: 3 * units_per_mm }
+  first = Ray { origin, start: 0, velocity: Velocity { x: 10_000, y: 0 } }
+  late = Ray { origin, start: 1, velocity: Velocity { x: 0, y: 10_000 } }
+  expect drawn(frame, growth.grow(frame, [first, late], _ => none), fine)
+      .elements("needles", "path")
+    == ["<path stroke-width='0.3' d='M2,3L8,3'/>", "<path stroke-width='0.3' d='M2,3L0,3'/>"]
+}
+
+test "every cell is drawn with all its corners and all its hatch lines, in every palette" {
+  panel = feathers(1, Style { ..fine, palette: each(Palette.all) })
+  polygons = panel.elements("cells", "polygon")
+  paths = panel.elements("hatching", "path")
+  expect polygons.size == panel.cells.size and paths.size == panel.cells.size
+  for i, cell in panel.cells {
+    corners = corners_of(polygons[i])
+    expect corners.size == cell.corners.size
+    for k, corner in corners { expect is_at(corner, cell.corners[k]) }
+    expect_segments(paths[i], hatching.hatch(cell, fine.hatch_spacing))
+  }
+}
+
+// How far a point is inside the line through a wall.
+fn height_above(wall: Segment, at: Position) -> F64 {
+  (wall.1 - wall.0).normalize_or_zero().cross(at - wall.0)
+}
+
+// What the rounding of a wall's ends can add up to, across a cell.
+const slack = 0.001
+
+// Whether lines run along a wall, and divide the cell into bands that are about `spacing` deep.
+fn divides_evenly(lines: [Segment], cell: Cell, wall: Segment, spacing: F64) -> Bool {
+  depth = cell.corners.map(corner => height_above(wall, corner)).max() else 0.0
+  bands = F64(lines.size + 1)
+  for k, (from, to) in lines {
+    height = depth * F64(k + 1) / bands
+    if [from, to].any(end => (height_above(wall, end) - height).abs() > slack) { return false }
+  }
+
+  (bands - max(depth / spacing, 2.0)).abs() <= 0.5 + slack
+}
+
+test "in the file, hatching divides each cell evenly along its longest wall, from side to side" {
+  spacing = each(0.4, 3.0)
+  panel = feathers(each(0..4), Style { ..fine, hatch_spacing: spacing })
+  paths = panel.elements("hatching", "path")
+  for i, polygon in panel.elements("cells", "polygon") {
+    cell = Cell { corners: corners_of(polygon) }
+    walls = cell.walls()
+    lines = segments_of(paths[i])
+
+    // A parallelogram has two.
+    longest =
+      walls.filter(a => walls.all(b => (b.1 - b.0).length() <= (a.1 - a.0).length() + slack))
+    expect longest.any(wall => divides_evenly(lines, cell, wall, spacing))
+    for (from, to) in lines {
+      expect from != to
+      for end in [from, to] {
+        clearance = walls.map(wall => height_above(wall, end)).min()
+        expect clearance is some(distance) and distance.abs() <= slack
+      }
+    }
+  }
+}
+
+test "each cell is filled from a gradient of its own, and hatched in a color that shows on it" {
+  panel = feathers(1)
+  gradients = panel.elements("cells", "linearGradient")
+  ids = gradients.map(gradient => between(gradient, "id=\"", "\""))
+  expect panel.elements("cells", "polygon").map(shape => between(shape, "url(#", ")")) == ids
+  expect Set.of(ids).size == panel.cells.size
+  for i, path in panel.elements("hatching", "path") {
+    expect not gradients[i].contains(between(path, "stroke='", "'"))
+  }
+}
+
+test "the hatching, the needles and the border have their widths and colors" {
+  style = Style { palette: :ink, hatch_spacing: each(0.6, 2.0), needle_width: 0.9 }
+  panel = feathers(1, style)
+  hatch_width = if style.hatch_spacing == 0.6 { "0.2" } else { "0.3" }
+  expect panel.svg.contains("<g id=\"hatching\" fill=\"none\" stroke-width=\"{hatch_width}\">")
+  expect panel.elements("hatching", "path").all(path => path.contains("stroke='#000000'"))
+  expect panel.svg.contains(`<g id="needles" fill="none" stroke="#000000">`)
+  expect between(panel.svg, `<rect id="frame" `, "/>")
+    == `width="90.1234" height="60" fill="none" stroke="#000000" stroke-width="2.7"`
+}
