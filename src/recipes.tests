@@ -27,6 +27,74 @@ test "seeds start and grow within their ranges, and use the whole of them" {
   expect seeds.any(seed => speed_of(seed) < 5.2) and seeds.any(seed => speed_of(seed) > 7.8)
 }
 
+// Expects all the values in a range, and each eighth of it to have its share, give or take a fifth.
+fn expect_even(values: [F64], low: F64, high: F64) {
+  expect values.size >= 3000
+  var counts = [0; 8]
+  for value in values {
+    fraction = (value - low) / (high - low)
+    expect -0.001 <= fraction <= 1.001
+    counts[(fraction * 8.0).floor().to_int_clamped(0, 7)] += 1
+  }
+
+  for count in counts { expect (count * 8 - values.size).abs() * 5 < values.size }
+}
+
+const crowded = Recipe { ..plain, seed_count: 4000 }
+
+test "seeds are scattered evenly over the whole frame" {
+  spots = crowded.scatter(each(1, 2)).map(seed => seed.origin.position())
+  expect_even(spots.map(spot => spot.x), 0.0, 100.0)
+  expect_even(spots.map(spot => spot.y), 0.0, 60.0)
+
+  // This would show a y that follows from x.
+  expect_even(spots.map(spot => (spot.y / 60.0 - spot.x / 100.0 + 1.0) % 1.0), 0.0, 1.0)
+}
+
+test "starts and speeds are spread evenly over their ranges" {
+  seeds = crowded.scatter(1)
+  expect_even(seeds.map(seed => F64(seed.start)), 2000.0, 3000.0)
+  expect_even(seeds.map(speed_of), 5.0, 8.0)
+}
+
+test "a seed that's in no patch takes any direction" {
+  expect_even(
+    crowded.scatter(1).map(seed => (degrees_of(seed.velocity) + 180.0) % 180.0),
+    0.0,
+    180.0,
+  )
+}
+
+fn everywhere(directions: List<F64>) -> Patch {
+  Patch { center: vec2(50.0, 30.0), radius: 100.0, directions }
+}
+
+test "the spread turns a seed either way, by up to the whole of it" {
+  seeds = Recipe { ..crowded, patches: [everywhere([40.0])], spread: 12.0 }.scatter(1)
+  expect_even(seeds.map(seed => degrees_of(seed.velocity)), 28.0, 52.0)
+}
+
+test "a patch's directions are taken equally often" {
+  directions = List.filled_by(8, i => 10.0 + 20.0 * F64(i))
+  seeds = Recipe { ..crowded, patches: [everywhere(directions)] }.scatter(1)
+  expect_even(seeds.map(seed => degrees_of(seed.velocity)), 0.0, 160.0)
+}
+
+test "changing a patch doesn't move a seed, or change its start or its speed" {
+  unpatched = plain.scatter(1)
+  for needle, seed in Recipe { ..plain, patches: [everywhere([5.0, 50.0])] }.scatter(1) {
+    expect (seed.origin, seed.start) == (unpatched[needle].origin, unpatched[needle].start)
+    expect (speed_of(seed) - speed_of(unpatched[needle])).abs() < 0.001
+  }
+}
+
+test "even at the lowest speed, a direction is rounded by less than 0.05 degrees" {
+  for tenths in 0..1800 {
+    degrees = F64(tenths) / 10.0
+    expect angle_between(degrees_of(velocity_of(degrees, 0.1)), degrees) < 0.05
+  }
+}
+
 test "angles are counterclockwise on the page" {
   expect velocity_of(90.0, 1.0) == Velocity { x: 0, y: -10_000 }
 }
@@ -66,6 +134,42 @@ test "offshoots leave at the given angle, on both sides, for the given generatio
 
   expect sides.size == 2
   expect tips.map(tip => tip.track.generation).max() == 2
+}
+
+// One long needle, with thousands of offshoots and nothing in its way.
+const comb = Recipe {
+  ..plain,
+  frame: Frame { width: 10_000 * units_per_mm, height: 60 * units_per_mm },
+  seed_count: 1,
+  patches: [Patch { center: vec2(0.0, 0.0), radius: 20_000.0, directions: [0.0] }],
+  offshoot_gap: 2.0,
+  generations: 1,
+}
+
+test "gaps between offshoots are from 0.25 to 1.75 times the average" {
+  tips = comb.grow(1)
+  var last_roots = tips.map(tip => tip.origin()), gaps = List<F64>()
+  for tip in tips {
+    parent = tip.track.parent else continue
+    gaps.push((tip.origin() - last_roots[parent]).length())
+    last_roots[parent] = tip.origin()
+  }
+
+  // A gap is rounded up to a millisecond of growth, which is at most 0.008 mm here.
+  expect_even(gaps, 0.5, 3.508)
+}
+
+test "each offshoot draws its own speed from the range, and either side is as likely" {
+  tips = comb.grow(1)
+  var speeds = List<F64>(), clockwise = 0
+  for tip in tips {
+    parent = tips[tip.track.parent else continue].track.ray
+    speeds.push(speed_of(tip.track.ray))
+    if parent.velocity.cross(tip.track.ray.velocity) > 0 { clockwise += 1 }
+  }
+
+  expect_even(speeds, 5.0, 8.0)
+  expect 0.45 < F64(clockwise) / F64(speeds.size) < 0.55
 }
 
 test "a variation can be repeated, and another one differs" {
