@@ -1,5 +1,7 @@
 // The panel's border.
-import ./rays { Coordinate, Meeting, Point, Position, Ray, Velocity }
+part proofs/frames
+
+import ./rays { Coordinate, Meeting, Point, Position, Ray, Time, Velocity, scaled_x, scaled_y }
 
 // There has to be room for a point between the two sides.
 pub type Extent = Coordinate where it >= 2
@@ -33,9 +35,41 @@ pub fn Frame.length(self, side: Side) -> Extent {
   if side is :top | :bottom { @width } else { @height }
 }
 
-// Returns where a ray leaves the frame. A corner counts as the side that's first in Side.
-pub fn Frame.exit(self, ray: Ray) -> (Side, Meeting) {
-  require @surrounds(ray.origin)
+// How far a ray is inside a side's line at a time, multiplied by that time's denominator.
+pub spec fn Frame.clearance(self, side: Side, ray: Ray, time: Time) -> Int {
+  match side {
+    :top => scaled_y(ray, time)
+    :right => @width * time.denominator - scaled_x(ray, time)
+    :bottom => @height * time.denominator - scaled_y(ray, time)
+    :left => scaled_x(ray, time)
+  }
+}
+
+// Whether a ray is inside the frame or on its border, at a time.
+pub spec fn Frame.holds(self, ray: Ray, time: Time) -> Bool {
+  opaque
+
+  @clearance(:top, ray, time) >= 0
+    and @clearance(:right, ray, time) >= 0
+    and @clearance(:bottom, ray, time) >= 0
+    and @clearance(:left, ray, time) >= 0
+}
+
+// Whether a ray from inside meets a side between its corners, and so leaves the frame there.
+pub spec fn Frame.is_exit(self, ray: Ray, side: Side, meeting: Meeting) -> Bool {
+  opaque
+
+  @surrounds(ray.origin)
+    and rays.same_place(ray, meeting.time, @ray(side), meeting.other_time)
+    and @holds(ray, meeting.time)
+}
+
+// Returns the side that a ray crosses first. A corner counts as the side that's first in Side.
+fn Frame.first_crossing(self, ray: Ray) -> (Side, Meeting)? {
+  claim if result is some((side, meeting)) { ray.crossing(@ray(side)) == meeting }
+  claim if result is some((_, first)) {
+    every side: Side { not @crosses_before(side, ray, first.time) }
+  }
 
   var first: (Side, Meeting)? = none
   for side in Side.all {
@@ -44,5 +78,16 @@ pub fn Frame.exit(self, ray: Ray) -> (Side, Meeting) {
     first = (side, meeting)
   }
 
-  first else panic("a ray from inside the frame never left it")
+  first
+}
+
+// Returns where a ray leaves the frame.
+pub fn Frame.exit(self, ray: Ray) -> (Side, Meeting) {
+  require @surrounds(ray.origin)
+
+  claim @is_exit(ray, result.0, result.1)
+
+  (side, meeting) = @first_crossing(ray) else panic("a ray from inside the frame never left it")
+  proof @first_crossing_is_held(ray, meeting.time)
+  (side, meeting)
 }

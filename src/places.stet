@@ -2,13 +2,15 @@
 part of rays
 
 // A tip's age and coordinates at a time, multiplied by that time's denominator.
-spec fn scaled_age(ray: Ray, time: Time) -> Int { time.numerator - ray.start * time.denominator }
+pub spec fn scaled_age(ray: Ray, time: Time) -> Int {
+  time.numerator - ray.start * time.denominator
+}
 
-spec fn scaled_x(ray: Ray, time: Time) -> Int {
+pub spec fn scaled_x(ray: Ray, time: Time) -> Int {
   ray.origin.x * time.denominator + ray.velocity.x * scaled_age(ray, time)
 }
 
-spec fn scaled_y(ray: Ray, time: Time) -> Int {
+pub spec fn scaled_y(ray: Ray, time: Time) -> Int {
   ray.origin.y * time.denominator + ray.velocity.y * scaled_age(ray, time)
 }
 

@@ -3,7 +3,7 @@
 //
 // Lengths are in ångströms and times are in milliseconds, called ticks. The ranges below are chosen
 // so that comparing two times fits in an i128.
-part places
+part places, ranks
 
 import vectors { Vec2, vec2 }
 
@@ -42,10 +42,14 @@ pub data Time { numerator: Numerator, denominator: Denominator }
 pub fn Time.at(tick: Tick) -> Time { Time { numerator: tick, denominator: 1 } }
 
 pub fn Time.is_before(self, other: Time) -> Bool {
+  claim result == (@rank() < other.rank()) by { ranks_keep_order(self, other) }
+
   @numerator * other.denominator < other.numerator * @denominator
 }
 
 pub fn Time.is_same(self, other: Time) -> Bool {
+  claim result == (@rank() == other.rank()) by { ranks_keep_order(self, other) }
+
   @numerator * other.denominator == other.numerator * @denominator
 }
 
