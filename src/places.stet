@@ -24,6 +24,16 @@ pub spec fn same_place(a: Ray, a_time: Time, b: Ray, b_time: Time) -> Bool {
     and scaled_y(a, a_time) * b_time.denominator == scaled_y(b, b_time) * a_time.denominator
 }
 
+// Where a ray is at a time, rounded down. It's only meaningful within the range of a Point.
+pub spec fn rounded_point(ray: Ray, time: Time) -> Point {
+  opaque
+
+  Point {
+    x: max(0, min(scaled_x(ray, time) / time.denominator, 100_000_000_000)),
+    y: max(0, min(scaled_y(ray, time) / time.denominator, 100_000_000_000)),
+  }
+}
+
 // No crossing is missed, or given the wrong times.
 pub proof fn crossing_is_found(a: Ray, a_time: Time, b: Ray, b_time: Time) {
   require a.velocity.cross(b.velocity) != 0, same_place(a, a_time, b, b_time)
