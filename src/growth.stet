@@ -1,4 +1,5 @@
 // Grows needles from their seeds, settling collisions in time order.
+import ./agendas { Agenda }
 import ./collisions { Track, collision }
 import ./films { Film, Stop, Tip }
 import ./frames { Frame }
@@ -9,55 +10,12 @@ import ./rays { Ray, Reach, Tick, Time, Velocity }
 // start. It mustn't be parallel to its parent.
 pub data Bud { delay: Int, velocity: Velocity } where delay >= 1
 
-// What will happen to a tip, unless something earlier rules it out.
-type Action = scout(Time) | stop(Stop) | sprout(Ray)
-
-data Event { tip: Size, action: Action }
-
-fn Event.time(self) -> Time {
-  match @action {
-    :scout(time) => time
-    :stop(stop) => stop.time
-    :sprout(ray) => Time.at(ray.start)
-  }
-}
-
-// Of several causes at one instant, a tip records the frame, or else whichever needle was there
-// first, or else the one with the lowest number.
-fn is_better_cause(a: Stop, b: Stop) -> Bool {
-  :needle(b_blocker, _) = b.cause else return false
-  :needle(a_blocker, _) = a.cause else return true
-  if a.blocker_time.is_same(b.blocker_time) { return a_blocker < b_blocker }
-  a.blocker_time.is_before(b.blocker_time)
-}
-
-// At one instant, scouting comes first, so that every stop at that instant is known. Sprouting
-// comes last, so that a tip doesn't sprout where it ends.
-table phase(action: Action) -> Int {
-  :scout(_)  => 0
-  :stop(_)   => 1
-  :sprout(_) => 2
-}
-
-fn comes_first(a: Event, b: Event) -> Bool {
-  if not a.time().is_same(b.time()) { return a.time().is_before(b.time()) }
-  if a.action is :stop(a_stop) and b.action is :stop(b_stop) {
-    return is_better_cause(a_stop, b_stop)
-  }
-
-  (phase(a.action), a.tip) < (phase(b.action), b.tip)
-}
-
 type Growth {
   frame: Frame,
   grid: Grid,
   film: Film = Film.new(),
-  events: Heap<Event> = Heap(),
+  agenda: Agenda = Agenda.new(),
   horizons: List<Reach> = [],  // How far ahead each tip's path is in the grid.
-}
-
-fn Growth.schedule(edit self, tip: Size, action: Action) {
-  @events.push(Event { tip, action }, comes_first)
 }
 
 fn Growth.horizon_time(self, tip: Size) -> Time { @film.tracks[tip].ray.time_at(@horizons[tip]) }
@@ -75,7 +33,7 @@ fn Growth.foresee_collision(edit self, tip: Size, blocker: Size) {
     blocker_time: found.blocker_time,
   }
 
-  if @film.allows(tip, stop) { @schedule(tip, :stop(stop)) }
+  if @film.allows(tip, stop) { @agenda.schedule(tip, :stop(stop)) }
 }
 
 // Looks for collisions along the next stretch of a tip's path, before the tip grows along it.
@@ -84,7 +42,7 @@ fn Growth.scout(edit self, tip: Size) {
 
   from = @horizons[tip]
   @horizons[tip] += @grid.side
-  @schedule(tip, :scout(@horizon_time(tip)))
+  @agenda.schedule(tip, :scout(@horizon_time(tip)))
   for other in @grid.enter(tip, @film.tracks[tip].ray, from, @horizons[tip]) {
     @foresee_collision(tip, other)
     @foresee_collision(other, tip)
@@ -105,7 +63,7 @@ fn Growth.foresee_offshoot(edit self, tip: Size, after: Tick, next_bud: fn(Track
   start = after + bud.delay
   origin = track.ray.point_at(start) else return
   if not @frame.surrounds(origin) { return }
-  @schedule(tip, :sprout(Ray { origin, start, velocity: bud.velocity }))
+  @agenda.schedule(tip, :sprout(Ray { origin, start, velocity: bud.velocity }))
 }
 
 fn Growth.add_tip(edit self, track: Track, next_bud: fn(Track) -> Bud?) {
@@ -113,8 +71,8 @@ fn Growth.add_tip(edit self, track: Track, next_bud: fn(Track) -> Bud?) {
   @horizons.push(0)
   (side, exit) = @frame.exit(track.ray)
   stop = Stop { cause: :frame(side), time: exit.time, blocker_time: exit.other_time }
-  @schedule(tip, :stop(stop))
-  @schedule(tip, :scout(Time.at(track.ray.start)))
+  @agenda.schedule(tip, :stop(stop))
+  @agenda.schedule(tip, :scout(Time.at(track.ray.start)))
   @foresee_offshoot(tip, track.ray.start, next_bud)
 }
 
@@ -138,7 +96,7 @@ pub fn grow(frame: Frame, seeds: [Ray], next_bud: fn(Track) -> Bud?) -> List<Tip
     }
   }
 
-  while growth.events.pop(comes_first) is some(event) {
+  while growth.agenda.next() is some(event) {
     match event.action {
       :scout(_) => growth.scout(event.tip)
       :stop(stop) => growth.film.settle(event.tip, stop)

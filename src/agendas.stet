@@ -1,0 +1,106 @@
+// The events that are still to come, in the order in which they're settled.
+import ./films { Stop }
+import ./rays { Ray, Time }
+
+// What will happen to a tip, unless something earlier rules it out.
+pub type Action = scout(Time) | stop(Stop) | sprout(Ray)
+
+pub data Event { tip: Size, action: Action }
+
+pub fn Event.time(self) -> Time {
+  match @action {
+    :scout(time) => time
+    :stop(stop) => stop.time
+    :sprout(ray) => Time.at(ray.start)
+  }
+}
+
+// Of several causes at one instant, a tip records the frame, or else whichever needle was there
+// first, or else the one with the lowest number.
+fn is_better_cause(a: Stop, b: Stop) -> Bool {
+  :needle(b_blocker, _) = b.cause else return false
+  :needle(a_blocker, _) = a.cause else return true
+  if a.blocker_time.is_same(b.blocker_time) { return a_blocker < b_blocker }
+  a.blocker_time.is_before(b.blocker_time)
+}
+
+// At one instant, scouting comes first, so that every stop at that instant is known. Sprouting
+// comes last, so that a tip doesn't sprout where it ends.
+table phase(action: Action) -> Int {
+  :scout(_)  => 0
+  :stop(_)   => 1
+  :sprout(_) => 2
+}
+
+fn comes_first(a: Event, b: Event) -> Bool {
+  claim result == (sort_key(a) < sort_key(b))
+
+  if not a.time().is_same(b.time()) { return a.time().is_before(b.time()) }
+  if a.action is :stop(a_stop) and b.action is :stop(b_stop) {
+    return is_better_cause(a_stop, b_stop)
+  }
+
+  (phase(a.action), a.tip) < (phase(b.action), b.tip)
+}
+
+// Whether one event is at an earlier time than another, or in an earlier phase of the same instant.
+pub spec fn is_sooner(a: Event, b: Event) -> Bool {
+  a.time().rank() < b.time().rank()
+    or (a.time().rank() == b.time().rank() and phase(a.action) < phase(b.action))
+}
+
+// The order of `comes_first`, in whole numbers.
+spec fn sort_key(event: Event) -> (Int, Int, Int, Int) {
+  (time, step) = (event.time().rank(), phase(event.action))
+  :stop(stop) = event.action else return (time, step, event.tip, 0)
+  :needle(blocker, _) = stop.cause else return (time, step, -1, 0)
+  (time, step, stop.blocker_time.rank(), blocker)
+}
+
+pub type Agenda { events: Heap<Event> = Heap() }
+  claim is_heap(@events.items(), comes_first)
+
+pub spec fn Agenda.has(self, event: Event) -> Bool {
+  opaque
+
+  @events.items().has(event)
+}
+
+pub fn Agenda.new() -> Agenda {
+  claim every event: Event { not result.has(event) }
+
+  Agenda {}
+}
+
+pub fn Agenda.schedule(edit self, tip: Size, action: Action) {
+  claim every event: Event {
+    @has(event) == ((old self).has(event) or event == Event { tip, action })
+  }
+
+  proof order_is_valid(@events.items() + [Event { tip, action }])
+  @events.push(Event { tip, action }, comes_first)
+}
+
+// Removes and returns the first event.
+pub fn Agenda.next(edit self) -> Event? {
+  claim if result is some(first) {
+    (old self).has(first)
+  } else {
+    every event: Event { not (old self).has(event) }
+  }
+
+  claim every event: Event {
+    if event != result { @has(event) == (old self).has(event) }
+  }
+
+  claim if result is some(first) {
+    every event: Event {
+      if (old self).has(event) { not is_sooner(event, first) }
+    }
+  }
+
+  proof order_is_valid(@events.items())
+  @events.pop(comes_first)
+}
+
+proof fn order_is_valid(events: [Event]) { claim is_strict_weak_order(events, comes_first) }
