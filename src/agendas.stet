@@ -57,22 +57,31 @@ spec fn sort_key(event: Event) -> (Int, Int, Int, Int) {
   (time, step, stop.blocker_time.rank(), blocker)
 }
 
-pub type Agenda { events: Heap<Event> = Heap() }
+pub type Agenda {
+  events: Heap<Event> = Heap(),
+  pub readonly now: ProofOnly<Time> = proof_only(Time.at(0)),  // When the last event came out.
+}
   claim is_heap(@events.items(), comes_first)
+  claim every event in @events.items() { @now.rank() <= event.time().rank() }
 
 pub spec fn Agenda.has(self, event: Event) -> Bool {
   opaque
+
+  claim if result { @now.rank() <= event.time().rank() }
 
   @events.items().has(event)
 }
 
 pub fn Agenda.new() -> Agenda {
-  claim every event: Event { not result.has(event) }
+  claim result.now == Time.at(0) and every event: Event { not result.has(event) }
 
   Agenda {}
 }
 
 pub fn Agenda.schedule(edit self, tip: Size, action: Action) {
+  proved require @now.rank() <= Event { tip, action }.time().rank()
+
+  claim @now == old @now
   claim every event: Event {
     @has(event) == ((old self).has(event) or event == Event { tip, action })
   }
@@ -83,6 +92,9 @@ pub fn Agenda.schedule(edit self, tip: Size, action: Action) {
 
 // Removes and returns the first event.
 pub fn Agenda.next(edit self) -> Event? {
+  // Events come out in time order.
+  claim (old @now).rank() <= @now.rank()
+  claim @now == if result is some(first) { first.time() } else { old @now }
   claim if result is some(first) {
     (old self).has(first)
   } else {
@@ -100,7 +112,9 @@ pub fn Agenda.next(edit self) -> Event? {
   }
 
   proof order_is_valid(@events.items())
-  @events.pop(comes_first)
+  first = try @events.pop(comes_first)
+  @now = proof_only(first.time())
+  first
 }
 
 proof fn order_is_valid(events: [Event]) { claim is_strict_weak_order(events, comes_first) }

@@ -70,6 +70,27 @@ pub fn collision(track: Track, blocker: Track) -> Collision? {
   at_own_seed(track, blocker) else head_on(track, blocker) else at_blockers_seed(track, blocker)
 }
 
+// What `collision` returns, for proofs that needn't know how it's worked out.
+pub spec fn threat(track: Track, blocker: Track) -> Collision? {
+  opaque
+
+  claim if result is some(found) {
+    track.needle != blocker.needle
+      and Time.at(track.ray.start).rank() <= found.time.rank()
+      and Time.at(blocker.ray.start).rank() <= found.blocker_time.rank() <= found.time.rank()
+  }
+
+  collision(track, blocker)
+}
+
+pub proof fn threat_is_at_one_place(track: Track, blocker: Track) {
+  claim if threat(track, blocker) is some(found) {
+    rays.same_place(track.ray, found.time, blocker.ray, found.blocker_time)
+  }
+
+  unfold threat(track, blocker)
+}
+
 // Whether this is an offshoot at the moment that it leaves its parent.
 spec fn is_at_root(track: Track, time: Time) -> Bool {
   track.parent is not none and time.is_same(Time.at(track.ray.start))

@@ -1,5 +1,5 @@
 // The record of a film as it grows: the tips so far, and why each has stopped.
-import ./collisions { Contact, Track }
+import ./collisions { Collision, Contact, Track }
 import ./frames { Side }
 import ./rays { Position, Time }
 
@@ -8,6 +8,14 @@ pub type Cause = frame(Side) | needle(blocker: Size, contact: Contact)
 
 // `blocker_time` says where the tip is on the ray of the needle or the side that stopped it.
 pub data Stop { cause: Cause, time: Time, blocker_time: Time }
+
+pub fn Stop.against(blocker: Size, found: Collision) -> Stop {
+  Stop {
+    cause: :needle(blocker, found.contact),
+    time: found.time,
+    blocker_time: found.blocker_time,
+  }
+}
 
 // A tip that has finished growing.
 pub data Tip { track: Track, stop: Stop }
@@ -40,7 +48,8 @@ pub fn Film.new() -> Film { Film {} }
 
 // Adds a growing tip, and returns its position.
 pub fn Film.add(edit self, track: Track) -> Size {
-  claim @stops == old @stops + [none]
+  claim @stops == old @stops + [none] and @tracks == old @tracks + [track]
+  claim result == old @tracks.size and @now == old @now
 
   @tracks.push(track)
   @stops.push(none)
@@ -66,6 +75,10 @@ pub fn Film.allows(self, tip: Size, stop: Stop) -> Bool {
 pub fn Film.settle(edit self, tip: Size, stop: Stop) {
   require not stop.time.is_before(@now), "collisions are settled in time order"
   require stop.cause is :frame(_) or not stop.time.is_before(stop.blocker_time)
+  proved require @now.rank() <= stop.time.rank()
+
+  claim @tracks == old @tracks and @now == stop.time
+  claim @stops[tip] == (old @stops)[tip] or @stops[tip] == stop
 
   // A cause that's been recorded is never replaced, and no other tip is touched.
   claim every other in 0..@stops.size {

@@ -59,6 +59,8 @@ pub spec fn Frame.holds(self, ray: Ray, time: Time) -> Bool {
 pub spec fn Frame.is_exit(self, ray: Ray, side: Side, meeting: Meeting) -> Bool {
   opaque
 
+  claim if result { Time.at(ray.start).rank() <= meeting.time.rank() }
+
   @surrounds(ray.origin)
     and rays.same_place(ray, meeting.time, @ray(side), meeting.other_time)
     and @holds(ray, meeting.time)

@@ -1,10 +1,12 @@
 // Grows needles from their seeds, settling collisions in time order.
-import ./agendas { Agenda }
-import ./collisions { Track, collision }
+part proofs/growth
+
+import ./agendas { Agenda, Event }
+import ./collisions { Collision, Track, collision, threat }
 import ./films { Film, Stop, Tip }
 import ./frames { Frame }
 import ./grids { Grid }
-import ./rays { Ray, Reach, Tick, Time, Velocity }
+import ./rays { Meeting, Ray, Reach, Tick, Time, Velocity }
 
 // A tip's next offshoot, which sprouts as the tip goes by, `delay` ticks after its last one or its
 // start. It mustn't be parallel to its parent.
@@ -15,47 +17,100 @@ type Growth {
   grid: Grid,
   film: Film = Film.new(),
   agenda: Agenda = Agenda.new(),
-  horizons: List<Reach> = [],  // How far ahead each tip's path is in the grid.
+  horizons: List<Reach> = [],                     // How far ahead each tip's path is in the grid.
+  exits: ProofOnly<List<Stop>> = proof_only([]),  // Where the frame would stop each tip.
 }
 
 fn Growth.horizon_time(self, tip: Size) -> Time { @film.tracks[tip].ray.time_at(@horizons[tip]) }
 
 // A meeting that's beyond either tip's horizon is found again when that tip scouts further.
 fn Growth.foresee_collision(edit self, tip: Size, blocker: Size) {
+  proved require @is_sized(), @has_settled_the_past()
+
+  claim @only_adds_stops_to(old self)
+  claim tip < @horizons.size and if blocker < @horizons.size { @heeds(tip, blocker, none) }
+
   if not @film.is_growing(tip) { return }
+  proof unfold threat(@film.tracks[tip], @film.tracks[blocker])
   found = collision(@film.tracks[tip], @film.tracks[blocker]) else return
   if @horizon_time(tip).is_before(found.time) { return }
   if @horizon_time(blocker).is_before(found.blocker_time) { return }
 
-  stop = Stop {
-    cause: :needle(blocker, found.contact),
-    time: found.time,
-    blocker_time: found.blocker_time,
-  }
-
+  stop = Stop.against(blocker, found)
   if @film.allows(tip, stop) { @agenda.schedule(tip, :stop(stop)) }
 }
 
-// Looks for collisions along the next stretch of a tip's path, before the tip grows along it.
-fn Growth.scout(edit self, tip: Size) {
-  if not @film.is_growing(tip) { return }
+fn Growth.meet_neighbors(edit self, tip: Size, neighbors: [Size]) {
+  proved require @is_sized(), @has_settled_the_past(), tip < @horizons.size
 
-  from = @horizons[tip]
-  @horizons[tip] += @grid.side
-  @agenda.schedule(tip, :scout(@horizon_time(tip)))
-  for other in @grid.enter(tip, @film.tracks[tip].ray, from, @horizons[tip]) {
+  claim @only_adds_stops_to(old self)
+  claim every other in neighbors {
+    other < @horizons.size and @heeds(tip, other, none) and @heeds(other, tip, none)
+  }
+
+  for done, other in neighbors {
+    invariant @only_adds_stops_to(old self)
+    invariant every met in neighbors[..done] {
+      met < @horizons.size and @heeds(tip, met, none) and @heeds(met, tip, none)
+    }
+
     @foresee_collision(tip, other)
     @foresee_collision(other, tip)
   }
 }
 
+// Looks for collisions along the next stretch of a tip's path, before the tip grows along it.
+fn Growth.scout(edit self, tip: Size) {
+  proved require @is_sound(Event { tip, action: :scout(@agenda.now) })
+
+  claim @is_sound(none)
+  claim @film == old @film
+
+  if not @film.is_growing(tip) { return }
+
+  spec before = self
+  proof @past_is_settled(Event { tip, action: :scout(@agenda.now) })
+  from = @horizons[tip]
+  @horizons[tip] += @grid.side
+  proof rays.reaches_in_order(@film.tracks[tip].ray, from, @horizons[tip])
+  @agenda.schedule(tip, :scout(@horizon_time(tip)))
+  neighbors = @grid.enter(tip, @film.tracks[tip].ray, from, @horizons[tip])
+  @meet_neighbors(tip, neighbors)
+  prove @events_are_possible(none)
+  prove @tips_are_on_course(none)
+  prove @paths_are_listed()
+  prove every other in 0..@horizons.size {
+    neighbors.has(other) or other == tip or not @has_new_meeting(before, tip, other)
+  } by {
+    @new_meeting_is_listed(before, tip, other)
+  }
+
+  prove every other in 0..@horizons.size { @heeds(tip, other, none) }
+  prove every other in 0..@horizons.size { @heeds(other, tip, none) }
+  prove @pairs_are_heeded(none)
+}
+
 // Offshoots can far outnumber the seeds that the first grid was sized for.
 fn Growth.refine_grid(edit self) {
+  proved require @is_sized()
+
+  claim identical(self, Growth { ..old self, grid: @grid })
+  claim @is_sized() and @paths_are_listed()
+
   @grid = Grid(@frame, @film.tracks.size)
-  for tip, track in @film.tracks { @grid.enter_path(tip, track.ray, @horizons[tip]) }
+  for tip, track in @film.tracks {
+    invariant @is_sized() and every done in 0..tip { @path_is_listed(done) }
+
+    @grid.enter_path(tip, track.ray, @horizons[tip])
+  }
 }
 
 fn Growth.foresee_offshoot(edit self, tip: Size, after: Tick, next_bud: fn(Track) -> Bud?) {
+  proved require @is_sound(none), @agenda.now.rank() <= Time.at(after).rank()
+
+  claim @is_sound(none)
+  claim @film == old @film and @agenda.now == old @agenda.now
+
   track = @film.tracks[tip]
   bud = next_bud(track) else return
   if bud.velocity.cross(track.ray.velocity) == 0 { panic("a bud is parallel to its parent") }
@@ -63,20 +118,40 @@ fn Growth.foresee_offshoot(edit self, tip: Size, after: Tick, next_bud: fn(Track
   start = after + bud.delay
   origin = track.ray.point_at(start) else return
   if not @frame.surrounds(origin) { return }
-  @agenda.schedule(tip, :sprout(Ray { origin, start, velocity: bud.velocity }))
+  ray = Ray { origin, start, velocity: bud.velocity }
+  proof rays.ranks_keep_order(Time.at(after), Time.at(ray.start))
+  @agenda.schedule(tip, :sprout(ray))
 }
 
 fn Growth.add_tip(edit self, track: Track, next_bud: fn(Track) -> Bud?) {
+  proved require @is_sound(none), @agenda.now.rank() <= Time.at(track.ray.start).rank()
+
+  claim @is_sound(none)
+  claim @film.tracks == old @film.tracks + [track] and @agenda.now == old @agenda.now
+
   tip = @film.add(track)
   @horizons.push(0)
   (side, exit) = @frame.exit(track.ray)
   stop = Stop { cause: :frame(side), time: exit.time, blocker_time: exit.other_time }
+  @exits = proof_only(@exits + [stop])
   @agenda.schedule(tip, :stop(stop))
-  @agenda.schedule(tip, :scout(Time.at(track.ray.start)))
+  proof rays.reaches_in_order(track.ray, 0, 0)
+  @agenda.schedule(tip, :scout(@horizon_time(tip)))
+  prove @events_are_possible(none)
+  prove @tips_are_on_course(none)
+  prove @paths_are_listed()
+  prove @pairs_are_heeded(none)
   @foresee_offshoot(tip, track.ray.start, next_bud)
 }
 
 fn Growth.sprout(edit self, parent: Size, ray: Ray, next_bud: fn(Track) -> Bud?) {
+  proved require @is_sound(Event { tip: parent, action: :sprout(ray) }),
+    @agenda.now == Time.at(ray.start)
+
+  claim @is_sound(none)
+  claim (old @film.tracks).is_prefix_of(@film.tracks)
+
+  prove @is_sound(none)
   if not @film.is_growing(parent) { return }
 
   needle = @film.tracks[@film.tracks.size - 1].needle + 1
@@ -86,22 +161,55 @@ fn Growth.sprout(edit self, parent: Size, ray: Ray, next_bud: fn(Track) -> Bud?)
   if @film.tracks.size > 2 * @grid.capacity { @refine_grid() }
 }
 
+fn Growth.settle(edit self, tip: Size, stop: Stop) {
+  spec event = Event { tip, action: :stop(stop) }
+  proved require @is_sound(event), @is_first(event)
+
+  claim @is_sound(none)
+  claim @film.tracks == old @film.tracks
+
+  @film.settle(tip, stop)
+  prove @events_are_possible(none)
+  prove @tips_are_on_course(none)
+  prove @paths_are_listed()
+  prove @pairs_are_heeded(none)
+}
+
+// Settles the next event, or returns false if there are no more.
+fn Growth.step(edit self, next_bud: fn(Track) -> Bud?) -> Bool {
+  proved require @is_sound(none)
+
+  claim @is_sound(none)
+  claim (old @film.tracks).is_prefix_of(@film.tracks)
+  claim result or every event: Event { not @agenda.has(event) }
+
+  event = @agenda.next() else return false
+  prove @is_sound(event) and @is_first(event)
+  match event.action {
+    :scout(_) => @scout(event.tip)
+    :stop(stop) => @settle(event.tip, stop)
+    :sprout(ray) => @sprout(event.tip, ray, next_bud)
+  }
+
+  true
+}
+
 // Returns every tip, in order of needle number. Seed n becomes needle n, and its first tip follows
 // the seed's ray while its second goes the opposite way. Offshoots are numbered as they sprout.
 pub fn grow(frame: Frame, seeds: [Ray], next_bud: fn(Track) -> Bud?) -> List<Tip> {
   var growth = Growth { frame, grid: Grid(frame, 2 * seeds.size) }
   for needle, seed in seeds {
-    for velocity in [seed.velocity, seed.velocity.reversed()] {
-      growth.add_tip(Track { needle, ray: Ray { ..seed, velocity } }, next_bud)
-    }
+    invariant growth.is_sound(none) and growth.agenda.now == Time.at(0) and growth.frame == frame
+
+    growth.add_tip(Track { needle, ray: seed }, next_bud)
+    growth.add_tip(
+      Track { needle, ray: Ray { ..seed, velocity: seed.velocity.reversed() } },
+      next_bud,
+    )
   }
 
-  while growth.agenda.next() is some(event) {
-    match event.action {
-      :scout(_) => growth.scout(event.tip)
-      :stop(stop) => growth.film.settle(event.tip, stop)
-      :sprout(ray) => growth.sprout(event.tip, ray, next_bud)
-    }
+  while growth.step(next_bud) {
+    invariant growth.is_sound(none) and growth.frame == frame
   }
 
   growth.film.finished_tips()

@@ -14,7 +14,13 @@ pub spec fn scaled_y(ray: Ray, time: Time) -> Int {
   ray.origin.y * time.denominator + ray.velocity.y * scaled_age(ray, time)
 }
 
-pub spec fn has_started(ray: Ray, time: Time) -> Bool { scaled_age(ray, time) >= 0 }
+pub spec fn has_started(ray: Ray, time: Time) -> Bool {
+  claim result == (Time.at(ray.start).rank() <= time.rank()) by {
+    ranks_keep_order(Time.at(ray.start), time)
+  }
+
+  scaled_age(ray, time) >= 0
+}
 
 // Whether `a` at one time is exactly where `b` is at another, with both under way.
 pub spec fn same_place(a: Ray, a_time: Time, b: Ray, b_time: Time) -> Bool {
@@ -32,6 +38,46 @@ pub spec fn rounded_point(ray: Ray, time: Time) -> Point {
     x: max(0, min(scaled_x(ray, time) / time.denominator, 100_000_000_000)),
     y: max(0, min(scaled_y(ray, time) / time.denominator, 100_000_000_000)),
   }
+}
+
+pub proof fn same_place_rounds_alike(a: Ray, a_time: Time, b: Ray, b_time: Time) {
+  require same_place(a, a_time, b, b_time)
+
+  claim rounded_point(a, a_time) == rounded_point(b, b_time)
+
+  unfold rounded_point(a, a_time)
+  unfold rounded_point(b, b_time)
+  rounds_alike(scaled_x(a, a_time), a_time.denominator, scaled_x(b, b_time), b_time.denominator)
+  rounds_alike(scaled_y(a, a_time), a_time.denominator, scaled_y(b, b_time), b_time.denominator)
+}
+
+proof fn rounds_alike(a: Int, a_scale: Int, b: Int, b_scale: Int) {
+  require a_scale >= 1, b_scale >= 1, a * b_scale == b * a_scale
+
+  claim max(0, a / a_scale) == max(0, b / b_scale)
+
+  if a >= 0 {
+    whole = a / a_scale
+    prove b >= 0
+    mul_monotonic(whole * a_scale, a, b_scale)
+    scaling_keeps_order(a, (whole + 1) * a_scale, b_scale)
+    scaling_keeps_order(whole * b_scale, b, a_scale)
+    scaling_keeps_order(b, (whole + 1) * b_scale, a_scale)
+    division_is_unique(b, b_scale, whole, b - whole * b_scale)
+  } else {
+    prove b < 0
+  }
+}
+
+// A tip starts at reach 0, and takes longer to reach further.
+pub proof fn reaches_in_order(ray: Ray, near: Reach, far: Reach) {
+  require near <= far
+
+  claim ray.time_at(0).rank() == Time.at(ray.start).rank()
+  claim ray.time_at(near).rank() <= ray.time_at(far).rank()
+
+  ranks_keep_order(ray.time_at(0), Time.at(ray.start))
+  ranks_keep_order(ray.time_at(near), ray.time_at(far))
 }
 
 // No crossing is missed, or given the wrong times.

@@ -124,3 +124,28 @@ proof fn Frame.exit_is_on_side(self, ray: Ray, side: Side, exit: Meeting) {
 
   unfold @is_exit(ray, side, exit)
 }
+
+pub proof fn Frame.holds_both(self, a: Ray, a_time: Time, b: Ray, b_time: Time) {
+  require rays.same_place(a, a_time, b, b_time)
+
+  claim @holds(a, a_time) == @holds(b, b_time)
+
+  unfold @holds(a, a_time)
+  unfold @holds(b, b_time)
+  @is_as_clear(:top, a, a_time, b, b_time)
+  @is_as_clear(:right, a, a_time, b, b_time)
+  @is_as_clear(:bottom, a, a_time, b, b_time)
+  @is_as_clear(:left, a, a_time, b, b_time)
+}
+
+proof fn Frame.is_as_clear(self, side: Side, a: Ray, a_time: Time, b: Ray, b_time: Time) {
+  require rays.same_place(a, a_time, b, b_time)
+
+  claim @clearance(side, a, a_time).sign() == @clearance(side, b, b_time).sign()
+
+  prove @clearance(side, a, a_time) * b_time.denominator
+    == @clearance(side, b, b_time) * a_time.denominator
+
+  scaling_keeps_order(@clearance(side, a, a_time), 0, b_time.denominator)
+  scaling_keeps_order(@clearance(side, b, b_time), 0, a_time.denominator)
+}
