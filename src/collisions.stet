@@ -92,7 +92,7 @@ pub proof fn threat_is_at_one_place(track: Track, blocker: Track) {
 }
 
 // Whether this is an offshoot at the moment that it leaves its parent.
-spec fn is_at_root(track: Track, time: Time) -> Bool {
+pub spec fn is_at_root(track: Track, time: Time) -> Bool {
   track.parent is not none and time.is_same(Time.at(track.ray.start))
 }
 

@@ -59,7 +59,9 @@ pub spec fn Frame.holds(self, ray: Ray, time: Time) -> Bool {
 pub spec fn Frame.is_exit(self, ray: Ray, side: Side, meeting: Meeting) -> Bool {
   opaque
 
-  claim if result { Time.at(ray.start).rank() <= meeting.time.rank() }
+  claim if result {
+    @surrounds(ray.origin) and Time.at(ray.start).rank() <= meeting.time.rank()
+  }
 
   @surrounds(ray.origin)
     and rays.same_place(ray, meeting.time, @ray(side), meeting.other_time)

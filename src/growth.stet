@@ -6,6 +6,7 @@ import ./collisions { Collision, Track, collision, threat }
 import ./films { Film, Stop, Tip }
 import ./frames { Frame }
 import ./grids { Grid }
+import ./laws
 import ./rays { Meeting, Ray, Reach, Tick, Time, Velocity }
 
 // A tip's next offshoot, which sprouts as the tip goes by, `delay` ticks after its last one or its
@@ -197,6 +198,11 @@ fn Growth.step(edit self, next_bud: fn(Track) -> Bud?) -> Bool {
 // Returns every tip, in order of needle number. Seed n becomes needle n, and its first tip follows
 // the seed's ray while its second goes the opposite way. Offshoots are numbered as they sprout.
 pub fn grow(frame: Frame, seeds: [Ray], next_bud: fn(Track) -> Bud?) -> List<Tip> {
+  claim laws.never_cross(result)
+  claim laws.later_arrivals_stop(result)
+  claim laws.stop_for_cause(frame, result)
+  claim laws.stay_in_frame(frame, result)
+
   var growth = Growth { frame, grid: Grid(frame, 2 * seeds.size) }
   for needle, seed in seeds {
     invariant growth.is_sound(none) and growth.agenda.now == Time.at(0) and growth.frame == frame
@@ -212,5 +218,8 @@ pub fn grow(frame: Frame, seeds: [Ray], next_bud: fn(Track) -> Bud?) -> List<Tip
     invariant growth.is_sound(none) and growth.frame == frame
   }
 
-  growth.film.finished_tips()
+  tips = growth.film.finished_tips()
+  proof growth.ends_settled(tips)
+  proof laws.are_kept(frame, tips)
+  tips
 }

@@ -97,6 +97,22 @@ proof fn Frame.first_crossing_is_held(self, ray: Ray, time: Time) {
   if @clearance(:left, ray, time) < 0 { @is_past_by_crossing(:left, ray, time) }
 }
 
+pub proof fn Frame.held_earlier(self, ray: Ray, early: Time, late: Time) {
+  require @surrounds(ray.origin),
+    rays.has_started(ray, early),
+    early.rank() <= late.rank(),
+    @holds(ray, late)
+
+  claim @holds(ray, early)
+
+  unfold @holds(ray, early)
+  unfold @holds(ray, late)
+  @was_clear(:top, ray, early, late)
+  @was_clear(:right, ray, early, late)
+  @was_clear(:bottom, ray, early, late)
+  @was_clear(:left, ray, early, late)
+}
+
 // A ray is in the frame up to its exit, and outside from then on.
 pub proof fn Frame.is_left_once(self, ray: Ray, side: Side, exit: Meeting, time: Time) {
   require @is_exit(ray, side, exit), rays.has_started(ray, time)
@@ -108,16 +124,13 @@ pub proof fn Frame.is_left_once(self, ray: Ray, side: Side, exit: Meeting, time:
   unfold @holds(ray, exit.time)
   @exit_is_on_side(ray, side, exit)
   if time.rank() <= exit.time.rank() {
-    @was_clear(:top, ray, time, exit.time)
-    @was_clear(:right, ray, time, exit.time)
-    @was_clear(:bottom, ray, time, exit.time)
-    @was_clear(:left, ray, time, exit.time)
+    @held_earlier(ray, time, exit.time)
   } else {
     if @clearance(side, ray, time) >= 0 { @was_clear(side, ray, exit.time, time) }
   }
 }
 
-proof fn Frame.exit_is_on_side(self, ray: Ray, side: Side, exit: Meeting) {
+pub proof fn Frame.exit_is_on_side(self, ray: Ray, side: Side, exit: Meeting) {
   require @is_exit(ray, side, exit)
 
   claim @clearance(side, ray, exit.time) == 0 by { cases side }

@@ -261,3 +261,27 @@ proof fn Growth.new_meeting_is_listed(self, before: Growth, tip: Size, other: Si
     @frame.holds_both(b.ray, found.time, a.ray, found.blocker_time)
   }
 }
+
+proof fn Growth.ends_settled(self, tips: [Tip]) {
+  require @is_sound(none), every event: Event { not @agenda.has(event) }
+  require tips.size == @film.tracks.size
+  require every tip in 0..tips.size {
+    tips[tip].track == @film.tracks[tip] and @film.stops[tip] == tips[tip].stop
+  }
+
+  claim laws.is_settled(@frame, tips)
+
+  unfold laws.is_settled(@frame, tips)
+  prove every tip in 0..tips.size { laws.has_cause(@frame, tips, tips[tip]) } by {
+    prove @is_on_course(tip, none)
+    @stays_inside(tip, tips[tip].stop.time)
+  }
+
+  prove every tip in 0..tips.size {
+    every blocker in 0..tips.size { laws.obeys(tips[tip], tips[blocker]) }
+  } by {
+    if threat(tips[tip].track, tips[blocker].track) is some(found) {
+      @is_dealt_with(tip, blocker, found, none)
+    }
+  }
+}

@@ -1,0 +1,95 @@
+// The spec's rules, as they apply to a finished panel. `growth.grow` is proved to keep them.
+part proofs/laws
+
+import ./collisions { Collision, threat }
+import ./films { Tip }
+import ./frames { Frame }
+import ./rays { Meeting, Time, same_place }
+
+// Whether a tip had started by this time, and hadn't stopped before it.
+pub spec fn reaches(tip: Tip, time: Time) -> Bool {
+  not time.is_before(tip.start()) and not tip.stop.time.is_before(time)
+}
+
+// Whether a tip grew on from where it was at this time. An offshoot's root doesn't count, since
+// that's on its parent.
+pub spec fn passes(tip: Tip, time: Time) -> Bool {
+  reaches(tip, time)
+    and time.is_before(tip.stop.time)
+    and not collisions.is_at_root(tip.track, time)
+}
+
+pub spec fn stay_in_frame(frame: Frame, tips: [Tip]) -> Bool {
+  every tip in tips {
+    every time: Time {
+      if reaches(tip, time) { frame.holds(tip.track.ray, time) }
+    }
+  }
+}
+
+// No tip stops in open glass. It's on the side that it records, or else on the needle that it
+// records, which really grew that far and didn't get there later.
+pub spec fn stop_for_cause(frame: Frame, tips: [Tip]) -> Bool {
+  every tip in tips {
+    reaches(tip, tip.stop.time) and match tip.stop.cause {
+      :frame(side) => frame.clearance(side, tip.track.ray, tip.stop.time) == 0
+      :needle(position, _) => tips.get(position) is some(blocker)
+        and blocker.track.needle != tip.track.needle
+        and same_place(tip.track.ray, tip.stop.time, blocker.track.ray, tip.stop.blocker_time)
+        and reaches(blocker, tip.stop.blocker_time)
+        and not tip.stop.time.is_before(tip.stop.blocker_time)
+    }
+  }
+}
+
+// Whether a tip gets somewhere before another does, or in a tie has the lower number.
+pub spec fn is_first(a: Tip, a_time: Time, b: Tip, b_time: Time) -> Bool {
+  a_time.is_before(b_time) or (a_time.is_same(b_time) and a.track.needle < b.track.needle)
+}
+
+// Whether tips of two different needles both got to one point, at these times.
+pub spec fn meet(a: Tip, a_time: Time, b: Tip, b_time: Time) -> Bool {
+  a.track.needle != b.track.needle
+    and reaches(a, a_time)
+    and reaches(b, b_time)
+    and same_place(a.track.ray, a_time, b.track.ray, b_time)
+}
+
+pub spec fn are_parallel(a: Tip, b: Tip) -> Bool {
+  a.track.ray.velocity.cross(b.track.ray.velocity) == 0
+}
+
+// Wherever `a` meets `b` at an angle, it only grows on if it got there first.
+spec fn gives_way(a: Tip, b: Tip) -> Bool {
+  every a_time: Time {
+    every b_time: Time {
+      if meet(a, a_time, b, b_time) and not are_parallel(a, b) and passes(a, a_time) {
+        is_first(a, a_time, b, b_time)
+      }
+    }
+  }
+}
+
+pub spec fn later_arrivals_stop(tips: [Tip]) -> Bool {
+  every a in tips {
+    every b in tips { gives_way(a, b) }
+  }
+}
+
+// Whether two needles at an angle both grow through one point.
+spec fn cross(a: Tip, b: Tip) -> Bool {
+  any a_time: Time {
+    any b_time: Time {
+      meet(a, a_time, b, b_time)
+        and not are_parallel(a, b)
+        and passes(a, a_time)
+        and passes(b, b_time)
+    }
+  }
+}
+
+pub spec fn never_cross(tips: [Tip]) -> Bool {
+  every a in tips {
+    every b in tips { not cross(a, b) }
+  }
+}
