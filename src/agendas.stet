@@ -15,6 +15,8 @@ pub fn Event.time(self) -> Time {
   }
 }
 
+pub spec fn Event.is_sprout_of(self, tip: Size) -> Bool { @tip == tip and @action is :sprout(_) }
+
 // Of several causes at one instant, a tip records the frame, or else whichever needle was there
 // first, or else the one with the lowest number.
 fn is_better_cause(a: Stop, b: Stop) -> Bool {
@@ -63,6 +65,7 @@ pub type Agenda {
 }
   claim is_heap(@events.items(), comes_first)
   claim every event in @events.items() { @now.rank() <= event.time().rank() }
+  claim every tip: Size { @events.items().count(event => event.is_sprout_of(tip)) <= 1 }
 
 pub spec fn Agenda.has(self, event: Event) -> Bool {
   opaque
@@ -70,6 +73,12 @@ pub spec fn Agenda.has(self, event: Event) -> Bool {
   claim if result { @now.rank() <= event.time().rank() }
 
   @events.items().has(event)
+}
+
+pub spec fn Agenda.has_no_sprout(self, tip: Size) -> Bool {
+  every event: Event {
+    if @has(event) { not event.is_sprout_of(tip) }
+  }
 }
 
 pub fn Agenda.new() -> Agenda {
@@ -80,6 +89,7 @@ pub fn Agenda.new() -> Agenda {
 
 pub fn Agenda.schedule(edit self, tip: Size, action: Action) {
   proved require @now.rank() <= Event { tip, action }.time().rank()
+  proved require if action is :sprout(_) { @has_no_sprout(tip) }
 
   claim @now == old @now
   claim every event: Event {
@@ -110,6 +120,8 @@ pub fn Agenda.next(edit self) -> Event? {
       if (old self).has(event) { not is_sooner(event, first) }
     }
   }
+
+  claim if result is some(first) and first.action is :sprout(_) { @has_no_sprout(first.tip) }
 
   proof order_is_valid(@events.items())
   first = try @events.pop(comes_first)

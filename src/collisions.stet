@@ -91,6 +91,17 @@ pub proof fn threat_is_at_one_place(track: Track, blocker: Track) {
   unfold threat(track, blocker)
 }
 
+// A needle that's only now starting can't stop one with a lower number.
+pub proof fn newcomer_is_no_threat(track: Track, blocker: Track) {
+  require track.needle < blocker.needle
+
+  claim if threat(track, blocker) is some(found) {
+    Time.at(blocker.ray.start).rank() < found.time.rank()
+  }
+
+  unfold threat(track, blocker)
+}
+
 // Whether this is an offshoot at the moment that it leaves its parent.
 pub spec fn is_at_root(track: Track, time: Time) -> Bool {
   track.parent is not none and time.is_same(Time.at(track.ray.start))

@@ -1,5 +1,5 @@
 // Grows needles from their seeds, settling collisions in time order.
-part proofs/growth
+part proofs/growth, proofs/offshoots
 
 import ./agendas { Agenda, Event }
 import ./collisions { Collision, Track, collision, threat }
@@ -65,7 +65,7 @@ fn Growth.scout(edit self, tip: Size) {
   proved require @is_sound(Event { tip, action: :scout(@agenda.now) })
 
   claim @is_sound(none)
-  claim @film == old @film
+  claim @film == old @film and @agenda.now == old @agenda.now and @adds_no_sprout_to(old self)
 
   if not @film.is_growing(tip) { return }
 
@@ -108,7 +108,11 @@ fn Growth.refine_grid(edit self) {
 
 fn Growth.foresee_offshoot(edit self, tip: Size, after: Tick, next_bud: fn(Track) -> Bud?) {
   proved require @is_sound(none), @agenda.now.rank() <= Time.at(after).rank()
+  proved require tip < @film.tracks.size,
+    @film.tracks[tip].ray.start <= after,
+    @agenda.has_no_sprout(tip)
 
+  claim @adds_a_sprout_to(old self, tip, after)
   claim @is_sound(none)
   claim @film == old @film and @agenda.now == old @agenda.now
 
@@ -120,13 +124,16 @@ fn Growth.foresee_offshoot(edit self, tip: Size, after: Tick, next_bud: fn(Track
   origin = track.ray.point_at(start) else return
   if not @frame.surrounds(origin) { return }
   ray = Ray { origin, start, velocity: bud.velocity }
-  proof rays.ranks_keep_order(Time.at(after), Time.at(ray.start))
+  proof unfold rays.branches_from(ray, track.ray)
   @agenda.schedule(tip, :sprout(ray))
 }
 
 fn Growth.add_tip(edit self, track: Track, next_bud: fn(Track) -> Bud?) {
   proved require @is_sound(none), @agenda.now.rank() <= Time.at(track.ray.start).rank()
+  proved require @agenda.has_no_sprout(@film.tracks.size)
 
+  claim @adds_a_sprout_to(old self, old @film.tracks.size, track.ray.start)
+  claim @film.stops == old @film.stops + [none]
   claim @is_sound(none)
   claim @film.tracks == old @film.tracks + [track] and @agenda.now == old @agenda.now
 
@@ -146,27 +153,37 @@ fn Growth.add_tip(edit self, track: Track, next_bud: fn(Track) -> Bud?) {
 }
 
 fn Growth.sprout(edit self, parent: Size, ray: Ray, next_bud: fn(Track) -> Bud?) {
-  proved require @is_sound(Event { tip: parent, action: :sprout(ray) }),
-    @agenda.now == Time.at(ray.start)
+  spec event = Event { tip: parent, action: :sprout(ray) }
+  proved require @is_sound(event),
+    @is_first(event),
+    @is_rooted(),
+    @is_bud(parent, ray),
+    @agenda.has_no_sprout(parent)
 
+  claim @is_rooted()
   claim @is_sound(none)
-  claim (old @film.tracks).is_prefix_of(@film.tracks)
+  claim adds_an_offshoot(old @film.tracks, @film.tracks)
 
   prove @is_sound(none)
   if not @film.is_growing(parent) { return }
 
+  proof @has_no_stop_due(parent, ray)
   needle = @film.tracks[@film.tracks.size - 1].needle + 1
   generation = @film.tracks[parent].generation + 1
   @add_tip(Track { needle, ray, parent, generation }, next_bud)
+  prove @offshoots_are_rooted()
+  prove @offshoots_are_in_order()
+  prove @buds_are_possible()
   @foresee_offshoot(parent, ray.start, next_bud)
+  prove @buds_are_possible()
   if @film.tracks.size > 2 * @grid.capacity { @refine_grid() }
 }
 
 fn Growth.settle(edit self, tip: Size, stop: Stop) {
   spec event = Event { tip, action: :stop(stop) }
-  proved require @is_sound(event), @is_first(event)
+  proved require @is_sound(event), @is_first(event), @is_rooted()
 
-  claim @is_sound(none)
+  claim @is_sound(none) and @is_rooted()
   claim @film.tracks == old @film.tracks
 
   @film.settle(tip, stop)
@@ -178,14 +195,14 @@ fn Growth.settle(edit self, tip: Size, stop: Stop) {
 
 // Settles the next event, or returns false if there are no more.
 fn Growth.step(edit self, next_bud: fn(Track) -> Bud?) -> Bool {
-  proved require @is_sound(none)
+  proved require @is_sound(none), @is_rooted()
 
-  claim @is_sound(none)
-  claim (old @film.tracks).is_prefix_of(@film.tracks)
+  claim @is_sound(none) and @is_rooted()
+  claim adds_an_offshoot(old @film.tracks, @film.tracks)
   claim result or every event: Event { not @agenda.has(event) }
 
   event = @agenda.next() else return false
-  prove @is_sound(event) and @is_first(event)
+  prove @is_sound(event) and @is_first(event) and @is_rooted()
   match event.action {
     :scout(_) => @scout(event.tip)
     :stop(stop) => @settle(event.tip, stop)
@@ -202,10 +219,14 @@ pub fn grow(frame: Frame, seeds: [Ray], next_bud: fn(Track) -> Bud?) -> List<Tip
   claim laws.later_arrivals_stop(result)
   claim laws.stop_for_cause(frame, result)
   claim laws.stay_in_frame(frame, result)
+  claim laws.grow_from(seeds, result)
 
   var growth = Growth { frame, grid: Grid(frame, 2 * seeds.size) }
   for needle, seed in seeds {
     invariant growth.is_sound(none) and growth.agenda.now == Time.at(0) and growth.frame == frame
+    invariant growth.buds_are_possible()
+    invariant growth.film.tracks.size == 2 * needle
+      and are_numbered(seeds[..needle], growth.film.tracks)
 
     growth.add_tip(Track { needle, ray: seed }, next_bud)
     growth.add_tip(
@@ -216,10 +237,12 @@ pub fn grow(frame: Frame, seeds: [Ray], next_bud: fn(Track) -> Bud?) -> List<Tip
 
   while growth.step(next_bud) {
     invariant growth.is_sound(none) and growth.frame == frame
+    invariant growth.is_rooted() and are_numbered(seeds, growth.film.tracks)
   }
 
   tips = growth.film.finished_tips()
   proof growth.ends_settled(tips)
+  proof growth.ends_rooted(seeds, tips)
   proof laws.are_kept(frame, tips)
   tips
 }

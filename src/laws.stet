@@ -1,10 +1,10 @@
 // The spec's rules, as they apply to a finished panel. `growth.grow` is proved to keep them.
 part proofs/laws
 
-import ./collisions { Collision, threat }
+import ./collisions { Collision, Track, threat }
 import ./films { Tip }
 import ./frames { Frame }
-import ./rays { Meeting, Time, same_place }
+import ./rays { Meeting, Ray, Time, same_place }
 
 // Whether a tip had started by this time, and hadn't stopped before it.
 pub spec fn reaches(tip: Tip, time: Time) -> Bool {
@@ -17,6 +17,38 @@ pub spec fn passes(tip: Tip, time: Time) -> Bool {
   reaches(tip, time)
     and time.is_before(tip.stop.time)
     and not collisions.is_at_root(tip.track, time)
+}
+
+// Seed n has two tips, which go opposite ways as needle n. Each other tip is an offshoot, and is a
+// needle of its own.
+pub spec fn is_numbered(seeds: [Ray], position: Int, track: Track) -> Bool {
+  require position >= 0
+
+  seed = seeds.get(position / 2)
+    else return track.parent is not none and track.needle == position - seeds.size
+  velocity = if position % 2 == 0 { seed.velocity } else { seed.velocity.reversed() }
+  track.parent is none and track.needle == position / 2 and track.ray == Ray { ..seed, velocity }
+}
+
+// An offshoot leaves its parent at an angle, as the parent's tip goes by. No two leave it at once.
+pub spec fn is_rooted(tips: [Tip], position: Size) -> Bool {
+  require position < tips.size
+
+  track = tips[position].track
+  parent = track.parent else return true
+  parent < position
+    and rays.branches_from(track.ray, tips[parent].track.ray)
+    and Time.at(track.ray.start).is_before(tips[parent].stop.time)
+    and every other in 0..position {
+      tips[other].track.parent != parent or tips[other].track.ray.start < track.ray.start
+    }
+}
+
+// The tips are those of these seeds, and their offshoots.
+pub spec fn grow_from(seeds: [Ray], tips: [Tip]) -> Bool {
+  tips.size >= 2 * seeds.size and every position in 0..tips.size {
+    is_numbered(seeds, position, tips[position].track) and is_rooted(tips, position)
+  }
 }
 
 pub spec fn stay_in_frame(frame: Frame, tips: [Tip]) -> Bool {

@@ -30,6 +30,17 @@ pub spec fn same_place(a: Ray, a_time: Time, b: Ray, b_time: Time) -> Bool {
     and scaled_y(a, a_time) * b_time.denominator == scaled_y(b, b_time) * a_time.denominator
 }
 
+// Whether a ray sets out at an angle from where another's tip is at that moment, after its start.
+pub spec fn branches_from(ray: Ray, parent: Ray) -> Bool {
+  opaque
+
+  claim if result { parent.start < ray.start }
+
+  parent.start < ray.start
+    and ray.velocity.cross(parent.velocity) != 0
+    and same_place(parent, Time.at(ray.start), ray, Time.at(ray.start))
+}
+
 // Where a ray is at a time, rounded down. It's only meaningful within the range of a Point.
 pub spec fn rounded_point(ray: Ray, time: Time) -> Point {
   opaque

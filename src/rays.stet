@@ -39,7 +39,11 @@ pub fn Velocity.pace(self) -> Int { max(@x.abs(), @y.abs()) }
 // A number of ticks. It isn't reduced, so compare times by their methods and not by `==`.
 pub data Time { numerator: Numerator, denominator: Denominator }
 
-pub fn Time.at(tick: Tick) -> Time { Time { numerator: tick, denominator: 1 } }
+pub fn Time.at(tick: Tick) -> Time {
+  claim result.rank() == tick * rank_scale()
+
+  Time { numerator: tick, denominator: 1 }
+}
 
 pub fn Time.is_before(self, other: Time) -> Bool {
   claim result == (@rank() < other.rank()) by { ranks_keep_order(self, other) }

@@ -162,3 +162,27 @@ proof fn Frame.is_as_clear(self, side: Side, a: Ray, a_time: Time, b: Ray, b_tim
   scaling_keeps_order(@clearance(side, a, a_time), 0, b_time.denominator)
   scaling_keeps_order(@clearance(side, b, b_time), 0, a_time.denominator)
 }
+
+// A ray isn't at its exit when it's at a point inside the frame.
+pub proof fn Frame.exit_is_not_inside(
+  self,
+  ray: Ray,
+  side: Side,
+  exit: Meeting,
+  inner: Ray,
+  time: Time,
+) {
+  require @is_exit(ray, side, exit),
+    @surrounds(inner.origin),
+    rays.same_place(ray, time, inner, Time.at(inner.start))
+
+  claim time.rank() != exit.time.rank()
+
+  @exit_is_on_side(ray, side, exit)
+  @is_as_clear(side, ray, time, inner, Time.at(inner.start))
+  if time.rank() == exit.time.rank() {
+    rays.ranks_keep_order(time, exit.time)
+    prove rays.same_place(ray, time, ray, exit.time)
+    @is_as_clear(side, ray, time, ray, exit.time)
+  }
+}
