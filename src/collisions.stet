@@ -1,4 +1,6 @@
 // The rule for which of two tips stops when they meet.
+part proofs/collisions
+
 import ./rays { Meeting, Ray, Time }
 
 // One tip's way forward. Both tips of a seed have the same needle number.
@@ -81,25 +83,6 @@ pub spec fn threat(track: Track, blocker: Track) -> Collision? {
   }
 
   collision(track, blocker)
-}
-
-pub proof fn threat_is_at_one_place(track: Track, blocker: Track) {
-  claim if threat(track, blocker) is some(found) {
-    rays.same_place(track.ray, found.time, blocker.ray, found.blocker_time)
-  }
-
-  unfold threat(track, blocker)
-}
-
-// A needle that's only now starting can't stop one with a lower number.
-pub proof fn newcomer_is_no_threat(track: Track, blocker: Track) {
-  require track.needle < blocker.needle
-
-  claim if threat(track, blocker) is some(found) {
-    Time.at(blocker.ray.start).rank() < found.time.rank()
-  }
-
-  unfold threat(track, blocker)
 }
 
 // Whether this is an offshoot at the moment that it leaves its parent.
