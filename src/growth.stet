@@ -243,6 +243,6 @@ pub fn grow(frame: Frame, seeds: [Ray], next_bud: fn(Track) -> Bud?) -> List<Tip
   tips = growth.film.finished_tips()
   proof growth.ends_settled(tips)
   proof growth.ends_rooted(seeds, tips)
-  proof laws.are_kept(frame, tips)
+  proof laws.are_kept(frame, seeds, tips)
   tips
 }

@@ -1,5 +1,5 @@
 // The spec's rules, as they apply to a finished panel. `growth.grow` is proved to keep them.
-part proofs/laws
+part proofs/laws, proofs/overlaps
 
 import ./collisions { Collision, Track, threat }
 import ./films { Tip }
@@ -87,17 +87,11 @@ pub spec fn meet(a: Tip, a_time: Time, b: Tip, b_time: Time) -> Bool {
     and same_place(a.track.ray, a_time, b.track.ray, b_time)
 }
 
-pub spec fn are_parallel(a: Tip, b: Tip) -> Bool {
-  a.track.ray.velocity.cross(b.track.ray.velocity) == 0
-}
-
-// Wherever `a` meets `b` at an angle, it only grows on if it got there first.
+// Wherever `a` meets `b`, at an angle or on one line, it only grows on if it got there first.
 spec fn gives_way(a: Tip, b: Tip) -> Bool {
   every a_time: Time {
     every b_time: Time {
-      if meet(a, a_time, b, b_time) and not are_parallel(a, b) and passes(a, a_time) {
-        is_first(a, a_time, b, b_time)
-      }
+      if meet(a, a_time, b, b_time) and passes(a, a_time) { is_first(a, a_time, b, b_time) }
     }
   }
 }
@@ -108,14 +102,11 @@ pub spec fn later_arrivals_stop(tips: [Tip]) -> Bool {
   }
 }
 
-// Whether two needles at an angle both grow through one point.
+// Whether two needles both grow on from one point, so that they cross or overlap.
 spec fn cross(a: Tip, b: Tip) -> Bool {
   any a_time: Time {
     any b_time: Time {
-      meet(a, a_time, b, b_time)
-        and not are_parallel(a, b)
-        and passes(a, a_time)
-        and passes(b, b_time)
+      meet(a, a_time, b, b_time) and passes(a, a_time) and passes(b, b_time)
     }
   }
 }

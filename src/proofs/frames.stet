@@ -163,7 +163,7 @@ proof fn Frame.is_as_clear(self, side: Side, a: Ray, a_time: Time, b: Ray, b_tim
   scaling_keeps_order(@clearance(side, b, b_time), 0, a_time.denominator)
 }
 
-// A ray isn't at its exit when it's at a point inside the frame.
+// A ray that gets to a point inside the frame hasn't come to its exit yet.
 pub proof fn Frame.exit_is_not_inside(
   self,
   ray: Ray,
@@ -176,13 +176,16 @@ pub proof fn Frame.exit_is_not_inside(
     @surrounds(inner.origin),
     rays.same_place(ray, time, inner, Time.at(inner.start))
 
-  claim time.rank() != exit.time.rank()
+  claim time.rank() < exit.time.rank()
 
   @exit_is_on_side(ray, side, exit)
   @is_as_clear(side, ray, time, inner, Time.at(inner.start))
-  if time.rank() == exit.time.rank() {
-    rays.ranks_keep_order(time, exit.time)
-    prove rays.same_place(ray, time, ray, exit.time)
-    @is_as_clear(side, ray, time, ray, exit.time)
+  if exit.time.rank() <= time.rank() {
+    @was_clear(side, ray, exit.time, time)
+    if exit.time.rank() == time.rank() {
+      rays.ranks_keep_order(time, exit.time)
+      prove rays.same_place(ray, time, ray, exit.time)
+      @is_as_clear(side, ray, time, ray, exit.time)
+    }
   }
 }

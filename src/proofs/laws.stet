@@ -31,8 +31,16 @@ pub spec fn obeys(tip: Tip, blocker: Tip) -> Bool {
   }
 }
 
-pub proof fn are_kept(frame: Frame, tips: [Tip]) {
-  require is_settled(frame, tips)
+spec data Panel { frame: Frame, seeds: List<Ray>, tips: List<Tip> } where tips.size <= 1 << 48
+
+spec fn Panel.is_grown(self) -> Bool {
+  opaque
+
+  is_settled(@frame, @tips) and grow_from(@seeds, @tips)
+}
+
+pub proof fn are_kept(frame: Frame, seeds: [Ray], tips: [Tip]) {
+  require is_settled(frame, tips), grow_from(seeds, tips)
 
   claim stay_in_frame(frame, tips)
   claim stop_for_cause(frame, tips)
@@ -67,10 +75,12 @@ pub proof fn are_kept(frame: Frame, tips: [Tip]) {
     }
   }
 
-  prove every a in tips {
-    every b in tips { gives_way(a, b) }
+  panel = Panel { frame, seeds, tips }
+  unfold panel.is_grown()
+  prove every i in 0..tips.size {
+    every j in 0..tips.size { gives_way(tips[i], tips[j]) }
   } by {
-    pair_gives_way(a, b)
+    panel.pair_gives_way(i, j)
   }
 
   prove every a in tips {
@@ -86,27 +96,86 @@ proof fn pair_never_crosses(a: Tip, b: Tip) {
   claim not cross(a, b)
 }
 
-proof fn pair_gives_way(a: Tip, b: Tip) {
-  require obeys(a, b)
+proof fn Panel.pair_gives_way(self, i: Size, j: Size) {
+  require @is_grown(), i < @tips.size, j < @tips.size
 
-  claim gives_way(a, b)
+  claim gives_way(@tips[i], @tips[j])
 
+  (a, b) = (@tips[i], @tips[j])
   prove every a_time: Time {
     every b_time: Time {
-      if meet(a, a_time, b, b_time) and not are_parallel(a, b) and passes(a, a_time) {
-        is_first(a, a_time, b, b_time)
-      }
+      if meet(a, a_time, b, b_time) and passes(a, a_time) { is_first(a, a_time, b, b_time) }
     }
   } by {
-    is_first_at_an_angle(a, a_time, b, b_time)
+    if rays.are_parallel(a.track.ray, b.track.ray) {
+      @is_first_in_line(i, a_time, j, b_time)
+    } else {
+      @is_first_at_an_angle(i, a_time, j, b_time)
+    }
   }
 }
 
-proof fn is_first_at_an_angle(a: Tip, a_time: Time, b: Tip, b_time: Time) {
-  require obeys(a, b), meet(a, a_time, b, b_time), not are_parallel(a, b), passes(a, a_time)
+proof fn Panel.is_first_at_an_angle(self, i: Size, a_time: Time, j: Size, b_time: Time) {
+  require @is_grown(), i < @tips.size, j < @tips.size
 
-  claim is_first(a, a_time, b, b_time)
+  spec (a, b) = (@tips[i], @tips[j])
 
+  require not rays.are_parallel(a.track.ray, b.track.ray),
+    same_place(a.track.ray, a_time, b.track.ray, b_time),
+    reaches(b, b_time)
+
+  claim a.track.needle != b.track.needle
+  claim if passes(a, a_time) { is_first(a, a_time, b, b_time) }
+
+  @pair_is_lawful(i, j)
   unfold threat(a.track, b.track)
+  unfold rays.are_parallel(a.track.ray, b.track.ray)
   rays.crossing_is_found(a.track.ray, a_time, b.track.ray, b_time)
+}
+
+// What's known of any two tips. If they're of one needle, they're a seed's two halves.
+proof fn Panel.pair_is_lawful(self, i: Size, j: Size) {
+  require @is_grown(), i < @tips.size, j < @tips.size
+
+  spec (a, b) = (@tips[i], @tips[j])
+  claim obeys(a, b)
+  claim if a.track.needle == b.track.needle {
+    rays.are_parallel(a.track.ray, b.track.ray) and (i == j or are_halves(a, b))
+  }
+
+  claim if i < j and b.track.parent is not none { a.track.needle < b.track.needle }
+
+  unfold @is_grown()
+  unfold is_settled(@frame, @tips)
+  unfold rays.are_parallel(a.track.ray, b.track.ray)
+  prove is_numbered(@seeds, i, a.track) and is_numbered(@seeds, j, b.track)
+}
+
+spec fn are_halves(a: Tip, b: Tip) -> Bool {
+  a.track.needle == b.track.needle
+    and a.track.parent is none
+    and b.track.ray == Ray { ..a.track.ray, velocity: a.track.ray.velocity.reversed() }
+}
+
+proof fn Panel.tip_is_lawful(self, i: Size) {
+  require @is_grown(), i < @tips.size
+
+  spec tip = @tips[i]
+  claim has_cause(@frame, @tips, tip) and reaches(tip, tip.start())
+  claim if tip.track.parent is none {
+    other_half(i) < @tips.size and are_halves(tip, @tips[other_half(i)])
+  }
+
+  claim is_rooted(@tips, i)
+
+  unfold @is_grown()
+  unfold is_settled(@frame, @tips)
+  prove is_numbered(@seeds, i, tip.track)
+  if tip.track.parent is none {
+    prove is_numbered(@seeds, other_half(i), @tips[other_half(i)].track)
+  }
+}
+
+spec fn other_half(i: Size) -> Int {
+  if i % 2 == 0 { i + 1 } else { i - 1 }
 }

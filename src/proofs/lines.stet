@@ -71,6 +71,35 @@ pub proof fn same_place_is_shared(
   ratios_agree(scaled_y(a, a_time), p, scaled_y(b, b_time), q, scaled_y(c, c_time), r)
 }
 
+pub proof fn starts_at_origin(a: Ray, a_time: Time, b: Ray, b_time: Time) {
+  require same_place(a, a_time, b, b_time), b_time.rank() == Time.at(b.start).rank()
+
+  claim is_at_origin(a, a_time, b)
+
+  ranks_keep_order(b_time, Time.at(b.start))
+  prove scaled_age(b, b_time) == 0
+  prove is_at_origin(b, b_time, b)
+  same_place_is_shared(a, a_time, b, b_time, b, Time.at(b.start))
+}
+
+pub proof fn is_at_a_point_once(ray: Ray, time: Time, other_time: Time) {
+  require same_place(ray, time, ray, other_time)
+
+  claim time.rank() == other_time.rank()
+
+  unfold are_parallel(ray, ray)
+  pass_in_order(ray, time, time, ray, time, other_time)
+}
+
+pub proof fn branch_is_at_an_angle(ray: Ray, parent: Ray) {
+  require branches_from(ray, parent)
+
+  claim not are_parallel(ray, parent) and is_at_origin(parent, Time.at(ray.start), ray)
+
+  unfold branches_from(ray, parent)
+  unfold are_parallel(ray, parent)
+}
+
 proof fn ratios_agree(a: Int, p: Int, b: Int, q: Int, c: Int, r: Int) {
   require q >= 1, a * q == b * p, b * r == c * q
 

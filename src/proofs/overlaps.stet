@@ -1,0 +1,367 @@
+// Why the later arrival also stops when two needles lie on one line.
+//
+// The pair rule alone doesn't show it. If a tip stops short of a head-on meeting, it's whatever
+// stopped that tip that stops the oncoming one. And an offshoot is exempt at its root, so there
+// it's the parent that has to give way.
+part of laws
+
+proof fn Panel.is_first_in_line(self, i: Size, a_time: Time, j: Size, b_time: Time) {
+  require @is_grown(), i < @tips.size, j < @tips.size
+
+  spec (a, b) = (@tips[i], @tips[j])
+
+  require rays.are_parallel(a.track.ray, b.track.ray), meet(a, a_time, b, b_time), passes(a, a_time)
+
+  claim is_first(a, a_time, b, b_time)
+
+  rays.parallel_is_mutual(a.track.ray, b.track.ray)
+  if b_time.is_same(b.start()) {
+    rays.starts_at_origin(a.track.ray, a_time, b.track.ray, b_time)
+    @is_first_at_origin(i, a_time, j)
+  } else {
+    if a_time.is_same(a.start()) {
+      rays.starts_at_origin(b.track.ray, b_time, a.track.ray, a_time)
+      @is_first_at_own_origin(i, j, b_time)
+    } else {
+      if rays.are_opposite(a.track.ray, b.track.ray) {
+        @is_first_when_facing(i, a_time, j, b_time)
+      } else {
+        @never_runs_along(i, a_time, j, b_time)
+      }
+    }
+  }
+}
+
+// A parent passes its offshoot's root, at an angle to it and to any tip on its line.
+proof fn Panel.parent_crosses(self, i: Size, parent: Size, j: Size, b_time: Time) {
+  require @is_grown(), i < @tips.size, j < @tips.size
+
+  spec (a, b) = (@tips[i], @tips[j])
+
+  require a.track.parent == parent, rays.are_parallel(a.track.ray, b.track.ray)
+  require rays.is_at_origin(b.track.ray, b_time, a.track.ray), reaches(b, b_time)
+
+  claim parent < i
+    and passes(@tips[parent], a.start())
+    and @tips[parent].start().is_before(a.start())
+  claim rays.is_at_origin(@tips[parent].track.ray, a.start(), a.track.ray)
+  claim a.start().rank() <= b_time.rank() and not passes(b, b_time)
+
+  @tip_is_lawful(i)
+  stem = @tips[parent].track.ray
+  rays.branch_is_at_an_angle(a.track.ray, stem)
+  rays.parallel_is_shared(a.track.ray, b.track.ray, stem)
+  rays.parallel_is_mutual(b.track.ray, stem)
+  rays.same_place_is_shared(stem, a.start(), a.track.ray, a.start(), b.track.ray, b_time)
+  @is_first_at_an_angle(parent, a.start(), j, b_time)
+  @is_first_at_an_angle(j, b_time, parent, a.start())
+}
+
+// A tip only passes the origin of a needle on its line if it's there before that one starts.
+proof fn Panel.is_first_at_origin(self, i: Size, a_time: Time, j: Size) {
+  require @is_grown(), i < @tips.size, j < @tips.size
+
+  spec (a, b) = (@tips[i], @tips[j])
+
+  require rays.are_parallel(a.track.ray, b.track.ray), a.track.needle != b.track.needle
+  require rays.is_at_origin(a.track.ray, a_time, b.track.ray), passes(a, a_time)
+
+  claim is_first(a, a_time, b, b.start())
+
+  @tip_is_lawful(j)
+  rays.parallel_is_mutual(a.track.ray, b.track.ray)
+  if b.track.parent is some(parent) {
+    @parent_crosses(j, parent, i, a_time)
+  } else {
+    // One of a seed's halves goes the same way as the tip.
+    k = if a.track.ray.is_forward() == b.track.ray.is_forward() { j } else { other_half(j) }
+    half = @tips[k]
+    @tip_is_lawful(k)
+    @pair_is_lawful(i, k)
+    @pair_is_lawful(j, k)
+    rays.parallel_is_shared(a.track.ray, b.track.ray, half.track.ray)
+    if not is_first(a, a_time, b, b.start()) {
+      collisions.follower_stops(a.track, a_time, half.track)
+    }
+  }
+}
+
+// A tip doesn't grow at all if a needle on its line has got to its origin first.
+proof fn Panel.is_first_at_own_origin(self, i: Size, j: Size, b_time: Time) {
+  require @is_grown(), i < @tips.size, j < @tips.size
+
+  spec (a, b) = (@tips[i], @tips[j])
+
+  require rays.are_parallel(a.track.ray, b.track.ray), a.track.needle != b.track.needle
+  require rays.is_at_origin(b.track.ray, b_time, a.track.ray), reaches(b, b_time), a.has_grown()
+
+  claim a.start().rank() <= b_time.rank()
+  claim if a.track.parent is none { is_first(a, a.start(), b, b_time) }
+
+  @pair_is_lawful(i, j)
+  if a.track.parent is some(parent) {
+    @parent_crosses(i, parent, j, b_time)
+  } else {
+    if not is_first(a, a.start(), b, b_time) {
+      collisions.buried_seed_stops(a.track, b.track, b_time)
+    }
+  }
+}
+
+// Two tips that go the same way never both grow up to one point.
+proof fn Panel.never_runs_along(self, i: Size, a_time: Time, j: Size, b_time: Time) {
+  require @is_grown(), i < @tips.size, j < @tips.size
+
+  spec (a, b) = (@tips[i], @tips[j])
+
+  require rays.are_parallel(a.track.ray, b.track.ray),
+    a.track.ray.is_forward() == b.track.ray.is_forward()
+  require meet(a, a_time, b, b_time)
+  decreases (i + j, 1)
+
+  claim a_time.is_same(a.start()) or b_time.is_same(b.start())
+
+  rays.parallel_is_mutual(a.track.ray, b.track.ray)
+  rays.origin_is_reached(a.track.ray, a_time, b.track.ray, b_time)
+  rays.arrival_is_at_origin(a.track.ray, b.track.ray)
+  rays.arrival_is_at_origin(b.track.ray, a.track.ray)
+  if a.start().is_before(a_time) and b.start().is_before(b_time) {
+    if a.track.ray.arrival_at(b.track.ray.origin) is some(arrival) {
+      rays.pass_in_order(a.track.ray, arrival, a_time, b.track.ray, b.start(), b_time)
+      @never_follows(i, arrival, j)
+    }
+
+    if b.track.ray.arrival_at(a.track.ray.origin) is some(arrival) {
+      rays.pass_in_order(b.track.ray, arrival, b_time, a.track.ray, a.start(), a_time)
+      @never_follows(j, arrival, i)
+    }
+  }
+}
+
+// A tip never grows on from the origin of another that has grown the same way.
+proof fn Panel.never_follows(self, i: Size, a_time: Time, j: Size) {
+  require @is_grown(), i < @tips.size, j < @tips.size
+
+  spec (a, b) = (@tips[i], @tips[j])
+
+  require rays.are_parallel(a.track.ray, b.track.ray),
+    a.track.ray.is_forward() == b.track.ray.is_forward()
+  require a.track.needle != b.track.needle, rays.is_at_origin(a.track.ray, a_time, b.track.ray)
+  require a_time.is_before(a.stop.time)
+  decreases (i + j, 0)
+
+  claim not b.has_grown()
+
+  rays.parallel_is_mutual(a.track.ray, b.track.ray)
+  if b.has_grown() {
+    if passes(a, a_time) {
+      @is_first_at_origin(i, a_time, j)
+      if b.track.parent is some(parent) {
+        @parent_crosses(j, parent, i, a_time)
+      } else {
+        @is_first_at_own_origin(j, i, a_time)
+      }
+    } else {
+      rays.starts_at_origin(b.track.ray, b.start(), a.track.ray, a_time)
+      if a.track.parent is some(p) {
+        @parent_crosses(i, p, j, b.start())
+
+        // Both are offshoots with one root, so both their parents pass it at the same instant.
+        if b.track.parent is some(q) {
+          @parent_crosses(j, q, i, a.start())
+          @tip_is_lawful(i)
+          @tip_is_lawful(j)
+          prove a.track.ray.start == b.track.ray.start and p != q
+          (stem, other_stem) = (@tips[p].track.ray, @tips[q].track.ray)
+          rays.same_place_is_shared(stem, a.start(), a.track.ray, a.start(), b.track.ray, a.start())
+          rays.same_place_is_shared(stem, a.start(), b.track.ray, a.start(), other_stem, a.start())
+          @never_pass_together(p, q, a.start())
+        }
+      }
+    }
+  }
+}
+
+proof fn Panel.never_pass_together(self, i: Size, j: Size, time: Time) {
+  require @is_grown(), i < @tips.size, j < @tips.size
+
+  spec (a, b) = (@tips[i], @tips[j])
+
+  require same_place(a.track.ray, time, b.track.ray, time), passes(a, time), passes(b, time)
+  require a.start().is_before(time), b.start().is_before(time)
+  decreases (i + j, 2)
+
+  claim i == j
+
+  @halves_never_meet(i, time, j, time)
+  rays.parallel_is_mutual(a.track.ray, b.track.ray)
+  if not rays.are_parallel(a.track.ray, b.track.ray) {
+    @is_first_at_an_angle(i, time, j, time)
+    @is_first_at_an_angle(j, time, i, time)
+  } else {
+    if i != j {
+      if rays.are_opposite(a.track.ray, b.track.ray) {
+        @stops_head_on(i, time, j, time)
+      } else {
+        @never_runs_along(i, time, j, time)
+      }
+    }
+  }
+}
+
+// A needle is only at a point once, apart from the origin that its halves share.
+proof fn Panel.halves_never_meet(self, i: Size, a_time: Time, j: Size, b_time: Time) {
+  require @is_grown(), i < @tips.size, j < @tips.size
+
+  spec (a, b) = (@tips[i], @tips[j])
+
+  require same_place(a.track.ray, a_time, b.track.ray, b_time), a.start().is_before(a_time)
+
+  claim if a.track.needle == b.track.needle { i == j and a_time.is_same(b_time) }
+
+  @pair_is_lawful(i, j)
+  if a.track.needle == b.track.needle {
+    rays.pass_in_order(a.track.ray, a.start(), a_time, b.track.ray, b.start(), b_time)
+    if i == j { rays.is_at_a_point_once(a.track.ray, a_time, b_time) }
+  }
+}
+
+// If a tip passes a point where an oncoming one has been, that one stopped before they could touch.
+proof fn Panel.stops_head_on(self, i: Size, a_time: Time, j: Size, b_time: Time) {
+  require @is_grown(), i < @tips.size, j < @tips.size
+
+  spec (a, b) = (@tips[i], @tips[j])
+
+  require rays.are_opposite(a.track.ray, b.track.ray), meet(a, a_time, b, b_time), passes(a, a_time)
+  require a.start().is_before(a_time), b.start().is_before(b_time), b_time.rank() <= a_time.rank()
+
+  claim b.track.ray.arrival_at(a.track.ray.origin) is some(arrival)
+    and b.stop.time.is_before(arrival)
+  claim b.stop.time.is_before(a.start())
+    or (a.track.ray.head_on_time(b.track.ray) is some(touch) and b.stop.time.is_before(touch))
+  claim b.stop.time.is_before(a_time)
+
+  (u, v) = (a.track.ray, b.track.ray)
+  rays.origin_is_reached(u, a_time, v, b_time)
+  rays.arrival_is_at_origin(u, v)
+  rays.arrival_is_at_origin(v, u)
+  if u.arrival_at(v.origin) is some(far) and v.arrival_at(u.origin) is some(arrival) {
+    rays.pass_in_order(u, a.start(), a_time, v, arrival, b_time)
+    rays.pass_in_order(u, a_time, far, v, b_time, b.start())
+    if arrival.is_before(a.start()) {
+      if reaches(b, arrival) { @is_first_at_own_origin(i, j, arrival) }
+    } else {
+      rays.head_on_is_found(u, far, v, arrival)
+      if u.head_on_time(v) is some(touch) {
+        rays.pass_in_order(u, touch, a_time, v, touch, b_time)
+        rays.pass_in_order(u, a.start(), touch, v, arrival, touch)
+        collisions.facing_tips_stop(a.track, b.track, touch)
+        @pair_is_lawful(i, j)
+      }
+    }
+  }
+}
+
+proof fn Panel.is_first_when_facing(self, i: Size, a_time: Time, j: Size, b_time: Time) {
+  require @is_grown(), i < @tips.size, j < @tips.size
+
+  spec (a, b) = (@tips[i], @tips[j])
+
+  require rays.are_opposite(a.track.ray, b.track.ray), meet(a, a_time, b, b_time), passes(a, a_time)
+  require a.start().is_before(a_time), b.start().is_before(b_time)
+
+  claim a_time.is_before(b_time)
+
+  (u, v, end) = (a.track.ray, b.track.ray, b.stop.time)
+  if not a_time.is_before(b_time) {
+    @stops_head_on(i, a_time, j, b_time)
+    @tip_is_lawful(i)
+    @tip_is_lawful(j)
+    rays.arrival_is_at_origin(v, u)
+    if v.arrival_at(u.origin) is some(arrival) {
+      if b.stop.cause is :frame(side) {
+        @frame.exit_is_not_inside(
+          v,
+          side,
+          Meeting { time: end, other_time: b.stop.blocker_time },
+          u,
+          arrival,
+        )
+      }
+
+      // The tip came to the other's end later than that one did, so what stopped one stops both.
+      if b.stop.cause is :needle(k, _) {
+        prove every time: Time { not same_place(u, time, v, end) } by {
+          rays.pass_in_order(u, time, a_time, v, end, b_time)
+          rays.pass_in_order(u, a.start(), time, v, arrival, end)
+          if u.head_on_time(v) is some(touch) { rays.pass_in_order(u, touch, time, v, touch, end) }
+          @is_first_at_end(i, time, j, k)
+        }
+
+        @has_time_at_end(i, j, k, arrival)
+      }
+    }
+  }
+}
+
+proof fn Panel.has_time_at_end(self, i: Size, j: Size, k: Size, arrival: Time) {
+  require @is_grown(), i < @tips.size, j < @tips.size
+
+  spec (a, b) = (@tips[i], @tips[j])
+
+  require rays.are_opposite(a.track.ray, b.track.ray),
+    b.has_grown(),
+    b.stop.cause is :needle(blocker, _) and blocker == k
+  require rays.is_at_origin(b.track.ray, arrival, a.track.ray), b.stop.time.is_before(arrival)
+
+  claim any time: Time { same_place(a.track.ray, time, b.track.ray, b.stop.time) }
+
+  @tip_is_lawful(j)
+  c = @tips[k].track
+  collisions.threat_is_at_one_place(b.track, c)
+  rays.parallel_is_shared(a.track.ray, b.track.ray, c.ray)
+  if rays.are_parallel(b.track.ray, c.ray) and threat(b.track, c) is some(found) {
+    collisions.stops_in_line(b.track, c, found)
+  }
+
+  unfold @frame.holds(b.track.ray, b.stop.time)
+  mul_monotonic(@frame.width, 100_000_000_000, b.stop.time.denominator)
+  mul_monotonic(@frame.height, 100_000_000_000, b.stop.time.denominator)
+  rays.has_time_at(a.track.ray, b.track.ray, b.stop.time, arrival, c.ray, b.stop.blocker_time)
+}
+
+// A tip only passes the end of an oncoming needle if it's there no later than that one.
+proof fn Panel.is_first_at_end(self, i: Size, a_time: Time, j: Size, k: Size) {
+  require @is_grown(), i < @tips.size, j < @tips.size
+
+  spec (a, b) = (@tips[i], @tips[j])
+
+  require rays.are_opposite(a.track.ray, b.track.ray),
+    b.has_grown(),
+    b.stop.cause is :needle(blocker, _) and blocker == k
+  require same_place(a.track.ray, a_time, b.track.ray, b.stop.time),
+    passes(a, a_time),
+    a.start().is_before(a_time)
+
+  claim a_time.rank() <= b.stop.time.rank()
+
+  @tip_is_lawful(j)
+  (c, c_time) = (@tips[k], b.stop.blocker_time)
+  collisions.threat_is_at_one_place(b.track, c.track)
+  rays.same_place_is_shared(a.track.ray, a_time, b.track.ray, b.stop.time, c.track.ray, c_time)
+  rays.parallel_is_shared(a.track.ray, b.track.ray, c.track.ray)
+  @halves_never_meet(i, a_time, k, c_time)
+  if not rays.are_parallel(a.track.ray, c.track.ray) {
+    @is_first_at_an_angle(i, a_time, k, c_time)
+  } else {
+    if i != k and threat(b.track, c.track) is some(found) {
+      collisions.stops_in_line(b.track, c.track, found)
+      if c_time.is_same(c.start()) {
+        rays.starts_at_origin(a.track.ray, a_time, c.track.ray, c_time)
+        @is_first_at_origin(i, a_time, k)
+      } else {
+        @never_runs_along(i, a_time, k, c_time)
+      }
+    }
+  }
+}
