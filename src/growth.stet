@@ -216,6 +216,7 @@ fn Growth.step(edit self, next_bud: fn(Track) -> Bud?) -> Bool {
 // the seed's ray while its second goes the opposite way. Offshoots are numbered as they sprout.
 pub fn grow(frame: Frame, seeds: [Ray], next_bud: fn(Track) -> Bud?) -> List<Tip> {
   claim laws.never_cross(result)
+  claim laws.never_overlap(result)
   claim laws.later_arrivals_stop(result)
   claim laws.stop_for_cause(frame, result)
   claim laws.stay_in_frame(frame, result)

@@ -102,7 +102,7 @@ pub spec fn later_arrivals_stop(tips: [Tip]) -> Bool {
   }
 }
 
-// Whether two needles both grow on from one point, so that they cross or overlap.
+// Whether two needles both grow on from one point.
 spec fn cross(a: Tip, b: Tip) -> Bool {
   any a_time: Time {
     any b_time: Time {
@@ -114,5 +114,28 @@ spec fn cross(a: Tip, b: Tip) -> Bool {
 pub spec fn never_cross(tips: [Tip]) -> Bool {
   every a in tips {
     every b in tips { not cross(a, b) }
+  }
+}
+
+// Whether this is the only point that two needles share. Unlike `cross`, it counts roots and ends.
+spec fn meet_only_at(a: Tip, time: Time, b: Tip) -> Bool {
+  every a_time: Time {
+    every b_time: Time {
+      if meet(a, a_time, b, b_time) { a_time.is_same(time) }
+    }
+  }
+}
+
+spec fn overlap(a: Tip, b: Tip) -> Bool {
+  any a_time: Time {
+    any b_time: Time {
+      meet(a, a_time, b, b_time) and not meet_only_at(a, a_time, b)
+    }
+  }
+}
+
+pub spec fn never_overlap(tips: [Tip]) -> Bool {
+  every a in tips {
+    every b in tips { not overlap(a, b) }
   }
 }

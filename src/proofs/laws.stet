@@ -46,6 +46,7 @@ pub proof fn are_kept(frame: Frame, seeds: [Ray], tips: [Tip]) {
   claim stop_for_cause(frame, tips)
   claim later_arrivals_stop(tips)
   claim never_cross(tips)
+  claim never_overlap(tips)
 
   unfold is_settled(frame, tips)
   prove every tip in tips {
@@ -87,6 +88,12 @@ pub proof fn are_kept(frame: Frame, seeds: [Ray], tips: [Tip]) {
     every b in tips { not cross(a, b) }
   } by {
     pair_never_crosses(a, b)
+  }
+
+  prove every i in 0..tips.size {
+    every j in 0..tips.size { not overlap(tips[i], tips[j]) }
+  } by {
+    panel.pair_never_overlaps(i, j)
   }
 }
 

@@ -365,3 +365,117 @@ proof fn Panel.is_first_at_end(self, i: Size, a_time: Time, j: Size, k: Size) {
     }
   }
 }
+
+proof fn Panel.pair_never_overlaps(self, i: Size, j: Size) {
+  require @is_grown(), i < @tips.size, j < @tips.size
+
+  claim not overlap(@tips[i], @tips[j])
+
+  (a, b) = (@tips[i], @tips[j])
+  prove every a_time: Time {
+    every b_time: Time {
+      every a_again: Time {
+        every b_again: Time {
+          if meet(a, a_time, b, b_time) and meet(a, a_again, b, b_again) { a_time.is_same(a_again) }
+        }
+      }
+    }
+  } by {
+    @never_meet_again(i, a_time, a_again, j, b_time, b_again)
+    @never_meet_again(i, a_again, a_time, j, b_again, b_time)
+  }
+}
+
+proof fn Panel.never_meet_again(
+  self,
+  i: Size,
+  a_time: Time,
+  a_again: Time,
+  j: Size,
+  b_time: Time,
+  b_again: Time,
+) {
+  require @is_grown(), i < @tips.size, j < @tips.size
+
+  spec (a, b) = (@tips[i], @tips[j])
+
+  require meet(a, a_time, b, b_time), meet(a, a_again, b, b_again)
+
+  claim not a_time.is_before(a_again)
+
+  (u, v) = (a.track.ray, b.track.ray)
+  rays.parallel_is_mutual(u, v)
+  if not rays.are_parallel(u, v) {
+    unfold rays.are_parallel(u, v)
+    rays.crossing_is_found(u, a_time, v, b_time)
+    rays.crossing_is_found(u, a_again, v, b_again)
+  } else {
+    rays.pass_in_order(u, a_time, a_again, v, b_time, b_again)
+    if not rays.are_opposite(u, v) { @never_runs_along(i, a_again, j, b_again) }
+    if rays.are_opposite(u, v) and a_time.is_before(a_again) {
+      // Each is first at its own end of the overlap, so they'd have touched somewhere along it.
+      @is_not_late_when_facing(i, a_time, j, b_time)
+      @is_not_late_when_facing(j, b_again, i, a_again)
+      @stops_at_touch(i, a_time, a_again, j, b_time, b_again)
+      @stops_at_touch(j, b_again, b_time, i, a_again, a_time)
+    }
+  }
+}
+
+proof fn Panel.is_not_late_when_facing(self, i: Size, a_time: Time, j: Size, b_time: Time) {
+  require @is_grown(), i < @tips.size, j < @tips.size
+
+  spec (a, b) = (@tips[i], @tips[j])
+
+  require rays.are_opposite(a.track.ray, b.track.ray), meet(a, a_time, b, b_time)
+  require a_time.is_before(a.stop.time), b.start().is_before(b_time)
+
+  claim a_time.rank() <= b_time.rank()
+
+  if a.start().is_before(a_time) {
+    @is_first_when_facing(i, a_time, j, b_time)
+  } else {
+    rays.starts_at_origin(b.track.ray, b_time, a.track.ray, a_time)
+    @is_first_at_own_origin(i, j, b_time)
+  }
+}
+
+// A tip doesn't get from a point where it's ahead of an oncoming one to a point where it's behind.
+proof fn Panel.stops_at_touch(
+  self,
+  i: Size,
+  a_near: Time,
+  a_far: Time,
+  j: Size,
+  b_near: Time,
+  b_far: Time,
+) {
+  require @is_grown(), i < @tips.size, j < @tips.size
+
+  spec (a, b) = (@tips[i], @tips[j])
+
+  require rays.are_opposite(a.track.ray, b.track.ray),
+    meet(a, a_near, b, b_near),
+    meet(a, a_far, b, b_far)
+  require a_near.rank() <= b_near.rank()
+
+  claim a_far.rank() <= b_far.rank()
+
+  (u, v) = (a.track.ray, b.track.ray)
+  rays.origin_is_reached(u, a_near, v, b_near)
+  rays.arrival_is_at_origin(u, v)
+  rays.arrival_is_at_origin(v, u)
+  if b_far.is_before(a_far)
+      and u.arrival_at(v.origin) is some(far)
+      and v.arrival_at(u.origin) is some(arrival) {
+    rays.pass_in_order(u, a.start(), a_near, v, arrival, b_near)
+    rays.pass_in_order(u, a_far, far, v, b_far, b.start())
+    rays.head_on_is_found(u, far, v, arrival)
+    if u.head_on_time(v) is some(touch) {
+      rays.pass_in_order(u, touch, a_far, v, touch, b_far)
+      rays.pass_in_order(u, a_near, touch, v, b_near, touch)
+      collisions.facing_tips_stop(a.track, b.track, touch)
+      @pair_is_lawful(i, j)
+    }
+  }
+}
