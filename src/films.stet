@@ -97,6 +97,8 @@ pub fn Film.settle(edit self, tip: Size, stop: Stop) {
 }
 
 pub fn Film.finished_tips(self) -> List<Tip> {
+  proved require every tip in 0..@stops.size { @stops[tip] is not none }
+
   claim result.size == @tracks.size
   claim every tip in 0..result.size {
     result[tip].track == @tracks[tip] and @stops[tip] == result[tip].stop

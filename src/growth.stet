@@ -241,6 +241,7 @@ pub fn grow(frame: Frame, seeds: [Ray], next_bud: fn(Track) -> Bud?) -> List<Tip
     invariant growth.is_rooted() and are_numbered(seeds, growth.film.tracks)
   }
 
+  prove every tip in 0..growth.horizons.size { growth.is_on_course(tip, none) }
   tips = growth.film.finished_tips()
   proof growth.ends_settled(tips)
   proof growth.ends_rooted(seeds, tips)

@@ -1,7 +1,7 @@
 // The spec's rules, as they apply to a finished panel. `growth.grow` is proved to keep them.
 part proofs/laws, proofs/overlaps
 
-import ./collisions { Collision, Track, threat }
+import ./collisions { Collision, Contact, Track, threat }
 import ./films { Tip }
 import ./frames { Frame }
 import ./rays { Meeting, Ray, Time, same_place }
@@ -59,19 +59,30 @@ pub spec fn stay_in_frame(frame: Frame, tips: [Tip]) -> Bool {
   }
 }
 
-// No tip stops in open glass. It's on the side that it records, or else on the needle that it
-// records, which really grew that far and didn't get there later.
-pub spec fn stop_for_cause(frame: Frame, tips: [Tip]) -> Bool {
-  every tip in tips {
-    reaches(tip, tip.stop.time) and match tip.stop.cause {
-      :frame(side) => frame.clearance(side, tip.track.ray, tip.stop.time) == 0
-      :needle(position, _) => tips.get(position) is some(blocker)
-        and blocker.track.needle != tip.track.needle
-        and same_place(tip.track.ray, tip.stop.time, blocker.track.ray, tip.stop.blocker_time)
-        and reaches(blocker, tip.stop.blocker_time)
-        and not tip.stop.time.is_before(tip.stop.blocker_time)
-    }
+// Whether the words in the CSV are true of a tip's stop.
+spec fn is_contact(contact: Contact, tip: Tip, blocker: Tip) -> Bool {
+  (time, arrival) = (tip.stop.time, tip.stop.blocker_time)
+  match contact {
+    :later => arrival.is_before(time)
+    :tie => arrival.is_same(time) and blocker.track.needle < tip.track.needle
+    :head_on => arrival.is_same(time) and rays.are_opposite(tip.track.ray, blocker.track.ray)
   }
+}
+
+// A tip ends on the side that it records, or else on the needle that it records, at a point that
+// the needle really grew to.
+spec fn has_true_cause(frame: Frame, tips: [Tip], tip: Tip) -> Bool {
+  reaches(tip, tip.stop.time) and match tip.stop.cause {
+    :frame(side) => frame.clearance(side, tip.track.ray, tip.stop.time) == 0
+    :needle(position, contact) => tips.get(position) is some(blocker)
+      and meet(tip, tip.stop.time, blocker, tip.stop.blocker_time)
+      and is_contact(contact, tip, blocker)
+  }
+}
+
+// No tip stops in open glass.
+pub spec fn stop_for_cause(frame: Frame, tips: [Tip]) -> Bool {
+  every tip in tips { has_true_cause(frame, tips, tip) }
 }
 
 // Whether a tip gets somewhere before another does, or in a tie has the lower number.

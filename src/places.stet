@@ -116,3 +116,37 @@ proof fn time_after_is_exact(ray: Ray, time: Time, ticks: Int, divisor: Int) {
   claim if divisor > 0 { ticks >= 0 } else { ticks <= 0 }
   claim (ray.start * divisor + ticks) * time.denominator == time.numerator * divisor
 }
+
+proof fn divides_in_turn(small: Int, middle: Int, large: Int) {
+  require small >= 1, middle >= 1, middle % small == 0, large % middle == 0
+
+  claim large % small == 0
+
+  prove large == large / middle * (middle / small) * small
+
+  is_multiple(large, small, large / middle * (middle / small))
+}
+
+proof fn is_multiple(n: Int, factor: Int, times: Int) {
+  require factor >= 1, n == times * factor
+
+  claim n % factor == 0 and n / factor == times
+
+  if times >= 0 {
+    division_is_unique(n, factor, times, 0)
+  } else {
+    division_is_unique(-n, factor, -times, 0)
+  }
+}
+
+proof fn cancels(top: Int, bottom: Int, common: Int) {
+  require bottom >= 1, common >= 1, bottom % common == 0, top % bottom % common == 0
+
+  claim top / common * bottom == top * (bottom / common)
+
+  times = top / bottom * (bottom / common) + top % bottom / common
+  multiply_both_sides(bottom, bottom / common * common, top / bottom)
+  is_multiple(top, common, times)
+  multiply_both_sides(bottom, bottom / common * common, times)
+  multiply_both_sides(top, times * common, bottom / common)
+}

@@ -144,10 +144,21 @@ pub fn Ray.head_on_time(self, other: Ray) -> Time? {
 pub type Spot { x: i128, y: i128, divisor: Denominator }
 
 pub fn Ray.spot_at(self, time: Time) -> Spot {
+  claim result.x * time.denominator == scaled_x(self, time) * result.divisor
+  claim result.y * time.denominator == scaled_y(self, time) * result.divisor
+
   age = time.numerator - i128(@start) * time.denominator
   x = i128(@origin.x) * time.denominator + age * @velocity.x
   y = i128(@origin.y) * time.denominator + age * @velocity.y
   common = time.denominator.gcd(Int(x % time.denominator)).gcd(Int(y % time.denominator))
+  proof {
+    first = time.denominator.gcd(Int(x % time.denominator))
+    divides_in_turn(common, first, time.denominator)
+    divides_in_turn(common, first, x % time.denominator)
+    cancels(x, time.denominator, common)
+    cancels(y, time.denominator, common)
+  }
+
   Spot { x: x / common, y: y / common, divisor: time.denominator / common }
 }
 

@@ -8,6 +8,7 @@ import ./collisions { Track }
 import ./films { Tip }
 import ./frames { Frame }
 import ./growth { Bud }
+import ./laws
 import ./rays { Point, Position, Ray, Velocity, ticks_per_second, units_per_mm }
 
 pub type Length = F64 where 0.01 <= it <= 10_000.0, "must be from 0.01 to 10000 mm"
@@ -155,6 +156,10 @@ fn Recipe.scatter(self, variation: Int) -> List<Ray> {
 
 // The same recipe and variation always give the same tips.
 pub fn Recipe.grow(self, variation: Int) -> List<Tip> {
+  claim laws.never_cross(result) and laws.never_overlap(result) and laws.later_arrivals_stop(result)
+  claim laws.stop_for_cause(@frame, result) and laws.stay_in_frame(@frame, result)
+  claim result.size >= 2 * @seed_count
+
   var rng = random.stream(variation, 0)
   growth.grow(@frame, @scatter(variation), parent => @draw_bud(parent, edit rng))
 }

@@ -9,6 +9,17 @@ pub proof fn threat_is_at_one_place(track: Track, blocker: Track) {
   unfold threat(track, blocker)
 }
 
+pub proof fn contact_is_true(track: Track, blocker: Track) {
+  claim if threat(track, blocker) is some(found) {
+    (found.contact is :later) == found.blocker_time.is_before(found.time)
+      and (if found.contact is :tie { blocker.needle < track.needle })
+      and if found.contact is :head_on { rays.are_opposite(track.ray, blocker.ray) }
+  }
+
+  unfold threat(track, blocker)
+  rays.head_on_is_opposite(track.ray, blocker.ray)
+}
+
 // A needle that's only now starting can't stop one with a lower number.
 pub proof fn newcomer_is_no_threat(track: Track, blocker: Track) {
   require track.needle < blocker.needle

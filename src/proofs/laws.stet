@@ -57,23 +57,8 @@ pub proof fn are_kept(frame: Frame, seeds: [Ray], tips: [Tip]) {
     frame.held_earlier(tip.track.ray, time, tip.stop.time)
   }
 
-  prove every tip in tips {
-    match tip.stop.cause {
-      :frame(side) => frame.clearance(side, tip.track.ray, tip.stop.time) == 0
-      :needle(position, _) =>
-        same_place(tip.track.ray, tip.stop.time, tips[position].track.ray, tip.stop.blocker_time)
-    }
-  } by {
-    if tip.stop.cause is :frame(side) {
-      frame.exit_is_on_side(tip.track.ray, side, Meeting {
-        time: tip.stop.time,
-        other_time: tip.stop.blocker_time,
-      })
-    }
-
-    if tip.stop.cause is :needle(position, _) {
-      collisions.threat_is_at_one_place(tip.track, tips[position].track)
-    }
+  prove every tip in tips { has_true_cause(frame, tips, tip) } by {
+    cause_is_true(frame, tips, tip)
   }
 
   panel = Panel { frame, seeds, tips }
@@ -94,6 +79,25 @@ pub proof fn are_kept(frame: Frame, seeds: [Ray], tips: [Tip]) {
     every j in 0..tips.size { not overlap(tips[i], tips[j]) }
   } by {
     panel.pair_never_overlaps(i, j)
+  }
+}
+
+proof fn cause_is_true(frame: Frame, tips: [Tip], tip: Tip) {
+  require has_cause(frame, tips, tip)
+
+  claim has_true_cause(frame, tips, tip)
+
+  stop = tip.stop
+  if stop.cause is :frame(side) {
+    frame.exit_is_on_side(tip.track.ray, side, Meeting {
+      time: stop.time,
+      other_time: stop.blocker_time,
+    })
+  }
+
+  if stop.cause is :needle(position, _) {
+    collisions.threat_is_at_one_place(tip.track, tips[position].track)
+    collisions.contact_is_true(tip.track, tips[position].track)
   }
 }
 
