@@ -96,7 +96,6 @@ pub fn Agenda.schedule(edit self, tip: Size, action: Action) {
     @has(event) == ((old self).has(event) or event == Event { tip, action })
   }
 
-  proof order_is_valid(@events.items() + [Event { tip, action }])
   @events.push(Event { tip, action }, comes_first)
 }
 
@@ -123,10 +122,7 @@ pub fn Agenda.next(edit self) -> Event? {
 
   claim if result is some(first) and first.action is :sprout(_) { @has_no_sprout(first.tip) }
 
-  proof order_is_valid(@events.items())
   first = try @events.pop(comes_first)
   @now = proof_only(first.time())
   first
 }
-
-proof fn order_is_valid(events: [Event]) { claim is_strict_weak_order(events, comes_first) }

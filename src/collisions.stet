@@ -101,6 +101,7 @@ pub proof fn one_stops_at_a_crossing(a: Track, a_time: Time, b: Track, b_time: T
   claim if collision(a, b) is some(found) { found.time.is_same(a_time) }
   claim if b_time.is_before(a_time) { collision(a, b) is not none }
 
+  // Each tip's rule sees the crossing, at the right times.
   rays.crossing_is_found(a.ray, a_time, b.ray, b_time)
   rays.crossing_is_found(b.ray, b_time, a.ray, a_time)
 }

@@ -74,13 +74,6 @@ fn Grid.enter_squares(
 
   var neighbors = List<Size>()
   for row in top..bottom + 1 {
-    invariant keeps_listings(old @squares, @squares)
-    invariant every r in top..row {
-      every c in left..right + 1 {
-        is_visited(old @squares, @squares, r * @columns + c, tip, neighbors)
-      }
-    }
-
     for column in left..right + 1 {
       invariant keeps_listings(old @squares, @squares)
       invariant every r in top..row {
@@ -162,9 +155,7 @@ pub fn Grid.enter_path(edit self, tip: Size, ray: Ray, until: Reach) {
 
   var from = 0
   while from < until {
-    invariant 0 <= from <= until
-    invariant @keeps(old self)
-
+    // The path is listed as far as `from`.
     invariant every time: Time {
       if is_on_stretch(@frame, ray, 0, from, time) { @lists(tip, rays.rounded_point(ray, time)) }
     }

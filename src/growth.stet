@@ -50,7 +50,6 @@ fn Growth.meet_neighbors(edit self, tip: Size, neighbors: [Size]) {
   }
 
   for done, other in neighbors {
-    invariant @only_adds_stops_to(old self)
     invariant every met in neighbors[..done] {
       met < @horizons.size and @heeds(tip, met, none) and @heeds(met, tip, none)
     }
@@ -77,9 +76,7 @@ fn Growth.scout(edit self, tip: Size) {
   @agenda.schedule(tip, :scout(@horizon_time(tip)))
   neighbors = @grid.enter(tip, @film.tracks[tip].ray, from, @horizons[tip])
   @meet_neighbors(tip, neighbors)
-  prove @events_are_possible(none)
   prove @tips_are_on_course(none)
-  prove @paths_are_listed()
   prove every other in 0..@horizons.size {
     neighbors.has(other) or other == tip or not @has_new_meeting(before, tip, other)
   } by {
@@ -99,11 +96,7 @@ fn Growth.refine_grid(edit self) {
   claim @is_sized() and @paths_are_listed()
 
   @grid = Grid(@frame, @film.tracks.size)
-  for tip, track in @film.tracks {
-    invariant @is_sized() and every done in 0..tip { @path_is_listed(done) }
-
-    @grid.enter_path(tip, track.ray, @horizons[tip])
-  }
+  for tip, track in @film.tracks { @grid.enter_path(tip, track.ray, @horizons[tip]) }
 }
 
 fn Growth.foresee_offshoot(edit self, tip: Size, after: Tick, next_bud: fn(Track) -> Bud?) {
@@ -147,7 +140,6 @@ fn Growth.add_tip(edit self, track: Track, next_bud: fn(Track) -> Bud?) {
   @agenda.schedule(tip, :scout(@horizon_time(tip)))
   prove @events_are_possible(none)
   prove @tips_are_on_course(none)
-  prove @paths_are_listed()
   prove @pairs_are_heeded(none)
   @foresee_offshoot(tip, track.ray.start, next_bud)
 }
@@ -171,11 +163,9 @@ fn Growth.sprout(edit self, parent: Size, ray: Ray, next_bud: fn(Track) -> Bud?)
   needle = @film.tracks[@film.tracks.size - 1].needle + 1
   generation = @film.tracks[parent].generation + 1
   @add_tip(Track { needle, ray, parent, generation }, next_bud)
-  prove @offshoots_are_rooted()
   prove @offshoots_are_in_order()
   prove @buds_are_possible()
   @foresee_offshoot(parent, ray.start, next_bud)
-  prove @buds_are_possible()
   if @film.tracks.size > 2 * @grid.capacity { @refine_grid() }
 }
 
@@ -187,9 +177,7 @@ fn Growth.settle(edit self, tip: Size, stop: Stop) {
   claim @film.tracks == old @film.tracks
 
   @film.settle(tip, stop)
-  prove @events_are_possible(none)
   prove @tips_are_on_course(none)
-  prove @paths_are_listed()
   prove @pairs_are_heeded(none)
 }
 
@@ -224,7 +212,6 @@ pub fn grow(frame: Frame, seeds: [Ray], next_bud: fn(Track) -> Bud?) -> List<Tip
 
   var growth = Growth { frame, grid: Grid(frame, 2 * seeds.size) }
   for needle, seed in seeds {
-    invariant growth.is_sound(none) and growth.agenda.now == Time.at(0) and growth.frame == frame
     invariant growth.buds_are_possible()
     invariant growth.film.tracks.size == 2 * needle
       and are_numbered(seeds[..needle], growth.film.tracks)
@@ -237,11 +224,10 @@ pub fn grow(frame: Frame, seeds: [Ray], next_bud: fn(Track) -> Bud?) -> List<Tip
   }
 
   while growth.step(next_bud) {
-    invariant growth.is_sound(none) and growth.frame == frame
-    invariant growth.is_rooted() and are_numbered(seeds, growth.film.tracks)
+    // No collision has been missed, and every offshoot so far is rooted on its parent.
+    invariant growth.is_sound(none) and growth.is_rooted()
   }
 
-  prove every tip in 0..growth.horizons.size { growth.is_on_course(tip, none) }
   tips = growth.film.finished_tips()
   proof growth.ends_settled(tips)
   proof growth.ends_rooted(seeds, tips)

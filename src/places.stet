@@ -56,8 +56,6 @@ pub proof fn same_place_rounds_alike(a: Ray, a_time: Time, b: Ray, b_time: Time)
 
   claim rounded_point(a, a_time) == rounded_point(b, b_time)
 
-  unfold rounded_point(a, a_time)
-  unfold rounded_point(b, b_time)
   rounds_alike(scaled_x(a, a_time), a_time.denominator, scaled_x(b, b_time), b_time.denominator)
   rounds_alike(scaled_y(a, a_time), a_time.denominator, scaled_y(b, b_time), b_time.denominator)
 }
@@ -69,14 +67,7 @@ proof fn rounds_alike(a: Int, a_scale: Int, b: Int, b_scale: Int) {
 
   if a >= 0 {
     whole = a / a_scale
-    prove b >= 0
     mul_monotonic(whole * a_scale, a, b_scale)
-    scaling_keeps_order(a, (whole + 1) * a_scale, b_scale)
-    scaling_keeps_order(whole * b_scale, b, a_scale)
-    scaling_keeps_order(b, (whole + 1) * b_scale, a_scale)
-    division_is_unique(b, b_scale, whole, b - whole * b_scale)
-  } else {
-    prove b < 0
   }
 }
 
@@ -117,26 +108,10 @@ proof fn time_after_is_exact(ray: Ray, time: Time, ticks: Int, divisor: Int) {
   claim (ray.start * divisor + ticks) * time.denominator == time.numerator * divisor
 }
 
-proof fn divides_in_turn(small: Int, middle: Int, large: Int) {
-  require small >= 1, middle >= 1, middle % small == 0, large % middle == 0
-
-  claim large % small == 0
-
-  prove large == large / middle * (middle / small) * small
-
-  is_multiple(large, small, large / middle * (middle / small))
-}
-
 proof fn is_multiple(n: Int, factor: Int, times: Int) {
   require factor >= 1, n == times * factor
 
   claim n % factor == 0 and n / factor == times
-
-  if times >= 0 {
-    division_is_unique(n, factor, times, 0)
-  } else {
-    division_is_unique(-n, factor, -times, 0)
-  }
 }
 
 proof fn cancels(top: Int, bottom: Int, common: Int) {
@@ -145,8 +120,5 @@ proof fn cancels(top: Int, bottom: Int, common: Int) {
   claim top / common * bottom == top * (bottom / common)
 
   times = top / bottom * (bottom / common) + top % bottom / common
-  multiply_both_sides(bottom, bottom / common * common, top / bottom)
   is_multiple(top, common, times)
-  multiply_both_sides(bottom, bottom / common * common, times)
-  multiply_both_sides(top, times * common, bottom / common)
 }

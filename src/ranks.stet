@@ -29,16 +29,9 @@ proof fn rank_grows(a: Time, b: Time) {
   claim if lead(a, b) >= 0 { a.rank() <= b.rank() }
   claim if lead(a, b) > 0 { a.rank() < b.rank() }
 
-  unfold a.rank()
-  unfold b.rank()
   (low, high) = (a.rank(), b.rank() + 1)
   prove low * a.denominator <= a.numerator * rank_scale()
   prove b.numerator * rank_scale() < high * b.denominator
   mul_monotonic(low * a.denominator, a.numerator * rank_scale(), b.denominator)
   scaling_keeps_order(b.numerator * rank_scale(), high * b.denominator, a.denominator)
-  product_grows(a.denominator, b.denominator, 200_000_000_000_000, 200_000_000_000_000)
-  both = a.denominator * b.denominator
-  prove low * both + lead(a, b) * rank_scale() < high * both
-  scaling_keeps_order(low, high, both)
-  scaling_keeps_order(low + 1, high, both)
 }

@@ -152,9 +152,6 @@ pub fn Ray.spot_at(self, time: Time) -> Spot {
   y = i128(@origin.y) * time.denominator + age * @velocity.y
   common = time.denominator.gcd(Int(x % time.denominator)).gcd(Int(y % time.denominator))
   proof {
-    first = time.denominator.gcd(Int(x % time.denominator))
-    divides_in_turn(common, first, time.denominator)
-    divides_in_turn(common, first, x % time.denominator)
     cancels(x, time.denominator, common)
     cancels(y, time.denominator, common)
   }

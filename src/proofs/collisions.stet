@@ -5,8 +5,6 @@ pub proof fn threat_is_at_one_place(track: Track, blocker: Track) {
   claim if threat(track, blocker) is some(found) {
     rays.same_place(track.ray, found.time, blocker.ray, found.blocker_time)
   }
-
-  unfold threat(track, blocker)
 }
 
 pub proof fn contact_is_true(track: Track, blocker: Track) {
@@ -16,7 +14,6 @@ pub proof fn contact_is_true(track: Track, blocker: Track) {
       and if found.contact is :head_on { rays.are_opposite(track.ray, blocker.ray) }
   }
 
-  unfold threat(track, blocker)
   rays.head_on_is_opposite(track.ray, blocker.ray)
 }
 
@@ -27,8 +24,6 @@ pub proof fn newcomer_is_no_threat(track: Track, blocker: Track) {
   claim if threat(track, blocker) is some(found) {
     Time.at(blocker.ray.start).rank() < found.time.rank()
   }
-
-  unfold threat(track, blocker)
 }
 
 // Whether `track` has to give way if it gets somewhere at `time`, and `blocker` does at
@@ -55,8 +50,6 @@ pub proof fn buried_seed_stops(track: Track, blocker: Track, blocker_time: Time)
 
   claim is_stopped_by(track, Time.at(track.ray.start), blocker, blocker_time)
 
-  unfold threat(track, blocker)
-  unfold rays.are_parallel(track.ray, blocker.ray)
   rays.arrival_is_found(blocker.ray, blocker_time, track.ray)
 }
 
@@ -70,11 +63,8 @@ pub proof fn follower_stops(track: Track, time: Time, blocker: Track) {
 
   claim is_stopped_by(track, time, blocker, start)
 
-  unfold threat(track, blocker)
-  unfold rays.are_parallel(track.ray, blocker.ray)
   rays.arrival_is_found(track.ray, time, blocker.ray)
   rays.head_on_is_opposite(track.ray, blocker.ray)
-  rays.arrival_is_at_origin(blocker.ray, track.ray)
   if blocker.ray.arrival_at(track.ray.origin) is some(arrival) {
     rays.pass_in_order(track.ray, Time.at(track.ray.start), time, blocker.ray, arrival, start)
   }
@@ -87,9 +77,7 @@ pub proof fn facing_tips_stop(track: Track, blocker: Track, time: Time) {
 
   claim is_stopped_by(track, time, blocker, time)
 
-  unfold threat(track, blocker)
   rays.head_on_is_opposite(track.ray, blocker.ray)
-  unfold rays.are_parallel(track.ray, blocker.ray)
 }
 
 // On one line, a tip that has grown is stopped at the blocker's origin, or else head-on.
@@ -102,6 +90,5 @@ pub proof fn stops_in_line(track: Track, blocker: Track, found: Collision) {
     or rays.are_opposite(track.ray, blocker.ray)
 
   unfold threat(track, blocker)
-  unfold rays.are_parallel(track.ray, blocker.ray)
   rays.head_on_is_opposite(track.ray, blocker.ray)
 }

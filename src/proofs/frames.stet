@@ -31,9 +31,6 @@ proof fn Frame.was_clear(self, side: Side, ray: Ray, early: Time, late: Time) {
   prove rays.scaled_age(ray, late) * early.denominator
     == rays.scaled_age(ray, early) * late.denominator + rays.lead(early, late)
   prove rays.scaled_age(ray, late) >= 0
-  mul_nonnegative(@clearance(side, ray, late), rays.scaled_age(ray, early))
-  scaling_keeps_order(0, rays.lead(early, late), at_first)
-  scaling_keeps_order(@clearance(side, ray, early), 0, rays.scaled_age(ray, late))
 }
 
 // A ray that's past a side's line has crossed that side's ray, unless it went by behind the corner.
@@ -46,16 +43,13 @@ proof fn Frame.is_past_by_crossing(self, side: Side, ray: Ray, time: Time) {
   (gap, rate) = (@clearance(side, ray, start), approach(side, ray))
   (other_gap, other_rate) = (@clearance(previous, ray, start), approach(previous, ray))
   prove @clearance(side, ray, time) == gap * time.denominator - rate * age
-  prove @clearance(previous, ray, time) == other_gap * time.denominator - other_rate * age
   prove gap > 0 and other_gap > 0
   prove rate > 0
   if ray.crossing(@ray(side)) is some(meeting) {
     rays.ranks_keep_order(meeting.time, time)
-    prove meeting.time.denominator == rate and meeting.time.numerator == ray.start * rate + gap by {
-      cases side
-    }
+    prove meeting.time.denominator == rate and meeting.time.numerator == ray.start * rate + gap
   } else {
-    prove other_gap * rate < other_rate * gap by { cases side }
+    prove other_gap * rate < other_rate * gap
     closes_sooner(gap, rate, other_gap, other_rate, age, time.denominator)
   }
 }
@@ -79,10 +73,6 @@ proof fn closes_sooner(gap: Int, rate: Int, other_gap: Int, other_rate: Int, age
     other_gap * rate < other_rate * gap
 
   claim other_gap * scale < other_rate * age
-
-  scaling_keeps_order(gap * scale, rate * age, other_gap)
-  scaling_keeps_order(other_gap * rate, other_rate * gap, age)
-  scaling_keeps_order(other_gap * scale, other_rate * age, gap)
 }
 
 proof fn Frame.first_crossing_is_held(self, ray: Ray, time: Time) {
@@ -91,10 +81,12 @@ proof fn Frame.first_crossing_is_held(self, ray: Ray, time: Time) {
 
   claim @holds(ray, time)
 
-  if @clearance(:top, ray, time) < 0 { @is_past_by_crossing(:top, ray, time) }
-  if @clearance(:right, ray, time) < 0 { @is_past_by_crossing(:right, ray, time) }
-  if @clearance(:bottom, ray, time) < 0 { @is_past_by_crossing(:bottom, ray, time) }
-  if @clearance(:left, ray, time) < 0 { @is_past_by_crossing(:left, ray, time) }
+  // Past one side, it would be past the one before too, and so past two opposite sides at once.
+  prove every side: Side {
+    if @clearance(side, ray, time) < 0 { @clearance(side_before(side), ray, time) < 0 }
+  } by {
+    @is_past_by_crossing(side, ray, time)
+  }
 }
 
 pub proof fn Frame.held_earlier(self, ray: Ray, early: Time, late: Time) {
@@ -105,8 +97,6 @@ pub proof fn Frame.held_earlier(self, ray: Ray, early: Time, late: Time) {
 
   claim @holds(ray, early)
 
-  unfold @holds(ray, early)
-  unfold @holds(ray, late)
   @was_clear(:top, ray, early, late)
   @was_clear(:right, ray, early, late)
   @was_clear(:bottom, ray, early, late)
@@ -119,9 +109,6 @@ pub proof fn Frame.is_left_once(self, ray: Ray, side: Side, exit: Meeting, time:
 
   claim @holds(ray, time) == (time.rank() <= exit.time.rank())
 
-  unfold @is_exit(ray, side, exit)
-  unfold @holds(ray, time)
-  unfold @holds(ray, exit.time)
   @exit_is_on_side(ray, side, exit)
   if time.rank() <= exit.time.rank() {
     @held_earlier(ray, time, exit.time)
@@ -133,9 +120,7 @@ pub proof fn Frame.is_left_once(self, ray: Ray, side: Side, exit: Meeting, time:
 pub proof fn Frame.exit_is_on_side(self, ray: Ray, side: Side, exit: Meeting) {
   require @is_exit(ray, side, exit)
 
-  claim @clearance(side, ray, exit.time) == 0 by { cases side }
-
-  unfold @is_exit(ray, side, exit)
+  claim @clearance(side, ray, exit.time) == 0
 }
 
 pub proof fn Frame.holds_both(self, a: Ray, a_time: Time, b: Ray, b_time: Time) {
@@ -143,12 +128,12 @@ pub proof fn Frame.holds_both(self, a: Ray, a_time: Time, b: Ray, b_time: Time) 
 
   claim @holds(a, a_time) == @holds(b, b_time)
 
-  unfold @holds(a, a_time)
-  unfold @holds(b, b_time)
-  @is_as_clear(:top, a, a_time, b, b_time)
-  @is_as_clear(:right, a, a_time, b, b_time)
-  @is_as_clear(:bottom, a, a_time, b, b_time)
-  @is_as_clear(:left, a, a_time, b, b_time)
+  // They're on the same side of each of the four lines.
+  prove every side: Side {
+    @clearance(side, a, a_time).sign() == @clearance(side, b, b_time).sign()
+  } by {
+    @is_as_clear(side, a, a_time, b, b_time)
+  }
 }
 
 proof fn Frame.is_as_clear(self, side: Side, a: Ray, a_time: Time, b: Ray, b_time: Time) {
@@ -158,9 +143,6 @@ proof fn Frame.is_as_clear(self, side: Side, a: Ray, a_time: Time, b: Ray, b_tim
 
   prove @clearance(side, a, a_time) * b_time.denominator
     == @clearance(side, b, b_time) * a_time.denominator
-
-  scaling_keeps_order(@clearance(side, a, a_time), 0, b_time.denominator)
-  scaling_keeps_order(@clearance(side, b, b_time), 0, a_time.denominator)
 }
 
 // A ray that gets to a point inside the frame hasn't come to its exit yet.
@@ -184,7 +166,6 @@ pub proof fn Frame.exit_is_not_inside(
     @was_clear(side, ray, exit.time, time)
     if exit.time.rank() == time.rank() {
       rays.ranks_keep_order(time, exit.time)
-      prove rays.same_place(ray, time, ray, exit.time)
       @is_as_clear(side, ray, time, ray, exit.time)
     }
   }

@@ -53,9 +53,6 @@ proof fn Grid.spans_stretch(self, ray: Ray, from: Reach, to: Reach, time: Time) 
   rays.ranks_keep_order(ray.time_at(from), time)
   rays.ranks_keep_order(time, ray.time_at(to))
   (age, scale) = (rays.scaled_age(ray, time), time.denominator)
-  prove from * scale <= age * pace <= to * scale
-  quotient_bound(rays.scaled_x(ray, time), scale, @frame.width + 1)
-  quotient_bound(rays.scaled_y(ray, time), scale, @frame.height + 1)
   lies_between(ray.origin.x, ray.velocity.x, pace, from, to, age, scale)
   lies_between(ray.origin.y, ray.velocity.y, pace, from, to, age, scale)
   between_is_spanned(
@@ -100,13 +97,9 @@ proof fn lies_between(origin: Int, rate: Int, pace: Int, from: Int, to: Int, age
   (low, high) = (rate * near / pace - 1, rate * far / pace + 1)
   prove rate * near * scale <= rate * age * pace <= rate * far * scale by {
     mul_monotonic(from * scale, age * pace, rate.abs())
-    mul_monotonic(age * pace, to * scale, rate.abs())
   }
 
   mul_monotonic(low * pace, rate * near, scale)
-  mul_monotonic(rate * far, high * pace, scale)
   scaling_keeps_order(low * scale, rate * age, pace)
   scaling_keeps_order(rate * age, high * scale, pace)
-  quotient_bound(origin * scale + rate * age, scale, origin + low)
-  quotient_bound(origin * scale + rate * age, scale, origin + high + 1)
 }

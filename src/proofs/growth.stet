@@ -215,8 +215,6 @@ proof fn Growth.past_is_settled(self, current: Event?) {
       @is_dealt_with(tip, blocker, found, current)
     }
   }
-
-  prove every tip in 0..@film.tracks.size { @is_on_course(tip, current) }
 }
 
 // Whether a collision between two tips, either way around, has just come into sight.
@@ -249,8 +247,6 @@ proof fn Growth.new_meeting_is_listed(self, before: Growth, tip: Size, other: Si
 
   (a, b) = (@film.tracks[tip], @film.tracks[other])
   rays.reaches_in_order(b.ray, 0, 0)
-  collisions.threat_is_at_one_place(a, b)
-  collisions.threat_is_at_one_place(b, a)
   if threat(a, b) is some(found) {
     rays.same_place_rounds_alike(a.ray, found.time, b.ray, found.blocker_time)
     @frame.holds_both(a.ray, found.time, b.ray, found.blocker_time)
@@ -271,9 +267,7 @@ proof fn Growth.ends_settled(self, tips: [Tip]) {
 
   claim laws.is_settled(@frame, tips)
 
-  unfold laws.is_settled(@frame, tips)
   prove every tip in 0..tips.size { laws.has_cause(@frame, tips, tips[tip]) } by {
-    prove @is_on_course(tip, none)
     @stays_inside(tip, tips[tip].stop.time)
   }
 

@@ -48,7 +48,6 @@ pub proof fn are_kept(frame: Frame, seeds: [Ray], tips: [Tip]) {
   claim never_cross(tips)
   claim never_overlap(tips)
 
-  unfold is_settled(frame, tips)
   prove every tip in tips {
     every time: Time {
       if reaches(tip, time) { frame.holds(tip.track.ray, time) }
@@ -62,7 +61,6 @@ pub proof fn are_kept(frame: Frame, seeds: [Ray], tips: [Tip]) {
   }
 
   panel = Panel { frame, seeds, tips }
-  unfold panel.is_grown()
   prove every i in 0..tips.size {
     every j in 0..tips.size { gives_way(tips[i], tips[j]) }
   } by {
@@ -96,7 +94,6 @@ proof fn cause_is_true(frame: Frame, tips: [Tip], tip: Tip) {
   }
 
   if stop.cause is :needle(position, _) {
-    collisions.threat_is_at_one_place(tip.track, tips[position].track)
     collisions.contact_is_true(tip.track, tips[position].track)
   }
 }
@@ -140,7 +137,6 @@ proof fn Panel.is_first_at_an_angle(self, i: Size, a_time: Time, j: Size, b_time
 
   @pair_is_lawful(i, j)
   unfold threat(a.track, b.track)
-  unfold rays.are_parallel(a.track.ray, b.track.ray)
   rays.crossing_is_found(a.track.ray, a_time, b.track.ray, b_time)
 }
 
@@ -155,11 +151,6 @@ proof fn Panel.pair_is_lawful(self, i: Size, j: Size) {
   }
 
   claim if i < j and b.track.parent is not none { a.track.needle < b.track.needle }
-
-  unfold @is_grown()
-  unfold is_settled(@frame, @tips)
-  unfold rays.are_parallel(a.track.ray, b.track.ray)
-  prove is_numbered(@seeds, i, a.track) and is_numbered(@seeds, j, b.track)
 }
 
 spec fn are_halves(a: Tip, b: Tip) -> Bool {
@@ -178,13 +169,6 @@ proof fn Panel.tip_is_lawful(self, i: Size) {
   }
 
   claim is_rooted(@tips, i)
-
-  unfold @is_grown()
-  unfold is_settled(@frame, @tips)
-  prove is_numbered(@seeds, i, tip.track)
-  if tip.track.parent is none {
-    prove is_numbered(@seeds, other_half(i), @tips[other_half(i)].track)
-  }
 }
 
 spec fn other_half(i: Size) -> Int {

@@ -27,14 +27,6 @@ pub proof fn parallel_is_shared(a: Ray, b: Ray, c: Ray) {
   require are_parallel(a, b)
 
   claim are_parallel(a, c) == are_parallel(b, c)
-
-  unfold are_parallel(a, b)
-  unfold are_parallel(a, c)
-  unfold are_parallel(b, c)
-  parallel_signs_match(a, b)
-  (u, v, w) = (a.velocity, b.velocity, c.velocity)
-  prove u.cross(w) * v.x == v.cross(w) * u.x + u.cross(v) * w.x
-  prove u.cross(w) * v.y == v.cross(w) * u.y + u.cross(v) * w.y
 }
 
 proof fn parallel_signs_match(a: Ray, b: Ray) {
@@ -43,10 +35,6 @@ proof fn parallel_signs_match(a: Ray, b: Ray) {
   spec way = if a.is_forward() == b.is_forward() { 1 } else { -1 }
   claim a.velocity.x.sign() == way * b.velocity.x.sign()
   claim a.velocity.y.sign() == way * b.velocity.y.sign()
-
-  unfold are_parallel(a, b)
-  signs_multiply(a.velocity.x, b.velocity.y)
-  signs_multiply(a.velocity.y, b.velocity.x)
 }
 
 proof fn signs_multiply(a: Int, b: Int) {
@@ -65,10 +53,6 @@ pub proof fn same_place_is_shared(
   require same_place(a, a_time, b, b_time), same_place(b, b_time, c, c_time)
 
   claim same_place(a, a_time, c, c_time)
-
-  (p, q, r) = (a_time.denominator, b_time.denominator, c_time.denominator)
-  ratios_agree(scaled_x(a, a_time), p, scaled_x(b, b_time), q, scaled_x(c, c_time), r)
-  ratios_agree(scaled_y(a, a_time), p, scaled_y(b, b_time), q, scaled_y(c, c_time), r)
 }
 
 pub proof fn starts_at_origin(a: Ray, a_time: Time, b: Ray, b_time: Time) {
@@ -77,9 +61,7 @@ pub proof fn starts_at_origin(a: Ray, a_time: Time, b: Ray, b_time: Time) {
   claim is_at_origin(a, a_time, b)
 
   ranks_keep_order(b_time, Time.at(b.start))
-  prove scaled_age(b, b_time) == 0
   prove is_at_origin(b, b_time, b)
-  same_place_is_shared(a, a_time, b, b_time, b, Time.at(b.start))
 }
 
 pub proof fn is_at_a_point_once(ray: Ray, time: Time, other_time: Time) {
@@ -87,7 +69,6 @@ pub proof fn is_at_a_point_once(ray: Ray, time: Time, other_time: Time) {
 
   claim time.rank() == other_time.rank()
 
-  unfold are_parallel(ray, ray)
   pass_in_order(ray, time, time, ray, time, other_time)
 }
 
@@ -95,19 +76,6 @@ pub proof fn branch_is_at_an_angle(ray: Ray, parent: Ray) {
   require branches_from(ray, parent)
 
   claim not are_parallel(ray, parent) and is_at_origin(parent, Time.at(ray.start), ray)
-
-  unfold branches_from(ray, parent)
-  unfold are_parallel(ray, parent)
-}
-
-proof fn ratios_agree(a: Int, p: Int, b: Int, q: Int, c: Int, r: Int) {
-  require q >= 1, a * q == b * p, b * r == c * q
-
-  claim a * r == c * p
-
-  multiply_both_sides(a * q, b * p, r)
-  multiply_both_sides(b * r, c * q, p)
-  scaling_keeps_order(a * r, c * p, q)
 }
 
 // Rays on one line pass two points in the same order if they go the same way, and else in reverse.
@@ -185,8 +153,6 @@ proof fn advance_alike(
     scaled(b0, br, b, u2),
     u2.denominator,
   )
-  signs_multiply(ar, lead(t1, t2))
-  signs_multiply(br, lead(u1, u2))
 }
 
 // If a / p is c / r, and b / q is d / s, then each pair is in the same order.
@@ -195,14 +161,6 @@ proof fn gaps_agree(a: Int, p: Int, b: Int, q: Int, c: Int, r: Int, d: Int, s: I
 
   claim (b * p - a * q > 0) == (d * r - c * s > 0)
   claim (b * p - a * q == 0) == (d * r - c * s == 0)
-
-  multiply_both_sides(a * r, c * p, q * s)
-  multiply_both_sides(b * s, d * q, p * r)
-  prove (b * p - a * q) * (r * s) == (d * r - c * s) * (p * q)
-  signs_multiply(r, s)
-  signs_multiply(p, q)
-  signs_multiply(b * p - a * q, r * s)
-  signs_multiply(d * r - c * s, p * q)
 }
 
 // Of two parallel rays that share a point, one gets to the other's origin. If they face each other,
@@ -215,14 +173,11 @@ pub proof fn origin_is_reached(a: Ray, a_time: Time, b: Ray, b_time: Time) {
     a.arrival_at(b.origin) is not none and b.arrival_at(a.origin) is not none
   }
 
-  unfold are_parallel(a, b)
   parallel_signs_match(a, b)
   (dx, dy) = (b.origin.x - a.origin.x, b.origin.y - a.origin.y)
   (p, q) = (scaled_age(a, a_time) * b_time.denominator, scaled_age(b, b_time) * a_time.denominator)
   scale = a_time.denominator * b_time.denominator
   prove p >= 0 and q >= 0 and scale > 0
-  prove dx * scale == a.velocity.x * p - b.velocity.x * q
-    and dy * scale == a.velocity.y * p - b.velocity.y * q
   offset_is_in_line(dx, dy, scale, a.velocity, p, b.velocity, q)
   signs_multiply(dx, scale)
   signs_multiply(dy, scale)
@@ -239,15 +194,6 @@ proof fn offset_is_in_line(dx: Int, dy: Int, scale: Int, u: Velocity, p: Int, v:
     dy * scale == u.y * p - v.y * q
 
   claim dx * u.y == dy * u.x and dx * v.y == dy * v.x
-
-  multiply_both_sides(dx * scale, u.x * p - v.x * q, u.y)
-  multiply_both_sides(dy * scale, u.y * p - v.y * q, u.x)
-  multiply_both_sides(dx * scale, u.x * p - v.x * q, v.y)
-  multiply_both_sides(dy * scale, u.y * p - v.y * q, v.x)
-  multiply_both_sides(u.cross(v), 0, p)
-  multiply_both_sides(u.cross(v), 0, q)
-  scaling_keeps_order(dx * u.y, dy * u.x, scale)
-  scaling_keeps_order(dx * v.y, dy * v.x, scale)
 }
 
 // `arrival_at` finds a ray's time at another's origin, whenever it has one.
@@ -257,7 +203,6 @@ pub proof fn arrival_is_found(a: Ray, time: Time, b: Ray) {
   claim a.arrival_at(b.origin) is some(found) and found.rank() == time.rank()
 
   (dx, dy, age) = (b.origin.x - a.origin.x, b.origin.y - a.origin.y, scaled_age(a, time))
-  prove dx * time.denominator == a.velocity.x * age and dy * time.denominator == a.velocity.y * age
   offset_is_in_line(dx, dy, time.denominator, a.velocity, age, a.velocity, 0)
   if a.velocity.x != 0 {
     time_after_is_exact(a, time, dx, a.velocity.x)
@@ -279,7 +224,6 @@ pub proof fn head_on_is_found(a: Ray, a_time: Time, b: Ray, b_time: Time) {
 
   claim a.head_on_time(b) is not none
 
-  unfold are_parallel(a, b)
   parallel_signs_match(a, b)
   ranks_keep_order(Time.at(b.start), a_time)
   ranks_keep_order(Time.at(a.start), b_time)
@@ -296,13 +240,11 @@ pub proof fn head_on_is_found(a: Ray, a_time: Time, b: Ray, b_time: Time) {
   prove lead(Time.at(b.start), time) >= 0
   ranks_keep_order(time, Time.at(b.start))
   prove a.is_in_line_with(b.origin)
-  prove a.time_after(gap + other_rate * (a.start - b.start), rate - other_rate) == time
 }
 
 pub proof fn head_on_is_opposite(a: Ray, b: Ray) {
   claim if a.head_on_time(b) is some(time) { are_opposite(a, b) and time.denominator <= 20_000_000 }
 
-  unfold are_parallel(a, b)
   if are_parallel(a, b) { parallel_signs_match(a, b) }
 }
 
@@ -319,14 +261,11 @@ pub proof fn has_time_at(a: Ray, b: Ray, stop: Time, arrival: Time, c: Ray, c_ti
   (v, scale) = (a.velocity, stop.denominator)
   (dx, dy) = (scaled_x(b, stop) - a.origin.x * scale, scaled_y(b, stop) - a.origin.y * scale)
   lies_ahead(a, b, stop, arrival)
-  unfold are_parallel(a, c)
   if not are_parallel(a, c) {
     crosses_at_age(a, b, stop, c, c_time)
     is_reached_at_age(a, b, stop, offset_across(a, c), v.cross(c.velocity))
   } else {
-    prove dx.abs() <= 2_000_000_000_000_000_000 and dy.abs() <= 2_000_000_000_000_000_000
     if v.x != 0 {
-      multiply_both_sides(dx * v.y, dy * v.x, scale)
       is_reached_at_age(a, b, stop, dx, v.x * scale)
     } else {
       is_reached_at_age(a, b, stop, dy, v.y * scale)
@@ -358,18 +297,11 @@ proof fn lies_ahead(a: Ray, b: Ray, stop: Time, arrival: Time) {
   claim is_ahead(a, b, stop)
 
   unfold are_parallel(a, b)
-  parallel_signs_match(a, b)
   ranks_keep_order(stop, arrival)
   (dx, dy, left) = (offset_x(a, b, stop), offset_y(a, b, stop), lead(stop, arrival))
   multiply_both_sides(scaled_x(b, arrival), a.origin.x * arrival.denominator, stop.denominator)
-  multiply_both_sides(scaled_y(b, arrival), a.origin.y * arrival.denominator, stop.denominator)
-  prove dx * arrival.denominator == -(b.velocity.x * left)
-    and dy * arrival.denominator == -(b.velocity.y * left)
   offset_is_in_line(dx, dy, arrival.denominator, a.velocity, 0, b.velocity, left)
-  signs_multiply(dx, arrival.denominator)
   signs_multiply(dy, arrival.denominator)
-  signs_multiply(b.velocity.x, left)
-  signs_multiply(b.velocity.y, left)
 }
 
 // Whether `a`, at an age of `ticks / divisor`, is where `b` is at a time.
@@ -384,26 +316,7 @@ proof fn crosses_at_age(a: Ray, b: Ray, stop: Time, c: Ray, c_time: Time) {
   claim is_there_at_age(a, b, stop, offset_across(a, c), a.velocity.cross(c.velocity))
 
   (dx, dy, v, w) = (offset_x(a, b, stop), offset_y(a, b, stop), a.velocity, c.velocity)
-  multiply_both_sides(
-    scaled_x(b, stop) * c_time.denominator,
-    scaled_x(c, c_time) * stop.denominator,
-    w.y,
-  )
-  multiply_both_sides(
-    scaled_y(b, stop) * c_time.denominator,
-    scaled_y(c, c_time) * stop.denominator,
-    w.x,
-  )
-  scaling_keeps_order(
-    dx * w.y - dy * w.x,
-    offset_across(a, c) * stop.denominator,
-    c_time.denominator,
-  )
-  prove dx * w.y - dy * w.x == offset_across(a, c) * stop.denominator
   multiply_both_sides(dx * w.y - dy * w.x, offset_across(a, c) * stop.denominator, v.x)
-  multiply_both_sides(dx * w.y - dy * w.x, offset_across(a, c) * stop.denominator, v.y)
-  multiply_both_sides(dx * v.y, dy * v.x, w.x)
-  multiply_both_sides(dx * v.y, dy * v.x, w.y)
 }
 
 proof fn is_reached_at_age(a: Ray, b: Ray, stop: Time, ticks: Int, divisor: Int) {
@@ -414,14 +327,7 @@ proof fn is_reached_at_age(a: Ray, b: Ray, stop: Time, ticks: Int, divisor: Int)
   claim any time: Time { same_place(a, time, b, stop) }
 
   (age, denominator) = if divisor < 0 { (-ticks, -divisor) } else { (ticks, divisor) }
-  prove age >= 0 by {
-    signs_multiply(offset_x(a, b, stop), denominator)
-    signs_multiply(offset_y(a, b, stop), denominator)
-    signs_multiply(a.velocity.x, age)
-    signs_multiply(a.velocity.y, age)
-    signs_multiply(a.velocity.x * age, stop.denominator)
-    signs_multiply(a.velocity.y * age, stop.denominator)
-  }
+  prove age >= 0
 
   prove same_place(a, Time { numerator: a.start * denominator + age, denominator }, b, stop)
 }

@@ -131,12 +131,8 @@ proof fn Growth.outlasts_root(self, seeds: [Ray], tips: [Tip], tip: Size, parent
 
   claim parent < tip and tips[tip].start().rank() < tips[parent].stop.time.rank()
 
-  unfold laws.is_settled(@frame, tips)
-  prove @offshoot_is_rooted(tip)
   (ray, stop) = (tips[tip].track.ray, tips[parent].stop)
-  prove laws.has_cause(@frame, tips, tips[tip]) and laws.has_cause(@frame, tips, tips[parent])
   if stop.cause is :frame(side) {
-    unfold rays.branches_from(ray, tips[parent].track.ray)
     @frame.exit_is_not_inside(
       tips[parent].track.ray,
       side,

@@ -14,9 +14,7 @@ proof fn Panel.is_first_in_line(self, i: Size, a_time: Time, j: Size, b_time: Ti
 
   claim is_first(a, a_time, b, b_time)
 
-  rays.parallel_is_mutual(a.track.ray, b.track.ray)
   if b_time.is_same(b.start()) {
-    rays.starts_at_origin(a.track.ray, a_time, b.track.ray, b_time)
     @is_first_at_origin(i, a_time, j)
   } else {
     if a_time.is_same(a.start()) {
@@ -47,11 +45,10 @@ proof fn Panel.parent_crosses(self, i: Size, parent: Size, j: Size, b_time: Time
   claim rays.is_at_origin(@tips[parent].track.ray, a.start(), a.track.ray)
   claim a.start().rank() <= b_time.rank() and not passes(b, b_time)
 
+  // The parent passes the root, by `is_rooted`.
   @tip_is_lawful(i)
   stem = @tips[parent].track.ray
   rays.branch_is_at_an_angle(a.track.ray, stem)
-  rays.parallel_is_shared(a.track.ray, b.track.ray, stem)
-  rays.parallel_is_mutual(b.track.ray, stem)
   rays.same_place_is_shared(stem, a.start(), a.track.ray, a.start(), b.track.ray, b_time)
   @is_first_at_an_angle(parent, a.start(), j, b_time)
   @is_first_at_an_angle(j, b_time, parent, a.start())
@@ -69,7 +66,6 @@ proof fn Panel.is_first_at_origin(self, i: Size, a_time: Time, j: Size) {
   claim is_first(a, a_time, b, b.start())
 
   @tip_is_lawful(j)
-  rays.parallel_is_mutual(a.track.ray, b.track.ray)
   if b.track.parent is some(parent) {
     @parent_crosses(j, parent, i, a_time)
   } else {
@@ -121,10 +117,7 @@ proof fn Panel.never_runs_along(self, i: Size, a_time: Time, j: Size, b_time: Ti
 
   claim a_time.is_same(a.start()) or b_time.is_same(b.start())
 
-  rays.parallel_is_mutual(a.track.ray, b.track.ray)
   rays.origin_is_reached(a.track.ray, a_time, b.track.ray, b_time)
-  rays.arrival_is_at_origin(a.track.ray, b.track.ray)
-  rays.arrival_is_at_origin(b.track.ray, a.track.ray)
   if a.start().is_before(a_time) and b.start().is_before(b_time) {
     if a.track.ray.arrival_at(b.track.ray.origin) is some(arrival) {
       rays.pass_in_order(a.track.ray, arrival, a_time, b.track.ray, b.start(), b_time)
@@ -152,7 +145,6 @@ proof fn Panel.never_follows(self, i: Size, a_time: Time, j: Size) {
 
   claim not b.has_grown()
 
-  rays.parallel_is_mutual(a.track.ray, b.track.ray)
   if b.has_grown() {
     if passes(a, a_time) {
       @is_first_at_origin(i, a_time, j)
@@ -194,7 +186,6 @@ proof fn Panel.never_pass_together(self, i: Size, j: Size, time: Time) {
   claim i == j
 
   @halves_never_meet(i, time, j, time)
-  rays.parallel_is_mutual(a.track.ray, b.track.ray)
   if not rays.are_parallel(a.track.ray, b.track.ray) {
     @is_first_at_an_angle(i, time, j, time)
     @is_first_at_an_angle(j, time, i, time)
@@ -244,9 +235,7 @@ proof fn Panel.stops_head_on(self, i: Size, a_time: Time, j: Size, b_time: Time)
   (u, v) = (a.track.ray, b.track.ray)
   rays.origin_is_reached(u, a_time, v, b_time)
   rays.arrival_is_at_origin(u, v)
-  rays.arrival_is_at_origin(v, u)
   if u.arrival_at(v.origin) is some(far) and v.arrival_at(u.origin) is some(arrival) {
-    rays.pass_in_order(u, a.start(), a_time, v, arrival, b_time)
     rays.pass_in_order(u, a_time, far, v, b_time, b.start())
     if arrival.is_before(a.start()) {
       if reaches(b, arrival) { @is_first_at_own_origin(i, j, arrival) }
@@ -256,7 +245,6 @@ proof fn Panel.stops_head_on(self, i: Size, a_time: Time, j: Size, b_time: Time)
         rays.pass_in_order(u, touch, a_time, v, touch, b_time)
         rays.pass_in_order(u, a.start(), touch, v, arrival, touch)
         collisions.facing_tips_stop(a.track, b.track, touch)
-        @pair_is_lawful(i, j)
       }
     }
   }
@@ -276,8 +264,6 @@ proof fn Panel.is_first_when_facing(self, i: Size, a_time: Time, j: Size, b_time
   if not a_time.is_before(b_time) {
     @stops_head_on(i, a_time, j, b_time)
     @tip_is_lawful(i)
-    @tip_is_lawful(j)
-    rays.arrival_is_at_origin(v, u)
     if v.arrival_at(u.origin) is some(arrival) {
       if b.stop.cause is :frame(side) {
         @frame.exit_is_not_inside(
@@ -318,7 +304,6 @@ proof fn Panel.has_time_at_end(self, i: Size, j: Size, k: Size, arrival: Time) {
 
   @tip_is_lawful(j)
   c = @tips[k].track
-  collisions.threat_is_at_one_place(b.track, c)
   rays.parallel_is_shared(a.track.ray, b.track.ray, c.ray)
   if rays.are_parallel(b.track.ray, c.ray) and threat(b.track, c) is some(found) {
     collisions.stops_in_line(b.track, c, found)
@@ -347,7 +332,6 @@ proof fn Panel.is_first_at_end(self, i: Size, a_time: Time, j: Size, k: Size) {
 
   @tip_is_lawful(j)
   (c, c_time) = (@tips[k], b.stop.blocker_time)
-  collisions.threat_is_at_one_place(b.track, c.track)
   rays.same_place_is_shared(a.track.ray, a_time, b.track.ray, b.stop.time, c.track.ray, c_time)
   rays.parallel_is_shared(a.track.ray, b.track.ray, c.track.ray)
   @halves_never_meet(i, a_time, k, c_time)
@@ -404,11 +388,9 @@ proof fn Panel.never_meet_again(
   claim not a_time.is_before(a_again)
 
   (u, v) = (a.track.ray, b.track.ray)
-  rays.parallel_is_mutual(u, v)
   if not rays.are_parallel(u, v) {
     unfold rays.are_parallel(u, v)
     rays.crossing_is_found(u, a_time, v, b_time)
-    rays.crossing_is_found(u, a_again, v, b_again)
   } else {
     rays.pass_in_order(u, a_time, a_again, v, b_time, b_again)
     if not rays.are_opposite(u, v) { @never_runs_along(i, a_again, j, b_again) }
@@ -463,8 +445,6 @@ proof fn Panel.stops_at_touch(
 
   (u, v) = (a.track.ray, b.track.ray)
   rays.origin_is_reached(u, a_near, v, b_near)
-  rays.arrival_is_at_origin(u, v)
-  rays.arrival_is_at_origin(v, u)
   if b_far.is_before(a_far)
       and u.arrival_at(v.origin) is some(far)
       and v.arrival_at(u.origin) is some(arrival) {
