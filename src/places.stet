@@ -51,35 +51,24 @@ pub spec fn rounded_point(ray: Ray, time: Time) -> Point {
   }
 }
 
-pub proof fn same_place_rounds_alike(a: Ray, a_time: Time, b: Ray, b_time: Time) {
-  require same_place(a, a_time, b, b_time)
-
-  claim rounded_point(a, a_time) == rounded_point(b, b_time)
-
-  rounds_alike(scaled_x(a, a_time), a_time.denominator, scaled_x(b, b_time), b_time.denominator)
-  rounds_alike(scaled_y(a, a_time), a_time.denominator, scaled_y(b, b_time), b_time.denominator)
+// Parallel rays go the same way if they agree on this, and opposite ways if they don't.
+pub spec fn Ray.is_forward(self) -> Bool {
+  @velocity.x > 0 or (@velocity.x == 0 and @velocity.y > 0)
 }
 
-proof fn rounds_alike(a: Int, a_scale: Int, b: Int, b_scale: Int) {
-  require a_scale >= 1, b_scale >= 1, a * b_scale == b * a_scale
+pub spec fn are_parallel(a: Ray, b: Ray) -> Bool {
+  opaque
 
-  claim max(0, a / a_scale) == max(0, b / b_scale)
-
-  if a >= 0 {
-    whole = a / a_scale
-    mul_monotonic(whole * a_scale, a, b_scale)
-  }
+  a.velocity.cross(b.velocity) == 0
 }
 
-// A tip starts at reach 0, and takes longer to reach further.
-pub proof fn reaches_in_order(ray: Ray, near: Reach, far: Reach) {
-  require near <= far
+pub spec fn are_opposite(a: Ray, b: Ray) -> Bool {
+  are_parallel(a, b) and a.is_forward() != b.is_forward()
+}
 
-  claim ray.time_at(0).rank() == Time.at(ray.start).rank()
-  claim ray.time_at(near).rank() <= ray.time_at(far).rank()
-
-  ranks_keep_order(ray.time_at(0), Time.at(ray.start))
-  ranks_keep_order(ray.time_at(near), ray.time_at(far))
+// Whether a ray is at another's origin at a time.
+pub spec fn is_at_origin(ray: Ray, time: Time, other: Ray) -> Bool {
+  same_place(ray, time, other, Time.at(other.start))
 }
 
 // No crossing is missed, or given the wrong times.
@@ -106,19 +95,4 @@ proof fn time_after_is_exact(ray: Ray, time: Time, ticks: Int, divisor: Int) {
 
   claim if divisor > 0 { ticks >= 0 } else { ticks <= 0 }
   claim (ray.start * divisor + ticks) * time.denominator == time.numerator * divisor
-}
-
-proof fn is_multiple(n: Int, factor: Int, times: Int) {
-  require factor >= 1, n == times * factor
-
-  claim n % factor == 0 and n / factor == times
-}
-
-proof fn cancels(top: Int, bottom: Int, common: Int) {
-  require bottom >= 1, common >= 1, bottom % common == 0, top % bottom % common == 0
-
-  claim top / common * bottom == top * (bottom / common)
-
-  times = top / bottom * (bottom / common) + top % bottom / common
-  is_multiple(top, common, times)
 }

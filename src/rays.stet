@@ -3,7 +3,7 @@
 //
 // Lengths are in ångströms and times are in milliseconds, called ticks. The ranges below are chosen
 // so that comparing two times fits in an i128.
-part places, ranks, proofs/lines
+part places, ranks, proofs/lines, proofs/rounding
 
 import vectors { Vec2, vec2 }
 

@@ -1,26 +1,6 @@
 // The geometry of rays that lie on one line.
 part of rays
 
-// Parallel rays go the same way if they agree on this, and opposite ways if they don't.
-pub spec fn Ray.is_forward(self) -> Bool {
-  @velocity.x > 0 or (@velocity.x == 0 and @velocity.y > 0)
-}
-
-pub spec fn are_parallel(a: Ray, b: Ray) -> Bool {
-  opaque
-
-  a.velocity.cross(b.velocity) == 0
-}
-
-pub spec fn are_opposite(a: Ray, b: Ray) -> Bool {
-  are_parallel(a, b) and a.is_forward() != b.is_forward()
-}
-
-// Whether a ray is at another's origin at a time.
-pub spec fn is_at_origin(ray: Ray, time: Time, other: Ray) -> Bool {
-  same_place(ray, time, other, Time.at(other.start))
-}
-
 pub proof fn parallel_is_mutual(a: Ray, b: Ray) { claim are_parallel(a, b) == are_parallel(b, a) }
 
 pub proof fn parallel_is_shared(a: Ray, b: Ray, c: Ray) {
