@@ -1,4 +1,5 @@
 // Reads the SVG back, as a plotter would, and measures what's in it.
+import colors
 import ./cells
 import ./growth
 import ./rays { Point, Ray, Velocity, units_per_mm }
@@ -171,6 +172,19 @@ test "each cell is filled from a gradient of its own, and hatched in a color tha
   expect Set.of(ids).size == panel.cells.size
   for i, path in panel.elements("hatching", "path") {
     expect not gradients[i].contains(between(path, "stroke='", "'"))
+  }
+}
+
+// In this palette, the hue is twice the grain's angle, give or take 22 degrees and some rounding.
+test "each cell is colored by its own grain" {
+  panel = feathers(1, Style { ..fine, palette: :prism })
+  gradients = panel.elements("cells", "linearGradient")
+  expect gradients.size == panel.cells.size
+  for i, gradient in gradients {
+    grain = hatching.grain_of(panel.cells[i]).along
+    color = colors.parse(between(gradient, "stop-color=\"", "\"")) else panic("not a color")
+    (_, a, b) = color.to_oklab()
+    expect (b.atan2(a) - 2.0 * grain.y.atan2(grain.x)).cos() > 30.0.to_radians().cos()
   }
 }
 

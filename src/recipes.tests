@@ -122,13 +122,14 @@ test "a seed follows the nearest patch that covers it, and the others are left a
 }
 
 test "offshoots leave at the given angle, on both sides, for the given generations" {
-  tips = plain.grow(1)
+  angle = each(60.0, 135.0)
+  tips = Recipe { ..plain, offshoot_angle: angle }.grow(1)
   var sides = Set<Int>()
   for tip in tips {
     parent = tips[tip.track.parent else continue].track.ray.velocity
     velocity = tip.track.ray.velocity
-    expect (angle_between(degrees_of(parent), degrees_of(velocity)) - 60.0).abs() < 0.01
-    expect parent.dot(velocity) > 0
+    turn = F64(parent.cross(velocity)).atan2(F64(parent.dot(velocity))).to_degrees()
+    expect (turn.abs() - angle).abs() < 0.01
     sides.add(parent.cross(velocity).sign())
   }
 
