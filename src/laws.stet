@@ -4,7 +4,7 @@ part proofs/laws, proofs/overlaps
 import ./collisions { Collision, Contact, Track, threat }
 import ./films { Tip }
 import ./frames { Frame }
-import ./rays { Meeting, Ray, Time, same_place }
+import ./rays { Meeting, Ray, Time, Velocity, same_place }
 
 // Whether a tip had started by this time, and hadn't stopped before it.
 pub spec fn reaches(tip: Tip, time: Time) -> Bool {
@@ -26,7 +26,8 @@ pub spec fn is_numbered(seeds: [Ray], position: Int, track: Track) -> Bool {
 
   seed = seeds.get(position / 2)
     else return track.parent is not none and track.needle == position - seeds.size
-  velocity = if position % 2 == 0 { seed.velocity } else { seed.velocity.reversed() }
+  way = if position % 2 == 0 { 1 } else { -1 }
+  velocity = Velocity { x: way * seed.velocity.x, y: way * seed.velocity.y }
   track.parent is none and track.needle == position / 2 and track.ray == Ray { ..seed, velocity }
 }
 
