@@ -51,15 +51,27 @@ A million seeds take about a minute and 3 GB. Needles that are all parallel are 
 
 Collisions are worked out in exact fractions, and positions are only rounded for drawing.
 
-**Proved:**
-- Where the paths of two needles would cross, the rule for that pair stops exactly one of them, even in a tie. It stops at that very point, and it's never the one that got there first. The one exception is the point where an offshoot leaves its parent.
-- That rule only ever stops a tip at a point on the other needle's path, which the other is due to reach no later.
-- A tip is never recorded as stopped by a needle that stopped before it was due at the meeting.
-- Once a tip's cause is recorded, it's never replaced or joined by a second.
+**Proved,** of the needles of every panel that finishes growing, before they're rounded:
+- Needles never cross or overlap, whether they meet at an angle or lie on one line. Two needles share at most one point, and only one of them grows on from it, unless the other is an offshoot that's rooted there.
+- The later arrival at a meeting stops there, and in a tie the higher number does. Only an offshoot that's leaving its root is exempt.
+- No needle leaves the frame.
+- Every tip gets one cause, which is never replaced, and is true. The tip ends on the side that it records, or on the needle that it records, at a point that this needle really grew to. So no tip stops in open glass. For a `hit` that needle was there earlier, for a `tie` it came at the same instant and has a lower number, and for `head-on` it came at the same instant from the opposite way.
+- Each seed has two tips, which go opposite ways. Each offshoot leaves its parent at an angle, at the moment that the parent's tip goes by, and never where that tip stops.
+- Collisions are settled in time order, and the grid misses no pair that meets.
 
-**Checked on every run:** collisions are settled in time order, no tip is left without a cause, and every cell's walls close.
+src/laws.stet states the rules about a finished panel, `grow` in src/growth.stet claims them, and src/proofs/ has the reasons.
+
+**Where the proofs stop:**
+- They end at the list of tips and each tip's exact end. Cells, hatching, millimeters, the SVG and the CSV come after that.
+- They hold for whatever seeds and offshoots are drawn, so they don't say that those follow the options, or that any offshoot sprouts.
+- They don't say that growth finishes, or that it never panics.
+- They cover the instants that the program's fractions can hold, which include every start, stop and crossing.
+
+**Checked on every run:** every cell's walls close, each seed is inside the frame, no offshoot is parallel to its parent, and no number overflows. A failed check ends the run before anything is written.
 
 **Only tested:**
-- That every pair that meets is found and put to the rule, that its answer is what gets recorded, and that needles on one line and at the frame stop when they should. So it's tested, and not proved, that a whole panel has no crossings. Growth is compared with a step-by-step model on thousands of crowded scenes that are full of ties, and panels with arbitrary angles are measured pair by pair.
+- That growth finishes at the ends of the ranges, that offshoots sprout when they're due, and which cause a tip records when several stop it at once. Growth is compared with a step-by-step model on thousands of crowded scenes in eight directions. Panels at any angle are checked pair by pair in exact arithmetic, among them one with over 8,000 ties.
 - That the cells cover the frame with no gap or overlap, and that hatching follows each one's longest wall and stays inside it.
-- Patches, ranges, offshoots, colors, the SVG and the CSV, and that the same options give the same panel.
+- That the SVG has every needle, cell and hatch line, to 0.0001 mm. The tests read it back and measure it.
+- That seeds, directions, starts, speeds and the gaps between offshoots stay in their ranges and fill them evenly.
+- Patches, colors, the CSV, the options and their defaults, and that the same options give the same panel.
