@@ -32,8 +32,8 @@ pub spec fn is_numbered(seeds: [Ray], position: Int, track: Track) -> Bool {
 }
 
 // An offshoot leaves its parent at an angle, as the parent's tip goes by. No two leave it at once.
-pub spec fn is_rooted(tips: [Tip], position: Size) -> Bool {
-  require position < tips.size
+pub spec fn is_rooted(tips: [Tip], position: Int) -> Bool {
+  require 0 <= position < tips.size
 
   track = tips[position].track
   parent = track.parent else return true

@@ -40,7 +40,7 @@ spec fn Panel.is_grown(self) -> Bool {
 }
 
 pub proof fn are_kept(frame: Frame, seeds: [Ray], tips: [Tip]) {
-  require is_settled(frame, tips), grow_from(seeds, tips)
+  require tips.size <= 1 << 48, is_settled(frame, tips), grow_from(seeds, tips)
 
   claim stay_in_frame(frame, tips)
   claim stop_for_cause(frame, tips)

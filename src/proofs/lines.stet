@@ -183,6 +183,9 @@ pub proof fn arrival_is_found(a: Ray, time: Time, b: Ray) {
   claim a.arrival_at(b.origin) is some(found) and found.rank() == time.rank()
 
   (dx, dy, age) = (b.origin.x - a.origin.x, b.origin.y - a.origin.y, scaled_age(a, time))
+
+  // The way to that origin is the velocity times the age.
+  prove dx * time.denominator == a.velocity.x * age and dy * time.denominator == a.velocity.y * age
   offset_is_in_line(dx, dy, time.denominator, a.velocity, age, a.velocity, 0)
   if a.velocity.x != 0 {
     time_after_is_exact(a, time, dx, a.velocity.x)
