@@ -21,4 +21,4 @@
 - An offshoot takes its direction from its parent and not from a patch, and draws its own speed. Gaps between offshoots are from 0.25 to 1.75 times the average, rounded up to a millisecond of growth.
 - A wall is a whole straight side of a cell, from corner to corner, and may be part of the frame.
 - Hatch spacing is adjusted in each cell to divide it evenly, and even a narrow cell gets one line.
-- Exact arithmetic needs limits, so other values are refused: lengths are from 0.01 mm to 10 m, speeds from 0.1 to 1000 mm/s, starts from 0 to 86,400 s, offshoot angles from 1 to 179 degrees, and generations at most 10. Starts are rounded to a millisecond, and directions by at most 0.05 degrees.
+- Exact arithmetic needs limits, so other values are refused: lengths are from 0.01 mm to 10 m, speeds from 0.1 to 1000 mm/s, starts from 0 to 86,400 s, offshoot angles from 1 to 179 degrees, and generations at most 10. Starts are rounded to a millisecond, speeds by at most 0.0001 mm/s, and directions by at most 0.05 degrees.

@@ -52,7 +52,7 @@ A million seeds take about a minute and 3 GB. Needles that are all parallel are 
 Collisions are worked out in exact fractions, and positions are only rounded for drawing.
 
 **Proved,** of the needles of every panel that finishes growing, before they're rounded:
-- Needles never cross or overlap, whether they meet at an angle or lie on one line. Two needles share at most one point, and only one of them grows on from it, unless the other is an offshoot that's rooted there.
+- Needles never cross or overlap, whether they meet at an angle or lie on one line. Two needles share at most one point, and they never both grow on from it, unless one is an offshoot that's rooted there.
 - The later arrival at a meeting stops there, and in a tie the higher number does. Only an offshoot that's leaving its root is exempt.
 - No needle leaves the frame.
 - Every tip gets one cause, which is never replaced, and is true. The tip ends on the side that it records, or on the needle that it records, at a point that this needle really grew to. So no tip stops in open glass. For a `hit` that needle was there earlier, for a `tie` it came at the same instant and has a lower number, and for `head-on` it came at the same instant from the opposite way.
