@@ -51,6 +51,22 @@ test "--tips lists both tips of every seed" with scenarios {
   })
 }
 
+test "a patch in the middle of a wider one shows, whichever is given first" with scenarios {
+  (ground, medallion) = ("--patch 150,100,500:0", "--patch 150,100,70:45")
+  with_tool(() => {
+    both = printed("--tips --generations 0 {ground} {medallion}")
+    expect both != printed("--tips --generations 0 {ground}")
+    expect both == printed("--tips --generations 0 {medallion} {ground}")
+  })
+}
+
+test "a disc that's given twice has the directions of both" with scenarios {
+  with_tool(() => {
+    expect printed("--tips --generations 0 --patch 80,60,50:30 --patch 80,60,50:120")
+      == printed("--tips --generations 0 --patch 80,60,50:30,120")
+  })
+}
+
 test "every option changes the panel" with scenarios {
   with_tool(() => {
     base = "--frame 80x60 --seeds 9 --patch 0,0,50:10"
