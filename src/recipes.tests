@@ -121,6 +121,35 @@ test "a seed follows the nearest patch that covers it, and the others are left a
   expect followed == Set.of([20, 110, -30])
 }
 
+// These overlap, nest and coincide, but each has some glass that's nearer to its center than to
+// any other, and that's in no smaller disc.
+fn any_patch(direction: F64) -> Patch {
+  Patch {
+    center: vec2(each(40.0, 60.0), 30.0),
+    radius: each(5.0, 8.0, 25.0),
+    directions: [direction],
+  }
+}
+
+fn Patch.steers(self, seed: Ray) -> Bool {
+  (seed.origin.position() - @center).length() <= @radius
+    and @directions.any(angle => angle_between(angle, degrees_of(seed.velocity)) < 0.01)
+}
+
+test "however patches lie, none is ignored, and their order doesn't decide where each one shows" {
+  patches = [any_patch(10.0), any_patch(70.0), any_patch(130.0)]
+  seeds = Recipe { ..crowded, patches }.scatter(1)
+  for patch in patches { expect seeds.count(seed => patch.steers(seed)) >= 5 }
+
+  reordered = Recipe { ..crowded, patches: patches.reversed() }.scatter(1)
+  for needle, seed in seeds {
+    patch = patches.first_where(patch => patch.steers(seed)) else continue
+    same_disc =
+      patches.filter(other => other.center == patch.center and other.radius == patch.radius)
+    expect same_disc.any(other => other.steers(reordered[needle]))
+  }
+}
+
 test "offshoots leave at the given angle, on both sides, for the given generations" {
   angle = each(60.0, 135.0)
   tips = Recipe { ..plain, offshoot_angle: angle }.grow(1)
