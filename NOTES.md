@@ -17,7 +17,7 @@
 - Seeds are numbered from 0 as they're scattered, and offshoots after them as they sprout.
 - A seed blocks nothing until it starts. If it's been grown over by then, it never grows, and both its tips record that needle.
 - If several things stop a tip at once, it records the frame, or else the needle that was there first, or else the one with the lowest number.
-- Seeds are scattered evenly over the frame. One that's in several patches follows the one with the nearest center, and one that's in none takes any direction. Changing a patch doesn't move any seed.
+- Seeds are scattered evenly over the frame. One that's in no patch takes any direction. One that's in several follows the patch with the nearest center, or in a tie the smallest, and a disc that's given twice has the directions of both. Changing a patch doesn't move any seed.
 - An offshoot takes its direction from its parent and not from a patch, and draws its own speed. Gaps between offshoots are from 0.25 to 1.75 times the average, rounded up to a millisecond of growth.
 - A wall is a whole straight side of a cell, from corner to corner, and may be part of the frame.
 - Hatch spacing is adjusted in each cell to divide it evenly, and even a narrow cell gets one line.

@@ -75,6 +75,8 @@ pub Patch is FromText {
   }
 }
 
+fn Patch.distance_to(self, position: Position) -> F64 { (@center - position).length() }
+
 fn read_number(text: Str) -> F64? {
   number = try text.to_float()
   if number.is_finite() { number } else { none }
@@ -114,15 +116,17 @@ fn velocity_of(degrees: F64, mm_per_second: F64) -> Velocity {
 
 fn degrees_of(velocity: Velocity) -> F64 { F64(-velocity.y).atan2(F64(velocity.x)).to_degrees() }
 
-// Where patches overlap, a seed belongs to the one whose center is nearest.
-fn Recipe.patch_at(self, position: Position) -> Patch? {
-  covering = @patches.filter(patch => (patch.center - position).length() <= patch.radius)
-  covering.min_by(patch => (patch.center - position).length())
+// Where patches overlap, the nearest center wins, and then the smallest disc. Patches that are
+// still tied share the spot. The list is empty outside them all.
+fn Recipe.directions_at(self, position: Position) -> List<F64> {
+  covering = @patches.filter(patch => patch.distance_to(position) <= patch.radius)
+  best = covering.map(patch => (patch.distance_to(position), patch.radius)).min() else return []
+  winners = covering.filter(patch => (patch.distance_to(position), patch.radius) == best)
+  winners.flat_map(patch => patch.directions)
 }
 
 fn Recipe.draw_direction(self, position: Position, edit rng: Rng) -> F64 {
-  patch = @patch_at(position) else return 180.0 * rng.float()
-  preferred = patch.directions[rng.below(patch.directions.size)]
+  preferred = rng.choice(@directions_at(position)) else return 180.0 * rng.float()
   preferred % 180.0 + Span { low: -@spread, high: @spread }.draw(edit rng)
 }
 
