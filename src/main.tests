@@ -147,6 +147,8 @@ test "a bad value is refused, by its option's name" with scenarios {
     ("--spread", "nan"),
     ("--start", "-1..2"),
     ("--start", "86401"),
+    ("--start", "0...30"),
+    ("--speed", "0.1...5"),
     ("--speed", "0..4"),
     ("--speed", "5..2"),
     ("--offshoot-gap", "0"),
