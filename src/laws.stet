@@ -60,13 +60,16 @@ pub spec fn stay_in_frame(frame: Frame, tips: [Tip]) -> Bool {
   }
 }
 
-// Whether the words in the CSV are true of a tip's stop.
+// Whether the words in the CSV are true of a tip's stop. An oncoming needle has to have some
+// length, or a tip could end against a seed that it stops from ever growing.
 spec fn is_contact(contact: Contact, tip: Tip, blocker: Tip) -> Bool {
   (time, arrival) = (tip.stop.time, tip.stop.blocker_time)
   match contact {
     :later => arrival.is_before(time)
     :tie => arrival.is_same(time) and blocker.track.needle < tip.track.needle
-    :head_on => arrival.is_same(time) and rays.are_opposite(tip.track.ray, blocker.track.ray)
+    :head_on => arrival.is_same(time)
+      and rays.are_opposite(tip.track.ray, blocker.track.ray)
+      and blocker.start().is_before(arrival)
   }
 }
 

@@ -11,7 +11,10 @@ pub proof fn contact_is_true(track: Track, blocker: Track) {
   claim if threat(track, blocker) is some(found) {
     (found.contact is :later) == found.blocker_time.is_before(found.time)
       and (if found.contact is :tie { blocker.needle < track.needle })
-      and if found.contact is :head_on { rays.are_opposite(track.ray, blocker.ray) }
+      and if found.contact is :head_on {
+        rays.are_opposite(track.ray, blocker.ray)
+          and Time.at(blocker.ray.start).is_before(found.blocker_time)
+      }
   }
 
   rays.head_on_is_opposite(track.ray, blocker.ray)
