@@ -165,7 +165,7 @@ fn Recipe.scatter(self, variation: Int) -> List<Ray> {
 pub fn Recipe.grow(self, variation: Int) -> List<Tip> {
   claim laws.never_cross(result) and laws.never_overlap(result) and laws.later_arrivals_stop(result)
   claim laws.stop_for_cause(@frame, result) and laws.stay_in_frame(@frame, result)
-  claim result.size >= 2 * @seed_count
+  claim result.size >= 2 * @seed_count and laws.grow_from(@scatter(variation), result)
 
   var rng = random.stream(variation, 0)
   growth.grow(@frame, @scatter(variation), parent => @draw_bud(parent, edit rng))
