@@ -3,6 +3,8 @@
 ## Open questions
 - **Who stops in a tie?** The spec asks for one cause, but doesn't say whose. Here the needle with the lower number goes on, and the others stop against it, so that no cell is left open. Tips that meet head-on both stop.
 - **When does an offshoot sprout?** It could be at a collision, or along the way. Here it sprouts from a needle's side as the growing tip goes by. It's rooted there, so it has just one tip.
+- **Which patch wins where they overlap?** Here it's the one with the nearest center, so a small patch that's just off the center of a large one shows on only about half of its disc. If the smallest always won, it would show whole, but two that overlap side by side wouldn't share the overlap.
+- **Should a huge panel be refused?** The spec gives no limit, so none is. A slip such as `--offshoot-gap 0.01 --generations 10` asks for about a billion needles, and runs on with no message.
 
 ## Rules that must always hold
 1. Needles never cross or overlap, and none leaves the frame.
@@ -18,7 +20,8 @@
 - A seed blocks nothing until it starts. If it's been grown over by then, it never grows, and both its tips record that needle.
 - If several things stop a tip at once, it records the frame, or else the needle that was there first, or else the one with the lowest number.
 - Seeds are scattered evenly over the frame. One that's in no patch takes any direction. One that's in several follows the patch with the nearest center, or in a tie the smallest, and a disc that's given twice has the directions of both. Changing a patch doesn't move any seed.
-- An offshoot takes its direction from its parent and not from a patch, and draws its own speed. Gaps between offshoots are from 0.25 to 1.75 times the average, rounded up to a millisecond of growth.
+- An offshoot takes its direction from its parent and not from a patch, and draws its own speed. From its start, and from each offshoot, a tip grows 0.25 to 1.75 times the average gap before it sprouts, rounded up to a millisecond of growth. So a seed lies between two such gaps.
 - A wall is a whole straight side of a cell, from corner to corner, and may be part of the frame.
 - Hatch spacing is adjusted in each cell to divide it evenly, and even a narrow cell gets one line.
+- A range with three dots in a row, such as `0...5`, is refused, since it could end at 5 or at 0.5.
 - Exact arithmetic needs limits, so other values are refused: lengths are from 0.01 mm to 10 m, speeds from 0.1 to 1000 mm/s, starts from 0 to 86,400 s, offshoot angles from 1 to 179 degrees, and generations at most 10. Starts are rounded to a millisecond, speeds by at most 0.0001 mm/s, and directions by at most 0.05 degrees.

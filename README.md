@@ -18,11 +18,11 @@ Lengths are in millimeters from the top left, and angles are in degrees, counter
 |-|-|-|
 | `--frame WxH` | 300x200 | The panel's size |
 | `--seeds N` | 70 | How many seeds are scattered |
-| `--patch X,Y,RADIUS:ANGLES` | | A disc whose seeds each take one of these directions. Repeat it for more patches |
+| `--patch X,Y,RADIUS:ANGLES` | | A disc whose seeds each take one of these directions. Repeat it for more patches. Where they overlap, the nearest center wins, and then the smallest disc |
 | `--spread DEGREES` | 4 | How far a seed may turn from its patch's direction, either way |
 | `--start LOW..HIGH` | 0..10 | When seeds start, in seconds. One number gives them all the same |
 | `--speed LOW..HIGH` | 5..15 | How fast needles grow, in mm/s |
-| `--offshoot-gap MM` | 18 | The average distance between a needle's offshoots |
+| `--offshoot-gap MM` | 18 | The average distance that a tip grows between offshoots. It's never less than a millisecond of growth, which is 1 mm at the top speed |
 | `--offshoot-angle DEGREES` | 90 | How far an offshoot turns from its parent, to either side |
 | `--generations N` | 2 | How many generations of offshoots there are, or 0 for none |
 | `--hatch MM` | 1.25 | The distance between hatch lines |
@@ -43,9 +43,11 @@ The SVG is at real size, with the groups `cells`, `hatching` and `needles`. Hatc
 | `tie` | The needle with the lowest number of those that got there at the same instant |
 | `head-on` | The needle that it met tip to tip |
 
-The exit code is 2 for a bad option, 1 if the panel can't be saved, and 102 if it needs more memory than there is.
+The exit code is 2 for a bad option, 1 if the panel can't be saved, and 102 if the system refuses it memory.
 
-A million seeds take about a minute and 3 GB. Needles that are all parallel are slower, since nothing stops them: 10,000 take about 13 seconds.
+Nothing limits a panel's size. A million seeds take about a minute and up to 3 GB, and with many generations, halving `--offshoot-gap` makes about four times as many needles. A panel that slowly fills the memory may be killed by the system, with no message.
+
+Needles that are all parallel are slower, since nothing stops them, and twice as many take four times as long. 10,000 take about 13 seconds, and so do 1,000 along a strip of 10000x10. A `--spread` of 1 avoids most of that in an ordinary frame.
 
 ## What's proved, and what's tested
 
@@ -55,7 +57,7 @@ Collisions are worked out in exact fractions, and positions are only rounded for
 - Needles never cross or overlap, whether they meet at an angle or lie on one line. Two needles share at most one point, and they never both grow on from it, unless one is an offshoot that's rooted there.
 - The later arrival at a meeting stops there, and in a tie the higher number does. Only an offshoot that's leaving its root is exempt.
 - No needle leaves the frame.
-- Every tip gets one cause, which is never replaced, and is true. The tip ends on the side that it records, or on the needle that it records, at a point that this needle really grew to. So no tip stops in open glass. For a `hit` that needle was there earlier, for a `tie` it came at the same instant and has a lower number, and for `head-on` it came at the same instant from the opposite way.
+- Every tip gets one cause, which is never replaced, and is true. The tip ends on the side that it records, or on the needle that it records, at a point that this needle really grew to. So no tip stops in open glass. For a `hit` that needle was there earlier, for a `tie` it came at the same instant and has a lower number, and for `head-on` it was already growing, and came at the same instant from the opposite way.
 - Each seed has two tips, which go opposite ways. Each offshoot leaves its parent at an angle, at the moment that the parent's tip goes by, and never where that tip stops.
 - Collisions are settled in time order, and the grid misses no pair that meets.
 

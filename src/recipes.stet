@@ -47,7 +47,7 @@ pub Span is FromText {
   misfit = "must be a number, or a range like 2..5 with the lower end first"
 
   fn read(text: Str) -> Span? {
-    // A third dot would be taken for a decimal point, so that 0...30 ended at 0.3.
+    // A third dot would be taken for a decimal point, and 0...30 would end at 0.3.
     if text.contains("...") { return none }
 
     (first, second) = text.cut_text("..")
