@@ -80,6 +80,8 @@ pub Patch is FromText {
 
 fn Patch.distance_to(self, position: Position) -> F64 { (@center - position).length() }
 
+fn Patch.covers(self, position: Position) -> Bool { @distance_to(position) <= @radius }
+
 fn read_number(text: Str) -> F64? {
   number = try text.to_float()
   if number.is_finite() { number } else { none }
@@ -121,15 +123,26 @@ fn degrees_of(velocity: Velocity) -> F64 { F64(-velocity.y).atan2(F64(velocity.x
 
 // Where patches overlap, the nearest center wins, and then the smallest disc. Patches that are
 // still tied share the spot. The list is empty outside them all.
-fn Recipe.directions_at(self, position: Position) -> List<F64> {
-  covering = @patches.filter(patch => patch.distance_to(position) <= patch.radius)
+fn Recipe.patches_at(self, position: Position) -> List<Patch> {
+  // A patch shows wherever it covers, and only gives way to a disc that's no larger.
+  claim every patch in @patches {
+    if patch.covers(position) {
+      result.size > 0 and every winner in result { winner.radius <= patch.radius }
+    }
+  }
+
+  claim every winner in result {
+    winner.covers(position) and any patch in @patches { identical(patch, winner) }
+  }
+
+  covering = @patches.filter(patch => patch.covers(position))
   best = covering.map(patch => (patch.distance_to(position), patch.radius)).min() else return []
-  winners = covering.filter(patch => (patch.distance_to(position), patch.radius) == best)
-  winners.flat_map(patch => patch.directions)
+  covering.filter(patch => (patch.distance_to(position), patch.radius) == best)
 }
 
 fn Recipe.draw_direction(self, position: Position, edit rng: Rng) -> F64 {
-  preferred = rng.choice(@directions_at(position)) else return 180.0 * rng.float()
+  directions = @patches_at(position).flat_map(patch => patch.directions)
+  preferred = rng.choice(directions) else return 180.0 * rng.float()
   preferred % 180.0 + Span { low: -@spread, high: @spread }.draw(edit rng)
 }
 

@@ -164,6 +164,53 @@ test "however patches lie, none is ignored, and their order doesn't decide where
   }
 }
 
+// Up to six discs. They're whole numbers on a small lattice, so they often share a radius, a center
+// or a distance, and many points are exactly on a rim. No two have a direction in common.
+fn lattice_patches(number: Int) -> List<Patch> {
+  var rng = random.new(number)
+  List.filled_by(rng.between(1, 6), i => Patch {
+    center: vec2(F64(rng.between(3, 7)), F64(rng.between(3, 7))),
+    radius: F64(rng.between(1, 5)),
+    directions: [30.0 * F64(i), 30.0 * F64(i) + 15.0],
+  })
+}
+
+// At a whole-number point this is exact, since it takes no square root.
+fn Patch.squared_distance(self, at: Position) -> F64 { (at - @center).length_squared() }
+
+fn Patch.holds(self, at: Position) -> Bool { @squared_distance(at) <= @radius * @radius }
+
+fn Patch.beats(self, other: Patch, at: Position) -> Bool {
+  @radius < other.radius
+    or (@radius == other.radius and @squared_distance(at) < other.squared_distance(at))
+}
+
+test "a point follows the smallest discs that cover it, rim included, and of those the nearest" {
+  patches = lattice_patches(each(0..500))
+  recipe = Recipe { ..plain, patches }
+  for x in 0..=10 {
+    for y in 0..=10 {
+      at = vec2(F64(x), F64(y))
+      expect recipe.patches_at(at) == patches.filter(patch => {
+        patch.holds(at) and not patches.any(other => other.holds(at) and other.beats(patch, at))
+      })
+    }
+  }
+}
+
+test "a seed in a patch follows it within the spread, or else a disc that's no larger" {
+  number = each(0..500)
+  patches = lattice_patches(number)
+  frame = Dimensions { width: 10.0, height: 10.0 }.frame()
+  for seed in Recipe { ..plain, frame, patches, spread: 3.0 }.scatter(number) {
+    (at, heading) = (seed.origin.position(), degrees_of(seed.velocity))
+    covering = patches.filter(patch => patch.holds(at))
+    followed =
+      covering.filter(patch => patch.directions.any(angle => angle_between(angle, heading) < 3.01))
+    for patch in covering { expect followed.any(other => other.radius <= patch.radius) }
+  }
+}
+
 test "offshoots leave at the given angle, on both sides, for the given generations" {
   angle = each(60.0, 135.0)
   tips = Recipe { ..plain, offshoot_angle: angle }.grow(1)
