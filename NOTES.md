@@ -3,7 +3,6 @@
 ## Open questions
 - **Who stops in a tie?** The spec asks for one cause, but doesn't say whose. Here the needle with the lower number goes on, and the others stop against it, so that no cell is left open. Tips that meet head-on both stop.
 - **When does an offshoot sprout?** It could be at a collision, or along the way. Here it sprouts from a needle's side as the growing tip goes by. It's rooted there, so it has just one tip.
-- **Which patch wins where they overlap?** Here it's the one with the nearest center, so a small patch that's just off the center of a large one shows on only about half of its disc. If the smallest always won, it would show whole, but two that overlap side by side wouldn't share the overlap.
 - **Should a huge panel be refused?** The spec gives no limit, so none is. A slip such as `--offshoot-gap 0.01 --generations 10` asks for about a billion needles, and runs on with no message.
 
 ## Rules that must always hold
@@ -14,12 +13,13 @@
 5. The cells cover the whole frame, with no gap and no overlap.
 6. Each cell's hatching runs along its longest wall, and stays inside the cell.
 7. The same options always give the same panel.
+8. Every seed in a patch takes one of that patch's directions, within the spread, unless a disc that's no larger covers it too.
 
 ## Other rules
 - Seeds are numbered from 0 as they're scattered, and offshoots after them as they sprout.
 - A seed blocks nothing until it starts. If it's been grown over by then, it never grows, and both its tips record that needle.
 - If several things stop a tip at once, it records the frame, or else the needle that was there first, or else the one with the lowest number.
-- Seeds are scattered evenly over the frame. One that's in no patch takes any direction. One that's in several follows the patch with the nearest center, or in a tie the smallest, and a disc that's given twice has the directions of both. Changing a patch doesn't move any seed.
+- Seeds are scattered evenly over the frame. One that's in no patch takes any direction. One that's in several follows the smallest disc, and among discs of one radius the nearest center. Discs that are still tied pool their directions. A disc's rim counts as inside. Changing a patch doesn't move any seed.
 - An offshoot takes its direction from its parent and not from a patch, and draws its own speed. From its start, and from each offshoot, a tip grows 0.25 to 1.75 times the average gap before it sprouts, rounded up to a millisecond of growth. So a seed lies between two such gaps.
 - A wall is a whole straight side of a cell, from corner to corner, and may be part of the frame.
 - Hatch spacing is adjusted in each cell to divide it evenly, and even a narrow cell gets one line.

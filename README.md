@@ -18,7 +18,7 @@ Lengths are in millimeters from the top left, and angles are in degrees, counter
 |-|-|-|
 | `--frame WxH` | 300x200 | The panel's size |
 | `--seeds N` | 70 | How many seeds are scattered |
-| `--patch X,Y,RADIUS:ANGLES` | | A disc whose seeds each take one of these directions. Repeat it for more patches. Where they overlap, the nearest center wins, and then the smallest disc |
+| `--patch X,Y,RADIUS:ANGLES` | | A disc whose seeds each take one of these directions. Repeat it for more patches. Where they overlap, the smallest disc wins, and then the nearest center |
 | `--spread DEGREES` | 4 | How far a seed may turn from its patch's direction, either way |
 | `--start LOW..HIGH` | 0..10 | When seeds start, in seconds. One number gives them all the same |
 | `--speed LOW..HIGH` | 5..15 | How fast needles grow, in mm/s |

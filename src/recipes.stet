@@ -121,7 +121,7 @@ fn velocity_of(degrees: F64, mm_per_second: F64) -> Velocity {
 
 fn degrees_of(velocity: Velocity) -> F64 { F64(-velocity.y).atan2(F64(velocity.x)).to_degrees() }
 
-// Where patches overlap, the nearest center wins, and then the smallest disc. Patches that are
+// Where patches overlap, the smallest disc wins, and then the nearest center. Patches that are
 // still tied share the spot. The list is empty outside them all.
 fn Recipe.patches_at(self, position: Position) -> List<Patch> {
   // A patch shows wherever it covers, and only gives way to a disc that's no larger.
@@ -136,8 +136,8 @@ fn Recipe.patches_at(self, position: Position) -> List<Patch> {
   }
 
   covering = @patches.filter(patch => patch.covers(position))
-  best = covering.map(patch => (patch.distance_to(position), patch.radius)).min() else return []
-  covering.filter(patch => (patch.distance_to(position), patch.radius) == best)
+  best = covering.map(patch => (patch.radius, patch.distance_to(position))).min() else return []
+  covering.filter(patch => (patch.radius, patch.distance_to(position)) == best)
 }
 
 fn Recipe.draw_direction(self, position: Position, edit rng: Rng) -> F64 {

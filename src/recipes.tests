@@ -113,7 +113,7 @@ test "angles are counterclockwise on the page" {
   expect velocity_of(90.0, 1.0) == Velocity { x: 0, y: -10_000 }
 }
 
-test "a seed follows the nearest patch that covers it, and the others are left alone" {
+test "a seed follows the nearer of two equal patches, and the others are left alone" {
   west = Patch { center: vec2(30.0, 30.0), radius: 25.0, directions: [20.0, 110.0] }
   east = Patch { center: vec2(60.0, 30.0), radius: 25.0, directions: [-30.0] }
   seeds = Recipe { ..plain, patches: [west, east], spread: 3.0 }.scatter(1)
