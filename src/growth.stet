@@ -13,6 +13,11 @@ import ./rays { Meeting, Ray, Reach, Tick, Time, Velocity }
 // start. It mustn't be parallel to its parent.
 pub data Bud { delay: Int, velocity: Velocity } where delay >= 1
 
+// The most needles that a panel may have. A seed is one, and so is each offshoot that sprouts.
+pub type Limit = Int where it >= 0
+
+pub const no_limit = Int.max_value()
+
 type Growth {
   frame: Frame,
   grid: Grid,
@@ -202,13 +207,19 @@ fn Growth.step(edit self, next_bud: fn(Track) -> Bud?) -> Bool {
 
 // Returns every tip, in order of needle number. Seed n becomes needle n, and its first tip follows
 // the seed's ray while its second goes the opposite way. Offshoots are numbered as they sprout.
-pub fn grow(frame: Frame, seeds: [Ray], next_bud: fn(Track) -> Bud?) -> List<Tip> {
+pub fn grow(
+  frame: Frame,
+  seeds: [Ray],
+  next_bud: fn(Track) -> Bud?,
+  max_needles: Limit = no_limit,
+) -> List<Tip> {
   claim laws.never_cross(result)
   claim laws.never_overlap(result)
   claim laws.later_arrivals_stop(result)
   claim laws.stop_for_cause(frame, result)
   claim laws.stay_in_frame(frame, result)
   claim laws.grow_from(seeds, result)
+  claim laws.number_at_most(max_needles, result)
 
   var growth = Growth { frame, grid: Grid(frame, 2 * seeds.size) }
   for needle, seed in seeds {

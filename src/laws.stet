@@ -52,6 +52,11 @@ pub spec fn grow_from(seeds: [Ray], tips: [Tip]) -> Bool {
   }
 }
 
+// Needles are counted as the CSV numbers them, from 0.
+pub spec fn number_at_most(limit: Int, tips: [Tip]) -> Bool {
+  every tip in tips { tip.track.needle < limit }
+}
+
 pub spec fn stay_in_frame(frame: Frame, tips: [Tip]) -> Bool {
   every tip in tips {
     every time: Time {

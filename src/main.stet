@@ -3,6 +3,7 @@ import cli
 import io
 import ./cells
 import ./drawing
+import ./growth
 import ./palettes { Palette }
 import ./recipes { BranchAngle, Dimensions, Generations, Length, Patch, Recipe, Span, Speeds }
 import ./recipes { Spread, Starts }
@@ -20,6 +21,7 @@ data Options {
   offshoot_gap: Length = 18.0,  // the average distance between a needle's offshoots
   offshoot_angle: BranchAngle = 90.0,  // how far an offshoot turns from its parent
   generations: Generations = 2,  // how many generations of offshoots, or 0 for none
+  max_needles: growth.Limit = 1_000_000,  // refuse a panel with more seeds and offshoots than this
   hatch: Length = 1.25,  // the distance between hatch lines
   line: Length = 0.5,  // the width of a seed's needle
   palette: Palette = :frost,  // the colors, where ink is black on white
@@ -38,6 +40,7 @@ Options is cli.Cli {
   offshoot_gap as "--offshoot-gap MM",
   offshoot_angle as "--offshoot-angle DEGREES",
   generations as "--generations N",
+  max_needles as "--max-needles N",
   hatch as "--hatch MM",
   line as "--line MM",
   palette as "--palette",
@@ -61,7 +64,7 @@ fn Options.recipe(self) -> Recipe {
 
 fn Options.output(self) -> Text {
   recipe = @recipe()
-  tips = recipe.grow(@variation)
+  tips = recipe.grow(@variation, @max_needles)
   if @tips { return report.csv(tips) }
 
   style = drawing.Style { palette: @palette, hatch_spacing: @hatch, needle_width: @line }

@@ -287,6 +287,8 @@ test "a bad value is refused, by its option's name" with scenarios {
     ("--offshoot-gap", "0"),
     ("--offshoot-angle", "180"),
     ("--generations", "11"),
+    ("--max-needles", "-1"),
+    ("--max-needles", "2.5"),
     ("--hatch", "0"),
     ("--line", "0"),
     ("--palette", "plaid"),
