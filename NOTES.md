@@ -3,7 +3,6 @@
 ## Open questions
 - **Who stops in a tie?** The spec asks for one cause, but doesn't say whose. Here the needle with the lower number goes on, and the others stop against it, so that no cell is left open. Tips that meet head-on both stop.
 - **When does an offshoot sprout?** It could be at a collision, or along the way. Here it sprouts from a needle's side as the growing tip goes by. It's rooted there, so it has just one tip.
-- **Should a huge panel be refused?** The spec gives no limit, so none is. A slip such as `--offshoot-gap 0.01 --generations 10` asks for about a billion needles, and runs on with no message.
 
 ## Rules that must always hold
 1. Needles never cross or overlap, and none leaves the frame.
@@ -14,6 +13,7 @@
 6. Each cell's hatching runs along its longest wall, and stays inside the cell.
 7. The same options always give the same panel.
 8. Every seed in a patch takes one of that patch's directions, within the spread, unless a disc that's no larger covers it too.
+9. The limit on needles never changes a panel. It's either refused, or comes out whole and just as it would under any higher limit.
 
 ## Other rules
 - Seeds are numbered from 0 as they're scattered, and offshoots after them as they sprout.

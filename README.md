@@ -25,6 +25,7 @@ Lengths are in millimeters from the top left, and angles are in degrees, counter
 | `--offshoot-gap MM` | 18 | The average distance that a tip grows between offshoots. It's never less than a millisecond of growth, which is 1 mm at the top speed |
 | `--offshoot-angle DEGREES` | 90 | How far an offshoot turns from its parent, to either side |
 | `--generations N` | 2 | How many generations of offshoots there are, or 0 for none |
+| `--max-needles N` | 1000000 | The most needles that a panel may have. One with more is refused |
 | `--hatch MM` | 1.25 | The distance between hatch lines |
 | `--line MM` | 0.5 | The width of a seed's needle. Offshoots and hatching are thinner |
 | `--palette NAME` | frost | frost, prism, amber, or ink for black on white |
@@ -43,9 +44,11 @@ The SVG is at real size, with the groups `cells`, `hatching` and `needles`. Hatc
 | `tie` | The needle with the lowest number of those that got there at the same instant |
 | `head-on` | The needle that it met tip to tip |
 
-The exit code is 2 for a bad option, 1 if the panel can't be saved, and 102 if the system refuses it memory.
+The exit code is 2 for a bad option or too many needles, 1 if the panel can't be saved, and 102 if the system refuses it memory.
 
-Nothing limits a panel's size. A million seeds take about a minute and up to 3 GB, and with many generations, halving `--offshoot-gap` makes about four times as many needles. A panel that slowly fills the memory may be killed by the system, with no message.
+`--max-needles` counts needles as `--tips` numbers them: a seed is one, even if it's grown over, and so is each offshoot that sprouts. A panel is refused as soon as it grows one too many, or at once if `--seeds` alone is too many. Nothing is then printed but the message, and the file of `-o` is neither made nor changed. Hatch lines have no limit, so a fine `--hatch` on a large frame can still make a huge SVG.
+
+A million seeds take about a minute and up to 3 GB, and with many generations, halving `--offshoot-gap` makes about four times as many needles. A panel that slowly fills the memory may be killed by the system, with no message.
 
 Needles that are all parallel are slower, since nothing stops them, and twice as many take four times as long. 10,000 take about 13 seconds, and so do 1,000 along a strip of 10000x10. A `--spread` of 1 avoids most of that in an ordinary frame.
 

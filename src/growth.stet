@@ -18,6 +18,8 @@ pub type Limit = Int where it >= 0
 
 pub const no_limit = Int.max_value()
 
+pub data TooManyNeedles {}
+
 type Growth {
   frame: Frame,
   grid: Grid,
@@ -207,19 +209,20 @@ fn Growth.step(edit self, next_bud: fn(Track) -> Bud?) -> Bool {
 
 // Returns every tip, in order of needle number. Seed n becomes needle n, and its first tip follows
 // the seed's ray while its second goes the opposite way. Offshoots are numbered as they sprout.
+// It fails as soon as there's one needle too many.
 pub fn grow(
   frame: Frame,
   seeds: [Ray],
   next_bud: fn(Track) -> Bud?,
   max_needles: Limit = no_limit,
 ) -> List<Tip> {
-  claim laws.never_cross(result)
-  claim laws.never_overlap(result)
-  claim laws.later_arrivals_stop(result)
-  claim laws.stop_for_cause(frame, result)
-  claim laws.stay_in_frame(frame, result)
-  claim laws.grow_from(seeds, result)
-  claim laws.number_at_most(max_needles, result)
+  claim if succeeds { laws.never_cross(result) }
+  claim if succeeds { laws.never_overlap(result) }
+  claim if succeeds { laws.later_arrivals_stop(result) }
+  claim if succeeds { laws.stop_for_cause(frame, result) }
+  claim if succeeds { laws.stay_in_frame(frame, result) }
+  claim if succeeds { laws.grow_from(seeds, result) }
+  claim if succeeds { laws.number_at_most(max_needles, result) }
 
   var growth = Growth { frame, grid: Grid(frame, 2 * seeds.size) }
   for needle, seed in seeds {
@@ -234,9 +237,14 @@ pub fn grow(
     )
   }
 
-  while growth.step(next_bud) {
+  loop {
     // No collision has been missed, and every offshoot so far is rooted on its parent.
     invariant growth.is_sound(none) and growth.is_rooted()
+
+    // A seed has two tips and an offshoot has one. The steps don't know the limit, so it can end
+    // growth but can't steer it.
+    if growth.film.tracks.size - seeds.size > max_needles { fail TooManyNeedles {} }
+    if not growth.step(next_bud) { break }
   }
 
   tips = growth.film.finished_tips()

@@ -75,3 +75,13 @@ test "an offshoot doesn't grow into a needle that has just stopped at its root" 
   expect tips[2].stop.cause == :needle(0, :tie)
   expect tips[4].stop.cause == :needle(2, :head_on) and tips[4].stop.time.is_same(Time.at(5))
 }
+
+test "growth ends at the first needle too many" {
+  var newest = 0
+  expect grow(square, [seed(5, 5, 1, 0)], track => {
+    newest = max(newest, track.needle)
+    Bud { delay: 1, velocity: Velocity { x: -track.ray.velocity.y, y: track.ray.velocity.x } }
+  }, max_needles: 6) fails TooManyNeedles {}
+
+  expect newest == 6
+}

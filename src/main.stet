@@ -71,9 +71,18 @@ fn Options.output(self) -> Text {
   drawing.svg(recipe.frame, tips, cells.enclosed_cells(recipe.frame, tips), style)
 }
 
+fn report_too_many(limit: growth.Limit) -> u8 {
+  var line: LogLine = "needles: this panel has more needles than --max-needles {limit} allows."
+  line.add(" Try fewer seeds, a larger gap between offshoots, or fewer generations")
+  io.report(2, line)
+}
+
 fn main() -> u8 {
   options = cli.read<Options>("needles") catch e { return cli.report(e) }
-  output = options.output()
+  output = options.output() catch growth.TooManyNeedles(_) {
+    return report_too_many(options.max_needles)
+  }
+
   io.save_or_print(options.out?.path(), add => add(output)) catch e {
     return io.report(1, "needles: {e}")
   }

@@ -223,7 +223,7 @@ test "--out saves just what would be printed" with scenarios {
 fn refusal(max_needles: Int) -> CommandResult {
   CommandResult {
     exit_code: 2,
-    stderr: "needles: the panel would have more needles than --max-needles {max_needles} allows."
+    stderr: "needles: this panel has more needles than --max-needles {max_needles} allows."
       + " Try fewer seeds, a larger gap between offshoots, or fewer generations\n",
   }
 }
@@ -264,6 +264,12 @@ test "a panel with more is refused, and no file is made or changed" with scenari
     write_file("old.svg", "an earlier panel")
     expect run_command("{options} --max-needles {max_needles}{output}") == refusal(max_needles)
     expect read_file("old.svg") == "an earlier panel" and read_file("new.svg") is none
+  })
+}
+
+test "more than a million seeds are refused by default" with scenarios {
+  with_tool(() => {
+    expect run_command("--seeds {each(1_000_001, 1_000_000_000)}") == refusal(1_000_000)
   })
 }
 

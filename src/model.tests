@@ -133,3 +133,23 @@ fn expect_same_as_model(number: Int) {
 test "every tip stops when and why the model says" { expect_same_as_model(each(0..3000)) }
 
 test "so does every tip of a generated scene" (number: Int) { expect_same_as_model(number) }
+
+// In these scenes many seeds are grown over, many buds never sprout, and some offshoots stop at
+// their roots.
+test "a scene is refused under any limit below the model's needles, and whole under any other" {
+  scene = Scene(each(0..500))
+  needles = Set.of(run_model(scene).tracks.map(track => track.needle)).size
+  whole = growth.grow(scene.frame, scene.seeds, track => scene.next_bud(track))
+  for limit in 0..needles {
+    expect growth.grow(
+      scene.frame,
+      scene.seeds,
+      track => scene.next_bud(track),
+      limit,
+    ) fails growth.TooManyNeedles {}
+  }
+
+  for limit in needles..needles + 3 {
+    expect growth.grow(scene.frame, scene.seeds, track => scene.next_bud(track), limit) == whole
+  }
+}

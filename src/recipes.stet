@@ -7,7 +7,7 @@ import vectors { vec2 }
 import ./collisions { Track }
 import ./films { Tip }
 import ./frames { Frame }
-import ./growth { Bud, Limit }
+import ./growth { Bud, Limit, TooManyNeedles }
 import ./laws
 import ./rays { Point, Position, Ray, Velocity, ticks_per_second, units_per_mm }
 
@@ -176,10 +176,18 @@ fn Recipe.scatter(self, variation: Int) -> List<Ray> {
 
 // The same recipe and variation always give the same tips.
 pub fn Recipe.grow(self, variation: Int, max_needles: Limit = growth.no_limit) -> List<Tip> {
-  claim laws.never_cross(result) and laws.never_overlap(result) and laws.later_arrivals_stop(result)
-  claim laws.stop_for_cause(@frame, result) and laws.stay_in_frame(@frame, result)
-  claim result.size >= 2 * @seed_count and laws.grow_from(@scatter(variation), result)
-  claim laws.number_at_most(max_needles, result)
+  claim if succeeds { laws.never_cross(result) and laws.never_overlap(result) }
+  claim if succeeds { laws.later_arrivals_stop(result) }
+  claim if succeeds {
+    laws.stop_for_cause(@frame, result) and laws.stay_in_frame(@frame, result)
+  }
+
+  claim if succeeds { result.size >= 2 * @seed_count }
+  claim if succeeds { laws.grow_from(@scatter(variation), result) }
+  claim if succeeds { laws.number_at_most(max_needles, result) }
+
+  // Scattering too many seeds could fill the memory before growth had counted them.
+  if @seed_count > max_needles { fail TooManyNeedles {} }
 
   var rng = random.stream(variation, 0)
   growth.grow(@frame, @scatter(variation), parent => @draw_bud(parent, edit rng), max_needles)

@@ -268,6 +268,15 @@ test "a variation can be repeated, and another one differs" {
   expect plain.grow(7) != plain.grow(8)
 }
 
+test "a limit either refuses a panel, or leaves it just as it would be with none" {
+  recipe = Recipe { ..plain, seed_count: each(1, 20), generations: each(0, 1, 4) }
+  variation = each(0..4)
+  whole = recipe.grow(variation)
+  needles = Set.of(whole.map(tip => tip.track.needle)).size
+  expect recipe.grow(variation, needles - 1) fails TooManyNeedles {}
+  expect recipe.grow(variation, needles) == whole and recipe.grow(variation, needles + 1) == whole
+}
+
 test "cells tile the frame at the ends of every range" {
   (width, height) = each((0.01, 0.01), (10_000.0, 10_000.0), (10_000.0, 1.0))
   frame = Frame { width: to_units(width), height: to_units(height) }
