@@ -16,3 +16,7 @@ expect_refusal() {
 }
 
 expect_refusal 5 1000000 --seeds 1000000000
+
+# These needles crowd into a tiny part of the frame. In a grid that's only sized by their number,
+# this many take minutes to grow.
+expect_refusal 90 100000 --offshoot-gap 0.01 --generations 10 --max-needles 100000
