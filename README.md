@@ -48,7 +48,9 @@ The exit code is 2 for a bad option or too many needles, 1 if the panel can't be
 
 `--max-needles` counts needles as `--tips` numbers them: a seed is one, even if it's grown over, and so is each offshoot that sprouts. A panel is refused as soon as it grows one too many, or at once if `--seeds` alone is too many. Nothing is then printed but the message, and the file of `-o` is neither made nor changed. Hatch lines have no limit, so a fine `--hatch` on a large frame can still make a huge SVG.
 
-A million seeds take about a minute and up to 3 GB, and with many generations, halving `--offshoot-gap` makes about four times as many needles. A panel that slowly fills the memory may be killed by the system, with no message.
+Reaching the limit takes time. `--offshoot-gap 0.01 --generations 10` is refused after about a minute, or three in a frame of 1000x1000, and far longer in the largest frames. A lower limit is reached sooner.
+
+A million seeds take about a minute and up to 3 GB, and with many generations, halving `--offshoot-gap` makes about four times as many needles. With a higher limit, a panel that slowly fills the memory may be killed by the system, with no message.
 
 Needles that are all parallel are slower, since nothing stops them, and twice as many take four times as long. 10,000 take about 13 seconds, and so do 1,000 along a strip of 10000x10. A `--spread` of 1 avoids most of that in an ordinary frame.
 

@@ -25,6 +25,7 @@ type Growth {
   grid: Grid,
   film: Film = Film.new(),
   agenda: Agenda = Agenda.new(),
+  crowding: Int = 0,                              // The neighbors that new tips met in this grid.
   horizons: List<Reach> = [],                     // How far ahead each tip's path is in the grid.
   exits: ProofOnly<List<Stop>> = proof_only([]),  // Where the frame would stop each tip.
 }
@@ -82,6 +83,9 @@ fn Growth.scout(edit self, tip: Size) {
   proof rays.reaches_in_order(@film.tracks[tip].ray, from, @horizons[tip])
   @agenda.schedule(tip, :scout(@horizon_time(tip)))
   neighbors = @grid.enter(tip, @film.tracks[tip].ray, from, @horizons[tip])
+
+  // A finer grid spares a new tip most of its neighbors, but a long path would still pass its own.
+  if from == 0 { @crowding += neighbors.size }
   @meet_neighbors(tip, neighbors)
   prove @tips_are_on_course(none)
   prove every other in 0..@horizons.size {
@@ -95,14 +99,27 @@ fn Growth.scout(edit self, tip: Size) {
   prove @pairs_are_heeded(none)
 }
 
-// Offshoots can far outnumber the seeds that the first grid was sized for.
+// These trade memory for time, and don't affect the panel. A grid of the largest capacity that
+// crowding can ask for takes about 500 MB.
+const crowding_per_square = 16
+const max_crowded_capacity = 20_000_000
+
+// Offshoots can far outnumber the seeds that the first grid was sized for, or crowd into a few of
+// its squares.
+fn Growth.needs_finer_grid(self) -> Bool {
+  is_crowded = @crowding > crowding_per_square * @grid.capacity
+  @film.tracks.size > 2 * @grid.capacity
+    or (is_crowded and 2 * @grid.capacity <= max_crowded_capacity)
+}
+
 fn Growth.refine_grid(edit self) {
   proved require @is_sized()
 
-  claim identical(self, Growth { ..old self, grid: @grid })
+  claim identical(self, Growth { ..old self, grid: @grid, crowding: 0 })
   claim @is_sized() and @paths_are_listed()
 
-  @grid = Grid(@frame, @film.tracks.size)
+  @grid = Grid(@frame, max(@film.tracks.size, 2 * @grid.capacity))
+  @crowding = 0
   for tip, track in @film.tracks { @grid.enter_path(tip, track.ray, @horizons[tip]) }
 }
 
@@ -173,7 +190,7 @@ fn Growth.sprout(edit self, parent: Size, ray: Ray, next_bud: fn(Track) -> Bud?)
   prove @offshoots_are_in_order()
   prove @buds_are_possible()
   @foresee_offshoot(parent, ray.start, next_bud)
-  if @film.tracks.size > 2 * @grid.capacity { @refine_grid() }
+  if @needs_finer_grid() { @refine_grid() }
 }
 
 fn Growth.settle(edit self, tip: Size, stop: Stop) {
