@@ -20,7 +20,7 @@ None.
 - In a tie the needle with the lower number goes on, and the others stop against it. Tips that meet head-on both stop.
 - An offshoot sprouts from its parent's side as the growing tip goes by, and has one tip.
 - If several things stop a tip at once, it records the frame, or else the needle that was there first, or else the one with the lowest number.
-- Seeds are scattered evenly over the frame. One that's in no patch takes any direction. One that's in several follows the smallest disc, and among discs of one radius the nearest center. Discs that are still tied pool their directions. A disc's rim counts as inside. Changing a patch doesn't move any seed.
+- Seeds are scattered evenly over the frame. One that's in no patch takes any direction. One that's in several follows the smallest disc, and among discs of one radius the nearest center. Discs that are still tied pool their directions. A disc's rim counts as inside. Distances are measured in floats, so a disc whose center is over 1e154 mm away covers nothing. Changing a patch doesn't move any seed.
 - An offshoot takes its direction from its parent and not from a patch, and draws its own speed. From its start, and from each offshoot, a tip grows 0.25 to 1.75 times the average gap before it sprouts, rounded up to a millisecond of growth. So a seed lies between two such gaps.
 - A wall is a whole straight side of a cell, from corner to corner, and may be part of the frame.
 - Hatch spacing is adjusted in each cell to divide it evenly, and even a narrow cell gets one line.

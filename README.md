@@ -65,20 +65,24 @@ Collisions are worked out in exact fractions, and positions are only rounded for
 - Every tip gets one cause, which is never replaced, and is true. The tip ends on the side that it records, or on the needle that it records, at a point that this needle really grew to. So no tip stops in open glass. For a `hit` that needle was there earlier, for a `tie` it came at the same instant and has a lower number, and for `head-on` it was already growing, and came at the same instant from the opposite way.
 - Each seed has two tips, which go opposite ways. Each offshoot leaves its parent at an angle, at the moment that the parent's tip goes by, and never where that tip stops.
 - Collisions are settled in time order, and the grid misses no pair that meets.
+- There are no more needles than the limit that growth was given.
 
 src/laws.stet states the rules about a finished panel, `grow` in src/growth.stet claims them, and src/proofs/ has the reasons.
+
+It's also proved that a point in any patch is given to a patch that covers it, and that no smaller disc covers it. Whether a disc covers a point is measured in floats, and that measure is only tested, as is a seed's taking its patch's direction.
 
 **Where the proofs stop:**
 - They end at the list of tips and each tip's exact end. Cells, hatching, millimeters, the SVG and the CSV come after that.
 - They hold for whatever seeds and offshoots are drawn, so they don't say that those follow the options, or that any offshoot sprouts.
-- They don't say that growth finishes, or that it never panics.
+- They don't say that growth finishes, or that it never panics. Nor do they say that a panel within the limit is made.
 - They cover the instants that the program's fractions can hold, which include every start, stop and crossing.
 
 **Checked on every run:** every cell's walls close, each seed is inside the frame, no offshoot is parallel to its parent, and no number overflows. A failed check ends the run before anything is written.
 
 **Only tested:**
 - That growth finishes at the ends of the ranges, that offshoots sprout when they're due, and which cause a tip records when several stop it at once. Growth is compared with a step-by-step model on thousands of crowded scenes in eight directions. Panels at any angle are checked pair by pair in exact arithmetic, among them one with over 8,000 ties.
+- That a panel is only refused if it's over `--max-needles`, that a refusal comes at the first needle too many and writes nothing, and that a higher limit gives the same panel.
 - That the cells cover the frame with no gap or overlap, and that hatching follows each one's longest wall and stays inside it.
 - That the SVG has every needle, cell and hatch line, to 0.0001 mm. The tests read it back and measure it.
 - That seeds, directions, starts, speeds and the gaps between offshoots stay in their ranges and fill them evenly.
-- Patches, colors, the CSV, the options and their defaults, and that the same options give the same panel.
+- Ties between patches, colors, the CSV, the options and their defaults, and that the same options give the same panel.
