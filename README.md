@@ -69,7 +69,7 @@ Collisions are worked out in exact fractions, and positions are only rounded for
 
 src/laws.stet states the rules about a finished panel, `grow` in src/growth.stet claims them, and src/proofs/ has the reasons.
 
-It's also proved that a point in any patch is given to a patch that covers it, and that no smaller disc covers it. Whether a disc covers a point is measured in floats, and that measure is only tested, as is a seed's taking its patch's direction.
+It's also proved that wherever patches cover a point, one of the smallest of them is chosen, and never a larger one. Whether a disc covers a point is measured in floats, and that measure is only tested, as is a seed's taking its patch's direction.
 
 **Where the proofs stop:**
 - They end at the list of tips and each tip's exact end. Cells, hatching, millimeters, the SVG and the CSV come after that.
