@@ -1,10 +1,10 @@
 // The panel's border.
 part proofs/frames
 
-import ./rays { Coordinate, Meeting, Point, Position, Ray, Time, Velocity, scaled_x, scaled_y }
+import ./rays { Meeting, Point, Position, Ray, Time, Velocity, scaled_x, scaled_y }
 
 // There has to be room for a point between the two sides.
-pub type Extent = Coordinate where it >= 2
+pub type Extent = Int where 2 <= it <= 100_000_000_000
 
 pub data Frame { width: Extent, height: Extent }
 

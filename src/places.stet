@@ -41,7 +41,7 @@ pub spec fn branches_from(ray: Ray, parent: Ray) -> Bool {
     and same_place(parent, Time.at(ray.start), ray, Time.at(ray.start))
 }
 
-// Where a ray is at a time, rounded down. It's only meaningful within the range of a Point.
+// Where a ray is at a time, rounded down. It's only meaningful within the largest frame.
 pub spec fn rounded_point(ray: Ray, time: Time) -> Point {
   opaque
 

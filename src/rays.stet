@@ -10,7 +10,8 @@ import vectors { Vec2, vec2 }
 pub const units_per_mm = 10_000_000
 pub const ticks_per_second = 1000
 
-pub type Coordinate = Int where 0 <= it <= 100_000_000_000
+// A frame is within 10 m of the origin, and a clear area's corners may be just over twice as far.
+pub type Coordinate = Int where -210_000_000_000 <= it <= 210_000_000_000
 pub type Rate = Int where -10_000_000 <= it <= 10_000_000
 pub type Tick = Int where 0 <= it <= 2_000_000_000
 
@@ -32,6 +33,12 @@ pub fn Velocity.reversed(self) -> Velocity { Velocity { x: -@x, y: -@y } }
 pub fn Velocity.cross(self, other: Velocity) -> Int { @x * other.y - @y * other.x }
 
 pub fn Velocity.dot(self, other: Velocity) -> Int { @x * other.x + @y * other.y }
+
+// 1 if turning to `other` passes the vertical clockwise, -1 if counterclockwise, and else 0. These
+// add up to 2 or -2 for each time that a path goes round. It mustn't be a U-turn.
+pub fn Velocity.half_turns_to(self, other: Velocity) -> Int {
+  if ((@x, @y) > (0, 0)) == ((other.x, other.y) > (0, 0)) { 0 } else { @cross(other).sign() }
+}
 
 // The reach that's covered in one tick.
 pub fn Velocity.pace(self) -> Int { max(@x.abs(), @y.abs()) }
@@ -81,7 +88,7 @@ pub fn Ray.point_at(self, tick: Int) -> Point? {
 pub data Meeting { time: Time, other_time: Time }
 
 // Returns the time that's `ticks / divisor` after the start, or none if that's before it.
-fn Ray.time_after(self, ticks: Int, divisor: Int) -> Time? {
+pub fn Ray.time_after(self, ticks: Int, divisor: Int) -> Time? {
   (age, denominator) = if divisor < 0 { (-ticks, -divisor) } else { (ticks, divisor) }
   if age < 0 { return none }
   Time { numerator: i128(@start) * denominator + age, denominator }
@@ -102,7 +109,7 @@ pub fn Ray.crossing(self, other: Ray) -> Meeting? {
   }
 }
 
-fn Ray.is_in_line_with(self, point: Point) -> Bool {
+pub fn Ray.is_in_line_with(self, point: Point) -> Bool {
   (point.x - @origin.x) * @velocity.y == (point.y - @origin.y) * @velocity.x
 }
 

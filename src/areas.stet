@@ -1,0 +1,74 @@
+// Clear areas, as convex polygons in the exact arithmetic of rays.stet. An area includes its edge.
+import ./rays { Point, Ray, Time, Velocity }
+
+// Part of a ray's path, including both ends.
+pub data Stretch { from: Time, to: Time }
+
+pub data Segment { ray: Ray, stretch: Stretch }
+
+// The sides run counterclockwise on the page. So the area is on their left, and the patterned glass
+// is on their right, as it is for the frame's sides.
+pub type Area { pub readonly sides: List<Segment> }
+
+// Its velocity is in lowest terms, so `==` tells whether two segments go the same way.
+fn segment_between(from: Point, to: Point) -> Segment {
+  (dx, dy) = (to.x - from.x, to.y - from.y)
+  steps = dx.gcd(dy)
+  Segment {
+    ray: Ray { origin: from, start: 0, velocity: Velocity { x: dx / steps, y: dy / steps } },
+    stretch: Stretch { from: Time.at(0), to: Time { numerator: steps, denominator: 1 } },
+  }
+}
+
+fn segments_around(corners: [Point]) -> List<Segment> {
+  List.filled_by(corners.size, i => segment_between(corners[i], corners[(i + 1) % corners.size]))
+}
+
+// Returns the area inside some corners, which may go either way round. It's none if they have a
+// dent, crossing sides or no area. Each side's direction has to fit in a Velocity, in lowest terms.
+pub fn Area.of(corners: [Point]) -> Area? {
+  var ring = copy corners
+  ring.dedup()
+  if ring.first() == ring.last() { _ = ring.pop() }
+
+  // A convex polygon only ever turns one way, and goes round once.
+  var bends = List<Point>(), turns = Set<Int>(), half_turns = 0
+  sides = segments_around(ring)
+  for i, side in sides {
+    next = sides[(i + 1) % sides.size].ray
+    if next.velocity == side.ray.velocity { continue }
+    bends.push(next.origin)
+    turns.add(side.ray.velocity.cross(next.velocity).sign())
+    half_turns += side.ray.velocity.half_turns_to(next.velocity)
+  }
+
+  if turns.size != 1 or half_turns.abs() != 2 { return none }
+  if half_turns > 0 { bends.reverse() }
+  Area { sides: segments_around(bends) }
+}
+
+// Returns the part of a stretch that's on a side's line or to the left of it.
+fn Stretch.left_of(self, side: Ray, ray: Ray) -> Stretch? {
+  // How far the ray starts to the left, and how fast it moves to the right.
+  depth = side.velocity.y * (ray.origin.x - side.origin.x)
+    - side.velocity.x * (ray.origin.y - side.origin.y)
+  rate = side.velocity.cross(ray.velocity)
+
+  if depth >= 0 and rate <= 0 { return self }
+  if rate == 0 { return none }
+  crossing = try ray.time_after(depth, rate)
+  if rate > 0 {
+    if crossing.is_before(@from) { return none }
+    if crossing.is_before(@to) { Stretch { from: @from, to: crossing } } else { self }
+  } else {
+    if @to.is_before(crossing) { return none }
+    if @from.is_before(crossing) { Stretch { from: crossing, to: @to } } else { self }
+  }
+}
+
+// Returns the part of a segment that's in the area, which may be a single point.
+pub fn Area.overlap(self, segment: Segment) -> Stretch? {
+  var inside = segment.stretch
+  for side in @sides { inside = try inside.left_of(side.ray, segment.ray) }
+  inside
+}
