@@ -1,10 +1,14 @@
 // Clear areas, as convex polygons in the exact arithmetic of rays.stet. An area includes its edge.
-import ./rays { Point, Ray, Time, Velocity }
+import ./rays { Point, Position, Ray, Time, Velocity }
 
 // Part of a ray's path, including both ends.
 pub data Stretch { from: Time, to: Time }
 
 pub data Segment { ray: Ray, stretch: Stretch }
+
+pub fn Segment.ends(self) -> (Position, Position) {
+  (@ray.spot_at(@stretch.from).position(), @ray.spot_at(@stretch.to).position())
+}
 
 // The sides run counterclockwise on the page. So the area is on their left, and the patterned glass
 // is on their right, as it is for the frame's sides.

@@ -1,15 +1,26 @@
 // Crowded little scenes on a lattice, in which ties, head-on meetings and shared seeds are common.
 import random
+import ./areas { Area }
 import ./collisions { Track }
 import ./frames { Frame }
 import ./growth { Bud }
-import ./rays { Point, Ray, Velocity }
+import ./rays { Point, Ray, Velocity, units_per_mm }
 
 const compass = [(1, 0), (1, 1), (0, 1), (-1, 1), (-1, 0), (-1, -1), (0, -1), (1, -1)]
 
 fn velocity(heading: Int, speed: Int) -> Velocity {
   (x, y) = compass[heading % 8]
   Velocity { x: x * speed, y: y * speed }
+}
+
+// An area whose corners are whole millimeters.
+pub fn polygon(corners: [(Int, Int)]) -> Area {
+  Area.of(corners.map(((x, y)) => Point { x: x * units_per_mm, y: y * units_per_mm }))
+    else panic("that's not an area")
+}
+
+pub fn rectangle(x: Int, y: Int, width: Int, height: Int) -> Area {
+  polygon([(x, y), (x + width, y), (x + width, y + height), (x, y + height)])
 }
 
 pub data Scene { frame: Frame, seeds: List<Ray>, generations: Int }
