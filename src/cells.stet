@@ -1,20 +1,30 @@
-// Finds the cells that the needles and the frame enclose.
+// Finds the cells that the needles and the outline of the patterned glass enclose.
 //
-// Wherever needles meet, one of them goes straight through, or two meet head-on. So every cell is
-// convex, and none has an island in it.
+// Wherever needles meet, one of them goes straight through, or two meet head-on. So a cell only
+// bends or has a hole where it goes around a clear area.
+import ./areas { Segment }
 import ./films { Tip }
-import ./frames { Frame, Side }
-import ./rays { Position, Ray, Spot, Time, Velocity }
+import ./outlines { Outline }
+import ./rays { Point, Position, Ray, Spot, Time, Velocity }
 
-// The corners run clockwise on the page. A wall is the whole straight side between two of them,
-// however many needles end against its back.
-pub data Cell { corners: List<Position> } where corners.size >= 3
+// The corners run clockwise on the page, and those of a hole counterclockwise. A wall is the whole
+// straight side between two of them, however many needles end against its back. A needle with the
+// same cell on both sides is a wall each way.
+pub data Cell {
+  corners: List<Position>,
+  holes: List<List<Position>> = [],
+  is_convex: Bool = true,  // This is known exactly, which it couldn't be from the rounded corners.
+} where corners.size >= 3
 
-// A tip's path or a side of the frame, with the times of all its junctions, including its ends.
+// A tip's path or a segment of the outline, with the times of all its junctions, including its
+// ends.
 data Line { ray: Ray, junctions: List<Time>, is_border: Bool }
 
 // The way from one junction to the next, with a cell on its right.
-data Edge { from: Size, to: Size, direction: Velocity }
+data Edge { from: Size, to: Size, direction: Velocity, line: Size }
+
+// The walls around the outside of a cell, or around a hole in it, by the junctions where they turn.
+data Ring { corners: List<Size>, is_convex: Bool, is_hole: Bool }
 
 type Network {
   junction_ids: Map<Spot, Size> = Map(),
@@ -23,31 +33,39 @@ type Network {
   edges: List<Edge> = [],
 }
 
-// Returns a line for each tip, and then one for each side.
-fn lines_of(frame: Frame, tips: [Tip]) -> List<Line> {
+fn border_line(segment: Segment) -> Line {
+  Line { ray: segment.ray, junctions: [segment.stretch.from, segment.stretch.to], is_border: true }
+}
+
+// Adds a junction to a border, unless it's at or past either end. Those are its first two.
+fn Line.split_border(edit self, time: Time) {
+  if @junctions[0].is_before(time) and time.is_before(@junctions[1]) { @junctions.push(time) }
+}
+
+// Returns a line for each tip, and then one for each segment of the outline.
+fn lines_of(outline: Outline, tips: [Tip]) -> List<Line> {
   var lines = tips.map(tip => Line {
     ray: tip.track.ray,
     junctions: [Time.at(tip.track.ray.start), tip.stop.time],
     is_border: false,
   })
 
-  for side in Side.all {
-    far_corner = Time { numerator: frame.length(side), denominator: 1 }
-    lines.push(Line { ray: frame.ray(side), junctions: [Time.at(0), far_corner], is_border: true })
-  }
-
+  var along_frame = outline.along_frame.map(segments => segments.map(border_line))
+  along_areas = outline.along_areas.map(segments => segments.map(border_line))
   for tip in tips {
-    struck = match tip.stop.cause {
-      :frame(side) => tips.size + Int(side)
-      :needle(blocker, _) => blocker
+    match tip.stop.cause {
+      :frame(side) => for edit line in along_frame[Int(side)] {
+        line.split_border(tip.stop.blocker_time)
+      }
+      :needle(blocker, _) => lines[blocker].junctions.push(tip.stop.blocker_time)
     }
 
-    lines[struck].junctions.push(tip.stop.blocker_time)
     if tip.track.parent is some(parent) {
       lines[parent].junctions.push(Time.at(tip.track.ray.start))
     }
   }
 
+  for borders in along_frame + along_areas { lines.extend(borders) }
   for edit line in lines { line.junctions.sort_with((a, b) => a.is_before(b)) }
   lines
 }
@@ -61,67 +79,138 @@ fn Network.junction_at(edit self, spot: Spot) -> Size {
   id
 }
 
+fn Network.positions_of(self, ring: Ring) -> List<Position> {
+  ring.corners.map(corner => @positions[corner])
+}
+
 fn Network.add_edge(edit self, edge: Edge) {
   @exits[edge.from].push(@edges.size)
   @edges.push(edge)
 }
 
-fn Network.add_line(edit self, line: Line) {
+fn Network.add_line(edit self, number: Size, line: Line) {
   ids = line.junctions.map(time => @junction_at(line.ray.spot_at(time)))
   direction = line.ray.velocity
   for i in 1..ids.size {
     (from, to) = (ids[i - 1], ids[i])
     if from == to { continue }
-    @add_edge(Edge { from, to, direction })
+    @add_edge(Edge { from, to, direction, line: number })
 
     // The border has no cell on its outside.
     if not line.is_border {
-      @add_edge(Edge { from: to, to: from, direction: direction.reversed() })
+      @add_edge(Edge { from: to, to: from, direction: direction.reversed(), line: number })
     }
   }
 }
 
-// Returns the next edge around the same cell, which is the sharpest right turn, or else straight
-// on.
+// Whether `a` is a sharper turn to the right than `b`, for a path that comes in along `heading`.
+fn is_further_right(heading: Velocity, a: Velocity, b: Velocity) -> Bool {
+  (a_hand, b_hand) = (heading.cross(a).sign(), heading.cross(b).sign())
+  if a_hand == b_hand { b.cross(a) > 0 } else { a_hand > b_hand }
+}
+
+// Returns the next edge around the same cell, which is the one that's furthest to the right.
 fn Network.next_edge(self, edge: Edge) -> Size {
   var sharpest: Size? = none
   for exit in @exits[edge.to] {
     direction = @edges[exit].direction
-    turn = edge.direction.cross(direction)
-    if turn < 0 or (turn == 0 and edge.direction.dot(direction) < 0) { continue }
-    if sharpest is some(best) and @edges[best].direction.cross(direction) < 0 { continue }
+    if edge.direction.cross(direction) == 0 and edge.direction.dot(direction) < 0 { continue }
+    if sharpest is some(best)
+        and is_further_right(edge.direction, @edges[best].direction, direction) {
+      continue
+    }
+
     sharpest = exit
   }
 
   sharpest else panic("a wall ends in open glass")
 }
 
-fn Network.trace_cell(self, first: Size, edit is_traced: [Bool]) -> Cell {
-  var corners = List<Position>(), at = first
-  while not is_traced[at] {
-    is_traced[at] = true
+// Follows the walls from an edge until they close, and marks each edge with the ring's number.
+fn Network.trace_ring(self, first: Size, number: Size, edit ring_of: [Size?]) -> Ring {
+  var corners = List<Size>(), is_convex = true, half_turns = 0, at = first
+  while ring_of[at] is none {
+    ring_of[at] = number
     edge = @edges[at]
     at = @next_edge(edge)
-    if edge.direction.cross(@edges[at].direction) != 0 { corners.push(@positions[edge.to]) }
+    turn = edge.direction.cross(@edges[at].direction)
+    if turn != 0 { corners.push(edge.to) }
+    if turn < 0 { is_convex = false }
+    half_turns += edge.direction.half_turns_to(@edges[at].direction)
   }
 
-  if at != first { panic("a cell's walls don't close") }
-  Cell { corners }
+  if at != first or half_turns.abs() != 2 { panic("a cell's walls don't close") }
+  Ring { corners, is_convex, is_hole: half_turns < 0 }
 }
 
-pub fn enclosed_cells(frame: Frame, tips: [Tip]) -> List<Cell> {
-  var network = Network {}
-  for line in lines_of(frame, tips) { network.add_line(line) }
+// A needle has to end against something, so a hole's leftmost point is the corner of an area.
+fn Network.leftmost_corner(self, hole: Ring) -> Point {
+  whole = hole.corners.filter_map(corner => @junction_ids.key_at(corner).point())
+  whole.min_by(point => point.x) else panic("a hole has no clear area in it")
+}
 
-  var cells = List<Cell>(), is_traced = List.filled(network.edges.size, false)
+// Returns the nearest edge to the left of a point, that has its cell on the point's side. It looks
+// along a line that's just below the point, so as to miss every junction.
+fn Network.edge_left_of(self, point: Point, lines: [Line]) -> Size {
+  sight = Ray { origin: point, start: 0, velocity: Velocity { x: -1, y: 0 } }
+  var nearest: (Size, Time)? = none
+  for number, edge in @edges {
+    (from, to) = (@junction_ids.key_at(edge.from), @junction_ids.key_at(edge.to))
+    if edge.direction.y >= 0 or not from.is_below(point) or to.is_below(point) { continue }
+    meeting = sight.crossing(lines[edge.line].ray) else continue
+    if meeting.time.is_same(Time.at(0)) { continue }
+    if nearest is some((best, distance)) {
+      if distance.is_before(meeting.time) { continue }
+      if distance.is_same(meeting.time) and @edges[best].direction.cross(edge.direction) > 0 {
+        continue
+      }
+    }
+
+    nearest = (number, meeting.time)
+  }
+
+  nearest?.0 else panic("a hole isn't in any cell")
+}
+
+pub fn enclosed_cells(outline: Outline, tips: [Tip]) -> List<Cell> {
+  lines = lines_of(outline, tips)
+  var network = Network {}
+  for number, line in lines { network.add_line(number, line) }
+
+  var cells = List<Cell>(), holes = List<(Size, Ring)>()
+  var ring_of = List<Size?>.filled(network.edges.size, none), cell_of = List<Size?>()
   for edge in 0..network.edges.size {
-    if not is_traced[edge] { cells.push(network.trace_cell(edge, edit is_traced)) }
+    if ring_of[edge] is not none { continue }
+    ring = network.trace_ring(edge, cell_of.size, edit ring_of)
+    if ring.is_hole {
+      holes.push((cell_of.size, ring))
+      cell_of.push(none)
+    } else {
+      cell_of.push(cells.size)
+      cells.push(Cell { corners: network.positions_of(ring), is_convex: ring.is_convex })
+    }
+  }
+
+  // What's to the left of a hole is its cell's outside, or another of its holes that's been placed.
+  for (number, hole) in holes.sorted_by(((_, hole)) => network.leftmost_corner(hole).x) {
+    neighbor = ring_of[network.edge_left_of(network.leftmost_corner(hole), lines)]
+      else panic("an edge wasn't traced")
+    cell = cell_of[neighbor] else panic("a hole was placed too soon")
+    cell_of[number] = cell
+    cells[cell].holes.push(network.positions_of(hole))
+    cells[cell].is_convex = false
   }
 
   cells
 }
 
-// Returns each wall's two ends, in clockwise order.
+fn walls_around(corners: [Position]) -> List<(Position, Position)> {
+  List.filled_by(corners.size, i => (corners[i], corners[(i + 1) % corners.size]))
+}
+
+// Returns each wall's two ends, with the cell on its right. The walls of holes come last.
 pub fn Cell.walls(self) -> List<(Position, Position)> {
-  List.filled_by(@corners.size, i => (@corners[i], @corners[(i + 1) % @corners.size]))
+  var walls = walls_around(@corners)
+  for hole in @holes { walls.append(walls_around(hole)) }
+  walls
 }

@@ -1,5 +1,7 @@
+import ./areas { Area }
+import ./frames { Frame }
 import ./growth
-import ./lattice { Scene }
+import ./lattice { Scene, polygon, rectangle }
 import ./rays { Point, units_per_mm }
 import ./tiling
 
@@ -11,7 +13,7 @@ fn seed(x: Int, y: Int, dx: Int, dy: Int) -> Ray {
 // The corners of the cells in a frame of 8 by 6 mm, in sorted order.
 fn corners(seeds: [Ray]) -> List<Text> {
   frame = Frame { width: 8 * units_per_mm, height: 6 * units_per_mm }
-  cells = enclosed_cells(frame, growth.grow(frame, seeds, _ => none))
+  cells = enclosed_cells(Outline(frame), growth.grow(frame, seeds, _ => none))
   cells.map(cell => cell.corners.map(at => "{at.x},{at.y}").sorted().join(" ")).sorted()
 }
 
@@ -33,5 +35,54 @@ test "a needle may end in the frame's corners" {
 test "cells tile the frame, whatever the ties" {
   scene = Scene(each(0..2000))
   tips = growth.grow(scene.frame, scene.seeds, track => scene.next_bud(track))
-  tiling.expect_tiling(scene.frame, tips, enclosed_cells(scene.frame, tips))
+  tiling.expect_tiling(scene.frame, tips, enclosed_cells(Outline(scene.frame), tips))
+}
+
+// Each cell's number of corners and then those of its holes, in a frame of 20 by 10 mm.
+fn shapes(areas: [Area], seeds: [Ray] = []) -> List<List<Int>> {
+  frame = Frame { width: 20 * units_per_mm, height: 10 * units_per_mm }
+  tips = growth.grow(frame, seeds, _ => none)
+  cells = enclosed_cells(Outline(frame, areas), tips)
+  tiling.expect_tiling(frame, tips, cells, areas)
+  cells.map(cell => [cell.corners.size].map(n => n) + cell.holes.map(hole => hole.size)).sorted()
+}
+
+test "a cell bends around an area at the frame, and surrounds one that's free" {
+  expect shapes([rectangle(0, 0, 2, 2)]) == [[6]]
+  expect shapes([rectangle(2, 2, 2, 2)]) == [[4, 4]]
+  expect shapes([rectangle(2, 2, 2, 2), rectangle(4, 2, 2, 2), rectangle(9, 2, 2, 2)])
+    == [[4, 4, 4]]
+  expect shapes([rectangle(5, -1, 2, 12)]) == [[4], [4]]
+  expect shapes([rectangle(0, 0, 20, 10)]).is_empty()
+}
+
+test "a hole belongs to the cell around it, even inside another hole" {
+  ring = [
+    rectangle(1, 1, 9, 1),
+    rectangle(1, 8, 9, 1),
+    rectangle(1, 1, 1, 8),
+    rectangle(9, 1, 1, 8),
+  ]
+  (inner, outer) =
+    (polygon([(4, 4), (6, 4), (5, 6)]), polygon([(12, 4), (14, 4), (15, 5), (14, 6), (12, 6)]))
+  expect shapes([outer, inner].map(area => area) + ring) == [[4, 3], [4, 4, 5]]
+}
+
+test "a hole finds its cell when it's level with a junction" {
+  // Two needles end at (5, 4), on a third.
+  seeds = [seed(5, 5, 0, 1), seed(7, 6, 1, 1), seed(7, 2, 1, -1)]
+  expect shapes([polygon([(14, 4), (16, 3), (16, 5)])], seeds) == [[3], [3], [4], [5, 3]]
+}
+
+test "cells that only touch at a point are separate" {
+  expect shapes([polygon([(5, 0), (8, 5), (5, 10), (2, 5)])]) == [[5], [5]]
+  expect shapes([polygon([(5, 0), (8, 5), (2, 5)])]) == [[8]]
+  expect shapes([rectangle(2, 2, 2, 2), rectangle(4, 4, 2, 2)]) == [[4, 8]]
+}
+
+test "cells tile the glass that's left, however areas touch and overlap" {
+  number = each(0..3000)
+  frame = Scene(number).frame
+  areas = lattice.scattered_areas(frame, number)
+  tiling.expect_tiling(frame, [], enclosed_cells(Outline(frame, areas), []), areas)
 }

@@ -2,6 +2,7 @@
 import colors
 import ./cells
 import ./growth
+import ./outlines { Outline }
 import ./rays { Point, Ray, Velocity, units_per_mm }
 import ./recipes { Dimensions, Recipe, Span }
 
@@ -15,7 +16,7 @@ data Panel { frame: Frame, tips: List<Tip>, cells: List<Cell>, svg: Text }
 const fine = Style { palette: :frost, hatch_spacing: 0.4, needle_width: 0.3 }
 
 fn drawn(frame: Frame, tips: List<Tip>, style: Style) -> Panel {
-  cells = cells.enclosed_cells(frame, tips)
+  cells = cells.enclosed_cells(Outline(frame), tips)
   Panel { frame, tips, cells, svg: svg(frame, tips, cells, style) }
 }
 

@@ -2,6 +2,7 @@ import vectors { vec2 }
 import ./cells
 import ./growth
 import ./lattice { Scene }
+import ./outlines { Outline }
 
 fn cell_of(corners: [(F64, F64)]) -> Cell { Cell { corners: corners.map(((x, y)) => vec2(x, y)) } }
 
@@ -31,7 +32,7 @@ test "every cell's lines are parallel to a longest wall, and end on its outline"
   tips = growth.grow(scene.frame, scene.seeds, track => scene.next_bud(track))
   spacing = scene.frame.size().length() / 30.0
   slack = spacing * 1e-9
-  for cell in cells.enclosed_cells(scene.frame, tips) {
+  for cell in cells.enclosed_cells(Outline(scene.frame), tips) {
     walls = cell.walls().map(((from, to)) => (from, to - from))
     longest = walls.filter(a => walls.all(b => b.1.length() <= a.1.length() + slack))
     expect hatch(cell, spacing).size >= 1

@@ -23,6 +23,24 @@ pub fn rectangle(x: Int, y: Int, width: Int, height: Int) -> Area {
   polygon([(x, y), (x + width, y), (x + width, y + height), (x, y + height)])
 }
 
+// Up to six small areas, whose sides go in the eight directions. Some run past the frame.
+pub fn scattered_areas(frame: Frame, number: Int) -> List<Area> {
+  var rng = random.stream(number, 1)
+  List.filled_by(rng.between(1, 6), _ => {
+    (x, y) = (rng.between(-1, frame.width), rng.between(-1, frame.height))
+    heading = rng.below(8)
+    (a, b) = (velocity(heading, rng.between(1, 3)), velocity(heading + 2, rng.between(1, 3)))
+    c = velocity(heading + 2, a.pace())
+    corners: List<(Int, Int)> = if rng.chance(0.3) {
+      [(0, 0), (a.x, a.y), (c.x, c.y)]
+    } else {
+      [(0, 0), (a.x, a.y), (a.x + b.x, a.y + b.y), (b.x, b.y)]
+    }
+
+    Area.of(corners.map(((dx, dy)) => Point { x: x + dx, y: y + dy })) else panic("not an area")
+  })
+}
+
 pub data Scene { frame: Frame, seeds: List<Ray>, generations: Int }
 
 pub fn Scene.new(number: Int) -> Scene {

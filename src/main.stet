@@ -4,6 +4,7 @@ import io
 import ./cells
 import ./drawing
 import ./growth
+import ./outlines { Outline }
 import ./palettes { Palette }
 import ./recipes { BranchAngle, Dimensions, Generations, Length, Patch, Recipe, Span, Speeds }
 import ./recipes { Spread, Starts }
@@ -68,7 +69,7 @@ fn Options.output(self) -> Text {
   if @tips { return report.csv(tips) }
 
   style = drawing.Style { palette: @palette, hatch_spacing: @hatch, needle_width: @line }
-  drawing.svg(recipe.frame, tips, cells.enclosed_cells(recipe.frame, tips), style)
+  drawing.svg(recipe.frame, tips, cells.enclosed_cells(Outline(recipe.frame), tips), style)
 }
 
 fn report_too_many(limit: growth.Limit) -> u8 {

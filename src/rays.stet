@@ -166,6 +166,13 @@ pub fn Ray.spot_at(self, time: Time) -> Spot {
   Spot { x: x / common, y: y / common, divisor: time.denominator / common }
 }
 
+// Returns none unless both coordinates are whole numbers.
+pub fn Spot.point(self) -> Point? {
+  if @divisor == 1 { Point { x: Int(@x), y: Int(@y) } } else { none }
+}
+
+pub fn Spot.is_below(self, point: Point) -> Bool { @y > i128(point.y) * @divisor }
+
 // A position in millimeters. It's rounded, so it's only for drawing.
 pub type Position = Vec2<F64>
 

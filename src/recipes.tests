@@ -1,5 +1,6 @@
 import vectors { vec2 }
 import ./cells
+import ./outlines { Outline }
 import ./tiling
 
 const plain = Recipe {
@@ -296,7 +297,7 @@ test "cells tile the frame at the ends of every range" {
   }
 
   tips = recipe.grow(1)
-  tiling.expect_tiling(frame, tips, cells.enclosed_cells(frame, tips))
+  tiling.expect_tiling(frame, tips, cells.enclosed_cells(Outline(frame), tips))
 }
 
 // Where a tip's line meets another's, as a distance along the first, in millimeters.

@@ -5,6 +5,7 @@ import ./cells
 import ./films { Tip }
 import ./frames { Frame }
 import ./growth { Bud }
+import ./outlines { Outline }
 import ./rays { Point, Ray, Time, Velocity }
 import ./recipes { Dimensions, Recipe, Span }
 import ./tiling
@@ -130,7 +131,7 @@ fn expect_lawful(frame: Frame, tips: [Tip]) {
     }
   }
 
-  tiling.expect_tiling(frame, tips, cells.enclosed_cells(frame, tips))
+  tiling.expect_tiling(frame, tips, cells.enclosed_cells(Outline(frame), tips))
 }
 
 fn count_ties(tips: [Tip]) -> Int { tips.count(tip => tip.stop.cause is :needle(_, :tie)) }
