@@ -2,32 +2,38 @@
 import ./cells { Cell }
 import ./rays { Position }
 
-// How a cell lies on its longest wall, which starts at `base`. `along` is a unit vector, and
-// `depth` is the distance from that wall to the farthest corner.
+// How a cell lies on its longest wall. `along` is a unit vector. `base` is the start of that wall,
+// moved back level with any of the cell that's behind it, and the farthest corner is `depth` above.
 pub data Grain { base: Position, along: Position, depth: F64 }
+
+fn Grain.height_of(self, point: Position) -> F64 { @along.cross(point - @base) }
 
 // Of equal walls, this takes the first.
 pub fn grain_of(cell: Cell) -> Grain {
   longest = cell.walls().max_by(((from, to)) => (to - from).length())
-  (base, end) = longest else panic("a cell has no walls")
+  (start, end) = longest else panic("a cell has no walls")
 
   // A cell can be so small that its corners round to one point. Its depth is then 0.
-  along = (end - base).normalize_or_zero()
-  depth = cell.corners.map(corner => along.cross(corner - base)).max()
-  Grain { base, along, depth: depth else panic("a cell has no corners") }
+  along = (end - start).normalize_or_zero()
+  heights = cell.corners.map(corner => along.cross(corner - start))
+  (some(low), some(high)) = (heights.min(), heights.max()) else panic("a cell has no corners")
+  if cell.is_convex { return Grain { base: start, along, depth: high } }
+  Grain { base: start + along.perpendicular() * low, along, depth: high - low }
 }
 
 // Returns the ends of each line. The spacing is stretched or squeezed so that the lines divide the
 // cell evenly, and even a narrow cell gets one.
 pub fn hatch(cell: Cell, spacing: F64) -> List<(Position, Position)> {
-  Grain { base, along, depth } = grain_of(cell)
-  heights = cell.corners.map(corner => along.cross(corner - base))
-  bands = max(2, (depth / spacing).round().to_int() else panic("the spacing is too small"))
-  levels = List.filled_by(bands - 1, line => depth * F64(line + 1) / F64(bands))
+  grain = grain_of(cell)
+  bands = max(2, (grain.depth / spacing).round().to_int() else panic("the spacing is too small"))
+  levels = List.filled_by(bands - 1, line => grain.depth * F64(line + 1) / F64(bands))
+  if not cell.is_convex { return broken_lines(cell, grain, levels) }
+
+  heights = cell.corners.map(corner => grain.height_of(corner))
   levels.filter_map(height => chord(cell, heights, height))
 }
 
-// Returns where the cell's outline rises through a height, and where it falls back through it.
+// Returns where a convex cell's outline rises through a height, and where it falls back through it.
 fn chord(cell: Cell, heights: [F64], height: F64) -> (Position, Position)? {
   var rising: Position? = none, falling: Position? = none
   for from, corner in cell.corners {
@@ -38,4 +44,61 @@ fn chord(cell: Cell, heights: [F64], height: F64) -> (Position, Position)? {
   }
 
   (try falling, try rising)
+}
+
+// The SVG can't tell apart two points that are closer than this, in millimeters.
+const resolution = 0.0001
+
+// A point on a hatch line, and how far along the grain it is.
+data Mark { distance: F64, at: Position }
+
+fn Grain.mark(self, at: Position) -> Mark { Mark { distance: @along.dot(at - @base), at } }
+
+// Where the walls meet one level. A graze is a wall that lies along it, or just a corner on it.
+type Contacts { crossings: List<Mark> = [], grazes: List<(Mark, Mark)> = [] }
+
+// Hatches a cell that bends or has a hole, where a line may leave the cell and come back.
+fn broken_lines(cell: Cell, grain: Grain, levels: [F64]) -> List<(Position, Position)> {
+  // It's less in a hairline cell, which would otherwise be all wall.
+  slack = min(resolution, grain.depth / 1000.0)
+  var contacts = List.filled(levels.size, Contacts {})
+  for (from, to) in cell.walls() {
+    (from_height, to_height) = (grain.height_of(from), grain.height_of(to))
+    first = levels.partition_point(level => level < min(from_height, to_height) - slack)
+    end = levels.partition_point(level => level <= max(from_height, to_height) + slack)
+    for line in first..end {
+      (a, b) = (from_height - levels[line], to_height - levels[line])
+      if (a < 0.0) != (b < 0.0) {
+        contacts[line].crossings.push(grain.mark(from.mix(to, a / (a - b))))
+      }
+
+      if a.abs() > slack { continue }
+      near = grain.mark(from - grain.along.perpendicular() * a)
+      far = if b.abs() > slack { near } else { grain.mark(to - grain.along.perpendicular() * b) }
+      contacts[line].grazes.push(
+        if near.distance < far.distance { (near, far) } else { (far, near) }
+      )
+    }
+  }
+
+  contacts.flat_map(level => level.pieces(slack))
+}
+
+// A line is in the cell from each odd crossing to the next, apart from where it grazes a wall.
+fn Contacts.pieces(self, slack: F64) -> List<(Position, Position)> {
+  grazes = @grazes.sorted_by(((near, _)) => near.distance)
+  var pieces = List<(Position, Position)>()
+  for pair in @crossings.sorted_by(mark => mark.distance).chunks(2) {
+    var from = pair[0]
+    to = pair[1]
+    for (near, far) in grazes {
+      if near.distance >= to.distance - slack { break }
+      if near.distance > from.distance + slack { pieces.push((from.at, near.at)) }
+      if far.distance > from.distance { from = far }
+    }
+
+    if to.distance > from.distance + slack { pieces.push((from.at, to.at)) }
+  }
+
+  pieces
 }

@@ -1,8 +1,12 @@
 import vectors { vec2 }
+import ./areas { Area }
 import ./cells
+import ./frames { Frame }
 import ./growth
-import ./lattice { Scene }
+import ./lattice { Scene, polygon, rectangle }
 import ./outlines { Outline }
+import ./rays { units_per_mm }
+import ./tiling
 
 fn cell_of(corners: [(F64, F64)]) -> Cell { Cell { corners: corners.map(((x, y)) => vec2(x, y)) } }
 
@@ -44,5 +48,66 @@ test "every cell's lines are parallel to a longest wall, and end on its outline"
         expect clearance is some(distance) and distance.abs() <= slack
       }
     }
+  }
+}
+
+// The lines of the one cell that's left of a frame of 12 by 4 mm.
+fn lines_around(areas: [Area], spacing: F64 = 1.0) -> List<Text> {
+  frame = Frame { width: 12 * units_per_mm, height: 4 * units_per_mm }
+  [cell] = cells.enclosed_cells(Outline(frame, areas), []) else panic("not one cell")
+  hatch(cell, spacing)
+    .map(((from, to)) => { "{min(from.x, to.x)}..{max(from.x, to.x)} at {from.y}" })
+    .sorted()
+}
+
+test "a line stops at a hole and resumes beyond it, and doesn't run along its sides" {
+  expect lines_around([rectangle(4, 1, 3, 2)])
+    == ["0..4 at 1", "0..4 at 2", "0..4 at 3", "7..12 at 1", "7..12 at 2", "7..12 at 3"]
+}
+
+test "a line ends at a corner that it grazes, from either side" {
+  expect lines_around([polygon([(5, 1), (6, 2), (5, 3), (4, 2)])])
+    == ["0..4 at 2", "0..5 at 1", "0..5 at 3", "5..12 at 1", "5..12 at 3", "6..12 at 2"]
+}
+
+test "lines follow an area's side if that's longest, and fill what's behind it too" {
+  expect lines_around([rectangle(0, 0, 11, 1), rectangle(6, 3, 6, 1)], 0.5) == [
+    "0..12 at 1.5", "0..12 at 2", "0..12 at 2.5", "0..6 at 3", "0..6 at 3.5", "11..12 at 0.5",
+    "11..12 at 1",
+  ]
+}
+
+test "a needle ends a line, even with the same cell on both sides" {
+  slit = Cell {
+    corners: cell_of([
+      (0.0, 0.0),
+      (3.0, 0.0),
+      (3.0, 2.0),
+      (2.0, 3.0),
+      (4.0, 3.0),
+      (3.0, 2.0),
+      (3.0, 0.0),
+      (8.0, 0.0),
+      (8.0, 4.0),
+      (0.0, 4.0),
+    ]).corners,
+    is_convex: false,
+  }
+
+  expect lines(slit, 1.0) == ["8,3 4,3", "2,3 0,3", "8,2 3,2", "3,2 0,2", "8,1 3,1", "3,1 0,1"]
+}
+
+test "a line isn't drawn beside a wall that the SVG would put on it" {
+  hole = cell_of([(2.0, 1.00004), (2.0, 1.5), (5.0, 1.5), (5.0, 1.00004)]).corners
+  cell = cell_of([(0.0, 0.0), (8.0, 0.0), (8.0, 2.0), (0.0, 2.0)])
+  expect lines(Cell { ..cell, holes: [hole], is_convex: false }, 1.0) == ["0,1 2,1", "5,1 8,1"]
+}
+
+test "however areas lie, each cell is hatched evenly, all over and only inside" {
+  number = each(0..600)
+  frame = Scene(number).frame
+  spacing = each(0.5, 0.7) / F64(units_per_mm)
+  for cell in cells.enclosed_cells(Outline(frame, lattice.scattered_areas(frame, number)), []) {
+    tiling.expect_hatching(cell.walls(), hatch(cell, spacing), spacing, slack: spacing * 1e-9)
   }
 }

@@ -1,4 +1,4 @@
-// Checks that cells tile a frame, less its clear areas, by measuring them.
+// Checks that cells tile a frame, less its clear areas, and that lines hatch a cell, by measuring.
 import random
 import vectors { vec2 }
 import ./areas { Area }
@@ -17,7 +17,7 @@ fn is_right_of(walls: [Wall], point: Position) -> Bool {
 }
 
 // How many times the walls go clockwise around a point.
-pub fn winding(walls: [Wall], point: Position) -> Int {
+fn winding(walls: [Wall], point: Position) -> Int {
   walls.sum(((from, to)) => {
     side = (to - from).cross(point - from)
     if from.y <= point.y < to.y and side > 0.0 {
@@ -104,6 +104,78 @@ pub fn expect_tiling(frame: Frame, tips: [Tip], cells: [Cell], areas: [Area] = [
     for hole in cell.holes {
       beside = hole[0].mix(hole[1], 0.5) + (hole[1] - hole[0]).perpendicular() * 1e-6
       expect winding(walls[i], beside) == 1
+    }
+  }
+}
+
+fn distance_to(wall: Wall, point: Position) -> F64 {
+  (from, to) = wall
+  if from == to { return (point - from).length() }
+  share = (to - from).dot(point - from) / (to - from).length_squared()
+  (from.mix(to, share.clamp(0.0, 1.0)) - point).length()
+}
+
+fn touches(walls: [Wall], point: Position, slack: F64) -> Bool {
+  walls.any(wall => distance_to(wall, point) <= slack)
+}
+
+// Whether the ends of `b` are well apart on either side of the line through `a`.
+fn straddles(a: Wall, b: Wall, slack: F64) -> Bool {
+  heights = [b.0, b.1].map(end => (a.1 - a.0).normalize_or_zero().cross(end - a.0))
+  min(heights[0], heights[1]) < -slack and max(heights[0], heights[1]) > slack
+}
+
+// Whether the lines lie on levels that run along a wall and divide the cell evenly, and cover each
+// level once wherever it's in the cell.
+fn fills(walls: [Wall], lines: [Wall], wall: Wall, spacing: F64, slack: F64) -> Bool {
+  along = (wall.1 - wall.0).normalize_or_zero()
+  heights = walls.map(((corner, _)) => along.cross(corner - wall.0)).sorted()
+  reaches = walls.map(((corner, _)) => along.dot(corner - wall.0)).sorted()
+  (low, depth) = (heights[0], heights[heights.size - 1] - heights[0])
+  [-slack, slack].any(error => {
+    bands = max(2, ((depth + error) / spacing).round().to_int() else panic("too many bands"))
+    var rng = random.new(1), placed = 0
+    for band in 1..bands {
+      level = low + depth * F64(band) / F64(bands)
+      pieces = lines.filter(((from, to)) => {
+        [from, to].all(end => (along.cross(end - wall.0) - level).abs() <= slack)
+      })
+
+      placed += pieces.size
+      for _ in 0..8 {
+        reach = reaches[0] + (reaches[reaches.size - 1] - reaches[0]) * rng.float()
+        point = wall.0 + along * reach + along.perpendicular() * level
+        if touches(walls, point, 3.0 * slack) { continue }
+        covering = pieces.count(piece => distance_to(piece, point) <= slack)
+        if covering != winding(walls, point) { return false }
+      }
+    }
+
+    placed == lines.size
+  })
+}
+
+// `walls` are all those of one cell. `slack` is what their rounding and the lines' can add up to.
+pub fn expect_hatching(walls: [Wall], lines: [Wall], spacing: F64, slack: F64) {
+  longest = walls.map(((from, to)) => (to - from).length()).max() else panic("no walls")
+  expect lines.size >= 1
+  expect walls.any(wall => {
+    (wall.1 - wall.0).length() >= longest - slack and fills(walls, lines, wall, spacing, slack)
+  })
+
+  for line in lines {
+    expect line.0 != line.1 and touches(walls, line.0, slack) and touches(walls, line.1, slack)
+    for wall in walls {
+      expect not (straddles(line, wall, slack) and straddles(wall, line, slack))
+
+      // Nor does it go on past a corner.
+      ends_there = [line.0, line.1].any(end => (end - wall.0).length() <= 10.0 * slack)
+      expect ends_there or distance_to(line, wall.0) > slack / 100.0
+    }
+
+    middle = line.0.mix(line.1, 0.5)
+    if (line.1 - line.0).length() > 100.0 * slack {
+      expect winding(walls, middle) == 1 and not touches(walls, middle, slack / 100.0)
     }
   }
 }
