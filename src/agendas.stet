@@ -17,29 +17,33 @@ pub fn Event.time(self) -> Time {
 
 pub spec fn Event.is_sprout_of(self, tip: Size) -> Bool { @tip == tip and @action is :sprout(_) }
 
-// Of several causes at one instant, a tip records the frame, or else whichever needle was there
-// first, or else the one with the lowest number.
-fn is_better_cause(a: Stop, b: Stop) -> Bool {
-  :needle(b_blocker, _) = b.cause else return false
-  :needle(a_blocker, _) = a.cause else return true
-  if a.blocker_time.is_same(b.blocker_time) { return a_blocker < b_blocker }
-  a.blocker_time.is_before(b.blocker_time)
-}
-
-// At one instant, scouting comes first, so that every stop at that instant is known. Sprouting
-// comes last, so that a tip doesn't sprout where it ends.
-table phase(action: Action) -> Int {
-  :scout(_)  => 0
-  :stop(_)   => 1
-  :sprout(_) => 2
+// At one instant, scouting comes first, so that every stop at that instant is known. Of those, a
+// tip records the frame, or else an area, or else a needle. Sprouting comes last, so that a tip
+// doesn't sprout where it ends.
+fn phase(action: Action) -> Int {
+  match action {
+    :scout(_) => 0
+    :stop(stop) => match stop.cause {
+      :frame(_) => 1
+      :clear(_) => 2
+      :needle(_, _) => 3
+    }
+    :sprout(_) => 4
+  }
 }
 
 fn comes_first(a: Event, b: Event) -> Bool {
   claim result == (sort_key(a) < sort_key(b))
 
   if not a.time().is_same(b.time()) { return a.time().is_before(b.time()) }
-  if a.action is :stop(a_stop) and b.action is :stop(b_stop) {
-    return is_better_cause(a_stop, b_stop)
+
+  // Of several needles, a tip records whichever was there first, or else the lowest number.
+  if a.action is :stop(a_stop)
+      and a_stop.cause is :needle(a_blocker, _)
+      and b.action is :stop(b_stop)
+      and b_stop.cause is :needle(b_blocker, _) {
+    if a_stop.blocker_time.is_same(b_stop.blocker_time) { return a_blocker < b_blocker }
+    return a_stop.blocker_time.is_before(b_stop.blocker_time)
   }
 
   (phase(a.action), a.tip) < (phase(b.action), b.tip)
@@ -55,7 +59,7 @@ pub spec fn is_sooner(a: Event, b: Event) -> Bool {
 spec fn sort_key(event: Event) -> (Int, Int, Int, Int) {
   (time, step) = (event.time().rank(), phase(event.action))
   :stop(stop) = event.action else return (time, step, event.tip, 0)
-  :needle(blocker, _) = stop.cause else return (time, step, -1, 0)
+  :needle(blocker, _) = stop.cause else return (time, step, event.tip, 0)
   (time, step, stop.blocker_time.rank(), blocker)
 }
 

@@ -1,5 +1,5 @@
 // Clear areas, as convex polygons in the exact arithmetic of rays.stet. An area includes its edge.
-import ./rays { Point, Position, Ray, Time, Velocity }
+import ./rays { Point, Position, Ray, Time, Velocity, scaled_x, scaled_y }
 
 // Part of a ray's path, including both ends.
 pub data Stretch { from: Time, to: Time }
@@ -13,6 +13,17 @@ pub fn Segment.ends(self) -> (Position, Position) {
 // The sides run counterclockwise on the page. So the area is on their left, and the patterned glass
 // is on their right, as it is for the frame's sides.
 pub type Area { pub readonly sides: List<Segment> }
+
+// How far a ray is to the left of a side's line at a time, multiplied by a positive number.
+spec fn depth_at(side: Ray, ray: Ray, time: Time) -> Int {
+  side.velocity.y * (scaled_x(ray, time) - side.origin.x * time.denominator)
+    - side.velocity.x * (scaled_y(ray, time) - side.origin.y * time.denominator)
+}
+
+// Whether a ray is in the area or on its edge, at a time.
+pub spec fn Area.holds(self, ray: Ray, time: Time) -> Bool {
+  every side in @sides { depth_at(side.ray, ray, time) >= 0 }
+}
 
 // Its velocity is in lowest terms, so `==` tells whether two segments go the same way.
 fn segment_between(from: Point, to: Point) -> Segment {
@@ -75,4 +86,20 @@ pub fn Area.overlap(self, segment: Segment) -> Stretch? {
   var inside = segment.stretch
   for side in @sides { inside = try inside.left_of(side.ray, segment.ray) }
   inside
+}
+
+// A ray touches the area with this number, at this time.
+pub data Touch { area: Size, time: Time }
+
+// Returns where a ray first touches an area, if it does by `until`. Of several, it's the lowest.
+pub fn first_touch(areas: [Area], ray: Ray, until: Time) -> Touch? {
+  path = Segment { ray, stretch: Stretch { from: Time.at(ray.start), to: until } }
+  var first: Touch? = none
+  for number, area in areas {
+    inside = area.overlap(path) else continue
+    if first is some(earlier) and not inside.from.is_before(earlier.time) { continue }
+    first = Touch { area: number, time: inside.from }
+  }
+
+  first
 }

@@ -51,11 +51,16 @@ fn lines_of(outline: Outline, tips: [Tip]) -> List<Line> {
   })
 
   var along_frame = outline.along_frame.map(segments => segments.map(border_line))
-  along_areas = outline.along_areas.map(segments => segments.map(border_line))
+  var along_areas = outline.along_areas.map(segments => segments.map(border_line))
   for tip in tips {
     match tip.stop.cause {
       :frame(side) => for edit line in along_frame[Int(side)] {
         line.split_border(tip.stop.blocker_time)
+      }
+      :clear(area) => for edit line in along_areas[area] {
+        // A tip that would have run along a side has stopped at its end.
+        meeting = tip.track.ray.crossing(line.ray) else continue
+        if meeting.time.is_same(tip.stop.time) { line.split_border(meeting.other_time) }
       }
       :needle(blocker, _) => lines[blocker].junctions.push(tip.stop.blocker_time)
     }

@@ -41,7 +41,7 @@ test "cells tile the frame, whatever the ties" {
 // Each cell's number of corners and then those of its holes, in a frame of 20 by 10 mm.
 fn shapes(areas: [Area], seeds: [Ray] = []) -> List<List<Int>> {
   frame = Frame { width: 20 * units_per_mm, height: 10 * units_per_mm }
-  tips = growth.grow(frame, seeds, _ => none)
+  tips = growth.grow(frame, seeds, _ => none, areas: areas)
   cells = enclosed_cells(Outline(frame, areas), tips)
   tiling.expect_tiling(frame, tips, cells, areas)
   cells.map(cell => [cell.corners.size].map(n => n) + cell.holes.map(hole => hole.size)).sorted()
@@ -85,4 +85,20 @@ test "cells tile the glass that's left, however areas touch and overlap" {
   frame = Scene(number).frame
   areas = lattice.scattered_areas(frame, number)
   tiling.expect_tiling(frame, [], enclosed_cells(Outline(frame, areas), []), areas)
+}
+
+test "cells tile it with needles too, whatever the ties" {
+  scene = Scene.with_areas(each(0..3000))
+  tips = scene.grow()
+  cells = enclosed_cells(Outline(scene.frame, scene.areas), tips)
+  tiling.expect_tiling(scene.frame, tips, cells, scene.areas)
+}
+
+test "a needle that joins an area to the frame or to another has one cell on both sides" {
+  expect shapes([rectangle(2, 2, 2, 2)], [seed(9, 3, 1, 0)]) == [[12]]
+  expect shapes([rectangle(2, 2, 2, 2), rectangle(12, 2, 2, 2)], [seed(9, 3, 1, 0)]) == [[4, 12]]
+}
+
+test "a needle that would run along a side makes one wall with it" {
+  expect shapes([rectangle(2, 2, 2, 2)], [seed(9, 2, 1, 0)]) == [[10]]
 }

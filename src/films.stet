@@ -1,12 +1,14 @@
 // The record of a film as it grows: the tips so far, and why each has stopped.
+import ./areas { Touch }
 import ./collisions { Collision, Contact, Track }
 import ./frames { Side }
 import ./rays { Position, Time }
 
 // `blocker` is the position of another tip, whose needle was in the way.
-pub type Cause = frame(Side) | needle(blocker: Size, contact: Contact)
+pub type Cause = frame(Side) | clear(area: Size) | needle(blocker: Size, contact: Contact)
 
-// `blocker_time` says where the tip is on the ray of the needle or the side that stopped it.
+// `blocker_time` says where the tip is on the ray of the needle or the side that stopped it. An
+// area has been there all along, and has no one ray, so for that it's just `time` again.
 pub data Stop { cause: Cause, time: Time, blocker_time: Time }
 
 pub fn Stop.against(blocker: Size, found: Collision) -> Stop {
@@ -15,6 +17,10 @@ pub fn Stop.against(blocker: Size, found: Collision) -> Stop {
     time: found.time,
     blocker_time: found.blocker_time,
   }
+}
+
+pub fn Stop.at_area(touch: Touch) -> Stop {
+  Stop { cause: :clear(touch.area), time: touch.time, blocker_time: touch.time }
 }
 
 // A tip that has finished growing.
@@ -66,7 +72,7 @@ fn Film.lasts_until(self, tip: Size, time: Time) -> Bool {
 // Whether nothing so far rules this stop out.
 pub fn Film.allows(self, tip: Size, stop: Stop) -> Bool {
   @is_growing(tip) and match stop.cause {
-    :frame(_) => true
+    :frame(_) | :clear(_) => true
     :needle(blocker, _) => @lasts_until(blocker, stop.blocker_time)
   }
 }

@@ -2,6 +2,7 @@
 part proofs/growth, proofs/offshoots
 
 import ./agendas { Agenda, Event }
+import ./areas { Area, first_touch }
 import ./collisions { Collision, Track, collision, threat }
 import ./films { Film, Stop, Tip }
 import ./frames { Frame }
@@ -22,6 +23,7 @@ pub data TooManyNeedles {}
 
 type Growth {
   frame: Frame,
+  areas: List<Area>,
   grid: Grid,
   film: Film = Film.new(),
   agenda: Agenda = Agenda.new(),
@@ -160,6 +162,8 @@ fn Growth.add_tip(edit self, track: Track, next_bud: fn(Track) -> Bud?) {
   stop = Stop { cause: :frame(side), time: exit.time, blocker_time: exit.other_time }
   @exits = proof_only(@exits + [stop])
   @agenda.schedule(tip, :stop(stop))
+  touch = first_touch(@areas, track.ray, exit.time)
+  if touch is some(first) { @agenda.schedule(tip, :stop(Stop.at_area(first))) }
   proof rays.reaches_in_order(track.ray, 0, 0)
   @agenda.schedule(tip, :scout(@horizon_time(tip)))
   prove @events_are_possible(none)
@@ -232,16 +236,17 @@ pub fn grow(
   seeds: [Ray],
   next_bud: fn(Track) -> Bud?,
   max_needles: Limit = no_limit,
+  areas: [Area] = [],
 ) -> List<Tip> {
   claim if succeeds { laws.never_cross(result) }
   claim if succeeds { laws.never_overlap(result) }
   claim if succeeds { laws.later_arrivals_stop(result) }
-  claim if succeeds { laws.stop_for_cause(frame, result) }
+  claim if succeeds { laws.stop_for_cause(frame, areas, result) }
   claim if succeeds { laws.stay_in_frame(frame, result) }
   claim if succeeds { laws.grow_from(seeds, result) }
   claim if succeeds { laws.number_at_most(max_needles, result) }
 
-  var growth = Growth { frame, grid: Grid(frame, 2 * seeds.size) }
+  var growth = Growth { frame, areas, grid: Grid(frame, 2 * seeds.size) }
   for needle, seed in seeds {
     invariant growth.buds_are_possible()
     invariant growth.film.tracks.size == 2 * needle
@@ -267,6 +272,6 @@ pub fn grow(
   tips = growth.film.finished_tips()
   proof growth.ends_settled(tips)
   proof growth.ends_rooted(seeds, tips)
-  proof laws.are_kept(frame, seeds, tips)
+  proof laws.are_kept(frame, areas, seeds, tips)
   tips
 }

@@ -85,3 +85,28 @@ test "growth ends at the first needle too many" {
 
   expect newest == 6
 }
+
+fn area(corners: [(Int, Int)]) -> Area {
+  Area.of(corners.map(((x, y)) => Point { x, y })) else panic("not an area")
+}
+
+test "a tip stops at an area that it grazes or would run along, and blocks nothing beyond" {
+  grazed = area(each([(9, 5), (10, 7), (8, 7)], [(9, 5), (11, 5), (10, 7)]))
+  tips = grow(square, [seed(5, 5, 1, 0), seed(15, 18, 0, -1)], _ => none, areas: [grazed])
+  expect tips[0].stop.cause == :clear(0) and tips[0].stop.time.is_same(Time.at(4))
+  expect tips[2].stop.cause == :frame(:top)
+}
+
+test "a seed in an area or on its edge never grows, but still counts as a needle" {
+  areas = [area([(1, 1), (2, 1), (1, 2)]), area([(4, 4), (12, 4), (4, 12)])]
+  seeds = [seed(each(5, 4, 11), 5, 1, 0, start: 3)]
+  tips = grow(square, seeds, comb, 1, areas)
+  expect tips.map(tip => (tip.stop.cause, tip.has_grown()))
+    == [(:clear(1), false), (:clear(1), false)]
+  expect grow(square, seeds, comb, 0, areas) fails TooManyNeedles {}
+}
+
+test "nothing sprouts on an area's edge" {
+  expect grow(square, [seed(5, 5, 1, 0)], comb, areas: [area([(10, 5), (12, 3), (12, 7)])]).size
+    == 2
+}

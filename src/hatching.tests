@@ -103,11 +103,11 @@ test "a line isn't drawn beside a wall that the SVG would put on it" {
   expect lines(Cell { ..cell, holes: [hole], is_convex: false }, 1.0) == ["0,1 2,1", "5,1 8,1"]
 }
 
-test "however areas lie, each cell is hatched evenly, all over and only inside" {
-  number = each(0..600)
-  frame = Scene(number).frame
+test "however areas and needles lie, each cell is hatched evenly, all over and only inside" {
+  scene = Scene.with_areas(each(0..600))
+  tips = if each(false, true) { scene.grow() } else { [] }
   spacing = each(0.5, 0.7) / F64(units_per_mm)
-  for cell in cells.enclosed_cells(Outline(frame, lattice.scattered_areas(frame, number)), []) {
+  for cell in cells.enclosed_cells(Outline(scene.frame, scene.areas), tips) {
     tiling.expect_hatching(cell.walls(), hatch(cell, spacing), spacing, slack: spacing * 1e-9)
   }
 }

@@ -2,6 +2,7 @@
 import random
 import ./areas { Area }
 import ./collisions { Track }
+import ./films { Tip }
 import ./frames { Frame }
 import ./growth { Bud }
 import ./rays { Point, Ray, Velocity, units_per_mm }
@@ -41,7 +42,7 @@ pub fn scattered_areas(frame: Frame, number: Int) -> List<Area> {
   })
 }
 
-pub data Scene { frame: Frame, seeds: List<Ray>, generations: Int }
+pub data Scene { frame: Frame, seeds: List<Ray>, generations: Int, areas: List<Area> = [] }
 
 pub fn Scene.new(number: Int) -> Scene {
   var rng = random.new(number)
@@ -54,6 +55,16 @@ pub fn Scene.new(number: Int) -> Scene {
   })
 
   Scene { frame, seeds, generations: rng.below(4) }
+}
+
+// The same scene, with some of its glass left clear.
+pub fn Scene.with_areas(number: Int) -> Scene {
+  scene = Scene(number)
+  Scene { ..scene, areas: scattered_areas(scene.frame, number) }
+}
+
+pub fn Scene.grow(self) -> List<Tip> {
+  growth.grow(@frame, @seeds, track => @next_bud(track), areas: @areas)
 }
 
 // This depends only on the track, so it doesn't matter in what order it's asked.

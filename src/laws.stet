@@ -1,6 +1,7 @@
 // The spec's rules, as they apply to a finished panel. `growth.grow` is proved to keep them.
 part proofs/laws, proofs/overlaps
 
+import ./areas { Area }
 import ./collisions { Collision, Contact, Track, threat }
 import ./films { Tip }
 import ./frames { Frame }
@@ -78,11 +79,12 @@ spec fn is_contact(contact: Contact, tip: Tip, blocker: Tip) -> Bool {
   }
 }
 
-// A tip ends on the side that it records, or else on the needle that it records, at a point that
-// the needle really grew to.
-spec fn has_true_cause(frame: Frame, tips: [Tip], tip: Tip) -> Bool {
+// A tip ends on the side or the area that it records, or else on the needle that it records, at a
+// point that the needle really grew to.
+spec fn has_true_cause(frame: Frame, areas: [Area], tips: [Tip], tip: Tip) -> Bool {
   reaches(tip, tip.stop.time) and match tip.stop.cause {
     :frame(side) => frame.clearance(side, tip.track.ray, tip.stop.time) == 0
+    :clear(number) => areas.get(number) is some(area) and area.holds(tip.track.ray, tip.stop.time)
     :needle(position, contact) => tips.get(position) is some(blocker)
       and meet(tip, tip.stop.time, blocker, tip.stop.blocker_time)
       and is_contact(contact, tip, blocker)
@@ -90,8 +92,8 @@ spec fn has_true_cause(frame: Frame, tips: [Tip], tip: Tip) -> Bool {
 }
 
 // No tip stops in open glass.
-pub spec fn stop_for_cause(frame: Frame, tips: [Tip]) -> Bool {
-  every tip in tips { has_true_cause(frame, tips, tip) }
+pub spec fn stop_for_cause(frame: Frame, areas: [Area], tips: [Tip]) -> Bool {
+  every tip in tips { has_true_cause(frame, areas, tips, tip) }
 }
 
 // Whether a tip gets somewhere before another does, or in a tie has the lower number.

@@ -1,5 +1,6 @@
 // Compares growth with a model that knows no geometry: tips take tiny steps, and the first needle
 // to touch a spot owns it.
+import ./areas { Area }
 import ./collisions { Track }
 import ./films { Tip }
 import ./growth
@@ -12,7 +13,7 @@ const steps_per_unit = 12
 const instants_per_tick = 24
 
 type Spot = (Int, Int)
-type Obstacle = frame | earlier_needle(Int) | simultaneous_needle(Int)
+type Obstacle = frame | area(Int) | earlier_needle(Int) | simultaneous_needle(Int)
 
 data Ending { instant: Int, obstacle: Obstacle }
 
@@ -46,10 +47,23 @@ fn Model.needle_ahead(self, track: Track, spot: Spot) -> Obstacle? {
   :simultaneous_needle(try @trodden.get((step_from(spot, track, 1), spot)))
 }
 
+fn covers(area: Area, spot: Spot) -> Bool {
+  corners = area.sides
+    .map(side => side.ray.origin)
+    .map(at => (at.x * steps_per_unit, at.y * steps_per_unit))
+  hands = List.filled_by(corners.size, i => {
+    (a, b) = (corners[i], corners[(i + 1) % corners.size])
+    (b.0 - a.0) * (spot.1 - a.1) - (b.1 - a.1) * (spot.0 - a.0)
+  })
+
+  hands.all(hand => hand >= 0) or hands.all(hand => hand <= 0)
+}
+
 fn Model.obstacle(self, track: Track, spot: Spot, instant: Int) -> Obstacle? {
   (x, y) = spot
   (right, bottom) = (@scene.frame.width * steps_per_unit, @scene.frame.height * steps_per_unit)
   if x == 0 or y == 0 or x == right or y == bottom { return :frame }
+  if @scene.areas.find_where(area => covers(area, spot)) is some(number) { return :area(number) }
 
   (owner, since) = @owners.get(spot) else panic("a tip is on a spot that has no owner")
   if owner == track.needle { return @needle_ahead(track, spot) }
@@ -115,6 +129,7 @@ fn ending_of(tip: Tip, tips: [Tip]) -> Ending? {
   expect instants % tip.stop.time.denominator == 0
   obstacle: Obstacle = match tip.stop.cause {
     :frame(_) => :frame
+    :clear(number) => :area(number)
     :needle(blocker, :later) => :earlier_needle(tips[blocker].track.needle)
     :needle(blocker, :tie | :head_on) => :simultaneous_needle(tips[blocker].track.needle)
   }
@@ -122,17 +137,20 @@ fn ending_of(tip: Tip, tips: [Tip]) -> Ending? {
   Ending { instant: Int(instants / tip.stop.time.denominator), obstacle }
 }
 
-fn expect_same_as_model(number: Int) {
-  scene = Scene(number)
-  tips = growth.grow(scene.frame, scene.seeds, track => scene.next_bud(track))
+fn expect_same_as_model(scene: Scene) {
+  tips = scene.grow()
   model = run_model(scene)
   expect tips.map(tip => tip.track) == model.tracks
   expect tips.map(tip => ending_of(tip, tips)) == model.endings
 }
 
-test "every tip stops when and why the model says" { expect_same_as_model(each(0..3000)) }
+test "every tip stops when and why the model says" { expect_same_as_model(Scene(each(0..3000))) }
 
-test "so does every tip of a generated scene" (number: Int) { expect_same_as_model(number) }
+test "so does every tip of a generated scene" (number: Int) { expect_same_as_model(Scene(number)) }
+
+test "so does every tip among clear areas" { expect_same_as_model(Scene.with_areas(each(0..3000))) }
+
+test "and among generated ones" (number: Int) { expect_same_as_model(Scene.with_areas(number)) }
 
 // In these scenes many seeds are grown over, many buds never sprout, and some offshoots stop at
 // their roots.

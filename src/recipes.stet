@@ -4,6 +4,7 @@
 // The ranges are those that keep growth within the exact arithmetic of rays.stet.
 import random { Rng }
 import vectors { vec2 }
+import ./areas { Area }
 import ./collisions { Track }
 import ./films { Tip }
 import ./frames { Frame }
@@ -103,6 +104,7 @@ pub data Recipe {
   offshoot_gap: Length,
   offshoot_angle: BranchAngle,
   generations: Generations,
+  areas: List<Area> = [],  // The clear glass.
 }
 
 fn rounded(x: F64) -> Int {
@@ -179,7 +181,7 @@ pub fn Recipe.grow(self, variation: Int, max_needles: Limit = growth.no_limit) -
   claim if succeeds { laws.never_cross(result) and laws.never_overlap(result) }
   claim if succeeds { laws.later_arrivals_stop(result) }
   claim if succeeds {
-    laws.stop_for_cause(@frame, result) and laws.stay_in_frame(@frame, result)
+    laws.stop_for_cause(@frame, @areas, result) and laws.stay_in_frame(@frame, result)
   }
 
   claim if succeeds { result.size >= 2 * @seed_count }
@@ -190,5 +192,11 @@ pub fn Recipe.grow(self, variation: Int, max_needles: Limit = growth.no_limit) -
   if @seed_count > max_needles { fail TooManyNeedles {} }
 
   var rng = random.stream(variation, 0)
-  growth.grow(@frame, @scatter(variation), parent => @draw_bud(parent, edit rng), max_needles)
+  growth.grow(
+    @frame,
+    @scatter(variation),
+    parent => @draw_bud(parent, edit rng),
+    max_needles,
+    @areas,
+  )
 }

@@ -6,6 +6,7 @@ fn row(tip: Tip, tips: [Tip]) -> Text {
   parent = tip.track.parent.map(position => "{tips[position].track.needle}") else ""
   (cause, obstacle) = match tip.stop.cause {
     :frame(side) => ("frame", "{side.name}")
+    :clear(area) => ("clear", "{area}")
     :needle(blocker, contact) => (contact.label, "{tips[blocker].track.needle}")
   }
 

@@ -1,6 +1,7 @@
 // Checks finished panels that are full of ties at any angle, pair by pair. The arithmetic is exact,
 // and shares nothing with rays.stet.
 import random { Rng }
+import ./areas { Area }
 import ./cells
 import ./films { Tip }
 import ./frames { Frame }
@@ -75,7 +76,32 @@ fn expect_gives_way(tip: Tip, other: Tip, tips: [Tip]) {
     <= (0, other.track.needle)
 }
 
-fn expect_true_cause(frame: Frame, tip: Tip, tips: [Tip]) {
+// How far a tip is to the left of a side's line at a time, times some positive number.
+fn depth(tip: Tip, time: Ratio, side: Ray) -> i128 {
+  (x, y) = (side.velocity.y, -side.velocity.x)
+  measure(tip, time, x, y).top - i128(side.origin.x * x + side.origin.y * y) * time.bottom
+}
+
+fn is_in(area: Area, tip: Tip, time: Ratio) -> Bool {
+  area.sides.all(side => depth(tip, time, side.ray) >= 0)
+}
+
+// A tip could only first touch an area at its start, or as it crosses the line of a side.
+fn expect_stays_out(area: Area, tip: Tip) {
+  var times: List<Ratio> = [start(tip)]
+  for side in area.sides {
+    rate = side.ray.velocity.cross(tip.track.ray.velocity)
+    if rate == 0 { continue }
+    top = start(tip).top * rate + depth(tip, start(tip), side.ray)
+    times.push(Ratio { top: top * rate.sign(), bottom: rate.abs() })
+  }
+
+  for time in times {
+    if reaches(tip, time) and is_in(area, tip, time) { expect time.compare(stop(tip)) == 0 }
+  }
+}
+
+fn expect_true_cause(frame: Frame, areas: [Area], tip: Tip, tips: [Tip]) {
   end = [(1, 0), (0, 1)].map(((x, y)) => measure(tip, stop(tip), x, y))
   clearances = [
     end[1].top,
@@ -85,11 +111,13 @@ fn expect_true_cause(frame: Frame, tip: Tip, tips: [Tip]) {
   ]
 
   expect reaches(tip, stop(tip)) and clearances.all(clearance => clearance >= 0)
+  touched = areas.find_where(area => is_in(area, tip, stop(tip)))
   match tip.stop.cause {
     :frame(side) => expect clearances.find(0) == Int(side)
+    :clear(number) => expect not clearances.has(0) and touched == number
     :needle(position, contact) => {
       (blocker, arrival) = (tips[position], ratio(tip.stop.blocker_time))
-      expect not clearances.has(0) and reaches(blocker, arrival)
+      expect not clearances.has(0) and touched is none and reaches(blocker, arrival)
       expect measure(blocker, arrival, 1, 0).compare(end[0]) == 0
       expect measure(blocker, arrival, 0, 1).compare(end[1]) == 0
       expect arrival.compare(stop(tip)) == if contact is :later { -1 } else { 0 }
@@ -116,11 +144,12 @@ fn bounds_of(tips: [Tip], tip: Size) -> Bounds {
   }
 }
 
-fn expect_lawful(frame: Frame, tips: [Tip]) {
+fn expect_lawful(frame: Frame, tips: [Tip], areas: [Area] = []) {
   boxes = List.filled_by(tips.size, tip => bounds_of(tips, tip)).sorted_by(box => box.left)
   for i, box in boxes {
     tip = tips[box.tip]
-    expect_true_cause(frame, tip, tips)
+    expect_true_cause(frame, areas, tip, tips)
+    for area in areas { expect_stays_out(area, tip) }
     for near in boxes[i + 1..] {
       if near.left > box.right { break }
       if near.top > box.bottom or box.top > near.bottom { continue }
@@ -131,7 +160,7 @@ fn expect_lawful(frame: Frame, tips: [Tip]) {
     }
   }
 
-  tiling.expect_tiling(frame, tips, cells.enclosed_cells(Outline(frame), tips))
+  tiling.expect_tiling(frame, tips, cells.enclosed_cells(Outline(frame, areas), tips), areas)
 }
 
 fn count_ties(tips: [Tip]) -> Int { tips.count(tip => tip.stop.cause is :needle(_, :tie)) }
@@ -180,9 +209,25 @@ fn any_velocity(edit rng: Rng) -> Velocity {
   }
 }
 
+// Triangles and quadrilaterals at any angle, which may run past the frame.
+fn any_areas(frame: Frame, count: Int, edit rng: Rng) -> List<Area> {
+  var areas = List<Area>()
+  while areas.size < count {
+    (x, y) = (rng.between(0, frame.width), rng.between(0, frame.height))
+    corners = List.filled_by(rng.between(3, 4), _ => Point {
+      x: x + rng.between(-2, 2),
+      y: y + rng.between(-2, 2),
+    })
+
+    if Area.of(corners) is some(area) { areas.push(area) }
+  }
+
+  areas
+}
+
 // On a small lattice, three needles often meet at a point, or two lie on one line, in any of 32
 // directions.
-fn expect_lawful_lattice(number: Int) {
+fn expect_lawful_lattice(number: Int, area_count: Int = 0) {
   var rng = random.new(number)
   frame = Frame { width: rng.between(2, 14), height: rng.between(2, 14) }
   seeds = List.filled_by(rng.below(16), _ => Ray {
@@ -191,15 +236,23 @@ fn expect_lawful_lattice(number: Int) {
     velocity: any_velocity(edit rng),
   })
 
+  areas = any_areas(frame, area_count, edit rng)
   tips = growth.grow(frame, seeds, track => {
     velocity = any_velocity(edit rng)
     if track.generation >= 3 or velocity.cross(track.ray.velocity) == 0 { return none }
     Bud { delay: rng.between(1, 2), velocity }
-  })
+  }, areas: areas)
 
-  expect_lawful(frame, tips)
+  expect_lawful(frame, tips, areas)
 }
 
 test "crowded lattices keep every rule, at many angles" { expect_lawful_lattice(each(0..2000)) }
 
 test "so does a generated one" (number: Int) { expect_lawful_lattice(number) }
+
+test "so do lattices with clear areas" {
+  number = each(0..3000)
+  expect_lawful_lattice(number, 1 + number % 7)
+}
+
+test "and generated ones with clear areas" (number: Int) { expect_lawful_lattice(number, 4) }

@@ -33,6 +33,8 @@ spec fn Growth.is_possible(self, tip: Size, stop: Stop) -> Bool {
       time: stop.time,
       other_time: stop.blocker_time,
     })
+    :clear(number) =>
+      number < @areas.size and @areas[number].holds(@film.tracks[tip].ray, stop.time)
     :needle(blocker, contact) => blocker < @film.tracks.size
       and threat(@film.tracks[tip], @film.tracks[blocker])
         == Collision { contact, time: stop.time, blocker_time: stop.blocker_time }
@@ -265,9 +267,9 @@ proof fn Growth.ends_settled(self, tips: [Tip]) {
     tips[tip].track == @film.tracks[tip] and @film.stops[tip] == tips[tip].stop
   }
 
-  claim laws.is_settled(@frame, tips)
+  claim laws.is_settled(@frame, @areas, tips)
 
-  prove every tip in 0..tips.size { laws.has_cause(@frame, tips, tips[tip]) } by {
+  prove every tip in 0..tips.size { laws.has_cause(@frame, @areas, tips, tips[tip]) } by {
     @stays_inside(tip, tips[tip].stop.time)
   }
 

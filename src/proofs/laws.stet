@@ -3,19 +3,20 @@
 part of laws
 
 // What growth itself has to show.
-pub spec fn is_settled(frame: Frame, tips: [Tip]) -> Bool {
+pub spec fn is_settled(frame: Frame, areas: [Area], tips: [Tip]) -> Bool {
   opaque
 
-  (every tip in tips { has_cause(frame, tips, tip) }) and every tip in tips {
+  (every tip in tips { has_cause(frame, areas, tips, tip) }) and every tip in tips {
     every blocker in tips { obeys(tip, blocker) }
   }
 }
 
-pub spec fn has_cause(frame: Frame, tips: [Tip], tip: Tip) -> Bool {
+pub spec fn has_cause(frame: Frame, areas: [Area], tips: [Tip], tip: Tip) -> Bool {
   (ray, stop) = (tip.track.ray, tip.stop)
   frame.surrounds(ray.origin) and frame.holds(ray, stop.time) and match stop.cause {
     :frame(side) =>
       frame.is_exit(ray, side, Meeting { time: stop.time, other_time: stop.blocker_time })
+    :clear(number) => number < areas.size and areas[number].holds(ray, stop.time)
     :needle(position, contact) => position < tips.size
       and threat(tip.track, tips[position].track)
         == Collision { contact, time: stop.time, blocker_time: stop.blocker_time }
@@ -31,19 +32,20 @@ pub spec fn obeys(tip: Tip, blocker: Tip) -> Bool {
   }
 }
 
-spec data Panel { frame: Frame, seeds: List<Ray>, tips: List<Tip> } where tips.size <= 1 << 48
+spec data Panel { frame: Frame, areas: List<Area>, seeds: List<Ray>, tips: List<Tip> }
+  where tips.size <= 1 << 48
 
 spec fn Panel.is_grown(self) -> Bool {
   opaque
 
-  is_settled(@frame, @tips) and grow_from(@seeds, @tips)
+  is_settled(@frame, @areas, @tips) and grow_from(@seeds, @tips)
 }
 
-pub proof fn are_kept(frame: Frame, seeds: [Ray], tips: [Tip]) {
-  require tips.size <= 1 << 48, is_settled(frame, tips), grow_from(seeds, tips)
+pub proof fn are_kept(frame: Frame, areas: [Area], seeds: [Ray], tips: [Tip]) {
+  require tips.size <= 1 << 48, is_settled(frame, areas, tips), grow_from(seeds, tips)
 
   claim stay_in_frame(frame, tips)
-  claim stop_for_cause(frame, tips)
+  claim stop_for_cause(frame, areas, tips)
   claim later_arrivals_stop(tips)
   claim never_cross(tips)
   claim never_overlap(tips)
@@ -56,11 +58,11 @@ pub proof fn are_kept(frame: Frame, seeds: [Ray], tips: [Tip]) {
     frame.held_earlier(tip.track.ray, time, tip.stop.time)
   }
 
-  prove every tip in tips { has_true_cause(frame, tips, tip) } by {
-    cause_is_true(frame, tips, tip)
+  prove every tip in tips { has_true_cause(frame, areas, tips, tip) } by {
+    cause_is_true(frame, areas, tips, tip)
   }
 
-  panel = Panel { frame, seeds, tips }
+  panel = Panel { frame, areas, seeds, tips }
   prove every i in 0..tips.size {
     every j in 0..tips.size { gives_way(tips[i], tips[j]) }
   } by {
@@ -80,10 +82,10 @@ pub proof fn are_kept(frame: Frame, seeds: [Ray], tips: [Tip]) {
   }
 }
 
-proof fn cause_is_true(frame: Frame, tips: [Tip], tip: Tip) {
-  require has_cause(frame, tips, tip)
+proof fn cause_is_true(frame: Frame, areas: [Area], tips: [Tip], tip: Tip) {
+  require has_cause(frame, areas, tips, tip)
 
-  claim has_true_cause(frame, tips, tip)
+  claim has_true_cause(frame, areas, tips, tip)
 
   stop = tip.stop
   if stop.cause is :frame(side) {
@@ -163,7 +165,7 @@ proof fn Panel.tip_is_lawful(self, i: Size) {
   require @is_grown(), i < @tips.size
 
   spec tip = @tips[i]
-  claim has_cause(@frame, @tips, tip) and reaches(tip, tip.start())
+  claim has_cause(@frame, @areas, @tips, tip) and reaches(tip, tip.start())
   claim if tip.track.parent is none {
     other_half(i) < @tips.size and are_halves(tip, @tips[other_half(i)])
   }

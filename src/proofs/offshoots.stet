@@ -109,7 +109,7 @@ proof fn Growth.has_no_stop_due(self, tip: Size, ray: Ray) {
 }
 
 proof fn Growth.ends_rooted(self, seeds: [Ray], tips: [Tip]) {
-  require laws.is_settled(@frame, tips), @is_rooted(), are_numbered(seeds, @film.tracks)
+  require laws.is_settled(@frame, @areas, tips), @is_rooted(), are_numbered(seeds, @film.tracks)
   require tips.size == @film.tracks.size
   require every tip in 0..tips.size {
     tips[tip].track == @film.tracks[tip] and @film.stops[tip] == tips[tip].stop
@@ -123,7 +123,7 @@ proof fn Growth.ends_rooted(self, seeds: [Ray], tips: [Tip]) {
 }
 
 proof fn Growth.outlasts_root(self, seeds: [Ray], tips: [Tip], tip: Size, parent: Size) {
-  require laws.is_settled(@frame, tips), @is_rooted(), are_numbered(seeds, @film.tracks)
+  require laws.is_settled(@frame, @areas, tips), @is_rooted(), are_numbered(seeds, @film.tracks)
   require tips.size == @film.tracks.size, tip < tips.size, tips[tip].track.parent == parent
   require every tip2 in 0..tips.size {
     tips[tip2].track == @film.tracks[tip2] and @film.stops[tip2] == tips[tip2].stop
