@@ -1,12 +1,13 @@
-// Draws a panel as SVG, at its real size. Cells, hatching and needles are separate groups of plain
-// shapes, with no patterns or clipping, so that a plotter or a laser can follow any one of them.
+// Draws a panel as SVG, at its real size. Cells, hatching, needles and the edges of clear glass are
+// separate groups of plain shapes, with no patterns or clipping, so that a plotter or a laser can
+// follow any one of them.
 import markup
 import random
 import vectors { vec2 }
 import ./cells { Cell }
 import ./films { Tip }
-import ./frames { Frame }
 import ./hatching { Grain }
+import ./outlines { Outline }
 import ./palettes { Paint, Palette }
 import ./rays { Position }
 
@@ -31,11 +32,21 @@ fn gradient(id: Str, grain: Grain, paint: Paint) -> Html {
     """
 }
 
+fn closed_path(corners: [Position]) -> Text { "M{corners.map(pair).join("L")}Z" }
+
+fn filled_shape(cell: Cell, fill: Str) -> Html {
+  if cell.holes.is_empty() {
+    return "<polygon fill='{fill}' points='{cell.corners.map(pair).join(" ")}'/>\n"
+  }
+
+  rings = closed_path(cell.corners) + cell.holes.map(hole => closed_path(hole)).join("")
+  "<path fill='{fill}' fill-rule='evenodd' d='{rings}'/>\n"
+}
+
 fn cell_shape(number: Int, cell: Cell, grain: Grain, paint: Paint) -> Html {
-  points = cell.corners.map(pair).join(" ")
-  if paint.near == paint.far { return "<polygon fill='{paint.near}' points='{points}'/>\n" }
+  if paint.near == paint.far { return filled_shape(cell, "{paint.near}") }
   id = "c{number}"
-  "{gradient(id, grain, paint)}<polygon fill='url(#{id})' points='{points}'/>\n"
+  "{gradient(id, grain, paint)}{filled_shape(cell, "url(#{id})")}"
 }
 
 fn hatch_shape(cell: Cell, paint: Paint, style: Style) -> Html {
@@ -51,7 +62,24 @@ fn needle_shape(tip: Tip, style: Style) -> Html? {
   "<path stroke-width='{millimeters(width)}' d='{stroke(tip.origin(), tip.end())}'/>\n"
 }
 
-pub fn svg(frame: Frame, tips: [Tip], cells: [Cell], style: Style) -> Text {
+// Round ends close the corners between one stroke and the next.
+fn clear_group(outline: Outline, style: Style) -> Html {
+  if outline.along_areas.is_empty() { return "" }
+  width = millimeters(style.needle_width)
+  ends = outline.along_areas.flat_map(segments => segments.map(segment => segment.ends()))
+  var paths = List<Html>()
+  for (from, to) in ends {
+    paths.push("<path stroke-width='{width}' d='{stroke(from, to)}'/>\n")
+  }
+
+  """
+    <g id="clear" fill="none" stroke="{style.palette.needles}" stroke-linecap="round">
+    {paths}</g>
+
+    """
+}
+
+pub fn svg(outline: Outline, tips: [Tip], cells: [Cell], style: Style) -> Text {
   var fills = List<Html>(), hatches = List<Html>(), rng = random.new(0)
   for number, cell in cells {
     grain = hatching.grain_of(cell)
@@ -60,7 +88,8 @@ pub fn svg(frame: Frame, tips: [Tip], cells: [Cell], style: Style) -> Text {
     hatches.push(hatch_shape(cell, paint, style))
   }
 
-  (width, height) = (millimeters(frame.size().x), millimeters(frame.size().y))
+  size = outline.frame.size()
+  (width, height) = (millimeters(size.x), millimeters(size.y))
   page: Html = """
     <svg xmlns="http://www.w3.org/2000/svg" width="{width}mm" height="{height}mm" viewBox="0 0 {width} {height}">
     <g id="cells">
@@ -69,7 +98,7 @@ pub fn svg(frame: Frame, tips: [Tip], cells: [Cell], style: Style) -> Text {
     {hatches}</g>
     <g id="needles" fill="none" stroke="{style.palette.needles}">
     {tips.filter_map(tip => needle_shape(tip, style))}</g>
-    <rect id="frame" width="{width}" height="{height}" fill="none" stroke="{style.palette.needles}" stroke-width="{millimeters(style.needle_width * 3.0)}"/>
+    {clear_group(outline, style)}<rect id="frame" width="{width}" height="{height}" fill="none" stroke="{style.palette.needles}" stroke-width="{millimeters(style.needle_width * 3.0)}"/>
     </svg>
 
     """

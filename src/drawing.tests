@@ -1,10 +1,13 @@
 // Reads the SVG back, as a plotter would, and measures what's in it.
 import colors
+import ./areas { Area }
 import ./cells
+import ./frames { Frame }
 import ./growth
-import ./outlines { Outline }
+import ./lattice { rectangle }
 import ./rays { Point, Ray, Velocity, units_per_mm }
 import ./recipes { Dimensions, Recipe, Span }
+import ./tiling
 
 // Half of the last decimal place, and a little for the floats themselves.
 const rounding = 0.000_050_001
@@ -15,13 +18,14 @@ data Panel { frame: Frame, tips: List<Tip>, cells: List<Cell>, svg: Text }
 
 const fine = Style { palette: :frost, hatch_spacing: 0.4, needle_width: 0.3 }
 
-fn drawn(frame: Frame, tips: List<Tip>, style: Style) -> Panel {
-  cells = cells.enclosed_cells(Outline(frame), tips)
-  Panel { frame, tips, cells, svg: svg(frame, tips, cells, style) }
+fn drawn(frame: Frame, tips: List<Tip>, style: Style, areas: [Area] = []) -> Panel {
+  outline = Outline(frame, areas)
+  cells = cells.enclosed_cells(outline, tips)
+  Panel { frame, tips, cells, svg: svg(outline, tips, cells, style) }
 }
 
 // It has three generations of offshoots, and cells of many sizes.
-fn feathers(variation: Int, style: Style = fine) -> Panel {
+fn feathers(variation: Int, style: Style = fine, areas: [Area] = []) -> Panel {
   recipe = Recipe {
     frame: Dimensions { width: 90.1234, height: 60.0 }.frame(),
     seed_count: 6,
@@ -32,9 +36,10 @@ fn feathers(variation: Int, style: Style = fine) -> Panel {
     offshoot_gap: 12.0,
     offshoot_angle: 70.0,
     generations: 3,
+    areas,
   }
 
-  drawn(recipe.frame, recipe.grow(variation), style)
+  drawn(recipe.frame, recipe.grow(variation), style, areas)
 }
 
 fn between(text: Str, opening: Str, closing: Str) -> Text {
@@ -198,4 +203,52 @@ test "the hatching, the needles and the border have their widths and colors" {
   expect panel.svg.contains(`<g id="needles" fill="none" stroke="#000000">`)
   expect between(panel.svg, `<rect id="frame" `, "/>")
     == `width="90.1234" height="60" fill="none" stroke="#000000" stroke-width="2.7"`
+}
+
+// An L that runs off the frame, a slanted plate, and specks that a cell may surround.
+fn fittings() -> List<Area> {
+  plate = lattice.polygon([(40, 20), (70, 30), (66, 42), (36, 32)])
+  List.filled_by(8, i => rectangle(5 + 10 * i, 52, 1, 1))
+    + [rectangle(-5, 10, 25, 5), rectangle(15, 10, 5, 20), plate]
+}
+
+// The corners of each cell in the file, and then those of its holes.
+fn Panel.rings(self) -> List<List<List<Position>>> {
+  between(@svg, "<g id=\"cells\"", "</g>").lines().filter_map(line => {
+    if line.starts_with("<polygon ") { return List.filled(1, corners_of(line)) }
+    if not line.starts_with("<path ") { return none }
+    expect line.contains("fill-rule='evenodd'") and line.ends_with("Z'/>")
+    between(line, " d='M", "Z'").split_text("ZM").map(ring => ring.split('L').map(point))
+  })
+}
+
+test "in the file, cells tile the glass around clear areas, and hatching fills them" {
+  style = Style { ..fine, palette: each(:frost, :ink), hatch_spacing: 1.0 }
+  panel = feathers(each(0..4), style, fittings())
+  tiling.expect_tiling(panel.frame, panel.tips, panel.cells, fittings())
+  expect panel.cells.any(cell => not cell.holes.is_empty())
+
+  (shapes, paths) = (panel.rings(), panel.elements("hatching", "path"))
+  expect shapes.size == panel.cells.size and paths.size == panel.cells.size
+  for i, rings in shapes {
+    (walls, exact) = (Cell { corners: rings[0], holes: rings[1..] }.walls(), panel.cells[i].walls())
+    expect walls.size == exact.size
+    for k, (from, to) in walls { expect is_at(from, exact[k].0) and is_at(to, exact[k].1) }
+    tiling.expect_hatching(walls, segments_of(paths[i]), style.hatch_spacing, slack)
+  }
+}
+
+test "the edge of clear glass is drawn once, like a seed's needle, and not on the frame" {
+  frame = Frame { width: 8 * units_per_mm, height: 6 * units_per_mm }
+  corner = rectangle(-1, 0, 3, 3)
+  panel = drawn(frame, [], Style { ..fine, palette: :ink }, [corner, rectangle(1, 1, 1, 1), corner])
+  expect panel.svg.contains(`<g id="clear" fill="none" stroke="#000000" `)
+  expect panel.elements("clear", "path").map(path => between(path, "<path ", "/>")).sorted() == [
+    "stroke-width='0.3' d='M0,3L2,3'",
+    "stroke-width='0.3' d='M2,1L2,0'",
+    "stroke-width='0.3' d='M2,2L2,1'",
+    "stroke-width='0.3' d='M2,3L2,2'",
+  ]
+
+  expect not drawn(frame, [], fine).svg.contains("clear")
 }

@@ -69,7 +69,8 @@ fn Options.output(self) -> Text {
   if @tips { return report.csv(tips) }
 
   style = drawing.Style { palette: @palette, hatch_spacing: @hatch, needle_width: @line }
-  drawing.svg(recipe.frame, tips, cells.enclosed_cells(Outline(recipe.frame), tips), style)
+  outline = Outline(recipe.frame, recipe.areas)
+  drawing.svg(outline, tips, cells.enclosed_cells(outline, tips), style)
 }
 
 fn report_too_many(limit: growth.Limit) -> u8 {

@@ -189,7 +189,8 @@ test "each option sets what it names, and nothing is lost on the way out" with s
 
   tips = recipe.grow(6)
   style = drawing.Style { palette: :amber, hatch_spacing: 2.5, needle_width: 0.7 }
-  svg = drawing.svg(recipe.frame, tips, cells.enclosed_cells(Outline(recipe.frame), tips), style)
+  outline = Outline(recipe.frame)
+  svg = drawing.svg(outline, tips, cells.enclosed_cells(outline, tips), style)
   options = "--frame 80x60 --seeds 9 --patch 20,30,25:10,75 --spread 12 --start 1..2 --speed 3..4"
     + " --offshoot-gap 15 --offshoot-angle 50 --generations 3 --variation 6"
     + " --palette amber --hatch 2.5 --line 0.7"
