@@ -107,7 +107,7 @@ pub data Recipe {
   areas: List<Area> = [],  // The clear glass.
 }
 
-fn rounded(x: F64) -> Int {
+pub fn rounded(x: F64) -> Int {
   x.round().to_int() else panic("a number was outside its range")
 }
 
