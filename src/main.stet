@@ -2,6 +2,7 @@
 import cli
 import io
 import ./cells
+import ./clearings { Clearing }
 import ./drawing
 import ./growth
 import ./outlines { Outline }
@@ -16,6 +17,7 @@ data Options {
   frame: Dimensions = Dimensions { width: 300.0, height: 200.0 },  // the panel's size
   seeds: Size = 70,  // how many seeds to scatter
   patches: List<Patch>,  // a disc whose seeds prefer these directions
+  clear: List<Clearing>,  // bare glass, as X,Y,WxH or X,Y,RADIUS or X,Y:X,Y:X,Y...
   spread: Spread = 4.0,  // how far a seed may turn from its patch's direction
   start: Starts = Span { low: 0.0, high: 10.0 },  // when seeds start, in seconds
   speed: Speeds = Span { low: 5.0, high: 15.0 },  // how fast tips grow, in mm/s
@@ -35,6 +37,7 @@ Options is cli.Cli {
   frame as "--frame WxH",
   seeds as "--seeds N",
   patches as "--patch X,Y,RADIUS:ANGLES",
+  clear as "--clear SHAPE",
   spread as "--spread DEGREES",
   start as "--start LOW..HIGH",
   speed as "--speed LOW..HIGH",
@@ -60,6 +63,7 @@ fn Options.recipe(self) -> Recipe {
     offshoot_gap: @offshoot_gap,
     offshoot_angle: @offshoot_angle,
     generations: @generations,
+    areas: @clear.map(clearing => clearing.area),
   }
 }
 

@@ -1,5 +1,6 @@
 import vectors { vec2 }
 import ./cells
+import ./clearings { Clearing }
 import ./outlines { Outline }
 import ./tiling
 
@@ -331,4 +332,52 @@ test "at any angles, no needles cross, and a tip stops on a needle that was ther
     arrival = blocker.start().seconds() + reach / speed_of(blocker.track.ray)
     expect arrival < tip.stop.time.seconds() + 1e-6
   }
+}
+
+fn cleared(shapes: [Str]) -> List<Area> {
+  shapes.map(shape => (Clearing.read(shape) else panic("{shape} was refused")).area)
+}
+
+test "areas leave every seed alone, and every offshoot that sprouts before they stop a tip" {
+  recipe = Recipe { ..plain, seed_count: 8 }
+  variation = each(0..20)
+  whole = recipe.grow(variation)
+  tips = Recipe { ..recipe, areas: cleared(["50,30,9", "10,10,20x5"]) }.grow(variation)
+  stops = tips.filter(tip => tip.stop.cause is :clear(_)).map(tip => tip.stop.time.seconds())
+  first = stops.min() else panic("no area stopped a tip")
+  for i, tip in whole {
+    if tip.track.parent is none or tip.start().seconds() < first {
+      expect tips[i].track == tip.track
+    }
+
+    if tip.stop.time.seconds() < first { expect tips[i] == tip }
+  }
+}
+
+test "cells tile the glass with areas at the ends of every range" {
+  areas = cleared(
+    each(
+      ["-10000,-10000:10000,9999.99:9999.99,10000", "-10000,10000:10000,-9999.99:10000,-9999.97"],
+      ["-10000,-10000,10000", "10000,10000,10000", "0,0,0.01", "500,500,0.01x0.01"],
+      [
+        "10000,-10000:-10000,10000:-9999.99,10000", "0.01,0.01,10000x10000",
+        "10000,10000,10000x10000",
+      ],
+    )
+  )
+
+  side = each(0.02, 10_000.0)
+  frame = Frame { width: to_units(side), height: to_units(side) }
+  recipe = Recipe {
+    ..plain,
+    frame,
+    areas,
+    seed_count: each(0, 30),
+    starts: Span { low: 86_400.0, high: 86_400.0 },
+    speeds: each(Span { low: 0.1, high: 0.1 }, Span { low: 1000.0, high: 1000.0 }),
+    offshoot_gap: max(side / 4.0, 0.01),
+  }
+
+  tips = recipe.grow(1)
+  tiling.expect_tiling(frame, tips, cells.enclosed_cells(Outline(frame, areas), tips), areas)
 }
