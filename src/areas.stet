@@ -1,8 +1,12 @@
 // Clear areas, as convex polygons in the exact arithmetic of rays.stet. An area includes its edge.
-import ./rays { Point, Position, Ray, Time, Velocity, scaled_x, scaled_y }
+part proofs/areas
+
+import ./rays { Point, Position, Ray, Time, Velocity }
 
 // Part of a ray's path, including both ends.
 pub data Stretch { from: Time, to: Time }
+
+spec fn Stretch.has(self, time: Time) -> Bool { @from.rank() <= time.rank() <= @to.rank() }
 
 pub data Segment { ray: Ray, stretch: Stretch }
 
@@ -14,15 +18,17 @@ pub fn Segment.ends(self) -> (Position, Position) {
 // is on their right, as it is for the frame's sides.
 pub type Area { pub readonly sides: List<Segment> }
 
-// How far a ray is to the left of a side's line at a time, multiplied by a positive number.
-spec fn depth_at(side: Ray, ray: Ray, time: Time) -> Int {
-  side.velocity.y * (scaled_x(ray, time) - side.origin.x * time.denominator)
-    - side.velocity.x * (scaled_y(ray, time) - side.origin.y * time.denominator)
-}
-
 // Whether a ray is in the area or on its edge, at a time.
 pub spec fn Area.holds(self, ray: Ray, time: Time) -> Bool {
-  every side in @sides { depth_at(side.ray, ray, time) >= 0 }
+  opaque
+
+  every side in @sides { is_left_of(side.ray, ray, time) }
+}
+
+spec fn is_left_of(side: Ray, ray: Ray, time: Time) -> Bool {
+  opaque
+
+  rays.leftward(ray, time, side) >= 0
 }
 
 // Its velocity is in lowest terms, so `==` tells whether two segments go the same way.
@@ -64,14 +70,41 @@ pub fn Area.of(corners: [Point]) -> Area? {
 
 // Returns the part of a stretch that's on a side's line or to the left of it.
 fn Stretch.left_of(self, side: Ray, ray: Ray) -> Stretch? {
+  claim if @lies_on(ray) {
+    every time: Time {
+      (result is some(part) and part.has(time)) == (@has(time) and is_left_of(side, ray, time))
+    }
+  }
+
+  claim if @lies_on(ray) and result is some(part) {
+    part.lies_on(ray) and (part.from == @from or rays.crosses_line(ray, part.from, side))
+  }
+
   // How far the ray starts to the left, and how fast it moves to the right.
   depth = side.velocity.y * (ray.origin.x - side.origin.x)
     - side.velocity.x * (ray.origin.y - side.origin.y)
   rate = side.velocity.cross(ray.velocity)
 
+  prove every time: Time {
+    if Time.at(ray.start).rank() <= time.rank() {
+      (if depth >= 0 and rate <= 0 { is_left_of(side, ray, time) })
+        and if depth < 0 and rate >= 0 { not is_left_of(side, ray, time) }
+    }
+  } by {
+    keeps_to_one_side(side, ray, depth, rate, time)
+  }
+
   if depth >= 0 and rate <= 0 { return self }
   if rate == 0 { return none }
   crossing = try ray.time_after(depth, rate)
+  proof changes_sides_once(side, ray, depth, rate, crossing, crossing)
+  prove every time: Time {
+    is_left_of(side, ray, time)
+      == if rate > 0 { time.rank() <= crossing.rank() } else { crossing.rank() <= time.rank() }
+  } by {
+    changes_sides_once(side, ray, depth, rate, crossing, time)
+  }
+
   if rate > 0 {
     if crossing.is_before(@from) { return none }
     if crossing.is_before(@to) { Stretch { from: @from, to: crossing } } else { self }
@@ -83,8 +116,34 @@ fn Stretch.left_of(self, side: Ray, ray: Ray) -> Stretch? {
 
 // Returns the part of a segment that's in the area, which may be a single point.
 pub fn Area.overlap(self, segment: Segment) -> Stretch? {
+  spec ray = segment.ray
+  spec whole = segment.stretch
+  claim if whole.lies_on(ray) {
+    every time: Time {
+      (result is some(part) and part.has(time)) == (whole.has(time) and @holds(ray, time))
+    }
+  }
+
+  claim if whole.lies_on(ray) and result is some(part) {
+    part.lies_on(ray) and (part.from == whole.from or @is_crossed(ray, part.from))
+  }
+
   var inside = segment.stretch
-  for side in @sides { inside = try inside.left_of(side.ray, segment.ray) }
+  for done, side in @sides {
+    invariant if whole.lies_on(ray) {
+      inside.lies_on(ray) and (inside.from == whole.from or @is_crossed(ray, inside.from))
+    }
+
+    invariant if whole.lies_on(ray) {
+      every time: Time {
+        inside.has(time)
+          == (whole.has(time) and every i in 0..done { is_left_of(@sides[i].ray, ray, time) })
+      }
+    }
+
+    inside = try inside.left_of(side.ray, segment.ray)
+  }
+
   inside
 }
 
@@ -93,9 +152,16 @@ pub data Touch { area: Size, time: Time }
 
 // Returns where a ray first touches an area, if it does by `until`. Of several, it's the lowest.
 pub fn first_touch(areas: [Area], ray: Ray, until: Time) -> Touch? {
+  proved require Time.at(ray.start).rank() <= until.rank()
+
+  claim is_first_touch(areas, ray, until, result)
+
   path = Segment { ray, stretch: Stretch { from: Time.at(ray.start), to: until } }
   var first: Touch? = none
   for number, area in areas {
+    invariant if first is some(touch) { is_touch(areas, ray, until, touch) and touch.area < number }
+    invariant every other in 0..number { is_no_sooner(areas, other, ray, until, first) }
+
     inside = area.overlap(path) else continue
     if first is some(earlier) and not inside.from.is_before(earlier.time) { continue }
     first = Touch { area: number, time: inside.from }

@@ -2,10 +2,10 @@
 part proofs/growth, proofs/offshoots
 
 import ./agendas { Agenda, Event }
-import ./areas { Area, first_touch }
+import ./areas { Area, Touch, first_touch, is_first_touch }
 import ./collisions { Collision, Track, collision, threat }
 import ./films { Film, Stop, Tip }
-import ./frames { Frame }
+import ./frames { Frame, Side }
 import ./grids { Grid }
 import ./laws
 import ./rays { Meeting, Ray, Reach, Tick, Time, Velocity }
@@ -27,9 +27,10 @@ type Growth {
   grid: Grid,
   film: Film = Film.new(),
   agenda: Agenda = Agenda.new(),
-  crowding: Int = 0,                              // The neighbors that new tips met in this grid.
-  horizons: List<Reach> = [],                     // How far ahead each tip's path is in the grid.
+  crowding: Int = 0,  // The neighbors that new tips met in this grid.
+  horizons: List<Reach> = [],  // How far ahead each tip's path is in the grid.
   exits: ProofOnly<List<Stop>> = proof_only([]),  // Where the frame would stop each tip.
+  touches: ProofOnly<List<Touch?>> = proof_only([]),  // Where an area would.
 }
 
 fn Growth.horizon_time(self, tip: Size) -> Time { @film.tracks[tip].ray.time_at(@horizons[tip]) }
@@ -163,6 +164,7 @@ fn Growth.add_tip(edit self, track: Track, next_bud: fn(Track) -> Bud?) {
   @exits = proof_only(@exits + [stop])
   @agenda.schedule(tip, :stop(stop))
   touch = first_touch(@areas, track.ray, exit.time)
+  @touches = proof_only(@touches + [touch])
   if touch is some(first) { @agenda.schedule(tip, :stop(Stop.at_area(first))) }
   proof rays.reaches_in_order(track.ray, 0, 0)
   @agenda.schedule(tip, :scout(@horizon_time(tip)))
@@ -243,6 +245,8 @@ pub fn grow(
   claim if succeeds { laws.later_arrivals_stop(result) }
   claim if succeeds { laws.stop_for_cause(frame, areas, result) }
   claim if succeeds { laws.stay_in_frame(frame, result) }
+  claim if succeeds { laws.keep_clear(areas, result) }
+  claim if succeeds { laws.rank_causes(frame, areas, result) }
   claim if succeeds { laws.grow_from(seeds, result) }
   claim if succeeds { laws.number_at_most(max_needles, result) }
 
@@ -271,6 +275,7 @@ pub fn grow(
 
   tips = growth.film.finished_tips()
   proof growth.ends_settled(tips)
+  proof growth.ends_clear(tips)
   proof growth.ends_rooted(seeds, tips)
   proof laws.are_kept(frame, areas, seeds, tips)
   tips

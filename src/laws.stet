@@ -1,10 +1,10 @@
 // The spec's rules, as they apply to a finished panel. `growth.grow` is proved to keep them.
 part proofs/laws, proofs/overlaps
 
-import ./areas { Area }
+import ./areas { Area, Touch, is_touch }
 import ./collisions { Collision, Contact, Track, threat }
 import ./films { Tip }
-import ./frames { Frame }
+import ./frames { Frame, Side }
 import ./rays { Meeting, Ray, Time, Velocity, same_place }
 
 // Whether a tip had started by this time, and hadn't stopped before it.
@@ -64,6 +64,35 @@ pub spec fn stay_in_frame(frame: Frame, tips: [Tip]) -> Bool {
       if reaches(tip, time) { frame.holds(tip.track.ray, time) }
     }
   }
+}
+
+// A tip is only ever in an area, or on its edge, at the moment that it stops. So it stops where it
+// first touches one, and if it starts in one it never grows.
+pub spec fn stays_out_of(area: Area, tip: Tip) -> Bool {
+  every time: Time {
+    if reaches(tip, time) and area.holds(tip.track.ray, time) { time.is_same(tip.stop.time) }
+  }
+}
+
+pub spec fn keep_clear(areas: [Area], tips: [Tip]) -> Bool {
+  every tip in tips {
+    every area in areas { stays_out_of(area, tip) }
+  }
+}
+
+// A tip that ends at the frame records that, and one that ends in an area records no higher area
+// and no needle.
+pub spec fn has_first_cause(frame: Frame, areas: [Area], tip: Tip) -> Bool {
+  (ray, stop) = (tip.track.ray, tip.stop)
+  stop.cause is :frame(_)
+    or ((every side: Side { frame.clearance(side, ray, stop.time) > 0 })
+      and every number in 0..areas.size {
+        if areas[number].holds(ray, stop.time) { stop.cause is :clear(area) and area <= number }
+      })
+}
+
+pub spec fn rank_causes(frame: Frame, areas: [Area], tips: [Tip]) -> Bool {
+  every tip in tips { has_first_cause(frame, areas, tip) }
 }
 
 // Whether the words in the CSV are true of a tip's stop. An oncoming needle has to have some

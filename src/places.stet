@@ -30,6 +30,19 @@ pub spec fn same_place(a: Ray, a_time: Time, b: Ray, b_time: Time) -> Bool {
     and scaled_y(a, a_time) * b_time.denominator == scaled_y(b, b_time) * a_time.denominator
 }
 
+// How far a ray is to the left of another's line at a time, multiplied by some positive number.
+pub spec fn leftward(ray: Ray, time: Time, line: Ray) -> Int {
+  line.velocity.y * (scaled_x(ray, time) - line.origin.x * time.denominator)
+    - line.velocity.x * (scaled_y(ray, time) - line.origin.y * time.denominator)
+}
+
+// Whether a ray is on another's line at a time, and at an angle to it.
+pub spec fn crosses_line(ray: Ray, time: Time, line: Ray) -> Bool {
+  opaque
+
+  leftward(ray, time, line) == 0 and not are_parallel(ray, line)
+}
+
 // Whether a ray sets out at an angle from where another's tip is at that moment, after its start.
 pub spec fn branches_from(ray: Ray, parent: Ray) -> Bool {
   opaque

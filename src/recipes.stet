@@ -184,6 +184,10 @@ pub fn Recipe.grow(self, variation: Int, max_needles: Limit = growth.no_limit) -
     laws.stop_for_cause(@frame, @areas, result) and laws.stay_in_frame(@frame, result)
   }
 
+  claim if succeeds {
+    laws.keep_clear(@areas, result) and laws.rank_causes(@frame, @areas, result)
+  }
+
   claim if succeeds { result.size >= 2 * @seed_count }
   claim if succeeds { laws.grow_from(@scatter(variation), result) }
   claim if succeeds { laws.number_at_most(max_needles, result) }

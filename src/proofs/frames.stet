@@ -16,7 +16,7 @@ spec fn side_before(side: Side) -> Side {
 }
 
 // A ray that isn't past a side's line was clear of it at every earlier time.
-proof fn Frame.was_clear(self, side: Side, ray: Ray, early: Time, late: Time) {
+pub proof fn Frame.was_clear(self, side: Side, ray: Ray, early: Time, late: Time) {
   require @surrounds(ray.origin), rays.has_started(ray, early), early.rank() <= late.rank()
   require @clearance(side, ray, late) >= 0
 

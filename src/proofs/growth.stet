@@ -13,7 +13,10 @@ spec fn Growth.is_sound(self, current: Event?) -> Bool {
 }
 
 spec fn Growth.is_sized(self) -> Bool {
-  @horizons.size == @film.tracks.size and @exits.size == @film.tracks.size and @grid.frame == @frame
+  @horizons.size == @film.tracks.size
+    and @exits.size == @film.tracks.size
+    and @touches.size == @film.tracks.size
+    and @grid.frame == @frame
 }
 
 spec fn Growth.is_due(self, event: Event, current: Event?) -> Bool {
@@ -26,15 +29,14 @@ spec fn Growth.is_first(self, first: Event) -> Bool {
   }
 }
 
-// Whether the frame or the pair rule calls for this stop, if nothing else happens first.
+// Whether the frame, an area or the pair rule calls for this stop, if nothing else happens first.
 spec fn Growth.is_possible(self, tip: Size, stop: Stop) -> Bool {
   tip < @film.tracks.size and match stop.cause {
     :frame(side) => @frame.is_exit(@film.tracks[tip].ray, side, Meeting {
       time: stop.time,
       other_time: stop.blocker_time,
     })
-    :clear(number) =>
-      number < @areas.size and @areas[number].holds(@film.tracks[tip].ray, stop.time)
+    :clear(area) => tip < @touches.size and @touches[tip] == Touch { area, time: stop.time }
     :needle(blocker, contact) => blocker < @film.tracks.size
       and threat(@film.tracks[tip], @film.tracks[blocker])
         == Collision { contact, time: stop.time, blocker_time: stop.blocker_time }
@@ -53,21 +55,30 @@ spec fn Growth.horizon(self, tip: Size) -> Int {
   @film.tracks[tip].ray.time_at(@horizons[tip]).rank()
 }
 
-// A growing tip is due to scout at its horizon, and to stop at the frame. So a stopped one passed
-// neither.
+// A growing tip is due to scout at its horizon, and to stop at the frame and at the first area that
+// it touches. So a stopped one passed none of those, and didn't get to one that outranks its cause.
 spec fn Growth.is_on_course(self, tip: Size, current: Event?) -> Bool {
   require @is_sized(), tip < @horizons.size
 
   exit = @exits[tip]
   exit.cause is :frame(_)
     and @is_possible(tip, exit)
+    and is_first_touch(@areas, @film.tracks[tip].ray, exit.time, @touches[tip])
     and if @film.stops[tip] is some(stop) {
       @is_possible(tip, stop)
         and stop.time.rank() <= min(@agenda.now.rank(), exit.time.rank())
         and stop.time.rank() < @horizon(tip)
+        and (stop.cause is :frame(_) or stop.time.rank() < exit.time.rank())
+        and if @touches[tip] is some(touch) {
+          stop.time.rank() <= touch.time.rank()
+            and if stop.cause is :needle(_, _) { stop.time.rank() < touch.time.rank() }
+        }
     } else {
       @is_due(Event { tip, action: :scout(@film.tracks[tip].ray.time_at(@horizons[tip])) }, current)
         and @is_due(Event { tip, action: :stop(exit) }, current)
+        and if @touches[tip] is some(touch) {
+          @is_due(Event { tip, action: :stop(Stop.at_area(touch)) }, current)
+        }
     }
 }
 
@@ -271,6 +282,7 @@ proof fn Growth.ends_settled(self, tips: [Tip]) {
 
   prove every tip in 0..tips.size { laws.has_cause(@frame, @areas, tips, tips[tip]) } by {
     @stays_inside(tip, tips[tip].stop.time)
+    unfold is_first_touch(@areas, tips[tip].track.ray, @exits[tip].time, @touches[tip])
   }
 
   prove every tip in 0..tips.size {
@@ -278,6 +290,41 @@ proof fn Growth.ends_settled(self, tips: [Tip]) {
   } by {
     if threat(tips[tip].track, tips[blocker].track) is some(found) {
       @is_dealt_with(tip, blocker, found, none)
+    }
+  }
+}
+
+proof fn Growth.ends_clear(self, tips: [Tip]) {
+  require @is_sound(none), tips.size == @film.tracks.size
+  require every tip in 0..tips.size {
+    tips[tip].track == @film.tracks[tip] and @film.stops[tip] == tips[tip].stop
+  }
+
+  claim laws.keep_clear(@areas, tips) and laws.rank_causes(@frame, @areas, tips)
+
+  prove every tip in 0..tips.size {
+    (every area in @areas { laws.stays_out_of(area, tips[tip]) })
+      and laws.has_first_cause(@frame, @areas, tips[tip])
+  } by {
+    @tip_ends_clear(tip, tips[tip])
+  }
+}
+
+proof fn Growth.tip_ends_clear(self, position: Size, tip: Tip) {
+  require @is_sized(), position < @horizons.size, @is_on_course(position, none)
+  require tip.track == @film.tracks[position], @film.stops[position] == tip.stop
+
+  claim every area in @areas { laws.stays_out_of(area, tip) }
+  claim laws.has_first_cause(@frame, @areas, tip)
+
+  (ray, exit) = (tip.track.ray, @exits[position])
+  unfold is_first_touch(@areas, ray, exit.time, @touches[position])
+  prove every number in 0..@areas.size { laws.stays_out_of(@areas[number], tip) }
+  if tip.stop.cause is not :frame(_) {
+    @stays_inside(position, exit.time)
+    unfold @frame.holds(ray, exit.time)
+    prove every side: Side { @frame.clearance(side, ray, tip.stop.time) > 0 } by {
+      @frame.was_clear(side, ray, tip.stop.time, exit.time)
     }
   }
 }

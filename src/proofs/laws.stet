@@ -16,7 +16,7 @@ pub spec fn has_cause(frame: Frame, areas: [Area], tips: [Tip], tip: Tip) -> Boo
   frame.surrounds(ray.origin) and frame.holds(ray, stop.time) and match stop.cause {
     :frame(side) =>
       frame.is_exit(ray, side, Meeting { time: stop.time, other_time: stop.blocker_time })
-    :clear(number) => number < areas.size and areas[number].holds(ray, stop.time)
+    :clear(area) => is_touch(areas, ray, stop.time, Touch { area, time: stop.time })
     :needle(position, contact) => position < tips.size
       and threat(tip.track, tips[position].track)
         == Collision { contact, time: stop.time, blocker_time: stop.blocker_time }
@@ -38,11 +38,12 @@ spec data Panel { frame: Frame, areas: List<Area>, seeds: List<Ray>, tips: List<
 spec fn Panel.is_grown(self) -> Bool {
   opaque
 
-  is_settled(@frame, @areas, @tips) and grow_from(@seeds, @tips)
+  is_settled(@frame, @areas, @tips) and grow_from(@seeds, @tips) and keep_clear(@areas, @tips)
 }
 
 pub proof fn are_kept(frame: Frame, areas: [Area], seeds: [Ray], tips: [Tip]) {
   require tips.size <= 1 << 48, is_settled(frame, areas, tips), grow_from(seeds, tips)
+  require keep_clear(areas, tips)
 
   claim stay_in_frame(frame, tips)
   claim stop_for_cause(frame, areas, tips)

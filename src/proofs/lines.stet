@@ -35,6 +35,24 @@ pub proof fn same_place_is_shared(
   claim same_place(a, a_time, c, c_time)
 }
 
+pub proof fn is_as_far_left(a: Ray, a_time: Time, b: Ray, b_time: Time, line: Ray) {
+  require same_place(a, a_time, b, b_time)
+
+  claim leftward(a, a_time, line).sign() == leftward(b, b_time, line).sign()
+
+  prove leftward(a, a_time, line) * b_time.denominator
+    == leftward(b, b_time, line) * a_time.denominator
+}
+
+pub proof fn meeting_is_a_crossing(a: Ray, a_time: Time, b: Ray, b_time: Time) {
+  require same_place(a, a_time, b, b_time)
+
+  claim are_parallel(a, b) or crosses_line(a, a_time, b)
+
+  is_as_far_left(a, a_time, b, b_time, b)
+  prove leftward(b, b_time, b) == 0
+}
+
 pub proof fn starts_at_origin(a: Ray, a_time: Time, b: Ray, b_time: Time) {
   require same_place(a, a_time, b, b_time), b_time.rank() == Time.at(b.start).rank()
 
@@ -232,10 +250,10 @@ pub proof fn head_on_is_opposite(a: Ray, b: Ray) {
 }
 
 // If `b` heads for the origin of `a`, then `a` has a time for a point on the way where `b` stops. A
-// Time can't hold every fraction, so that has to be where it crosses `c`, or at a simple time.
-pub proof fn has_time_at(a: Ray, b: Ray, stop: Time, arrival: Time, c: Ray, c_time: Time) {
+// Time can't hold every fraction, so that has to be where it crosses c's line, or at a simple time.
+pub proof fn has_time_at(a: Ray, b: Ray, stop: Time, arrival: Time, c: Ray) {
   require are_opposite(a, b), is_at_origin(b, arrival, a), stop.rank() < arrival.rank()
-  require same_place(b, stop, c, c_time), not are_parallel(a, c) or stop.denominator <= 20_000_000
+  require has_started(b, stop), crosses_line(b, stop, c) or stop.denominator <= 20_000_000
   require 0 <= scaled_x(b, stop) <= 100_000_000_000 * stop.denominator
   require 0 <= scaled_y(b, stop) <= 100_000_000_000 * stop.denominator
 
@@ -244,8 +262,9 @@ pub proof fn has_time_at(a: Ray, b: Ray, stop: Time, arrival: Time, c: Ray, c_ti
   (v, scale) = (a.velocity, stop.denominator)
   (dx, dy) = (scaled_x(b, stop) - a.origin.x * scale, scaled_y(b, stop) - a.origin.y * scale)
   lies_ahead(a, b, stop, arrival)
-  if not are_parallel(a, c) {
-    crosses_at_age(a, b, stop, c, c_time)
+  if crosses_line(b, stop, c) {
+    parallel_is_shared(a, b, c)
+    crosses_at_age(a, b, stop, c)
     is_reached_at_age(a, b, stop, offset_across(a, c), v.cross(c.velocity))
   } else {
     if v.x != 0 {
@@ -293,8 +312,8 @@ spec fn is_there_at_age(a: Ray, b: Ray, time: Time, ticks: Int, divisor: Int) ->
     and a.velocity.y * ticks * time.denominator == offset_y(a, b, time) * divisor
 }
 
-proof fn crosses_at_age(a: Ray, b: Ray, stop: Time, c: Ray, c_time: Time) {
-  require is_ahead(a, b, stop), same_place(b, stop, c, c_time)
+proof fn crosses_at_age(a: Ray, b: Ray, stop: Time, c: Ray) {
+  require is_ahead(a, b, stop), leftward(b, stop, c) == 0
 
   claim is_there_at_age(a, b, stop, offset_across(a, c), a.velocity.cross(c.velocity))
 
@@ -305,7 +324,7 @@ proof fn crosses_at_age(a: Ray, b: Ray, stop: Time, c: Ray, c_time: Time) {
 proof fn is_reached_at_age(a: Ray, b: Ray, stop: Time, ticks: Int, divisor: Int) {
   require has_started(b, stop), is_ahead(a, b, stop), is_there_at_age(a, b, stop, ticks, divisor)
   require divisor != 0, -200_000_000_000_000 <= divisor <= 200_000_000_000_000
-  require -2_000_000_000_000_000_000 <= ticks <= 2_000_000_000_000_000_000
+  require -9_000_000_000_000_000_000 <= ticks <= 9_000_000_000_000_000_000
 
   claim any time: Time { same_place(a, time, b, stop) }
 

@@ -70,6 +70,8 @@ spec fn Growth.offshoot_is_rooted(self, tip: Size) -> Bool {
     and Time.at(ray.start).rank() <= @agenda.now.rank()
     and (if @film.stops[parent] is some(stop) { Time.at(ray.start).rank() <= stop.time.rank() })
     and @is_clear_through(parent, ray.start, tip)
+    and parent < @touches.size
+    and if @touches[parent] is some(touch) { Time.at(ray.start).rank() < touch.time.rank() }
 }
 
 spec fn Growth.offshoots_are_rooted(self) -> Bool {
@@ -109,6 +111,7 @@ proof fn Growth.has_no_stop_due(self, tip: Size, ray: Ray) {
 }
 
 proof fn Growth.ends_rooted(self, seeds: [Ray], tips: [Tip]) {
+  require @is_sound(none)
   require laws.is_settled(@frame, @areas, tips), @is_rooted(), are_numbered(seeds, @film.tracks)
   require tips.size == @film.tracks.size
   require every tip in 0..tips.size {
@@ -123,6 +126,7 @@ proof fn Growth.ends_rooted(self, seeds: [Ray], tips: [Tip]) {
 }
 
 proof fn Growth.outlasts_root(self, seeds: [Ray], tips: [Tip], tip: Size, parent: Size) {
+  require @is_sized(), parent < @horizons.size, @is_on_course(parent, none)
   require laws.is_settled(@frame, @areas, tips), @is_rooted(), are_numbered(seeds, @film.tracks)
   require tips.size == @film.tracks.size, tip < tips.size, tips[tip].track.parent == parent
   require every tip2 in 0..tips.size {

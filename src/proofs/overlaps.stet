@@ -286,6 +286,15 @@ proof fn Panel.is_first_when_facing(self, i: Size, a_time: Time, j: Size, b_time
 
         @has_time_at_end(i, j, k, arrival)
       }
+
+      if b.stop.cause is :clear(number) {
+        prove every time: Time { not same_place(u, time, v, end) } by {
+          rays.pass_in_order(u, time, a_time, v, end, b_time)
+          @never_passes_area(i, time, j, number)
+        }
+
+        @has_time_at_area(i, j, number, arrival)
+      }
     }
   }
 }
@@ -312,7 +321,48 @@ proof fn Panel.has_time_at_end(self, i: Size, j: Size, k: Size, arrival: Time) {
   unfold @frame.holds(b.track.ray, b.stop.time)
   mul_monotonic(@frame.width, 100_000_000_000, b.stop.time.denominator)
   mul_monotonic(@frame.height, 100_000_000_000, b.stop.time.denominator)
-  rays.has_time_at(a.track.ray, b.track.ray, b.stop.time, arrival, c.ray, b.stop.blocker_time)
+  rays.meeting_is_a_crossing(b.track.ray, b.stop.time, c.ray, b.stop.blocker_time)
+  rays.has_time_at(a.track.ray, b.track.ray, b.stop.time, arrival, c.ray)
+}
+
+// The same goes for a tip that ends at an area, which it came to across a side.
+proof fn Panel.has_time_at_area(self, i: Size, j: Size, number: Size, arrival: Time) {
+  require @is_grown(), i < @tips.size, j < @tips.size
+
+  spec (a, b) = (@tips[i], @tips[j])
+
+  require rays.are_opposite(a.track.ray, b.track.ray), b.has_grown(), b.stop.cause == :clear(number)
+  require rays.is_at_origin(b.track.ray, arrival, a.track.ray), b.stop.time.is_before(arrival)
+
+  claim any time: Time { same_place(a.track.ray, time, b.track.ray, b.stop.time) }
+
+  @tip_is_lawful(j)
+  unfold @frame.holds(b.track.ray, b.stop.time)
+  mul_monotonic(@frame.width, 100_000_000_000, b.stop.time.denominator)
+  mul_monotonic(@frame.height, 100_000_000_000, b.stop.time.denominator)
+  prove every side in @areas[number].sides {
+    if rays.crosses_line(b.track.ray, b.stop.time, side.ray) {
+      any time: Time { same_place(a.track.ray, time, b.track.ray, b.stop.time) }
+    }
+  } by {
+    rays.has_time_at(a.track.ray, b.track.ray, b.stop.time, arrival, side.ray)
+  }
+}
+
+// A tip doesn't pass a point where another has ended at an area.
+proof fn Panel.never_passes_area(self, i: Size, time: Time, j: Size, number: Size) {
+  require @is_grown(), i < @tips.size, j < @tips.size
+
+  spec (a, b) = (@tips[i], @tips[j])
+
+  require b.stop.cause == :clear(number), same_place(a.track.ray, time, b.track.ray, b.stop.time)
+
+  claim a.stop.time.rank() <= time.rank()
+
+  @tip_is_lawful(j)
+  @areas[number].holds_both(a.track.ray, time, b.track.ray, b.stop.time)
+  unfold @is_grown()
+  prove stays_out_of(@areas[number], a)
 }
 
 // A tip only passes the end of an oncoming needle if it's there no later than that one.
