@@ -131,10 +131,6 @@ pub fn Area.overlap(self, segment: Segment) -> Stretch? {
   var inside = segment.stretch
   for done, side in @sides {
     invariant if whole.lies_on(ray) {
-      inside.lies_on(ray) and (inside.from == whole.from or @is_crossed(ray, inside.from))
-    }
-
-    invariant if whole.lies_on(ray) {
       every time: Time {
         inside.has(time)
           == (whole.has(time) and every i in 0..done { is_left_of(@sides[i].ray, ray, time) })
@@ -159,6 +155,7 @@ pub fn first_touch(areas: [Area], ray: Ray, until: Time) -> Touch? {
   path = Segment { ray, stretch: Stretch { from: Time.at(ray.start), to: until } }
   var first: Touch? = none
   for number, area in areas {
+    // `first` is the first touch of the areas so far.
     invariant if first is some(touch) { is_touch(areas, ray, until, touch) and touch.area < number }
     invariant every other in 0..number { is_no_sooner(areas, other, ray, until, first) }
 

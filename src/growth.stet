@@ -168,7 +168,6 @@ fn Growth.add_tip(edit self, track: Track, next_bud: fn(Track) -> Bud?) {
   if touch is some(first) { @agenda.schedule(tip, :stop(Stop.at_area(first))) }
   proof rays.reaches_in_order(track.ray, 0, 0)
   @agenda.schedule(tip, :scout(@horizon_time(tip)))
-  prove @events_are_possible(none)
   prove @tips_are_on_course(none)
   prove @pairs_are_heeded(none)
   @foresee_offshoot(tip, track.ray.start, next_bud)
@@ -252,7 +251,6 @@ pub fn grow(
 
   var growth = Growth { frame, areas, grid: Grid(frame, 2 * seeds.size) }
   for needle, seed in seeds {
-    invariant growth.buds_are_possible()
     invariant growth.film.tracks.size == 2 * needle
       and are_numbered(seeds[..needle], growth.film.tracks)
 

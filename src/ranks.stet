@@ -30,8 +30,6 @@ proof fn rank_grows(a: Time, b: Time) {
   claim if lead(a, b) > 0 { a.rank() < b.rank() }
 
   (low, high) = (a.rank(), b.rank() + 1)
-  prove low * a.denominator <= a.numerator * rank_scale()
-  prove b.numerator * rank_scale() < high * b.denominator
   mul_monotonic(low * a.denominator, a.numerator * rank_scale(), b.denominator)
   scaling_keeps_order(b.numerator * rank_scale(), high * b.denominator, a.denominator)
 }

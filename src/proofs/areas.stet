@@ -58,11 +58,8 @@ proof fn changes_sides_once(
   claim is_left_of(side, ray, time)
     == if rate > 0 { time.rank() <= crossing.rank() } else { crossing.rank() <= time.rank() }
 
-  moves_steadily(side, ray, depth, rate, time)
-  moves_steadily(side, ray, depth, rate, crossing)
   rays.ranks_keep_order(time, crossing)
   prove rays.leftward(ray, time, side) * crossing.denominator == rate * rays.lead(time, crossing)
-  unfold is_left_of(side, ray, time)
 }
 
 proof fn moves_steadily(side: Ray, ray: Ray, depth: Int, rate: Int, time: Time) {
@@ -85,7 +82,6 @@ proof fn keeps_to_one_side(side: Ray, ray: Ray, depth: Int, rate: Int, time: Tim
 
   moves_steadily(side, ray, depth, rate, time)
   prove rays.has_started(ray, time) == (Time.at(ray.start).rank() <= time.rank())
-  unfold is_left_of(side, ray, time)
 }
 
 pub proof fn Area.holds_both(self, a: Ray, a_time: Time, b: Ray, b_time: Time) {

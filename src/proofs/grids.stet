@@ -49,7 +49,6 @@ proof fn Grid.spans_stretch(self, ray: Ray, from: Reach, to: Reach, time: Time) 
   )
 
   unfold @frame.holds(ray, time)
-  unfold rays.rounded_point(ray, time)
   rays.ranks_keep_order(ray.time_at(from), time)
   rays.ranks_keep_order(time, ray.time_at(to))
   (age, scale) = (rays.scaled_age(ray, time), time.denominator)

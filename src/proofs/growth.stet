@@ -318,11 +318,8 @@ proof fn Growth.tip_ends_clear(self, position: Size, tip: Tip) {
   claim laws.has_first_cause(@frame, @areas, tip)
 
   (ray, exit) = (tip.track.ray, @exits[position])
-  unfold is_first_touch(@areas, ray, exit.time, @touches[position])
-  prove every number in 0..@areas.size { laws.stays_out_of(@areas[number], tip) }
   if tip.stop.cause is not :frame(_) {
     @stays_inside(position, exit.time)
-    unfold @frame.holds(ray, exit.time)
     prove every side: Side { @frame.clearance(side, ray, tip.stop.time) > 0 } by {
       @frame.was_clear(side, ray, tip.stop.time, exit.time)
     }

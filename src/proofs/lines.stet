@@ -50,7 +50,6 @@ pub proof fn meeting_is_a_crossing(a: Ray, a_time: Time, b: Ray, b_time: Time) {
   claim are_parallel(a, b) or crosses_line(a, a_time, b)
 
   is_as_far_left(a, a_time, b, b_time, b)
-  prove leftward(b, b_time, b) == 0
 }
 
 pub proof fn starts_at_origin(a: Ray, a_time: Time, b: Ray, b_time: Time) {
@@ -58,7 +57,6 @@ pub proof fn starts_at_origin(a: Ray, a_time: Time, b: Ray, b_time: Time) {
 
   claim is_at_origin(a, a_time, b)
 
-  ranks_keep_order(b_time, Time.at(b.start))
   prove is_at_origin(b, b_time, b)
 }
 
@@ -214,10 +212,6 @@ pub proof fn arrival_is_found(a: Ray, time: Time, b: Ray) {
   if a.arrival_at(b.origin) is some(found) { ranks_keep_order(found, time) }
 }
 
-pub proof fn arrival_is_at_origin(a: Ray, b: Ray) {
-  claim if a.arrival_at(b.origin) is some(time) { is_at_origin(a, time, b) }
-}
-
 // Tips that face each other meet head-on, unless one gets to the other's origin before it starts.
 pub proof fn head_on_is_found(a: Ray, a_time: Time, b: Ray, b_time: Time) {
   require are_opposite(a, b), a.arrival_at(b.origin) == a_time, b.arrival_at(a.origin) == b_time
@@ -298,10 +292,8 @@ proof fn lies_ahead(a: Ray, b: Ray, stop: Time, arrival: Time) {
 
   claim is_ahead(a, b, stop)
 
-  unfold are_parallel(a, b)
   ranks_keep_order(stop, arrival)
   (dx, dy, left) = (offset_x(a, b, stop), offset_y(a, b, stop), lead(stop, arrival))
-  multiply_both_sides(scaled_x(b, arrival), a.origin.x * arrival.denominator, stop.denominator)
   offset_is_in_line(dx, dy, arrival.denominator, a.velocity, 0, b.velocity, left)
   signs_multiply(dy, arrival.denominator)
 }
@@ -316,9 +308,6 @@ proof fn crosses_at_age(a: Ray, b: Ray, stop: Time, c: Ray) {
   require is_ahead(a, b, stop), leftward(b, stop, c) == 0
 
   claim is_there_at_age(a, b, stop, offset_across(a, c), a.velocity.cross(c.velocity))
-
-  (dx, dy, v, w) = (offset_x(a, b, stop), offset_y(a, b, stop), a.velocity, c.velocity)
-  multiply_both_sides(dx * w.y - dy * w.x, offset_across(a, c) * stop.denominator, v.x)
 }
 
 proof fn is_reached_at_age(a: Ray, b: Ray, stop: Time, ticks: Int, divisor: Int) {

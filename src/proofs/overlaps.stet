@@ -234,7 +234,6 @@ proof fn Panel.stops_head_on(self, i: Size, a_time: Time, j: Size, b_time: Time)
 
   (u, v) = (a.track.ray, b.track.ray)
   rays.origin_is_reached(u, a_time, v, b_time)
-  rays.arrival_is_at_origin(u, v)
   if u.arrival_at(v.origin) is some(far) and v.arrival_at(u.origin) is some(arrival) {
     rays.pass_in_order(u, a_time, far, v, b_time, b.start())
     if arrival.is_before(a.start()) {
@@ -263,7 +262,6 @@ proof fn Panel.is_first_when_facing(self, i: Size, a_time: Time, j: Size, b_time
   (u, v, end) = (a.track.ray, b.track.ray, b.stop.time)
   if not a_time.is_before(b_time) {
     @stops_head_on(i, a_time, j, b_time)
-    @tip_is_lawful(i)
     if v.arrival_at(u.origin) is some(arrival) {
       if b.stop.cause is :frame(side) {
         @frame.exit_is_not_inside(
@@ -318,6 +316,7 @@ proof fn Panel.has_time_at_end(self, i: Size, j: Size, k: Size, arrival: Time) {
     collisions.stops_in_line(b.track, c, found)
   }
 
+  // The end is in the frame, which keeps the numbers in range.
   unfold @frame.holds(b.track.ray, b.stop.time)
   mul_monotonic(@frame.width, 100_000_000_000, b.stop.time.denominator)
   mul_monotonic(@frame.height, 100_000_000_000, b.stop.time.denominator)
@@ -337,6 +336,8 @@ proof fn Panel.has_time_at_area(self, i: Size, j: Size, number: Size, arrival: T
   claim any time: Time { same_place(a.track.ray, time, b.track.ray, b.stop.time) }
 
   @tip_is_lawful(j)
+
+  // The end is in the frame, which keeps the numbers in range.
   unfold @frame.holds(b.track.ray, b.stop.time)
   mul_monotonic(@frame.width, 100_000_000_000, b.stop.time.denominator)
   mul_monotonic(@frame.height, 100_000_000_000, b.stop.time.denominator)
@@ -361,7 +362,6 @@ proof fn Panel.never_passes_area(self, i: Size, time: Time, j: Size, number: Siz
 
   @tip_is_lawful(j)
   @areas[number].holds_both(a.track.ray, time, b.track.ray, b.stop.time)
-  unfold @is_grown()
   prove stays_out_of(@areas[number], a)
 }
 
