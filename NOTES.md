@@ -31,4 +31,4 @@ None.
 - The SVG has the group `clear` whenever `--clear` is given, even if there's no edge to draw.
 - A range with three dots in a row, such as `0...5`, is refused, since it could end at 5 or at 0.5.
 - Exact arithmetic needs limits, so other values are refused: lengths are from 0.01 mm to 10 m, speeds from 0.1 to 1000 mm/s, starts from 0 to 86,400 s, offshoot angles from 1 to 179 degrees, and generations at most 10. Starts are rounded to a millisecond, speeds by at most 0.0001 mm/s, and directions by at most 0.05 degrees.
-- Many parallel needles may be slow, as README.md describes.
+- Many parallel needles, or thousands of clear areas, may be slow, as README.md describes.

@@ -1,6 +1,6 @@
 # Crystal Needle Panels
 
-Draws a panel like a salt film dried on glass. Straight needles grow from scattered seeds, at both ends, until they strike another needle or the frame, and sprout offshoots on the way. Each enclosed cell is then colored, and hatched along its longest wall.
+Draws a panel like a salt film dried on glass. Straight needles grow from scattered seeds, at both ends, until they strike another needle or the frame, and sprout offshoots on the way. Each enclosed cell is then colored, and hatched along its longest wall. Parts of the glass can be left clear, for a name, a handle or a hinge.
 
 ## Running it
 
@@ -10,6 +10,7 @@ Draws a panel like a salt film dried on glass. Straight needles grow from scatte
     tmp/main --frame 300x200 --patch 70,60,75:30,120 --patch 230,140,80:75 --palette prism -o patches.svg
     tmp/main --seeds 25 --offshoot-angle 60 --offshoot-gap 9 --generations 3 --palette amber -o feathers.svg
     tmp/main --start 0..30 --speed 2..20 --variation 7 --palette ink -o etching.svg
+    tmp/main --clear 100,80,100x40 --clear 265,100,14 -o nameplate-and-handle.svg
     tmp/main --seeds 3 --generations 0 --tips
 
 Lengths are in millimeters from the top left, and angles are in degrees, counterclockwise from the horizontal.
@@ -19,6 +20,7 @@ Lengths are in millimeters from the top left, and angles are in degrees, counter
 | `--frame WxH` | 300x200 | The panel's size |
 | `--seeds N` | 70 | How many seeds are scattered |
 | `--patch X,Y,RADIUS:ANGLES` | | A disc whose seeds each take one of these directions. Repeat it for more patches. Where they overlap, the smallest disc wins, and then the nearest center |
+| `--clear SHAPE` | | An area that's left as bare glass. Repeat it for more areas |
 | `--spread DEGREES` | 4 | How far a seed may turn from its patch's direction, either way |
 | `--start LOW..HIGH` | 0..10 | When seeds start, in seconds. One number gives them all the same |
 | `--speed LOW..HIGH` | 5..15 | How fast needles grow, in mm/s |
@@ -33,13 +35,14 @@ Lengths are in millimeters from the top left, and angles are in degrees, counter
 | `--tips` | | Lists the tips as CSV, instead of drawing |
 | `-o FILE` | | Saves to a file, instead of printing |
 
-The SVG is at real size, with the groups `cells`, `hatching` and `needles`. Hatch lines are real strokes that end at the walls, so a plotter or a laser can follow them.
+The SVG is at real size, with the groups `cells`, `hatching` and `needles`, and `clear` if there are clear areas. Hatch lines are real strokes that end at the walls, so a plotter or a laser can follow them.
 
 `--tips` gives a row for each tip, with where and when it started and stopped, and its one cause:
 
 | `cause` | `stopped_by` |
 |-|-|
 | `frame` | The side that it reached |
+| `clear` | The area that it touched, numbered from 0 in the order given |
 | `hit` | The needle that was there first |
 | `tie` | The needle with the lowest number of those that got there at the same instant |
 | `head-on` | The needle that it met tip to tip |
@@ -54,6 +57,24 @@ A million seeds take about a minute and up to 3 GB, and with many generations, h
 
 Needles that are all parallel are slower, since nothing stops them, and twice as many take four times as long. 10,000 take about 13 seconds, and so do 1,000 along a strip of 10000x10. A `--spread` of 1 avoids most of that in an ordinary frame.
 
+## Clear glass
+
+This door has a nameplate of 300x100, and a round handle:
+
+    tmp/main --frame 900x2100 --seeds 2000 --clear 300,450,300x100 --clear 820,1050,45 -o door.svg
+
+| `--clear` | Shape |
+|-|-|
+| `X,Y,WxH` | A rectangle, from its top left corner |
+| `X,Y,RADIUS` | A disc. It's given straight sides, which enclose it and stay within 0.1 mm of it |
+| `X,Y:X,Y:X,Y…` | A polygon, with its corners in order, either way round. One with a dent, crossing sides or no area is refused |
+
+Numbers are from -10000 to 10000 mm, and are rounded to 0.01 mm. Sizes must be at least 0.01. Areas may touch or overlap, to build up an L or a border, and may run past the frame.
+
+A tip stops where it first touches an area, edge included, and a seed that's in one never grows. Cells bend around areas or surround them, and hatch lines break at their edges. Clear glass has no fill, and nothing is clipped or covered up. The group `clear` draws its boundary with the patterned glass, once. A cell with a hole is a `<path>`, and any other is a `<polygon>`.
+
+With 50 discs, that door takes under a second, or about 3 seconds if they have the largest radius. Every tip and every side is tried against every area, so thousands of areas are slow: 2,000 discs in the largest frame take 20 seconds with no seeds, and over two minutes with 20,000.
+
 ## What's proved, and what's tested
 
 Collisions are worked out in exact fractions, and positions are only rounded for drawing.
@@ -62,7 +83,9 @@ Collisions are worked out in exact fractions, and positions are only rounded for
 - Needles never cross or overlap, whether they meet at an angle or lie on one line. Two needles share at most one point, and they never both grow on from it, unless one is an offshoot that's rooted there.
 - The later arrival at a meeting stops there, and in a tie the higher number does. Only an offshoot that's leaving its root is exempt.
 - No needle leaves the frame.
-- Every tip gets one cause, which is never replaced, and is true. The tip ends on the side that it records, or on the needle that it records, at a point that this needle really grew to. So no tip stops in open glass. For a `hit` that needle was there earlier, for a `tie` it came at the same instant and has a lower number, and for `head-on` it was already growing, and came at the same instant from the opposite way.
+- No needle enters a clear area. A tip is only in one, or on its edge, at the moment that it stops, so a seed that starts there never grows.
+- Every tip gets one cause, which is never replaced, and is true. The tip ends on the side or the area that it records, or on the needle that it records, at a point that this needle really grew to. So no tip stops in open glass. For a `hit` that needle was there earlier, for a `tie` it came at the same instant and has a lower number, and for `head-on` it was already growing, and came at the same instant from the opposite way.
+- A tip that ends on the frame records the frame. Any other that ends at an area records the lowest-numbered one there.
 - Each seed has two tips, which go opposite ways. Each offshoot leaves its parent at an angle, at the moment that the parent's tip goes by, and never where that tip stops.
 - Collisions are settled in time order, and the grid misses no pair that meets.
 - There are no more needles than the limit that growth was given.
@@ -74,15 +97,18 @@ It's also proved that wherever patches cover a point, one of the smallest of the
 **Where the proofs stop:**
 - They end at the list of tips and each tip's exact end. Cells, hatching, millimeters, the SVG and the CSV come after that.
 - They hold for whatever seeds and offshoots are drawn, so they don't say that those follow the options, or that any offshoot sprouts.
+- They take an area to be what's on the inner side of all its sides. Turning `--clear` into those sides comes before them.
 - They don't say that growth finishes, or that it never panics. Nor do they say that a panel within the limit is made.
 - They cover the instants that the program's fractions can hold, which include every start, stop and crossing.
 
-**Checked on every run:** every cell's walls close, each seed is inside the frame, no offshoot is parallel to its parent, and no number overflows. A failed check ends the run before anything is written.
+**Checked on every run:** every cell's walls close, each hole is given a cell, each seed is inside the frame, no offshoot is parallel to its parent, and no number overflows. A failed check ends the run before anything is written.
 
 **Only tested:**
-- That growth finishes at the ends of the ranges, that offshoots sprout when they're due, and which cause a tip records when several stop it at once. Growth is compared with a step-by-step model on thousands of crowded scenes in eight directions. Panels at any angle are checked pair by pair in exact arithmetic, among them one with over 8,000 ties.
+- That growth finishes at the ends of the ranges, that offshoots sprout when they're due, and which needle a tip records when several stop it at once. Growth is compared with a step-by-step model on thousands of crowded scenes in eight directions, with and without clear areas. Panels at any angle are checked pair by pair in exact arithmetic, among them one with over 8,000 ties.
 - That a panel is only refused if it's over `--max-needles`, that a refusal comes at the first needle too many and writes nothing, and that a higher limit gives the same panel.
-- That the cells cover the frame with no gap or overlap, and that hatching follows each one's longest wall and stays inside it.
-- That the SVG has every needle, cell and hatch line, to 0.0001 mm. The tests read it back and measure it.
+- That `--clear` gives the shape that was typed, that a disc's sides fit it, and that a bad polygon is refused.
+- That areas change no seed, and no offshoot before they stop a tip.
+- That the cells cover all of the frame but its clear areas, with no gap or overlap, and that hatching follows each one's longest wall, fills it and stays inside it. So it's only tested that no cell or hatch line enters an area.
+- That the SVG has every needle, cell, hatch line and edge of clear glass, to 0.0001 mm. The tests read it back and measure it.
 - That seeds, directions, starts, speeds and the gaps between offshoots stay in their ranges and fill them evenly.
 - Ties between patches, colors, the CSV, the options and their defaults, and that the same options give the same panel.
