@@ -5,6 +5,7 @@
 // so that comparing two times fits in an i128.
 part places, ranks, proofs/lines, proofs/rounding
 
+import big { Integer }
 import vectors { Vec2, vec2 }
 
 pub const units_per_mm = 10_000_000
@@ -172,6 +173,16 @@ pub fn Spot.point(self) -> Point? {
 }
 
 pub fn Spot.is_below(self, point: Point) -> Bool { @y > i128(point.y) * @divisor }
+
+// Whether two spots are less than a distance apart. The squares are far too large for an i128.
+pub fn Spot.is_closer_than(self, other: Spot, distance: Size) -> Bool {
+  dx = product(@x, other.divisor).sub(product(other.x, @divisor))
+  dy = product(@y, other.divisor).sub(product(other.y, @divisor))
+  limit = product(i128(@divisor) * other.divisor, distance)
+  dx.mul(dx).add(dy.mul(dy)).compare(limit.mul(limit)) < 0
+}
+
+fn product(a: i128, b: Int) -> Integer { Integer.from_i128(a).mul_int(b) }
 
 // A position in millimeters. It's rounded, so it's only for drawing.
 pub type Position = Vec2<F64>
