@@ -39,11 +39,11 @@ test "cells tile the frame, whatever the ties" {
 }
 
 // Each cell's number of corners and then those of its holes, in a frame of 20 by 10 mm.
-fn shapes(areas: [Area], seeds: [Ray] = []) -> List<List<Int>> {
+fn shapes(areas: [Area], seeds: [Ray] = [], left_out: [Size] = []) -> List<List<Int>> {
   frame = Frame { width: 20 * units_per_mm, height: 10 * units_per_mm }
   tips = growth.grow(frame, seeds, _ => none, areas: areas)
-  cells = enclosed_cells(Outline(frame, areas), tips)
-  tiling.expect_tiling(frame, tips, cells, areas)
+  cells = enclosed_cells(Outline(frame, areas), tips, Set.of(left_out))
+  tiling.expect_tiling(frame, lattice.without(tips, Set.of(left_out)), cells, areas)
   cells.map(cell => [cell.corners.size].map(n => n) + cell.holes.map(hole => hole.size)).sorted()
 }
 
@@ -101,4 +101,57 @@ test "a needle that joins an area to the frame or to another has one cell on bot
 
 test "a needle that would run along a side makes one wall with it" {
   expect shapes([rectangle(2, 2, 2, 2)], [seed(9, 2, 1, 0)]) == [[10]]
+}
+
+// Two needles from top to bottom, and a rung between them.
+fn ladder() -> List<Ray> { [seed(4, 5, 0, 1), seed(16, 5, 0, 1), seed(10, 3, 1, 0)] }
+
+test "the cells on the two sides of a needle that's left out become one, with no extra corners" {
+  expect shapes([], ladder()) == [[4], [4], [4], [4]]
+  expect shapes([], ladder(), left_out: [2]) == [[4], [4], [4]]
+  expect shapes([], ladder(), left_out: [0, 1, 2]) == [[4]]
+}
+
+test "a cell goes around a needle's free end, and surrounds a needle that touches nothing" {
+  expect shapes([], ladder(), left_out: [0]) == [[4], [7]]
+  expect shapes([], ladder(), left_out: [0, 1]) == [[4, 2]]
+  expect shapes([rectangle(12, 2, 2, 2)], ladder(), left_out: [0, 1]) == [[4, 7]]
+}
+
+test "needles that only touch each other can enclose a cell, with a hole of its own" {
+  // Needles 2 to 5 make a box between the posts 0 and 1, and needle 8 is between two posts in it.
+  seeds = [
+    seed(2, 5, 0, 99),
+    seed(18, 5, 0, 99),
+    seed(10, 1, 99, 0),
+    seed(10, 9, 99, 0),
+    seed(4, 5, 0, 20),
+    seed(16, 5, 0, 20),
+    seed(8, 5, 0, 20),
+    seed(12, 5, 0, 20),
+    seed(10, 5, 1, 0),
+  ]
+
+  expect shapes([], seeds, left_out: [0, 1, 6, 7]) == [[4, 2], [4, 8]]
+}
+
+test "a hole goes with its cell when that's joined to another" {
+  expect shapes([rectangle(7, 5, 2, 2), rectangle(1, 1, 1, 1)], ladder(), left_out: [2])
+    == [[4], [4, 4], [4, 4]]
+}
+
+test "cells tile the glass whichever needles are left out, whatever the ties" {
+  number = each(0..1500)
+  scene = if each(false, true) { Scene.with_areas(number) } else { Scene(number) }
+  tips = scene.grow()
+  left_out = lattice.some_needles(tips, each(0.2, 0.6))
+  cells = enclosed_cells(Outline(scene.frame, scene.areas), tips, left_out)
+  tiling.expect_tiling(scene.frame, lattice.without(tips, left_out), cells, scene.areas)
+}
+
+test "with every needle left out, the cells are those of no needles, corner for corner" {
+  scene = Scene.with_areas(each(0..1500))
+  (outline, tips) = (Outline(scene.frame, scene.areas), scene.grow())
+  expect enclosed_cells(outline, tips, lattice.some_needles(tips, 1.0))
+    == enclosed_cells(outline, [])
 }

@@ -111,3 +111,25 @@ test "however areas and needles lie, each cell is hatched evenly, all over and o
     tiling.expect_hatching(cell.walls(), hatch(cell, spacing), spacing, slack: spacing * 1e-9)
   }
 }
+
+// The lines of a cell of 8 by 4 mm, with a needle in it that touches nothing.
+fn lines_past(from: Position, to: Position) -> List<Text> {
+  cell = cell_of([(0.0, 0.0), (8.0, 0.0), (8.0, 4.0), (0.0, 4.0)])
+  lines(Cell { ..cell, holes: [[from, to]], is_convex: false }, 2.0)
+}
+
+test "a line breaks at a needle that touches nothing, and at its ends, and doesn't run along it" {
+  expect lines_past(vec2(3.0, 1.0), vec2(3.0, each(2.0, 3.0))) == ["0,2 3,2", "3,2 8,2"]
+  expect lines_past(vec2(3.0, 2.0), vec2(5.0, 2.0)) == ["0,2 3,2", "5,2 8,2"]
+}
+
+test "whichever needles are left out, each cell is hatched evenly, all over and only inside" {
+  number = each(0..300)
+  scene = if each(false, true) { Scene.with_areas(number) } else { Scene(number) }
+  tips = scene.grow()
+  left_out = lattice.some_needles(tips, each(0.2, 0.6))
+  spacing = each(0.5, 0.7) / F64(units_per_mm)
+  for cell in cells.enclosed_cells(Outline(scene.frame, scene.areas), tips, left_out) {
+    tiling.expect_hatching(cell.walls(), hatch(cell, spacing), spacing, slack: spacing * 1e-9)
+  }
+}

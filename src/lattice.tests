@@ -75,3 +75,15 @@ pub fn Scene.next_bud(self, track: Track) -> Bud? {
   turn = [1, 2, 3, 5, 6, 7][(track.needle + heading) % 6]
   Bud { delay: 1 + track.needle % 3, velocity: velocity(heading + turn, 1 + track.needle / 2 % 2) }
 }
+
+// Any of a panel's needles, whatever their lengths. Each is picked with this chance.
+pub fn some_needles(tips: [Tip], chance: F64) -> Set<Size> {
+  Set.of(tips.map(tip => tip.track.needle).filter(needle => {
+    var rng = random.stream(tips.size, needle)
+    rng.chance(chance)
+  }))
+}
+
+pub fn without(tips: [Tip], left_out: Set<Size>) -> List<Tip> {
+  tips.filter(tip => not left_out.has(tip.track.needle))
+}
