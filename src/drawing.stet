@@ -56,8 +56,8 @@ fn hatch_shape(cell: Cell, paint: Paint, style: Style) -> Html {
 }
 
 // Each generation of offshoots is thinner. A seed that was grown over has nothing to draw.
-fn needle_shape(tip: Tip, style: Style) -> Html? {
-  if not tip.has_grown() { return none }
+fn needle_shape(tip: Tip, style: Style, left_out: Set<Size>) -> Html? {
+  if not tip.has_grown() or left_out.has(tip.track.needle) { return none }
   width = style.needle_width * (0.4 + 0.6 / F64(1 + tip.track.generation))
   "<path stroke-width='{millimeters(width)}' d='{stroke(tip.origin(), tip.end())}'/>\n"
 }
@@ -79,7 +79,13 @@ fn clear_group(outline: Outline, style: Style) -> Html {
     """
 }
 
-pub fn svg(outline: Outline, tips: [Tip], cells: [Cell], style: Style) -> Text {
+pub fn svg(
+  outline: Outline,
+  tips: [Tip],
+  cells: [Cell],
+  style: Style,
+  left_out: Set<Size> = Set(),
+) -> Text {
   var fills = List<Html>(), hatches = List<Html>(), rng = random.new(0)
   for number, cell in cells {
     grain = hatching.grain_of(cell)
@@ -97,7 +103,7 @@ pub fn svg(outline: Outline, tips: [Tip], cells: [Cell], style: Style) -> Text {
     <g id="hatching" fill="none" stroke-width="{millimeters(style.hatch_width())}">
     {hatches}</g>
     <g id="needles" fill="none" stroke="{style.palette.needles}">
-    {tips.filter_map(tip => needle_shape(tip, style))}</g>
+    {tips.filter_map(tip => needle_shape(tip, style, left_out))}</g>
     {clear_group(outline, style)}<rect id="frame" width="{width}" height="{height}" fill="none" stroke="{style.palette.needles}" stroke-width="{millimeters(style.needle_width * 3.0)}"/>
     </svg>
 

@@ -5,6 +5,7 @@ import ./cells
 import ./frames { Frame }
 import ./growth
 import ./lattice { rectangle }
+import ./lengths { MinLength }
 import ./rays { Point, Ray, Velocity, units_per_mm }
 import ./recipes { Dimensions, Recipe, Span }
 import ./tiling
@@ -18,14 +19,31 @@ data Panel { frame: Frame, tips: List<Tip>, cells: List<Cell>, svg: Text }
 
 const fine = Style { palette: :frost, hatch_spacing: 0.4, needle_width: 0.3 }
 
-fn drawn(frame: Frame, tips: List<Tip>, style: Style, areas: [Area] = []) -> Panel {
+fn drawn(
+  frame: Frame,
+  tips: List<Tip>,
+  style: Style,
+  areas: [Area] = [],
+  min_length: MinLength = 0.0,
+) -> Panel {
   outline = Outline(frame, areas)
-  cells = cells.enclosed_cells(outline, tips)
-  Panel { frame, tips, cells, svg: svg(outline, tips, cells, style) }
+  left_out = lengths.short_needles(tips, lengths.cutoff(min_length))
+  cells = cells.enclosed_cells(outline, tips, left_out)
+  Panel {
+    frame,
+    tips: lattice.without(tips, left_out),
+    cells,
+    svg: svg(outline, tips, cells, style, left_out),
+  }
 }
 
 // It has three generations of offshoots, and cells of many sizes.
-fn feathers(variation: Int, style: Style = fine, areas: [Area] = []) -> Panel {
+fn feathers(
+  variation: Int,
+  style: Style = fine,
+  areas: [Area] = [],
+  min_length: MinLength = 0.0,
+) -> Panel {
   recipe = Recipe {
     frame: Dimensions { width: 90.1234, height: 60.0 }.frame(),
     seed_count: 6,
@@ -39,7 +57,7 @@ fn feathers(variation: Int, style: Style = fine, areas: [Area] = []) -> Panel {
     areas,
   }
 
-  drawn(recipe.frame, recipe.grow(variation), style, areas)
+  drawn(recipe.frame, recipe.grow(variation), style, areas, min_length)
 }
 
 fn between(text: Str, opening: Str, closing: Str) -> Text {
@@ -93,7 +111,7 @@ test millimeters {
 }
 
 test "every needle is drawn from its origin to its tip, and each generation is thinner" {
-  panel = feathers(each(0..4))
+  panel = feathers(each(0..4), min_length: each(0.0, 3.0))
   grown = panel.tips.filter(tip => tip.origin() != tip.end())
   paths = panel.elements("needles", "path")
   expect paths.size == grown.size and grown.any(tip => tip.track.generation == 3)
@@ -222,12 +240,8 @@ fn Panel.rings(self) -> List<List<List<Position>>> {
   })
 }
 
-test "in the file, cells tile the glass around clear areas, and hatching fills them" {
-  style = Style { ..fine, palette: each(:frost, :ink), hatch_spacing: 1.0 }
-  panel = feathers(each(0..4), style, fittings())
-  tiling.expect_tiling(panel.frame, panel.tips, panel.cells, fittings())
-  expect panel.cells.any(cell => not cell.holes.is_empty())
-
+// The file has every wall of every cell, and hatching that fills each one.
+fn expect_cells_drawn(panel: Panel, style: Style) {
   (shapes, paths) = (panel.rings(), panel.elements("hatching", "path"))
   expect shapes.size == panel.cells.size and paths.size == panel.cells.size
   for i, rings in shapes {
@@ -236,6 +250,22 @@ test "in the file, cells tile the glass around clear areas, and hatching fills t
     for k, (from, to) in walls { expect is_at(from, exact[k].0) and is_at(to, exact[k].1) }
     tiling.expect_hatching(walls, segments_of(paths[i]), style.hatch_spacing, slack)
   }
+}
+
+test "in the file, cells tile the glass around clear areas, and hatching fills them" {
+  style = Style { ..fine, palette: each(:frost, :ink), hatch_spacing: 1.0 }
+  panel = feathers(each(0..4), style, fittings())
+  tiling.expect_tiling(panel.frame, panel.tips, panel.cells, fittings())
+  expect panel.cells.any(cell => not cell.holes.is_empty())
+  expect_cells_drawn(panel, style)
+}
+
+test "in the file, cells tile the glass when short needles are left out, and hatching fills them" {
+  style = Style { ..fine, hatch_spacing: 1.0 }
+  areas = if each(false, true) { fittings() } else { [] }
+  panel = feathers(each(0..4), style, areas, min_length: each(3.0, 10.0, 25.0))
+  tiling.expect_tiling(panel.frame, panel.tips, panel.cells, areas)
+  expect_cells_drawn(panel, style)
 }
 
 test "the edge of clear glass is drawn once, like a seed's needle, and not on the frame" {

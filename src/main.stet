@@ -5,6 +5,7 @@ import ./cells
 import ./clearings { Clearing }
 import ./drawing
 import ./growth
+import ./lengths { MinLength }
 import ./outlines { Outline }
 import ./palettes { Palette }
 import ./recipes { BranchAngle, Dimensions, Generations, Length, Patch, Recipe, Span, Speeds }
@@ -25,6 +26,7 @@ data Options {
   offshoot_angle: BranchAngle = 90.0,  // how far an offshoot turns from its parent
   generations: Generations = 2,  // how many generations of offshoots, or 0 for none
   max_needles: growth.Limit = 1_000_000,  // refuse a panel with more seeds and offshoots than this
+  min_length: MinLength = 0.0,  // leave out needles that are shorter than this
   hatch: Length = 1.25,  // the distance between hatch lines
   line: Length = 0.5,  // the width of a seed's needle
   palette: Palette = :frost,  // the colors, where ink is black on white
@@ -45,6 +47,7 @@ Options is cli.Cli {
   offshoot_angle as "--offshoot-angle DEGREES",
   generations as "--generations N",
   max_needles as "--max-needles N",
+  min_length as "--min-length MM",
   hatch as "--hatch MM",
   line as "--line MM",
   palette as "--palette",
@@ -70,11 +73,12 @@ fn Options.recipe(self) -> Recipe {
 fn Options.output(self) -> Text {
   recipe = @recipe()
   tips = recipe.grow(@variation, @max_needles)
-  if @tips { return report.csv(tips) }
+  left_out = lengths.short_needles(tips, lengths.cutoff(@min_length))
+  if @tips { return report.csv(tips, left_out) }
 
   style = drawing.Style { palette: @palette, hatch_spacing: @hatch, needle_width: @line }
   outline = Outline(recipe.frame, recipe.areas)
-  drawing.svg(outline, tips, cells.enclosed_cells(outline, tips), style)
+  drawing.svg(outline, tips, cells.enclosed_cells(outline, tips, left_out), style, left_out)
 }
 
 fn report_too_many(limit: growth.Limit) -> u8 {

@@ -165,6 +165,7 @@ test "every option changes the panel" with scenarios {
       "--offshoot-gap 9",
       "--offshoot-angle 60",
       "--generations 0",
+      "--min-length 10",
       "--hatch 2",
       "--line 1",
       "--palette prism",
@@ -205,6 +206,7 @@ test "each option sets what it names, and nothing is lost on the way out" with s
 test "the defaults are those in the README" with scenarios {
   defaults = "--frame 300x200 --seeds 70 --spread 4 --start 0..10 --speed 5..15 --offshoot-gap 18"
     + " --offshoot-angle 90 --generations 2 --hatch 1.25 --line 0.5 --palette frost --variation 1"
+    + " --min-length 0"
 
   with_tool(() => {
     expect printed("--patch 0,0,200:30") == printed("--patch 0,0,200:30 {defaults}")
@@ -301,6 +303,10 @@ test "a bad value is refused, by its option's name" with scenarios {
     ("--generations", "11"),
     ("--max-needles", "-1"),
     ("--max-needles", "2.5"),
+    ("--min-length", "10000.5"),
+    ("--min-length", "-0.00001"),
+    ("--min-length", "nan"),
+    ("--min-length", "2mm"),
     ("--hatch", "0"),
     ("--line", "0"),
     ("--palette", "plaid"),
@@ -448,5 +454,162 @@ test "areas that are outside the frame change nothing but an empty group" with s
     svg = printed("--clear -20,50,20x30 --clear -10000,-10000,10000 --clear 300,0:310,0:310,9")
     group = `<g id="clear" fill="none" stroke="#f4fbff" stroke-linecap="round">` + "\n</g>\n"
     expect svg.contains(group) and svg.replace(group, "") == printed("--seeds 70")
+  })
+}
+
+test "a short needle has no rows, and the others keep their numbers" with scenarios {
+  options = "--frame 40x30 --seeds 3 --offshoot-gap 12"
+  with_tool(() => {
+    expect printed("{options} --min-length 2 --tips") == """
+      needle,parent,start_x,start_y,start_time,end_x,end_y,end_time,cause,stopped_by
+      0,,10.8679,24.5225,8.976000,10.2951,14.2513,10.749397,hit,1
+      0,,10.8679,24.5225,8.976000,11.1734,30,9.921740,frame,bottom
+      1,,16.8179,13.5788,7.215000,40,11.189,8.863771,frame,right
+      1,,16.8179,13.5788,7.215000,3.7763,14.9233,8.142555,hit,2
+      2,,10.201,10.1994,7.083000,24.0723,0,8.265959,frame,top
+      2,,10.201,10.1994,7.083000,0,17.7,7.952957,frame,left
+      3,1,21.0782,13.1397,7.518000,20.03,2.9722,8.265637,hit,2
+      4,3,20.6856,9.3318,7.798000,9.8635,10.4475,8.927479,hit,2
+      6,1,32.9591,11.9148,8.363000,34.8234,30,10.502523,frame,bottom
+      7,6,33.996,21.9738,9.553000,10.8588,24.3591,12.714040,hit,0
+
+      """
+  })
+}
+
+test "an offshoot is measured from its root" with scenarios {
+  options = "--seeds 3 --generations 1 --offshoot-gap 90 --spread 0 --speed 10 --start 0"
+    + " --patch 150,100,500:0"
+  with_tool(() => {
+    expect printed("{options} --min-length 40 --tips") == """
+      needle,parent,start_x,start_y,start_time,end_x,end_y,end_time,cause,stopped_by
+      0,,81.5092,163.4831,0.000000,300,163.4831,21.849078,frame,right
+      0,,81.5092,163.4831,0.000000,0,163.4831,8.150922,frame,left
+      1,,126.1346,90.5257,0.000000,300,90.5257,17.386542,frame,right
+      1,,126.1346,90.5257,0.000000,0,90.5257,12.613458,frame,left
+      2,,76.5077,67.9957,0.000000,158.2346,67.9957,8.172690,hit,3
+      2,,76.5077,67.9957,0.000000,0,67.9957,7.650768,frame,left
+      3,1,158.2346,90.5257,3.210000,158.2346,0,12.262566,frame,top
+      4,1,186.9246,90.5257,6.079000,186.9246,0,15.131566,frame,top
+      5,0,6.1792,163.4831,7.533000,6.1792,90.5257,14.828744,hit,1
+      9,1,276.4546,90.5257,15.032000,276.4546,163.4831,22.327744,hit,0
+
+      """
+  })
+}
+
+test "a seed's halves are measured together, and one of exactly --min-length stays" with scenarios {
+  options = "--seeds 3 --generations 0 --spread 0 --speed 10 --start 0"
+    + " --patch 150,100,500:0 --clear 200,60,20x20"
+  with_tool(() => {
+    expect printed("{options} --min-length 300 --tips") == """
+      needle,parent,start_x,start_y,start_time,end_x,end_y,end_time,cause,stopped_by
+      0,,81.5092,163.4831,0.000000,300,163.4831,21.849078,frame,right
+      0,,81.5092,163.4831,0.000000,0,163.4831,8.150922,frame,left
+      1,,126.1346,90.5257,0.000000,300,90.5257,17.386542,frame,right
+      1,,126.1346,90.5257,0.000000,0,90.5257,12.613458,frame,left
+
+      """
+  })
+}
+
+test "a seed that never grew is left out by a small --min-length" with scenarios {
+  options = "--seeds 3 --generations 0 --spread 0 --speed 10 --start 2"
+    + " --patch 150,100,500:0 --patch 126,90,5:90 --clear 130,92,10"
+  with_tool(() => {
+    expect printed("{options} --min-length 0.01 --tips") == """
+      needle,parent,start_x,start_y,start_time,end_x,end_y,end_time,cause,stopped_by
+      0,,81.5092,163.4831,2.000000,300,163.4831,23.849078,frame,right
+      0,,81.5092,163.4831,2.000000,0,163.4831,10.150922,frame,left
+      2,,76.5077,67.9957,2.000000,300,67.9957,24.349232,frame,right
+      2,,76.5077,67.9957,2.000000,0,67.9957,9.650768,frame,left
+
+      """
+  })
+}
+
+test "a seed that never grew is listed with a --min-length of 0" with scenarios {
+  options = "--seeds 3 --generations 0 --spread 0 --speed 10 --start 2"
+    + " --patch 150,100,500:0 --patch 126,90,5:90 --clear 130,92,10"
+  with_tool(() => {
+    expect printed("{options} --min-length 0 --tips") == """
+      needle,parent,start_x,start_y,start_time,end_x,end_y,end_time,cause,stopped_by
+      0,,81.5092,163.4831,2.000000,300,163.4831,23.849078,frame,right
+      0,,81.5092,163.4831,2.000000,0,163.4831,10.150922,frame,left
+      1,,126.1346,90.5257,2.000000,126.1346,90.5257,2.000000,clear,0
+      1,,126.1346,90.5257,2.000000,126.1346,90.5257,2.000000,clear,0
+      2,,76.5077,67.9957,2.000000,300,67.9957,24.349232,frame,right
+      2,,76.5077,67.9957,2.000000,0,67.9957,9.650768,frame,left
+
+      """
+  })
+}
+
+test "a panel whose needles are all left out is one cell, around its clear glass" with scenarios {
+  options = "--hatch 50 --palette ink --clear 100,80,100x40"
+  with_tool(() => {
+    expect printed("{options} --min-length 400") == """
+      <svg xmlns="http://www.w3.org/2000/svg" width="300mm" height="200mm" viewBox="0 0 300 200">
+      <g id="cells">
+      <path fill='#ffffff' fill-rule='evenodd' d='M300,0L300,200L0,200L0,0ZM100,120L200,120L200,80L100,80Z'/>
+      </g>
+      <g id="hatching" fill="none" stroke-width="0.1667">
+      <path stroke='#000000' d='M300,150L0,150M300,100L200,100M100,100L0,100M300,50L0,50'/>
+      </g>
+      <g id="needles" fill="none" stroke="#000000">
+      </g>
+      <g id="clear" fill="none" stroke="#000000" stroke-linecap="round">
+      <path stroke-width='0.5' d='M100,80L100,120'/>
+      <path stroke-width='0.5' d='M100,120L200,120'/>
+      <path stroke-width='0.5' d='M200,120L200,80'/>
+      <path stroke-width='0.5' d='M200,80L100,80'/>
+      </g>
+      <rect id="frame" width="300" height="200" fill="none" stroke="#000000" stroke-width="1.5"/>
+      </svg>
+
+      """
+  })
+}
+
+test "with every needle left out, the drawing is that of no seeds" with scenarios {
+  areas = each("", " --clear 200,50,20 --clear 50,50,20 --clear 50,150,20 --clear 140,-5,9x300")
+  with_tool(() => {
+    expect printed("--min-length 10000{areas}") == printed("--seeds 0{areas}")
+  })
+}
+
+test "--max-needles counts the needles that are left out" with scenarios {
+  options = "--frame 40x30 --seeds 3 --offshoot-gap 12 --min-length 2"
+  with_tool(() => {
+    expect run_command("{options} --max-needles 7") == refusal(7)
+    expect printed("{options} --max-needles 8") == printed(options)
+  })
+}
+
+// Each needle's rows in `--tips`, by its number.
+fn rows_by_needle(options: Str) -> Map<Text, List<Text>> {
+  var rows = Map<Text, List<Text>>()
+  for row in printed("{options} --tips").lines()[1..] {
+    rows.get_or_insert(row.cut(',').0, []).push(row)
+  }
+
+  rows
+}
+
+test "needles under 2 mm are left out, and the rest keep their rows and strokes" with scenarios {
+  (options, specks) =
+    each(("--seeds 70", 9), ("--seeds 25 --offshoot-angle 60 --offshoot-gap 9 --generations 3", 67))
+  with_tool(() => {
+    (whole, tidy) = (rows_by_needle(options), rows_by_needle("{options} --min-length 2"))
+    expect whole.size - tidy.size == specks
+      and tidy.all((needle, rows) => whole.get(needle) == rows)
+
+    svg = printed("{options} --min-length 2")
+    for needle, rows in whole {
+      for row in rows {
+        [_, _, x, y, _, end_x, end_y, ..] = row.split(',').list() else panic("a bad row")
+        expect svg.contains(" d='M{x},{y}L{end_x},{end_y}'/>") == tidy.has(needle)
+      }
+    }
   })
 }

@@ -1,6 +1,7 @@
 import vectors { vec2 }
 import ./cells
 import ./clearings { Clearing }
+import ./lattice
 import ./outlines { Outline }
 import ./tiling
 
@@ -299,6 +300,10 @@ test "cells tile the frame at the ends of every range" {
 
   tips = recipe.grow(1)
   tiling.expect_tiling(frame, tips, cells.enclosed_cells(Outline(frame), tips))
+
+  left_out = lattice.some_needles(tips, 0.5)
+  joined = cells.enclosed_cells(Outline(frame), tips, left_out)
+  tiling.expect_tiling(frame, lattice.without(tips, left_out), joined)
 }
 
 // Where a tip's line meets another's, as a distance along the first, in millimeters.

@@ -1,4 +1,4 @@
-// Lists every tip as CSV, with where, when and why it stopped.
+// Lists tips as CSV, with where, when and why it stopped.
 import ./drawing { millimeters }
 import ./films { Tip }
 
@@ -16,8 +16,12 @@ fn row(tip: Tip, tips: [Tip]) -> Text {
   "{tip.track.needle},{parent},{start},{end},{cause},{obstacle}\n"
 }
 
-pub fn csv(tips: [Tip]) -> Text {
+// A needle that's left out has no rows, but other rows may still name it.
+pub fn csv(tips: [Tip], left_out: Set<Size> = Set()) -> Text {
   var text = "needle,parent,start_x,start_y,start_time,end_x,end_y,end_time,cause,stopped_by\n"
-  for tip in tips { text.add(row(tip, tips)) }
+  for tip in tips {
+    if not left_out.has(tip.track.needle) { text.add(row(tip, tips)) }
+  }
+
   text
 }
