@@ -1,6 +1,6 @@
 // Finds the needles that are too short to etch.
 import ./films { Tip }
-import ./rays { Spot, units_per_mm }
+import ./rays { Ray, Spot, Time, are_closer_than, units_per_mm }
 import ./recipes { rounded }
 
 pub type MinLength = F64 where 0.0 <= it <= 10_000.0, "must be from 0 to 10000 mm"
@@ -23,13 +23,62 @@ fn end_of(tip: Tip) -> Spot { tip.track.ray.spot_at(tip.stop.time) }
 
 fn root_of(tip: Tip) -> Spot { tip.track.ray.spot_at(tip.start()) }
 
-// Returns the numbers of the needles that are shorter than `cutoff`. The tips are a whole panel's,
-// so seed n's are at 2n and 2n + 1.
+// Seed n's tips are at 2n and 2n + 1, and no other two tips are of one needle.
+pub spec fn are_paired(tips: [Tip]) -> Bool {
+  every i in 0..tips.size {
+    (if tips[i].track.parent is none and i % 2 == 0 { i + 1 < tips.size })
+      and every j in 0..tips.size {
+        (tips[i].track.needle == tips[j].track.needle)
+          == (i == j or (tips[i].track.parent is none and i / 2 == j / 2))
+      }
+  }
+}
+
+// Whether a tip stops less than a distance from where a ray is at some time.
+spec fn ends_within(tip: Tip, distance: Int, ray: Ray, time: Time) -> Bool {
+  are_closer_than(tip.track.ray.spot_at(tip.stop.time), ray.spot_at(time), distance)
+}
+
+// Returns the numbers of the needles that are shorter than `cutoff`.
 pub fn short_needles(tips: [Tip], cutoff: Size) -> Set<Size> {
+  proved require are_paired(tips)
+
+  // A seed's needle is left out just when its two tips end too close together, and an offshoot just
+  // when it ends too close to its root.
+  claim every i in 0..tips.size {
+    if tips[i].track.parent is none and i % 2 == 0 {
+      result.has(tips[i].track.needle)
+        == ends_within(tips[i], cutoff, tips[i + 1].track.ray, tips[i + 1].stop.time)
+    }
+  }
+
+  claim every tip in tips {
+    if tip.track.parent is not none {
+      result.has(tip.track.needle)
+        == ends_within(tip, cutoff, tip.track.ray, Time.at(tip.track.ray.start))
+    }
+  }
+
+  claim if cutoff == 0 { result.is_empty() }
+
   var short = Set<Size>()
   if cutoff == 0 { return short }
 
   for position, tip in tips {
+    invariant every i in 0..tips.size {
+      if tips[i].track.parent is none and i % 2 == 0 {
+        short.has(tips[i].track.needle)
+          == (i < position and are_closer_than(end_of(tips[i]), end_of(tips[i + 1]), cutoff))
+      }
+    }
+
+    invariant every i in 0..tips.size {
+      if tips[i].track.parent is not none {
+        short.has(tips[i].track.needle)
+          == (i < position and are_closer_than(end_of(tips[i]), root_of(tips[i]), cutoff))
+      }
+    }
+
     is_seed = tip.track.parent is none
     if is_seed and position % 2 == 1 { continue }
     other_end = if is_seed { end_of(tips[position + 1]) } else { root_of(tip) }

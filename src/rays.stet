@@ -176,8 +176,22 @@ pub fn Spot.whole_x(self) -> Int { Int(@x / @divisor) }
 
 pub fn Spot.is_below(self, point: Point) -> Bool { @y > i128(point.y) * @divisor }
 
-// Whether two spots are less than a distance apart. The squares are far too large for an i128.
+// Whether two spots are less than a distance apart, by Pythagoras.
+pub spec fn are_closer_than(a: Spot, b: Spot, distance: Int) -> Bool {
+  opaque
+
+  claim if distance == 0 { not result }
+
+  (dx, dy) = (a.x * b.divisor - b.x * a.divisor, a.y * b.divisor - b.y * a.divisor)
+  limit = a.divisor * b.divisor * distance
+  dx * dx + dy * dy < limit * limit
+}
+
+// The squares are far too large for an i128.
 pub fn Spot.is_closer_than(self, other: Spot, distance: Size) -> Bool {
+  claim result == are_closer_than(self, other, distance)
+
+  proof unfold are_closer_than(self, other, distance)
   dx = product(@x, other.divisor).sub(product(other.x, @divisor))
   dy = product(@y, other.divisor).sub(product(other.y, @divisor))
   limit = product(i128(@divisor) * other.divisor, distance)
