@@ -191,7 +191,6 @@ pub spec fn are_closer_than(a: Spot, b: Spot, distance: Int) -> Bool {
 pub fn Spot.is_closer_than(self, other: Spot, distance: Size) -> Bool {
   claim result == are_closer_than(self, other, distance)
 
-  proof unfold are_closer_than(self, other, distance)
   dx = product(@x, other.divisor).sub(product(other.x, @divisor))
   dy = product(@y, other.divisor).sub(product(other.y, @divisor))
   limit = product(i128(@divisor) * other.divisor, distance)
