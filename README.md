@@ -11,6 +11,7 @@ Draws a panel like a salt film dried on glass. Straight needles grow from scatte
     tmp/main --seeds 25 --offshoot-angle 60 --offshoot-gap 9 --generations 3 --palette amber -o feathers.svg
     tmp/main --start 0..30 --speed 2..20 --variation 7 --palette ink -o etching.svg
     tmp/main --clear 100,80,100x40 --clear 265,100,14 -o nameplate-and-handle.svg
+    tmp/main --min-length 2 -o no-specks.svg
     tmp/main --seeds 3 --generations 0 --tips
 
 Lengths are in millimeters from the top left, and angles are in degrees, counterclockwise from the horizontal.
@@ -28,6 +29,7 @@ Lengths are in millimeters from the top left, and angles are in degrees, counter
 | `--offshoot-angle DEGREES` | 90 | How far an offshoot turns from its parent, to either side |
 | `--generations N` | 2 | How many generations of offshoots there are, or 0 for none |
 | `--max-needles N` | 1000000 | The most needles that a panel may have. One with more is refused |
+| `--min-length MM` | 0 | Needles that are shorter than this are left out. It's from 0 to 10000 |
 | `--hatch MM` | 1.25 | The distance between hatch lines |
 | `--line MM` | 0.5 | The width of a seed's needle. Offshoots and hatching are thinner |
 | `--palette NAME` | frost | frost, prism, amber, or ink for black on white |
@@ -49,7 +51,7 @@ The SVG is at real size, with the groups `cells`, `hatching` and `needles`, and 
 
 The exit code is 2 for a bad option or too many needles, 1 if the panel can't be saved, and 102 if the system refuses it memory.
 
-`--max-needles` counts needles as `--tips` numbers them: a seed is one, even if it's grown over, and so is each offshoot that sprouts. A panel is refused as soon as it grows one too many, or at once if `--seeds` alone is too many. Nothing is then printed but the message, and the file of `-o` is neither made nor changed. Hatch lines have no limit, so a fine `--hatch` on a large frame can still make a huge SVG.
+`--max-needles` counts needles as `--tips` numbers them: a seed is one, even if it's grown over, and so is each offshoot that sprouts, even if `--min-length` leaves it out. A panel is refused as soon as it grows one too many, or at once if `--seeds` alone is too many. Nothing is then printed but the message, and the file of `-o` is neither made nor changed. Hatch lines have no limit, so a fine `--hatch` on a large frame can still make a huge SVG.
 
 Reaching the limit takes time. `--offshoot-gap 0.01 --generations 10` is refused after about a minute, or three in a frame of 1000x1000, and far longer in the largest frames. A lower limit is reached sooner.
 
@@ -75,11 +77,23 @@ A tip stops where it first touches an area, edge included, and a seed that's in 
 
 With 50 discs, that door takes under a second, or about 3 seconds if they have the largest radius. Every tip and every side is tried against every area, so thousands of areas are slow: 2,000 discs in the largest frame take 20 seconds with no seeds, and over two minutes with 20,000.
 
+## Leaving out short needles
+
+Where the pattern is crowded, some needles are mere specks. This draws the feathers above without the 67 that are under 2 mm long:
+
+    tmp/main --seeds 25 --offshoot-angle 60 --offshoot-gap 9 --generations 3 --palette amber --min-length 2 -o feathers.svg
+
+A seed's needle is measured from end to end, and an offshoot from its root to its tip. A seed that never grew has length 0. Lengths are rounded to 0.0001 mm, and a needle of exactly `--min-length` stays.
+
+The panel grows just as it would without the option, so every other needle keeps its place and its length. One that stopped against a needle that's left out, or sprouted from it, now ends in open glass. The cells on the two sides of a needle that's left out become one, and shades elsewhere may change. Needles that no longer touch anything else are a hole in the cell around them, so that cell is a `<path>`, and its hatch lines break at them.
+
+A needle that's left out has no rows in `--tips`. The other rows are unchanged, so the numbering has gaps, and `parent` or `stopped_by` may name a needle that isn't listed.
+
 ## What's proved, and what's tested
 
 Collisions are worked out in exact fractions, and positions are only rounded for drawing.
 
-**Proved,** of the needles of every panel that finishes growing, before they're rounded:
+**Proved,** of the needles of every panel that finishes growing, before they're rounded or any are left out:
 - Needles never cross or overlap, whether they meet at an angle or lie on one line. Two needles share at most one point, and they never both grow on from it, unless one is an offshoot that's rooted there.
 - The later arrival at a meeting stops there, and in a tie the higher number does. Only an offshoot that's leaving its root is exempt.
 - No needle leaves the frame.
@@ -94,8 +108,10 @@ src/laws.stet states the rules about a finished panel, `grow` in src/growth.stet
 
 It's also proved that wherever patches cover a point, one of the smallest of them is chosen, and never a larger one. Whether a disc covers a point is measured in floats, and that measure is only tested, as is a seed's taking its patch's direction.
 
+For `--min-length`, it's proved that a needle is picked to be left out if its two ends are less than a cutoff apart, measured exactly, and never otherwise. Working out that cutoff, which is the least length that rounds to the option's number or more, is only tested.
+
 **Where the proofs stop:**
-- They end at the list of tips and each tip's exact end. Cells, hatching, millimeters, the SVG and the CSV come after that.
+- They end at the list of tips, each tip's exact end and the set of needles to leave out. Cells, hatching, millimeters, the SVG and the CSV come after that.
 - They hold for whatever seeds and offshoots are drawn, so they don't say that those follow the options, or that any offshoot sprouts.
 - They take an area to be what's on the inner side of all its sides. Turning `--clear` into those sides comes before them.
 - They don't say that growth finishes, or that it never panics. Nor do they say that a panel within the limit is made.
@@ -108,7 +124,8 @@ It's also proved that wherever patches cover a point, one of the smallest of the
 - That a panel is only refused if it's over `--max-needles`, that a refusal comes at the first needle too many and writes nothing, and that a higher limit gives the same panel.
 - That `--clear` gives the shape that was typed, that a disc's sides fit it, and that a bad polygon is refused.
 - That areas change no seed, and no offshoot before they stop a tip.
+- That the SVG and the CSV lack just the needles that were picked to be left out, that the cells beside those are joined, and that with all of them left out the drawing is that of `--seeds 0`.
 - That the cells cover all of the frame but its clear areas, with no gap or overlap, and that hatching follows each one's longest wall, fills it and stays inside it. So it's only tested that no cell or hatch line enters an area.
-- That the SVG has every needle, cell, hatch line and edge of clear glass, to 0.0001 mm. The tests read it back and measure it.
+- That the SVG has every needle that stays, and every cell, hatch line and edge of clear glass, to 0.0001 mm. The tests read it back and measure it.
 - That seeds, directions, starts, speeds and the gaps between offshoots stay in their ranges and fill them evenly.
 - Ties between patches, colors, the CSV, the options and their defaults, and that the same options give the same panel.
