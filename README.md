@@ -98,24 +98,26 @@ Collisions are worked out in exact fractions, and positions are only rounded for
 - The later arrival at a meeting stops there, and in a tie the higher number does. Only an offshoot that's leaving its root is exempt.
 - No needle leaves the frame.
 - No needle enters a clear area. A tip is only in one, or on its edge, at the moment that it stops, so a seed that starts there never grows.
-- Every tip gets one cause, which is never replaced, and is true. The tip ends on the side or the area that it records, or on the needle that it records, at a point that this needle really grew to. So no tip stops in open glass. For a `hit` that needle was there earlier, for a `tie` it came at the same instant and has a lower number, and for `head-on` it was already growing, and came at the same instant from the opposite way.
+- Every tip gets one cause, which is never replaced. It ends on the side, the area or the needle that it records, and that needle really grew that far. So no tip stops in open glass.
+- For a `hit`, the other needle was there earlier. For a `tie`, it came at the same instant and has a lower number. For `head-on`, it was already growing, and came at the same instant from the opposite way.
 - A tip that ends on the frame records the frame. Any other that ends at an area records the lowest-numbered one there.
-- Each seed has two tips, which go opposite ways. Each offshoot leaves its parent at an angle, at the moment that the parent's tip goes by, and never where that tip stops.
-- Collisions are settled in time order, and the grid misses no pair that meets.
-- There are no more needles than the limit that growth was given.
+- Each seed has two tips, which go opposite ways. Each offshoot leaves its parent at the moment that the parent's tip goes by, and never where that tip stops.
+- Collisions are settled in time order, and none is missed.
+- There are no more needles than `--max-needles`.
 
 src/laws.stet states the rules about a finished panel, `grow` in src/growth.stet claims them, and src/proofs/ has the reasons.
 
 It's also proved that wherever patches cover a point, one of the smallest of them is chosen, and never a larger one. Whether a disc covers a point is measured in floats, and that measure is only tested, as is a seed's taking its patch's direction.
 
-For `--min-length`, it's proved that a needle is picked to be left out if its two ends are less than a cutoff apart, measured exactly, and never otherwise. Working out that cutoff, which is the least length that rounds to the option's number or more, is only tested.
+For `--min-length`, it's proved that every needle that's shorter than a cutoff is picked to be left out, and no other. Turning the option's number into that cutoff, with its rounding to 0.0001 mm, is only tested.
 
 **Where the proofs stop:**
+- They treat a needle as a line with no width, and so do the tests. A drawn line can reach half its width into a clear area or over another needle, so make a clear area a little larger than the glass that has to stay bare.
+- They begin after the options are read. Turning `--frame`, `--clear` and the others into exact numbers and shapes is only tested.
 - They end at the list of tips, each tip's exact end and the set of needles to leave out. Cells, hatching, millimeters, the SVG and the CSV come after that.
 - They hold for whatever seeds and offshoots are drawn, so they don't say that those follow the options, or that any offshoot sprouts.
-- They take an area to be what's on the inner side of all its sides. Turning `--clear` into those sides comes before them.
 - They don't say that growth finishes, or that it never panics. Nor do they say that a panel within the limit is made.
-- They cover the instants that the program's fractions can hold, which include every start, stop and crossing.
+- They cover every moment that the program's exact fractions can express, which includes every start, stop and crossing.
 
 **Checked on every run:** every cell's walls close, each hole is given a cell, each seed is inside the frame, no offshoot is parallel to its parent, and no number overflows. A failed check ends the run before anything is written.
 
