@@ -613,3 +613,47 @@ test "needles under 2 mm are left out, and the rest keep their rows and strokes"
     }
   })
 }
+
+test "a short needle stays if a long one stopped against it" with scenarios {
+  options = "--frame 100x100 --seeds 3 --generations 0 --variation 76 --min-length 20 --tips"
+  with_tool(() => {
+    expect printed(options) == """
+      needle,parent,start_x,start_y,start_time,end_x,end_y,end_time,cause,stopped_by
+      0,,11.9781,88.1819,0.979000,99.4423,11.9707,12.671607,hit,1
+      0,,11.9781,88.1819,0.979000,0,98.619,2.580292,frame,left
+      1,,90.1031,1.8296,8.211000,88.4181,0,8.593188,frame,top
+      1,,90.1031,1.8296,8.211000,100,12.5762,10.455916,frame,right
+      2,,80.067,81.6066,9.616000,66.6274,40.5637,17.826886,hit,0
+      2,,80.067,81.6066,9.616000,86.09,100,13.295707,frame,bottom
+
+      """
+  })
+}
+
+test "a short parent stays, and so does what it rests on in turn" with scenarios {
+  options = "--frame 60x40 --seeds 2 --offshoot-gap 20 --variation 9 --min-length 40 --tips"
+  with_tool(() => {
+    expect printed(options) == """
+      needle,parent,start_x,start_y,start_time,end_x,end_y,end_time,cause,stopped_by
+      0,,8.5552,2.8054,3.548000,5.4423,0,3.954824,frame,top
+      0,,8.5552,2.8054,3.548000,33.9199,25.665,6.862952,hit,4
+      1,,34.0341,36.0334,2.204000,60,30.3903,4.111881,frame,right
+      1,,34.0341,36.0334,2.204000,15.7825,40,3.545067,frame,bottom
+      2,1,15.8378,39.988,3.541000,7.5625,1.9108,6.157611,hit,0
+      4,2,13.6809,30.0634,4.223000,60,19.9971,7.531789,frame,right
+
+      """
+  })
+}
+
+test "short needles that only hold each other all go" with scenarios {
+  options = "--frame 100x100 --seeds 5 --generations 0 --variation 251 --min-length 80 --tips"
+  with_tool(() => {
+    expect printed(options) == """
+      needle,parent,start_x,start_y,start_time,end_x,end_y,end_time,cause,stopped_by
+      1,,75.8114,84.4705,1.670000,0,82.0724,14.405213,frame,left
+      1,,75.8114,84.4705,1.670000,100,85.2356,5.733323,frame,right
+
+      """
+  })
+}
