@@ -5,6 +5,7 @@
 import graph { UnionFind }
 import ./areas { Segment }
 import ./films { Tip }
+import ./laws
 import ./outlines { Outline }
 import ./rays { Point, Position, Ray, Spot, Time, Velocity }
 
@@ -262,6 +263,8 @@ fn Network.cells_of(self, rings: [Ring], grown: Tracing, labels: [Size]) -> List
 
 // `left_out` has the numbers of the needles that are no walls.
 pub fn enclosed_cells(outline: Outline, tips: [Tip], left_out: Set<Size> = Set()) -> List<Cell> {
+  proved require laws.none_hangs(tips, left_out)
+
   lines = lines_of(outline, tips)
   var network = Network {}
   for number, line in lines { network.add_line(number, line) }

@@ -7,6 +7,7 @@ import vectors { vec2 }
 import ./cells { Cell }
 import ./films { Tip }
 import ./hatching { Grain }
+import ./laws
 import ./outlines { Outline }
 import ./palettes { Paint, Palette }
 import ./rays { Position }
@@ -86,6 +87,8 @@ pub fn svg(
   style: Style,
   left_out: Set<Size> = Set(),
 ) -> Text {
+  proved require laws.none_hangs(tips, left_out)
+
   var fills = List<Html>(), hatches = List<Html>(), rng = random.new(0)
   for number, cell in cells {
     grain = hatching.grain_of(cell)

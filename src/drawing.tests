@@ -4,7 +4,7 @@ import ./areas { Area }
 import ./cells
 import ./frames { Frame }
 import ./growth
-import ./lattice { rectangle }
+import ./lattice { Scene, rectangle }
 import ./lengths { MinLength }
 import ./rays { Point, Ray, Velocity, units_per_mm }
 import ./recipes { Dimensions, Recipe, Span }
@@ -281,4 +281,36 @@ test "the edge of clear glass is drawn once, like a seed's needle, and not on th
   ]
 
   expect not drawn(frame, [], fine).svg.contains("clear")
+}
+
+fn Panel.strokes(self, group: Str) -> List<Segment> {
+  if not @svg.contains("<g id=\"{group}\"") { return [] }
+  @elements(group, "path").flat_map(path => segments_of(path))
+}
+
+// A crowded scene, which may have ties, head-on meetings, and tips that stop as they start.
+fn crowded(number: Int, min_length: MinLength) -> Panel {
+  scene = (if number % 2 == 0 { Scene(number) } else { Scene.with_areas(number) }).enlarged()
+  drawn(scene.frame, scene.grow(), Style { ..fine, hatch_spacing: 9.0 }, scene.areas, min_length)
+}
+
+// Both ends of every needle are on the frame, the edge of clear glass or another needle.
+fn expect_no_loose_end(panel: Panel) {
+  size = panel.frame.size()
+  frame = Cell { corners: [vec2(0.0, 0.0), vec2(size.x, 0.0), size, vec2(0.0, size.y)] }
+  (borders, needles) = (frame.walls() + panel.strokes("clear"), panel.strokes("needles"))
+  for i, (from, to) in needles {
+    others = borders + needles[..i] + needles[i + 1..]
+    expect [from, to].all(end => tiling.touches(others, end, 3.0 * rounding))
+  }
+}
+
+test "in the file, no needle ends in open glass, whatever is left out" {
+  areas = if each(false, true) { fittings() } else { [] }
+  style = Style { ..fine, hatch_spacing: 9.0 }
+  expect_no_loose_end(feathers(each(0..4), style, areas, min_length: each(0.0, 3.0, 10.0, 40.0)))
+}
+
+test "in the file, no needle ends in open glass, whatever the ties" {
+  expect_no_loose_end(crowded(each(0..1000), min_length: each(0.0, 0.01, 1.0, 2.5)))
 }

@@ -42,7 +42,13 @@ pub fn scattered_areas(frame: Frame, number: Int) -> List<Area> {
   })
 }
 
-pub data Scene { frame: Frame, seeds: List<Ray>, generations: Int, areas: List<Area> = [] }
+pub data Scene {
+  frame: Frame,
+  seeds: List<Ray>,
+  generations: Int,
+  areas: List<Area> = [],
+  step: Int = 1,  // The distance between the lattice's points.
+}
 
 pub fn Scene.new(number: Int) -> Scene {
   var rng = random.new(number)
@@ -63,6 +69,28 @@ pub fn Scene.with_areas(number: Int) -> Scene {
   Scene { ..scene, areas: scattered_areas(scene.frame, number) }
 }
 
+// The same scene on a lattice of 0.5 mm, which an SVG can show.
+pub fn Scene.enlarged(self) -> Scene {
+  step = units_per_mm / 2
+  Scene {
+    frame: Frame { width: @frame.width * step, height: @frame.height * step },
+    seeds: @seeds.map(seed => scaled(seed, step)),
+    generations: @generations,
+    areas: @areas.map(area => {
+      Area.of(area.sides.map(side => scaled(side.ray, step).origin)) else panic("not an area")
+    }),
+    step,
+  }
+}
+
+fn scaled(ray: Ray, factor: Int) -> Ray {
+  Ray {
+    origin: Point { x: ray.origin.x * factor, y: ray.origin.y * factor },
+    start: ray.start,
+    velocity: Velocity { x: ray.velocity.x * factor, y: ray.velocity.y * factor },
+  }
+}
+
 pub fn Scene.grow(self) -> List<Tip> {
   growth.grow(@frame, @seeds, track => @next_bud(track), areas: @areas)
 }
@@ -70,10 +98,11 @@ pub fn Scene.grow(self) -> List<Tip> {
 // This depends only on the track, so it doesn't matter in what order it's asked.
 pub fn Scene.next_bud(self, track: Track) -> Bud? {
   if track.generation >= @generations { return none }
-  step = (track.ray.velocity.x.sign(), track.ray.velocity.y.sign())
-  heading = compass.find(step) else panic("not a compass direction")
+  way = (track.ray.velocity.x.sign(), track.ray.velocity.y.sign())
+  heading = compass.find(way) else panic("not a compass direction")
   turn = [1, 2, 3, 5, 6, 7][(track.needle + heading) % 6]
-  Bud { delay: 1 + track.needle % 3, velocity: velocity(heading + turn, 1 + track.needle / 2 % 2) }
+  speed = (1 + track.needle / 2 % 2) * @step
+  Bud { delay: 1 + track.needle % 3, velocity: velocity(heading + turn, speed) }
 }
 
 // Any of a panel's needles, whatever their lengths. Each is picked with this chance.

@@ -125,6 +125,29 @@ pub spec fn stop_for_cause(frame: Frame, areas: [Area], tips: [Tip]) -> Bool {
   every tip in tips { has_true_cause(frame, areas, tips, tip) }
 }
 
+// Whether a tip's root and its end are on needles that stay, unless it's a seed's, or ends on the
+// frame or an area.
+spec fn is_held(tips: [Tip], left_out: Set<Size>, tip: Tip) -> Bool {
+  (if tip.track.parent is some(position) {
+    tips.get(position) is some(parent)
+      and not left_out.has(parent.track.needle)
+      and rays.branches_from(tip.track.ray, parent.track.ray)
+  })
+    and if tip.stop.cause is :needle(position, _) {
+      tips.get(position) is some(blocker)
+        and not left_out.has(blocker.track.needle)
+        and meet(tip, tip.stop.time, blocker, tip.stop.blocker_time)
+    }
+}
+
+// No tip stops or sprouts in open glass once these needles are left out, either. Whatever draws or
+// lists a panel requires this.
+pub spec fn none_hangs(tips: [Tip], left_out: Set<Size>) -> Bool {
+  every tip in tips {
+    left_out.has(tip.track.needle) or is_held(tips, left_out, tip)
+  }
+}
+
 // Whether a tip gets somewhere before another does, or in a tie has the lower number.
 pub spec fn is_first(a: Tip, a_time: Time, b: Tip, b_time: Time) -> Bool {
   a_time.is_before(b_time) or (a_time.is_same(b_time) and a.track.needle < b.track.needle)

@@ -1,6 +1,7 @@
 // Lists tips as CSV, with where, when and why it stopped.
 import ./drawing { millimeters }
 import ./films { Tip }
+import ./laws
 
 fn row(tip: Tip, tips: [Tip]) -> Text {
   parent = tip.track.parent.map(position => "{tips[position].track.needle}") else ""
@@ -18,6 +19,8 @@ fn row(tip: Tip, tips: [Tip]) -> Text {
 
 // A needle that's left out has no rows, but other rows may still name it.
 pub fn csv(tips: [Tip], left_out: Set<Size> = Set()) -> Text {
+  proved require laws.none_hangs(tips, left_out)
+
   var text = "needle,parent,start_x,start_y,start_time,end_x,end_y,end_time,cause,stopped_by\n"
   for tip in tips {
     if not left_out.has(tip.track.needle) { text.add(row(tip, tips)) }

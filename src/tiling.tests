@@ -115,7 +115,7 @@ fn distance_to(wall: Wall, point: Position) -> F64 {
   (from.mix(to, share.clamp(0.0, 1.0)) - point).length()
 }
 
-fn touches(walls: [Wall], point: Position, slack: F64) -> Bool {
+pub fn touches(walls: [Wall], point: Position, slack: F64) -> Bool {
   walls.any(wall => distance_to(wall, point) <= slack)
 }
 
