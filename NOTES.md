@@ -6,7 +6,7 @@ None.
 ## Rules that must always hold
 1. Needles never cross or overlap, and none leaves the frame.
 2. Of two needles that meet, the one that arrives later stops.
-3. A stopped needle blocks nothing beyond its tip, so a tip only stops at the frame, a clear area or a needle. That needle may then be left out by `--min-length`.
+3. A stopped needle blocks nothing beyond its tip, so a tip only stops at the frame, a clear area or a needle. Every needle that's drawn ends on the frame, a clear area or another drawn needle, and every offshoot that's drawn has its parent.
 4. Every tip has exactly one cause for stopping, even in a tie.
 5. The cells cover all of the frame that isn't clear, with no gap and no overlap.
 6. Each cell's hatching runs along its longest wall, and stays inside the cell.
@@ -15,7 +15,7 @@ None.
 9. The limit on needles never changes a panel. It's either refused, or comes out whole and just as it would under any higher limit.
 10. No needle, hatch line or cell ever enters a clear area. Lines are measured along their middles.
 11. Clear areas don't change any seed, and change no offshoot until one of them has stopped a tip. Without `--clear`, a panel is byte for byte what it was before there were any.
-12. `--min-length` doesn't change how a panel grows. A needle that's long enough is never left out, and keeps its place, its length and its rows in `--tips`.
+12. `--min-length` doesn't change how a panel grows. A needle is left out just when it's too short and no needle that stays rests on it, so short needles that only hold each other all go. One that stays keeps its place, its length and its rows in `--tips`.
 13. Without `--min-length`, or with 0, a panel is byte for byte what it was before there was one. With every needle left out, the drawing is that of `--seeds 0`.
 
 ## Other rules
@@ -31,8 +31,7 @@ None.
 - In a cell that bends or has a hole, a hatch line also ends at a corner that it only grazes. It's left out beside a wall that stays within 0.0001 mm of it, since the SVG couldn't tell them apart.
 - The numbers of `--clear` have to be in range as they're typed, so a size of 0.009 is refused. Each is then rounded by itself, with halves away from 0, and a polygon is judged by its rounded corners. A corner that's given twice in a row counts once. A polygon that doubles back along a side, or goes round twice, is refused.
 - The SVG has the group `clear` whenever `--clear` is given, even if there's no edge to draw.
-- A needle that stopped against one that's left out, or sprouted from it, ends in open glass. Its rows still name that needle, as `stopped_by` or `parent`. It's a wall on both sides, and needles that touch nothing else are a hole in the cell around them, even if that hole has no area.
-- A needle's exact length is rounded for `--min-length`, with halves going up. The option's own number isn't rounded, so 2.00001 leaves out a needle of 2 mm, and anything above 0 leaves out a seed that never grew.
+- A needle's exact length is rounded for `--min-length`, with halves going up. The option's own number isn't rounded, so a needle of 2 mm is too short for 2.00001, and a seed that never grew is too short for anything above 0.
 - A range with three dots in a row, such as `0...5`, is refused, since it could end at 5 or at 0.5.
 - Exact arithmetic needs limits, so other values are refused: lengths are from 0.01 mm to 10 m, speeds from 0.1 to 1000 mm/s, starts from 0 to 86,400 s, offshoot angles from 1 to 179 degrees, and generations at most 10. Starts are rounded to a millisecond, speeds by at most 0.0001 mm/s, and directions by at most 0.05 degrees.
 - Many parallel needles, or thousands of clear areas, may be slow, as README.md describes.

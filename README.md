@@ -29,7 +29,7 @@ Lengths are in millimeters from the top left, and angles are in degrees, counter
 | `--offshoot-angle DEGREES` | 90 | How far an offshoot turns from its parent, to either side |
 | `--generations N` | 2 | How many generations of offshoots there are, or 0 for none |
 | `--max-needles N` | 1000000 | The most needles that a panel may have. One with more is refused |
-| `--min-length MM` | 0 | Needles that are shorter than this are left out. It's from 0 to 10000 |
+| `--min-length MM` | 0 | Needles that are shorter than this are left out, unless one that stays rests on them. It's from 0 to 10000 |
 | `--hatch MM` | 1.25 | The distance between hatch lines |
 | `--line MM` | 0.5 | The width of a seed's needle. Offshoots and hatching are thinner |
 | `--palette NAME` | frost | frost, prism, amber, or ink for black on white |
@@ -85,9 +85,11 @@ Where the pattern is crowded, some needles are mere specks. This draws the feath
 
 A seed's needle is measured from end to end, and an offshoot from its root to its tip. A seed that never grew has length 0. Lengths are rounded to 0.0001 mm, and a needle of exactly `--min-length` stays.
 
-The panel grows just as it would without the option, so every other needle keeps its place and its length. One that stopped against a needle that's left out, or sprouted from it, now ends in open glass. The cells on the two sides of a needle that's left out become one, and shades elsewhere may change. Needles that no longer touch anything else are a hole in the cell around them, so that cell is a `<path>`, and its hatch lines break at them.
+A short needle stays if a needle that stays rests on it, by naming it in `--tips` as its `parent`, or as `stopped_by` for a `hit`, a `tie` or `head-on`. This goes on down the chain, so no needle ends in open glass. Every other short needle goes, even where several only hold each other.
 
-A needle that's left out has no rows in `--tips`. The other rows are unchanged, so the numbering has gaps, and `parent` or `stopped_by` may name a needle that isn't listed.
+The panel grows just as it would without the option, so every needle that stays keeps its place and its length. The cells on the two sides of a needle that's left out become one, and shades elsewhere may change.
+
+A needle that's left out has no rows in `--tips`. The other rows are unchanged, so the numbering has gaps, but every needle that they name is listed.
 
 ## What's proved, and what's tested
 
@@ -109,7 +111,11 @@ src/laws.stet states the rules about a finished panel, `grow` in src/growth.stet
 
 It's also proved that wherever patches cover a point, one of the smallest of them is chosen, and never a larger one. Whether a disc covers a point is measured in floats, and that measure is only tested, as is a seed's taking its patch's direction.
 
-For `--min-length`, it's proved that every needle that's shorter than a cutoff is picked to be left out, and no other. Turning the option's number into that cutoff, with its rounding to 0.0001 mm, is only tested.
+For `--min-length`, it's proved that:
+- No tip stops in open glass once needles are left out, either. One that stays and records a needle ends on that needle, which stays too, and so does an offshoot's parent. The cells, the SVG and the CSV can't be made without a proof of this.
+- A needle is picked to be left out just when it's shorter than a cutoff and no needle that stays rests on it. Short needles that only hold each other are all picked.
+
+Turning the option's number into that cutoff, with its rounding to 0.0001 mm, is only tested.
 
 **Where the proofs stop:**
 - They treat a needle as a line with no width, and so do the tests. A drawn line can reach half its width into a clear area or over another needle, so make a clear area a little larger than the glass that has to stay bare.

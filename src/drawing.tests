@@ -8,6 +8,7 @@ import ./lattice { Scene, rectangle }
 import ./lengths { MinLength }
 import ./rays { Point, Ray, Velocity, units_per_mm }
 import ./recipes { Dimensions, Recipe, Span }
+import ./supports
 import ./tiling
 
 // Half of the last decimal place, and a little for the floats themselves.
@@ -27,7 +28,7 @@ fn drawn(
   min_length: MinLength = 0.0,
 ) -> Panel {
   outline = Outline(frame, areas)
-  left_out = lengths.short_needles(tips, lengths.cutoff(min_length))
+  left_out = supports.spare_needles(tips, lengths.short_needles(tips, lengths.cutoff(min_length)))
   cells = cells.enclosed_cells(outline, tips, left_out)
   Panel {
     frame,

@@ -43,7 +43,7 @@ spec fn ends_within(tip: Tip, distance: Int, ray: Ray, time: Time) -> Bool {
 pub fn short_needles(tips: [Tip], cutoff: Size) -> Set<Size> {
   proved require are_paired(tips)
 
-  // A seed's needle is left out just when its two tips end too close together, and an offshoot just
+  // A seed's needle is short just when its two tips end too close together, and an offshoot just
   // when it ends too close to its root.
   claim every i in 0..tips.size {
     if tips[i].track.parent is none and i % 2 == 0 {

@@ -11,6 +11,7 @@ import ./palettes { Palette }
 import ./recipes { BranchAngle, Dimensions, Generations, Length, Patch, Recipe, Span, Speeds }
 import ./recipes { Spread, Starts }
 import ./report
+import ./supports
 
 // Grows needles from scattered seeds, and draws the cells between them as an SVG panel.
 // Lengths are in mm from the top left, and angles are in degrees counterclockwise.
@@ -26,7 +27,7 @@ data Options {
   offshoot_angle: BranchAngle = 90.0,  // how far an offshoot turns from its parent
   generations: Generations = 2,  // how many generations of offshoots, or 0 for none
   max_needles: growth.Limit = 1_000_000,  // refuse a panel with more seeds and offshoots than this
-  min_length: MinLength = 0.0,  // leave out needles that are shorter than this
+  min_length: MinLength = 0.0,  // leave out shorter needles, unless others rest on them
   hatch: Length = 1.25,  // the distance between hatch lines
   line: Length = 0.5,  // the width of a seed's needle
   palette: Palette = :frost,  // the colors, where ink is black on white
@@ -73,7 +74,8 @@ fn Options.recipe(self) -> Recipe {
 fn Options.output(self) -> Text {
   recipe = @recipe()
   tips = recipe.grow(@variation, @max_needles)
-  left_out = lengths.short_needles(tips, lengths.cutoff(@min_length))
+  short = lengths.short_needles(tips, lengths.cutoff(@min_length))
+  left_out = supports.spare_needles(tips, short)
   if @tips { return report.csv(tips, left_out) }
 
   style = drawing.Style { palette: @palette, hatch_spacing: @hatch, needle_width: @line }

@@ -17,7 +17,7 @@ fn row(tip: Tip, tips: [Tip]) -> Text {
   "{tip.track.needle},{parent},{start},{end},{cause},{obstacle}\n"
 }
 
-// A needle that's left out has no rows, but other rows may still name it.
+// A needle that's left out has no rows.
 pub fn csv(tips: [Tip], left_out: Set<Size> = Set()) -> Text {
   proved require laws.none_hangs(tips, left_out)
 
