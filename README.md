@@ -125,7 +125,7 @@ Turning the option's number into that cutoff, with its rounding to 0.0001 mm, is
 - They don't say that growth finishes, or that it never panics. Nor do they say that a panel within the limit is made.
 - They cover every moment that the program's exact fractions can express, which includes every start, stop and crossing.
 
-**Checked on every run:** every cell's walls close, each hole is given a cell, each seed is inside the frame, no offshoot is parallel to its parent, and no number overflows. A failed check ends the run before anything is written.
+**Checked on every run:** every cell's walls close, with none that ends in open glass, each hole is given a cell, each seed is inside the frame, no offshoot is parallel to its parent, and no number overflows. A failed check ends the run before anything is written.
 
 **Only tested:**
 - That growth finishes at the ends of the ranges, that offshoots sprout when they're due, and which needle a tip records when several stop it at once. Growth is compared with a step-by-step model on thousands of crowded scenes in eight directions, with and without clear areas. Panels at any angle are checked pair by pair in exact arithmetic, among them one with over 8,000 ties.

@@ -1,8 +1,7 @@
 // Finds the cells that the needles and the outline of the patterned glass enclose.
 //
 // Wherever needles meet, one of them goes straight through, or two meet head-on. So a cell only
-// bends or has a hole where it goes around a clear area, or where a needle has been left out.
-import graph { UnionFind }
+// bends or has a hole where it goes around a clear area.
 import ./areas { Segment }
 import ./films { Tip }
 import ./laws
@@ -11,7 +10,7 @@ import ./rays { Point, Position, Ray, Spot, Time, Velocity }
 
 // The corners run clockwise on the page, and those of a hole counterclockwise. A wall is the whole
 // straight side between two of them, however many needles end against its back. A needle with the
-// same cell on both sides is a wall each way, so one that touches nothing is a hole of two corners.
+// same cell on both sides is a wall each way.
 pub data Cell {
   corners: List<Position>,
   holes: List<List<Position>> = [],
@@ -26,25 +25,14 @@ data Line { ray: Ray, junctions: List<Time>, is_border: Bool }
 data Edge { from: Size, to: Size, direction: Velocity, line: Size }
 
 // The walls around the outside of a cell, or around a hole in it, by the junctions where they turn.
-data Ring { corners: List<Size>, is_convex: Bool, is_hole: Bool, first_edge: Size }
-
-// All the rings of a network, and the one that each edge is in, unless it's left out.
-data Tracing { rings: List<Ring>, ring_of: List<Size?> }
-
-fn Tracing.ring_at(self, edge: Size) -> Size { @ring_of[edge] else panic("an edge wasn't traced") }
+data Ring { corners: List<Size>, is_convex: Bool, is_hole: Bool }
 
 type Network {
   junction_ids: Map<Spot, Size> = Map(),
   positions: List<Position> = [],
   exits: List<List<Size>> = [],  // The edges that leave each junction.
   edges: List<Edge> = [],
-  left_out: Set<Size> = Set(),  // The lines that are no longer walls.
 }
-
-fn Network.is_left_out(self, edge: Size) -> Bool { @left_out.has(@edges[edge].line) }
-
-// Needles are added before the outline, and their edges come in pairs that go opposite ways.
-fn way_back(edge: Size) -> Size { edge ^ 1 }
 
 fn border_line(segment: Segment) -> Line {
   Line { ray: segment.ray, junctions: [segment.stretch.from, segment.stretch.to], is_border: true }
@@ -144,46 +132,24 @@ fn Network.next_edge(self, edge: Edge) -> Size {
   sharpest else panic("a wall ends in open glass")
 }
 
-// Returns the next edge that isn't left out. Where a needle ends in open glass, it's the way back.
-fn Network.next_wall(self, edge: Edge) -> Size {
-  var next = @next_edge(edge)
-  while @is_left_out(next) { next = @next_edge(@edges[way_back(next)]) }
-  next
-}
-
 // Follows the walls from an edge until they close, and marks each edge with the ring's number.
 fn Network.trace_ring(self, first: Size, number: Size, edit ring_of: [Size?]) -> Ring {
   var corners = List<Size>(), is_convex = true, half_turns = 0, at = first
   while ring_of[at] is none {
     ring_of[at] = number
     edge = @edges[at]
-    at = @next_wall(edge)
-    onward = @edges[at].direction
-    turn = edge.direction.cross(onward)
-
-    // Going around a needle's free end is half a turn to the left.
-    is_free_end = turn == 0 and edge.direction.dot(onward) < 0
-    if turn != 0 or is_free_end { corners.push(edge.to) }
-    if turn < 0 or is_free_end { is_convex = false }
-    half_turns += if is_free_end { -1 } else { edge.direction.half_turns_to(onward) }
+    at = @next_edge(edge)
+    turn = edge.direction.cross(@edges[at].direction)
+    if turn != 0 { corners.push(edge.to) }
+    if turn < 0 { is_convex = false }
+    half_turns += edge.direction.half_turns_to(@edges[at].direction)
   }
 
   if at != first or half_turns.abs() != 2 { panic("a cell's walls don't close") }
-  Ring { corners, is_convex, is_hole: half_turns < 0, first_edge: first }
+  Ring { corners, is_convex, is_hole: half_turns < 0 }
 }
 
-fn Network.trace(self) -> Tracing {
-  var rings = List<Ring>(), ring_of = List<Size?>.filled(@edges.size, none)
-  for edge in 0..@edges.size {
-    if ring_of[edge] is not none or @is_left_out(edge) { continue }
-    rings.push(@trace_ring(edge, rings.size, edit ring_of))
-  }
-
-  Tracing { rings, ring_of }
-}
-
-// A needle has to end against something, so as long as none is left out, a hole's leftmost point is
-// the corner of an area.
+// A needle has to end against something, so a hole's leftmost point is the corner of an area.
 fn Network.leftmost_corner(self, hole: Ring) -> Point {
   whole = hole.corners.filter_map(corner => @junction_ids.key_at(corner).point())
   whole.min_by(point => point.x) else panic("a hole has no clear area in it")
@@ -212,71 +178,43 @@ fn Network.edge_left_of(self, point: Point, lines: [Line]) -> Size {
   nearest?.0 else panic("a hole isn't in any cell")
 }
 
-// Labels the rings of the panel as it grew, so that those which end up in one cell have one label.
-// That places the many holes that leaving needles out can make, with no search for each of them.
-fn Network.cell_labels(self, grown: Tracing, lines: [Line]) -> List<Size> {
-  var joined = UnionFind.new()
-
-  // What's to the left of a hole is its cell's outside, or another of its holes.
-  for number, ring in grown.rings {
-    if not ring.is_hole { continue }
-    _ = joined.union(number, grown.ring_at(@edge_left_of(@leftmost_corner(ring), lines)))
-  }
-
-  for edge in 0..@edges.size {
-    if @is_left_out(edge) {
-      _ = joined.union(grown.ring_at(edge), grown.ring_at(way_back(edge)))
-    }
-  }
-
-  joined.labels(grown.rings.size)
-}
-
-fn Network.left_extent(self, ring: Ring) -> Int {
-  ring.corners.map(corner => @junction_ids.key_at(corner).whole_x()).min()
-    else panic("a ring has no corners")
-}
-
-// Makes a cell of each ring that's an outside, and gives it its holes from left to right.
-fn Network.cells_of(self, rings: [Ring], grown: Tracing, labels: [Size]) -> List<Cell> {
-  var cells = List<Cell>(), holes = List<(Int, Size, Ring)>()
-  var cell_of = List<Size?>.filled(labels.size, none)
-  for ring in rings {
-    label = labels[grown.ring_at(ring.first_edge)]
-    if ring.is_hole {
-      holes.push((@left_extent(ring), label, ring))
-    } else {
-      cell_of[label] = cells.size
-      cells.push(Cell { corners: @positions_of(ring), is_convex: ring.is_convex })
-    }
-  }
-
-  holes.sort_by(((left, _, _)) => left)
-  for (_, label, hole) in holes {
-    cell = cell_of[label] else panic("a hole isn't in any cell")
-    cells[cell].holes.push(@positions_of(hole))
-    cells[cell].is_convex = false
-  }
-
-  cells
-}
-
 // `left_out` has the numbers of the needles that are no walls.
 pub fn enclosed_cells(outline: Outline, tips: [Tip], left_out: Set<Size> = Set()) -> List<Cell> {
   proved require laws.none_hangs(tips, left_out)
 
   lines = lines_of(outline, tips)
   var network = Network {}
-  for number, line in lines { network.add_line(number, line) }
-
-  grown = network.trace()
-  for line, tip in tips {
-    if left_out.has(tip.track.needle) { network.left_out.add(line) }
+  for number, line in lines {
+    if line.is_border or not left_out.has(tips[number].track.needle) {
+      network.add_line(number, line)
+    }
   }
 
-  labels = network.cell_labels(grown, lines)
-  if left_out.is_empty() { return network.cells_of(grown.rings, grown, labels) }
-  network.cells_of(network.trace().rings, grown, labels)
+  var cells = List<Cell>(), holes = List<(Size, Ring)>()
+  var ring_of = List<Size?>.filled(network.edges.size, none), cell_of = List<Size?>()
+  for edge in 0..network.edges.size {
+    if ring_of[edge] is not none { continue }
+    ring = network.trace_ring(edge, cell_of.size, edit ring_of)
+    if ring.is_hole {
+      holes.push((cell_of.size, ring))
+      cell_of.push(none)
+    } else {
+      cell_of.push(cells.size)
+      cells.push(Cell { corners: network.positions_of(ring), is_convex: ring.is_convex })
+    }
+  }
+
+  // What's to the left of a hole is its cell's outside, or another of its holes that's been placed.
+  for (number, hole) in holes.sorted_by(((_, hole)) => network.leftmost_corner(hole).x) {
+    neighbor = ring_of[network.edge_left_of(network.leftmost_corner(hole), lines)]
+      else panic("an edge wasn't traced")
+    cell = cell_of[neighbor] else panic("a hole was placed too soon")
+    cell_of[number] = cell
+    cells[cell].holes.push(network.positions_of(hole))
+    cells[cell].is_convex = false
+  }
+
+  cells
 }
 
 fn walls_around(corners: [Position]) -> List<(Position, Position)> {

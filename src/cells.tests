@@ -112,29 +112,6 @@ test "the cells on the two sides of a needle that's left out become one, with no
   expect shapes([], ladder(), left_out: [0, 1, 2]) == [[4]]
 }
 
-test "a cell goes around a needle's free end, and surrounds a needle that touches nothing" {
-  expect shapes([], ladder(), left_out: [0]) == [[4], [7]]
-  expect shapes([], ladder(), left_out: [0, 1]) == [[4, 2]]
-  expect shapes([rectangle(12, 2, 2, 2)], ladder(), left_out: [0, 1]) == [[4, 7]]
-}
-
-test "needles that only touch each other can enclose a cell, with a hole of its own" {
-  // Needles 2 to 5 make a box between the posts 0 and 1, and needle 8 is between two posts in it.
-  seeds = [
-    seed(2, 5, 0, 99),
-    seed(18, 5, 0, 99),
-    seed(10, 1, 99, 0),
-    seed(10, 9, 99, 0),
-    seed(4, 5, 0, 20),
-    seed(16, 5, 0, 20),
-    seed(8, 5, 0, 20),
-    seed(12, 5, 0, 20),
-    seed(10, 5, 1, 0),
-  ]
-
-  expect shapes([], seeds, left_out: [0, 1, 6, 7]) == [[4, 2], [4, 8]]
-}
-
 test "a hole goes with its cell when that's joined to another" {
   expect shapes([rectangle(7, 5, 2, 2), rectangle(1, 1, 1, 1)], ladder(), left_out: [2])
     == [[4], [4, 4], [4, 4]]
@@ -144,7 +121,7 @@ test "cells tile the glass whichever needles are left out, whatever the ties" {
   number = each(0..1500)
   scene = if each(false, true) { Scene.with_areas(number) } else { Scene(number) }
   tips = scene.grow()
-  left_out = lattice.some_needles(tips, each(0.2, 0.6))
+  left_out = lattice.some_spare_needles(tips, each(0.2, 0.6, 0.9))
   cells = enclosed_cells(Outline(scene.frame, scene.areas), tips, left_out)
   tiling.expect_tiling(scene.frame, lattice.without(tips, left_out), cells, scene.areas)
 }

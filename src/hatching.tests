@@ -127,7 +127,7 @@ test "whichever needles are left out, each cell is hatched evenly, all over and 
   number = each(0..300)
   scene = if each(false, true) { Scene.with_areas(number) } else { Scene(number) }
   tips = scene.grow()
-  left_out = lattice.some_needles(tips, each(0.2, 0.6))
+  left_out = lattice.some_spare_needles(tips, each(0.2, 0.6, 0.9))
   spacing = each(0.5, 0.7) / F64(units_per_mm)
   for cell in cells.enclosed_cells(Outline(scene.frame, scene.areas), tips, left_out) {
     tiling.expect_hatching(cell.walls(), hatch(cell, spacing), spacing, slack: spacing * 1e-9)

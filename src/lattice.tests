@@ -6,6 +6,7 @@ import ./films { Tip }
 import ./frames { Frame }
 import ./growth { Bud }
 import ./rays { Point, Ray, Velocity, units_per_mm }
+import ./supports
 
 const compass = [(1, 0), (1, 1), (0, 1), (-1, 1), (-1, 0), (-1, -1), (0, -1), (1, -1)]
 
@@ -111,6 +112,11 @@ pub fn some_needles(tips: [Tip], chance: F64) -> Set<Size> {
     var rng = random.stream(tips.size, needle)
     rng.chance(chance)
   }))
+}
+
+// Those that can be left out if any needle is too short with this chance.
+pub fn some_spare_needles(tips: [Tip], chance: F64) -> Set<Size> {
+  supports.spare_needles(tips, some_needles(tips, chance))
 }
 
 pub fn without(tips: [Tip], left_out: Set<Size>) -> List<Tip> {

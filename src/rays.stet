@@ -172,8 +172,6 @@ pub fn Spot.point(self) -> Point? {
   if @divisor == 1 { Point { x: Int(@x), y: Int(@y) } } else { none }
 }
 
-pub fn Spot.whole_x(self) -> Int { Int(@x / @divisor) }
-
 pub fn Spot.is_below(self, point: Point) -> Bool { @y > i128(point.y) * @divisor }
 
 // Whether two spots are less than a distance apart, by Pythagoras.

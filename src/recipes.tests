@@ -301,7 +301,7 @@ test "cells tile the frame at the ends of every range" {
   tips = recipe.grow(1)
   tiling.expect_tiling(frame, tips, cells.enclosed_cells(Outline(frame), tips))
 
-  left_out = lattice.some_needles(tips, 0.5)
+  left_out = lattice.some_spare_needles(tips, 0.8)
   joined = cells.enclosed_cells(Outline(frame), tips, left_out)
   tiling.expect_tiling(frame, lattice.without(tips, left_out), joined)
 }
