@@ -657,3 +657,102 @@ test "short needles that only hold each other all go" with scenarios {
       """
   })
 }
+
+test "a hatch line breaks under the line that's drawn for a plate's edge" with scenarios {
+  options = "--seeds 0 --clear 100,80.01,100x40 --hatch 40 --palette ink"
+  with_tool(() => {
+    expect printed(options) == """
+      <svg xmlns="http://www.w3.org/2000/svg" width="300mm" height="200mm" viewBox="0 0 300 200">
+      <g id="cells">
+      <path fill='#ffffff' fill-rule='evenodd' d='M300,0L300,200L0,200L0,0ZM100,120.01L200,120.01L200,80.01L100,80.01Z'/>
+      </g>
+      <g id="hatching" fill="none" stroke-width="0.1667">
+      <path stroke='#000000' d='M300,160L0,160M300,120L200,120M100,120L0,120M300,80L200,80M100,80L0,80M300,40L0,40'/>
+      </g>
+      <g id="needles" fill="none" stroke="#000000">
+      </g>
+      <g id="clear" fill="none" stroke="#000000" stroke-linecap="round">
+      <path stroke-width='0.5' d='M100,80.01L100,120.01'/>
+      <path stroke-width='0.5' d='M100,120.01L200,120.01'/>
+      <path stroke-width='0.5' d='M200,120.01L200,80.01'/>
+      <path stroke-width='0.5' d='M200,80.01L100,80.01'/>
+      </g>
+      <rect id="frame" width="300" height="200" fill="none" stroke="#000000" stroke-width="1.5"/>
+      </svg>
+
+      """
+  })
+}
+
+test "a hatch line breaks within half of --line from a wall, and no further" with scenarios {
+  options =
+    "--seeds 0 --clear 30,80.9,60x20 --clear 150,81.1,60x20 --line 2 --hatch 40" + " --palette ink"
+  with_tool(() => {
+    expect printed(options) == """
+      <svg xmlns="http://www.w3.org/2000/svg" width="300mm" height="200mm" viewBox="0 0 300 200">
+      <g id="cells">
+      <path fill='#ffffff' fill-rule='evenodd' d='M300,0L300,200L0,200L0,0ZM30,100.9L90,100.9L90,80.9L30,80.9ZM150,101.1L210,101.1L210,81.1L150,81.1Z'/>
+      </g>
+      <g id="hatching" fill="none" stroke-width="0.6667">
+      <path stroke='#000000' d='M300,160L0,160M300,120L0,120M300,80L90,80M30,80L0,80M300,40L0,40'/>
+      </g>
+      <g id="needles" fill="none" stroke="#000000">
+      </g>
+      <g id="clear" fill="none" stroke="#000000" stroke-linecap="round">
+      <path stroke-width='2' d='M30,80.9L30,100.9'/>
+      <path stroke-width='2' d='M30,100.9L90,100.9'/>
+      <path stroke-width='2' d='M90,100.9L90,80.9'/>
+      <path stroke-width='2' d='M90,80.9L30,80.9'/>
+      <path stroke-width='2' d='M150,81.1L150,101.1'/>
+      <path stroke-width='2' d='M150,101.1L210,101.1'/>
+      <path stroke-width='2' d='M210,101.1L210,81.1'/>
+      <path stroke-width='2' d='M210,81.1L150,81.1'/>
+      </g>
+      <rect id="frame" width="300" height="200" fill="none" stroke="#000000" stroke-width="6"/>
+      </svg>
+
+      """
+  })
+}
+
+test "a cell that would lose all its hatching keeps it" with scenarios {
+  options = "--frame 100x0.4 --seeds 0 --clear 40,0,20x0.1 --palette ink"
+  with_tool(() => {
+    expect printed(options) == """
+      <svg xmlns="http://www.w3.org/2000/svg" width="100mm" height="0.4mm" viewBox="0 0 100 0.4">
+      <g id="cells">
+      <polygon fill='#ffffff' points='40,0 40,0.1 60,0.1 60,0 100,0 100,0.4 0,0.4 0,0'/>
+      </g>
+      <g id="hatching" fill="none" stroke-width="0.1667">
+      <path stroke='#000000' d='M100,0.2L0,0.2'/>
+      </g>
+      <g id="needles" fill="none" stroke="#000000">
+      </g>
+      <g id="clear" fill="none" stroke="#000000" stroke-linecap="round">
+      <path stroke-width='0.5' d='M40,0L40,0.1'/>
+      <path stroke-width='0.5' d='M40,0.1L60,0.1'/>
+      <path stroke-width='0.5' d='M60,0.1L60,0'/>
+      </g>
+      <rect id="frame" width="100" height="0.4" fill="none" stroke="#000000" stroke-width="1.5"/>
+      </svg>
+
+      """
+  })
+}
+
+test "README.md's nameplate has no hatch line under its top edge" with scenarios {
+  with_tool(() => {
+    svg = printed("--clear 100,80,100x40 --clear 265,100,14")
+    expect svg.count(",79.9906") == 2 and svg.contains("M100,79.9906L95.5119,79.9906M")
+  })
+}
+
+test "a wall that's exactly half of --line away counts, however floats round it" with scenarios {
+  hundredths = each(1..40)
+  (line, top) = (F64(hundredths) / 50.0, F64(each(8000 + hundredths, 6000 - hundredths)) / 100.0)
+  with_tool(() => {
+    options = "--seeds 0 --hatch 40 --clear 100,{top},100x20"
+    expect printed("{options} --line {line}").contains("M300,80L200,80M100,80L0,80")
+    expect printed("{options} --line {line - 0.0001}").contains("M300,80L0,80")
+  })
+}
