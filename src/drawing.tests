@@ -2,6 +2,7 @@
 import colors
 import ./areas { Area }
 import ./cells
+import ./clearings { Clearing }
 import ./frames { Frame }
 import ./growth
 import ./lattice { Scene, rectangle }
@@ -19,6 +20,7 @@ type Segment = (Position, Position)
 data Panel { frame: Frame, tips: List<Tip>, cells: List<Cell>, svg: Text }
 
 const fine = Style { palette: :frost, hatch_spacing: 0.4, needle_width: 0.3 }
+const coarse = Style { ..fine, hatch_spacing: 9.0 }
 
 fn drawn(
   frame: Frame,
@@ -241,7 +243,32 @@ fn Panel.rings(self) -> List<List<List<Position>>> {
   })
 }
 
-// The file has every wall of every cell, and hatching that fills each one.
+// What's left of a hatch line without the stretches beside walls whose ends are both this near it.
+fn trimmed(line: Segment, walls: [Segment], margin: F64) -> List<Segment> {
+  along = (line.1 - line.0).normalize_or_zero()
+  var parts: List<(F64, F64)> = [(0.0, (line.1 - line.0).length())]
+  for (from, to) in walls {
+    if [from, to].any(end => height_above(line, end).abs() > margin + 1e-9) { continue }
+    (a, b) = (along.dot(from - line.0), along.dot(to - line.0))
+    if (a - b).abs() <= 0.0001 { continue }
+    parts = parts.map(((start, end)) => (start, min(end, min(a, b))))
+      + parts.map(((start, end)) => (max(start, max(a, b)), end))
+    parts.retain(((start, end)) => end - start > 0.0001)
+  }
+
+  parts
+    .sorted_by(((start, _)) => start)
+    .map(((start, end)) => (line.0 + along * start, line.0 + along * end))
+}
+
+// The lines that should be cut, out of those that would fill a cell if its walls had no width.
+fn lines_to_cut(cell: Cell, lines: List<Segment>, style: Style) -> List<Segment> {
+  if cell.is_convex { return lines }
+  left = lines.flat_map(line => trimmed(line, cell.walls(), style.needle_width / 2.0))
+  if left.is_empty() { lines } else { left }
+}
+
+// The file has every wall of every cell, and hatching that fills each one, except beside a wall.
 fn expect_cells_drawn(panel: Panel, style: Style) {
   (shapes, paths) = (panel.rings(), panel.elements("hatching", "path"))
   expect shapes.size == panel.cells.size and paths.size == panel.cells.size
@@ -249,7 +276,9 @@ fn expect_cells_drawn(panel: Panel, style: Style) {
     (walls, exact) = (Cell { corners: rings[0], holes: rings[1..] }.walls(), panel.cells[i].walls())
     expect walls.size == exact.size
     for k, (from, to) in walls { expect is_at(from, exact[k].0) and is_at(to, exact[k].1) }
-    tiling.expect_hatching(walls, segments_of(paths[i]), style.hatch_spacing, slack)
+    lines = hatching.hatch(panel.cells[i], style.hatch_spacing)
+    tiling.expect_hatching(walls, lines, style.hatch_spacing, slack)
+    expect_segments(paths[i], lines_to_cut(panel.cells[i], lines, style))
   }
 }
 
@@ -290,9 +319,9 @@ fn Panel.strokes(self, group: Str) -> List<Segment> {
 }
 
 // A crowded scene, which may have ties, head-on meetings, and tips that stop as they start.
-fn crowded(number: Int, min_length: MinLength) -> Panel {
+fn crowded(number: Int, style: Style = coarse, min_length: MinLength = 0.0) -> Panel {
   scene = (if number % 2 == 0 { Scene(number) } else { Scene.with_areas(number) }).enlarged()
-  drawn(scene.frame, scene.grow(), Style { ..fine, hatch_spacing: 9.0 }, scene.areas, min_length)
+  drawn(scene.frame, scene.grow(), style, scene.areas, min_length)
 }
 
 // Both ends of every needle are on the frame, the edge of clear glass or another needle.
@@ -308,10 +337,21 @@ fn expect_no_loose_end(panel: Panel) {
 
 test "in the file, no needle ends in open glass, whatever is left out" {
   areas = if each(false, true) { fittings() } else { [] }
-  style = Style { ..fine, hatch_spacing: 9.0 }
-  expect_no_loose_end(feathers(each(0..4), style, areas, min_length: each(0.0, 3.0, 10.0, 40.0)))
+  expect_no_loose_end(feathers(each(0..4), coarse, areas, min_length: each(0.0, 3.0, 10.0, 40.0)))
 }
 
 test "in the file, no needle ends in open glass, whatever the ties" {
   expect_no_loose_end(crowded(each(0..1000), min_length: each(0.0, 0.01, 1.0, 2.5)))
+}
+
+test "in the file, hatching is left out just beside the walls that are within half a line of it" {
+  style = Style { ..fine, hatch_spacing: each(0.25, 0.7), needle_width: each(0.1, 0.5, 3.0) }
+  expect_cells_drawn(crowded(2 * each(0..200) + 1, style), style)
+}
+
+test "that holds at any angle, and beside the short sides of discs" {
+  style = Style { ..fine, hatch_spacing: 1.0, needle_width: each(0.5, 2.5, 200.0) }
+  discs =
+    ["20,40,6", "75,12,9", "50,8,0.3"].map(disc => Clearing.read(disc)?.area else panic("no disc"))
+  expect_cells_drawn(feathers(each(0..6), style, fittings() + discs, each(0.0, 40.0)), style)
 }
