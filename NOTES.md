@@ -28,7 +28,7 @@ None.
 - An offshoot takes its direction from its parent and not from a patch, and draws its own speed. From its start, and from each offshoot, a tip grows 0.25 to 1.75 times the average gap before it sprouts, rounded up to a millisecond of growth. So a seed lies between two such gaps.
 - A wall is a whole straight side of a cell, from corner to corner. It may be part of the frame, the edge of clear glass, or a needle with the same cell on both sides, and it goes on where one of those continues another in a straight line. Cells that only touch at a point are separate.
 - Hatch spacing is adjusted in each cell to divide it evenly, and even a narrow cell gets one line. Where part of a cell is behind its longest wall's line, the lines divide the cell's whole depth, and its color fades across all of that too.
-- In a cell that bends or has a hole, a hatch line also ends at a corner that it only grazes. It's left out beside a wall that stays within 0.0001 mm of it, since the SVG couldn't tell them apart.
+- In a cell that bends or has a hole, a hatch line also ends at a corner that it only grazes. That means within 0.0001 mm, since the SVG couldn't tell them apart. A near wall that's square to the line has no stretch to leave out, so it doesn't break the line. A wall at exactly half of `--line` counts as near. A cell that would lose all its hatching only loses what's beside walls that stay within 0.0001 mm of it.
 - The numbers of `--clear` have to be in range as they're typed, so a size of 0.009 is refused. Each is then rounded by itself, with halves away from 0, and a polygon is judged by its rounded corners. A corner that's given twice in a row counts once. A polygon that doubles back along a side, or goes round twice, is refused.
 - The SVG has the group `clear` whenever `--clear` is given, even if there's no edge to draw.
 - A needle's exact length is rounded for `--min-length`, with halves going up. The option's own number isn't rounded, so a needle of 2 mm is too short for 2.00001, and a seed that never grew is too short for anything above 0.

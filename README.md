@@ -39,6 +39,8 @@ Lengths are in millimeters from the top left, and angles are in degrees, counter
 
 The SVG is at real size, with the groups `cells`, `hatching` and `needles`, and `clear` if there are clear areas. Hatch lines are real strokes that end at the walls, so a plotter or a laser can follow them.
 
+In a cell that bends or has a hole, a hatch line is left out beside a wall whose ends are both within half of `--line` of it, so that the glass isn't cut twice. That goes for needles, the frame and the edges of clear glass alike, unless the cell would lose all its hatching. Hatching can still lie under a wall's line elsewhere: a narrow cell's one line may, and so may a line that crosses a long wall at a shallow angle. A cell that neither bends nor has a hole keeps all its lines. What's left of a line beyond a wall's end is cut, however short it is.
+
 `--tips` gives a row for each tip, with where and when it started and stopped, and its one cause:
 
 | `cause` | `stopped_by` |
@@ -118,7 +120,7 @@ For `--min-length`, it's proved that:
 Turning the option's number into that cutoff, with its rounding to 0.0001 mm, is only tested.
 
 **Where the proofs stop:**
-- They treat a needle as a line with no width, and so do the tests. A drawn line can reach half its width into a clear area or over another needle, so make a clear area a little larger than the glass that has to stay bare.
+- They treat a needle as a line with no width, and so do the tests, except where hatching is left out beside a wall. A drawn line can reach half its width into a clear area or over another needle, so make a clear area a little larger than the glass that has to stay bare.
 - They begin after the options are read. Turning `--frame`, `--clear` and the others into exact numbers and shapes is only tested.
 - They end at the list of tips, each tip's exact end and the set of needles to leave out. Cells, hatching, millimeters, the SVG and the CSV come after that.
 - They hold for whatever seeds and offshoots are drawn, so they don't say that those follow the options, or that any offshoot sprouts.
@@ -134,6 +136,7 @@ Turning the option's number into that cutoff, with its rounding to 0.0001 mm, is
 - That areas change no seed, and no offshoot before they stop a tip.
 - That the SVG and the CSV lack just the needles that were picked to be left out, that the cells beside those are joined, and that with all of them left out the drawing is that of `--seeds 0`.
 - That the cells cover all of the frame but its clear areas, with no gap or overlap, and that hatching follows each one's longest wall, fills it and stays inside it. So it's only tested that no cell or hatch line enters an area.
+- That hatching is left out just beside the walls that are within half of `--line`, and that no cell loses all of it.
 - That the SVG has every needle that stays, and every cell, hatch line and edge of clear glass, to 0.0001 mm. The tests read it back and measure it.
 - That seeds, directions, starts, speeds and the gaps between offshoots stay in their ranges and fill them evenly.
 - Ties between patches, colors, the CSV, the options and their defaults, and that the same options give the same panel.

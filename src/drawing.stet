@@ -17,6 +17,10 @@ pub data Style { palette: Palette, hatch_spacing: F64, needle_width: F64 }
 // Hatch lines are thin enough not to be taken for needles, or to run together.
 fn Style.hatch_width(self) -> F64 { min(@needle_width, @hatch_spacing) / 3.0 }
 
+// A hatch line that's this near a wall would be cut under the wall's own line. The extra is so that
+// one at exactly half the width counts, however the floats are rounded.
+fn Style.wall_margin(self) -> F64 { @needle_width / 2.0 + 1e-9 }
+
 // To a tenth of a micrometer, which is finer than anyone etches.
 pub fn millimeters(length: F64) -> Text { length.to_fixed(4).trim_end_chars("0").trim_suffix(".") }
 
@@ -51,7 +55,7 @@ fn cell_shape(number: Int, cell: Cell, grain: Grain, paint: Paint) -> Html {
 }
 
 fn hatch_shape(cell: Cell, paint: Paint, style: Style) -> Html {
-  lines = hatching.hatch(cell, style.hatch_spacing)
+  lines = hatching.hatch(cell, style.hatch_spacing, style.wall_margin())
   strokes = lines.map(((from, to)) => stroke(from, to)).join("")
   "<path stroke='{paint.hatching}' d='{strokes}'/>\n"
 }

@@ -22,12 +22,16 @@ pub fn grain_of(cell: Cell) -> Grain {
 }
 
 // Returns the ends of each line. The spacing is stretched or squeezed so that the lines divide the
-// cell evenly, and even a narrow cell gets one.
-pub fn hatch(cell: Cell, spacing: F64) -> List<(Position, Position)> {
+// cell evenly, and even a narrow cell gets one. In a cell that bends or has a hole, a line is left
+// out beside a wall whose ends are both within `margin` of it, unless that would leave no hatching.
+pub fn hatch(cell: Cell, spacing: F64, margin: F64 = 0.0) -> List<(Position, Position)> {
   grain = grain_of(cell)
   bands = max(2, (grain.depth / spacing).round().to_int() else panic("the spacing is too small"))
   levels = List.filled_by(bands - 1, line => grain.depth * F64(line + 1) / F64(bands))
-  if not cell.is_convex { return broken_lines(cell, grain, levels) }
+  if not cell.is_convex {
+    lines = broken_lines(cell, grain, levels, margin)
+    return if lines.is_empty() { broken_lines(cell, grain, levels, 0.0) } else { lines }
+  }
 
   heights = cell.corners.map(corner => grain.height_of(corner))
   levels.filter_map(height => chord(cell, heights, height))
@@ -54,27 +58,37 @@ data Mark { distance: F64, at: Position }
 
 fn Grain.mark(self, at: Position) -> Mark { Mark { distance: @along.dot(at - @base), at } }
 
-// Where the walls meet one level. A graze is a wall that lies along it, or just a corner on it.
+// Where the walls meet one level. A graze is the stretch beside a wall that lies along it, or just
+// a corner on it.
 type Contacts { crossings: List<Mark> = [], grazes: List<(Mark, Mark)> = [] }
 
 // Hatches a cell that bends or has a hole, where a line may leave the cell and come back.
-fn broken_lines(cell: Cell, grain: Grain, levels: [F64]) -> List<(Position, Position)> {
+fn broken_lines(
+  cell: Cell,
+  grain: Grain,
+  levels: [F64],
+  margin: F64,
+) -> List<(Position, Position)> {
   // It's less in a hairline cell, which would otherwise be all wall.
   slack = min(resolution, grain.depth / 1000.0)
+  reach = max(margin, slack)
   var contacts = List.filled(levels.size, Contacts {})
   for (from, to) in cell.walls() {
     (from_height, to_height) = (grain.height_of(from), grain.height_of(to))
-    first = levels.partition_point(level => level < min(from_height, to_height) - slack)
-    end = levels.partition_point(level => level <= max(from_height, to_height) + slack)
+    first = levels.partition_point(level => level < min(from_height, to_height) - reach)
+    end = levels.partition_point(level => level <= max(from_height, to_height) + reach)
     for line in first..end {
       (a, b) = (from_height - levels[line], to_height - levels[line])
       if (a < 0.0) != (b < 0.0) {
         contacts[line].crossings.push(grain.mark(from.mix(to, a / (a - b))))
       }
 
-      if a.abs() > slack { continue }
+      if a.abs() > reach { continue }
       near = grain.mark(from - grain.along.perpendicular() * a)
-      far = if b.abs() > slack { near } else { grain.mark(to - grain.along.perpendicular() * b) }
+      far = if b.abs() > reach { near } else { grain.mark(to - grain.along.perpendicular() * b) }
+
+      // A mere corner, or a wall that's square to the line, only ends it by touching it.
+      if a.abs() > slack and (far.distance - near.distance).abs() <= slack { continue }
       contacts[line].grazes.push(
         if near.distance < far.distance { (near, far) } else { (far, near) }
       )

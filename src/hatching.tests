@@ -10,8 +10,8 @@ import ./tiling
 
 fn cell_of(corners: [(F64, F64)]) -> Cell { Cell { corners: corners.map(((x, y)) => vec2(x, y)) } }
 
-fn lines(cell: Cell, spacing: F64) -> List<Text> {
-  hatch(cell, spacing).map(((from, to)) => "{from.x},{from.y} {to.x},{to.y}")
+fn lines(cell: Cell, spacing: F64, margin: F64 = 0.0) -> List<Text> {
+  hatch(cell, spacing, margin).map(((from, to)) => "{from.x},{from.y} {to.x},{to.y}")
 }
 
 test "lines follow the longest wall, and reach from wall to wall" {
@@ -101,6 +101,27 @@ test "a line isn't drawn beside a wall that the SVG would put on it" {
   hole = cell_of([(2.0, 1.00004), (2.0, 1.5), (5.0, 1.5), (5.0, 1.00004)]).corners
   cell = cell_of([(0.0, 0.0), (8.0, 0.0), (8.0, 2.0), (0.0, 2.0)])
   expect lines(Cell { ..cell, holes: [hole], is_convex: false }, 1.0) == ["0,1 2,1", "5,1 8,1"]
+}
+
+// The one line of a cell of 8 by 4 mm with this hole, whose walls count within 0.5 mm.
+fn lines_near(hole: [(F64, F64)]) -> List<Text> {
+  cell = cell_of([(0.0, 0.0), (8.0, 0.0), (8.0, 4.0), (0.0, 4.0)])
+  lines(Cell { ..cell, holes: [cell_of(hole).corners], is_convex: false }, 2.0, margin: 0.5)
+}
+
+test "a line is left out beside a wall whose ends are both near it, even one that it crosses" {
+  expect lines_near([(2.0, 2.25), (3.0, 3.5), (5.0, 2.5)]) == ["0,2 2,2", "5,2 8,2"]
+  expect lines_near([(2.0, 1.75), (3.0, 3.5), (6.0, 2.25)]) == ["0,2 2,2", "6,2 8,2"]
+}
+
+test "a line isn't broken by a near corner, or by a near wall that's square to it" {
+  expect lines_near([(2.0, 2.25), (3.0, 3.5), (5.0, 2.625)]) == ["0,2 8,2"]
+  expect lines_near([(2.0, 2.25), (2.0, 2.5), (5.0, 3.5)]) == ["0,2 8,2"]
+}
+
+test "a cell that neither bends nor has a hole keeps the lines that are near its walls" {
+  cell = cell_of([(0.0, 0.0), (8.0, 0.0), (8.0, 4.0), (0.0, 4.0)])
+  expect lines(cell, 1.0, margin: 1.5) == lines(cell, 1.0)
 }
 
 test "however areas and needles lie, each cell is hatched evenly, all over and only inside" {

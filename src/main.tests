@@ -743,7 +743,10 @@ test "a cell that would lose all its hatching keeps it" with scenarios {
 test "README.md's nameplate has no hatch line under its top edge" with scenarios {
   with_tool(() => {
     svg = printed("--clear 100,80,100x40 --clear 265,100,14")
-    expect svg.count(",79.9906") == 2 and svg.contains("M100,79.9906L95.5119,79.9906M")
+
+    // In this cell the edge runs from 100 to 130.2201, where a slanted needle ends on it.
+    expect svg.contains("M130.2252,79.9906L130.2201,79.9906M100,79.9906L95.5119,79.9906M")
+    expect svg.count(",79.9906") == 4
   })
 }
 
