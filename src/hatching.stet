@@ -62,6 +62,19 @@ fn Grain.mark(self, at: Position) -> Mark { Mark { distance: @along.dot(at - @ba
 // a corner on it.
 type Contacts { crossings: List<Mark> = [], grazes: List<(Mark, Mark)> = [] }
 
+// A run of walls makes one graze, since a wide margin can put all of them beside every level.
+fn Contacts.add_graze(edit self, a: Mark, b: Mark) {
+  (near, far) = if a.distance < b.distance { (a, b) } else { (b, a) }
+  if edit @grazes.last() is some(run)
+      and near.distance <= run.1.distance
+      and run.0.distance <= far.distance {
+    if near.distance < run.0.distance { run.0 = near }
+    if far.distance > run.1.distance { run.1 = far }
+  } else {
+    @grazes.push((near, far))
+  }
+}
+
 // Hatches a cell that bends or has a hole, where a line may leave the cell and come back.
 fn broken_lines(
   cell: Cell,
@@ -89,9 +102,7 @@ fn broken_lines(
 
       // A mere corner, or a wall that's square to the line, only ends it by touching it.
       if a.abs() > slack and (far.distance - near.distance).abs() <= slack { continue }
-      contacts[line].grazes.push(
-        if near.distance < far.distance { (near, far) } else { (far, near) }
-      )
+      contacts[line].add_graze(near, far)
     }
   }
 
