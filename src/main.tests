@@ -759,3 +759,65 @@ test "a wall that's exactly half of --line away counts, however floats round it"
     expect printed("{options} --line {line - 0.0001}").contains("M300,80L0,80")
   })
 }
+
+test "a seed's needle is one stroke, and offshoots run from their roots" with scenarios {
+  options = "--frame 60x40 --seeds 2 --offshoot-gap 20 --variation 31 --hatch 500 --palette ink"
+  with_tool(() => {
+    expect printed(options) == """
+      <svg xmlns="http://www.w3.org/2000/svg" width="60mm" height="40mm" viewBox="0 0 60 40">
+      <g id="cells">
+      <polygon fill='#ffffff' points='23.2114,0 60,0 60,8.6574'/>
+      <polygon fill='#ffffff' points='60,8.6574 60,13.9997 54.1655,34.0967 0,18.3713 0,0 23.2114,0'/>
+      <polygon fill='#ffffff' points='60,13.9997 60,40 52.4516,40'/>
+      <polygon fill='#ffffff' points='52.4516,40 20.989,40 25.1486,25.6725 54.1655,34.0967'/>
+      <polygon fill='#ffffff' points='25.1486,25.6725 20.989,40 0,40 0,18.3713'/>
+      </g>
+      <g id="hatching" fill="none" stroke-width="0.1667">
+      <path stroke='#000000' d='M60,4.3287L41.6057,0'/>
+      <path stroke='#000000' d='M57.7979,21.5847L0,4.8046'/>
+      <path stroke='#000000' d='M56.2258,40L60,26.9999'/>
+      <path stroke='#000000' d='M49.8238,32.8362L23.0688,32.8362'/>
+      <path stroke='#000000' d='M0,29.1856L22.253,35.6462'/>
+      </g>
+      <g id="needles" fill="none" stroke="#000000">
+      <path stroke-width='0.5' d='M23.2114,0L60,8.6574'/>
+      <path stroke-width='0.5' d='M60,13.9997L52.4516,40'/>
+      <path stroke-width='0.35' d='M54.1655,34.0967L0,18.3713'/>
+      <path stroke-width='0.3' d='M25.1486,25.6725L20.989,40'/>
+      </g>
+      <rect id="frame" width="60" height="40" fill="none" stroke="#000000" stroke-width="1.5"/>
+      </svg>
+
+      """
+  })
+}
+
+test "a short needle that stays is drawn, and is a wall" with scenarios {
+  options = "--frame 100x100 --seeds 3 --generations 0 --variation 76 --hatch 500 --palette ink"
+    + " --min-length 20"
+  with_tool(() => {
+    expect printed(options) == """
+      <svg xmlns="http://www.w3.org/2000/svg" width="100mm" height="100mm" viewBox="0 0 100 100">
+      <g id="cells">
+      <polygon fill='#ffffff' points='66.6274,40.5637 86.09,100 0,100 0,98.619'/>
+      <polygon fill='#ffffff' points='0,98.619 0,0 88.4181,0 99.4423,11.9707'/>
+      <polygon fill='#ffffff' points='99.4423,11.9707 100,12.5762 100,100 86.09,100 66.6274,40.5637'/>
+      <polygon fill='#ffffff' points='88.4181,0 100,0 100,12.5762'/>
+      </g>
+      <g id="hatching" fill="none" stroke-width="0.1667">
+      <path stroke='#000000' d='M42.2525,100L76.3587,70.2818'/>
+      <path stroke='#000000' d='M56.5903,0L0,49.3095'/>
+      <path stroke='#000000' d='M83.3137,26.0242L83.3137,91.5217'/>
+      <path stroke='#000000' d='M100,6.2881L94.2091,0'/>
+      </g>
+      <g id="needles" fill="none" stroke="#000000">
+      <path stroke-width='0.5' d='M99.4423,11.9707L0,98.619'/>
+      <path stroke-width='0.5' d='M88.4181,0L100,12.5762'/>
+      <path stroke-width='0.5' d='M66.6274,40.5637L86.09,100'/>
+      </g>
+      <rect id="frame" width="100" height="100" fill="none" stroke="#000000" stroke-width="1.5"/>
+      </svg>
+
+      """
+  })
+}
