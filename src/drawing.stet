@@ -5,9 +5,11 @@ import markup
 import random
 import vectors { vec2 }
 import ./cells { Cell }
+import ./collisions { Track }
 import ./films { Tip }
 import ./hatching { Grain }
 import ./laws
+import ./lengths
 import ./outlines { Outline }
 import ./palettes { Paint, Palette }
 import ./rays { Position }
@@ -60,11 +62,36 @@ fn hatch_shape(cell: Cell, paint: Paint, style: Style) -> Html {
   "<path stroke='{paint.hatching}' d='{strokes}'/>\n"
 }
 
-// Each generation of offshoots is thinner. A seed that was grown over has nothing to draw.
-fn needle_shape(tip: Tip, style: Style, left_out: Set<Size>) -> Html? {
-  if not tip.has_grown() or left_out.has(tip.track.needle) { return none }
-  width = style.needle_width * (0.4 + 0.6 / F64(1 + tip.track.generation))
-  "<path stroke-width='{millimeters(width)}' d='{stroke(tip.origin(), tip.end())}'/>\n"
+// One cut along a needle.
+data Cut { track: Track, from: Position, to: Position }
+
+// A needle that never grew has nothing to draw.
+spec fn is_drawn(tips: [Tip], left_out: Set<Size>, needle: Size) -> Bool {
+  not left_out.has(needle) and any tip in tips { tip.track.needle == needle and tip.has_grown() }
+}
+
+fn needle_cuts(tips: [Tip], left_out: Set<Size>) -> List<Cut> {
+  proved require lengths.are_paired(tips)
+
+  // Each needle that's drawn is one stroke, and no other has any.
+  claim every needle: Size {
+    result.count(cut => cut.track.needle == needle)
+      == if is_drawn(tips, left_out, needle) { 1 } else { 0 }
+  }
+
+  var cuts = List<Cut>()
+  for tip in tips {
+    if not tip.has_grown() or left_out.has(tip.track.needle) { continue }
+    cuts.push(Cut { track: tip.track, from: tip.origin(), to: tip.end() })
+  }
+
+  cuts
+}
+
+// Each generation of offshoots is thinner.
+fn needle_shape(cut: Cut, style: Style) -> Html {
+  width = style.needle_width * (0.4 + 0.6 / F64(1 + cut.track.generation))
+  "<path stroke-width='{millimeters(width)}' d='{stroke(cut.from, cut.to)}'/>\n"
 }
 
 // Round ends close the corners between one stroke and the next.
@@ -91,7 +118,7 @@ pub fn svg(
   style: Style,
   left_out: Set<Size> = Set(),
 ) -> Text {
-  proved require laws.none_hangs(tips, left_out)
+  proved require lengths.are_paired(tips), laws.none_hangs(tips, left_out)
 
   var fills = List<Html>(), hatches = List<Html>(), rng = random.new(0)
   for number, cell in cells {
@@ -110,7 +137,7 @@ pub fn svg(
     <g id="hatching" fill="none" stroke-width="{millimeters(style.hatch_width())}">
     {hatches}</g>
     <g id="needles" fill="none" stroke="{style.palette.needles}">
-    {tips.filter_map(tip => needle_shape(tip, style, left_out))}</g>
+    {needle_cuts(tips, left_out).map(cut => needle_shape(cut, style))}</g>
     {clear_group(outline, style)}<rect id="frame" width="{width}" height="{height}" fill="none" stroke="{style.palette.needles}" stroke-width="{millimeters(style.needle_width * 3.0)}"/>
     </svg>
 

@@ -113,16 +113,33 @@ test millimeters {
   9999.9999 => "9999.9999"
 }
 
-test "every needle is drawn from its origin to its tip, and each generation is thinner" {
-  panel = feathers(each(0..4), min_length: each(0.0, 3.0))
-  grown = panel.tips.filter(tip => tip.origin() != tip.end())
+// The file has one stroke for each needle that has any length, in order, and from end to end.
+fn expect_needles_drawn(panel: Panel) {
+  needles = panel.tips.group_by(tip => tip.track.needle).values()
+  grown = needles.filter(halves => halves.any(tip => tip.origin() != tip.end()))
   paths = panel.elements("needles", "path")
-  expect paths.size == grown.size and grown.any(tip => tip.track.generation == 3)
-  for i, tip in grown {
-    expect_segments(paths[i], [(tip.origin(), tip.end())])
+  expect paths.size == grown.size
+  for i, halves in grown {
+    ends = match halves {
+      [offshoot] => (offshoot.origin(), offshoot.end())
+      [first, second] => (first.end(), second.end())
+      else => panic("a needle has one tip or two")
+    }
+
+    expect_segments(paths[i], [ends])
     width = between(paths[i], "stroke-width='", "'")
-    expect width == ["0.3", "0.21", "0.18", "0.165"][tip.track.generation]
+    expect width == ["0.3", "0.21", "0.18", "0.165"][halves[0].track.generation]
   }
+}
+
+test "every needle is one stroke, and each generation is thinner" {
+  panel = feathers(each(0..4), min_length: each(0.0, 3.0))
+  expect panel.tips.any(tip => tip.track.generation == 3 and tip.origin() != tip.end())
+  expect_needles_drawn(panel)
+}
+
+test "every needle is one stroke, whatever the ties, and even if one half has no length" {
+  expect_needles_drawn(crowded(each(0..1000), min_length: each(0.0, 1.0)))
 }
 
 test "a seed that was grown over isn't drawn" {
