@@ -14,9 +14,11 @@ None.
 8. Every seed in a patch takes one of that patch's directions, within the spread, unless a disc that's no larger covers it too.
 9. The limit on needles never changes a panel. It's either refused, or comes out whole and just as it would under any higher limit.
 10. No needle, hatch line or cell ever enters a clear area. Lines are measured along their middles.
-11. Clear areas don't change any seed, and change no offshoot until one of them has stopped a tip. Without `--clear`, a panel is byte for byte what it was before there were any.
+11. Clear areas don't change any seed, and change no offshoot until one of them has stopped a tip. Without `--clear`, a panel is byte for byte what it was before there were any, except as rule 14 requires.
 12. `--min-length` doesn't change how a panel grows. A needle is left out just when it's too short and no needle that stays rests on it, so short needles that only hold each other all go. One that stays keeps its place, its length and its rows in `--tips`.
-13. Without `--min-length`, or with 0, a panel is byte for byte what it was before there was one. With every needle left out, the drawing is that of `--seeds 0`.
+13. Without `--min-length`, or with 0, a panel is byte for byte what it was before there was one, except as rules 14 and 15 require. With every needle left out, the drawing is that of `--seeds 0`.
+14. Each needle that's drawn is one stroke.
+15. In a cell that bends or has a hole, no hatch line is cut beside a wall whose ends are both within half of `--line` of it, unless the cell would lose all its hatching.
 
 ## Other rules
 - Seeds are numbered from 0 as they're scattered, and offshoots after them as they sprout.

@@ -37,7 +37,7 @@ Lengths are in millimeters from the top left, and angles are in degrees, counter
 | `--tips` | | Lists the tips as CSV, instead of drawing |
 | `-o FILE` | | Saves to a file, instead of printing |
 
-The SVG is at real size, with the groups `cells`, `hatching` and `needles`, and `clear` if there are clear areas. Hatch lines are real strokes that end at the walls, so a plotter or a laser can follow them.
+The SVG is at real size, with the groups `cells`, `hatching` and `needles`, and `clear` if there are clear areas. Hatch lines are real strokes that end at the walls, so a plotter or a laser can follow them. Each needle is one stroke. An offshoot's runs from its root, and a seed's from the end in its first row of `--tips` to the end in its second. A seed that never grew isn't drawn.
 
 In a cell that bends or has a hole, a hatch line is left out beside a wall whose ends are both within half of `--line` of it, so that the glass isn't cut twice. That goes for needles, the frame and the edges of clear glass alike, unless the cell would lose all its hatching. Hatching can still lie under a wall's line elsewhere: a narrow cell's one line may, and so may a line that crosses a long wall at a shallow angle. A cell that neither bends nor has a hole keeps all its lines. What's left of a line beyond a wall's end is cut, however short it is.
 
@@ -119,10 +119,12 @@ For `--min-length`, it's proved that:
 
 Turning the option's number into that cutoff, with its rounding to 0.0001 mm, is only tested.
 
+It's proved that the list of strokes that the needles are drawn from has exactly one for each needle that grew and stays, and none for any other. That a stroke runs from end to end is only tested.
+
 **Where the proofs stop:**
 - They treat a needle as a line with no width, and so do the tests, except where hatching is left out beside a wall. A drawn line can reach half its width into a clear area or over another needle, so make a clear area a little larger than the glass that has to stay bare.
 - They begin after the options are read. Turning `--frame`, `--clear` and the others into exact numbers and shapes is only tested.
-- They end at the list of tips, each tip's exact end and the set of needles to leave out. Cells, hatching, millimeters, the SVG and the CSV come after that.
+- They end at the list of tips, each tip's exact end, the set of needles to leave out and the number of strokes for each needle. Cells, hatching, millimeters, the SVG and the CSV come after that.
 - They hold for whatever seeds and offshoots are drawn, so they don't say that those follow the options, or that any offshoot sprouts.
 - They don't say that growth finishes, or that it never panics. Nor do they say that a panel within the limit is made.
 - They cover every moment that the program's exact fractions can express, which includes every start, stop and crossing.
@@ -137,6 +139,6 @@ Turning the option's number into that cutoff, with its rounding to 0.0001 mm, is
 - That the SVG and the CSV lack just the needles that were picked to be left out, that the cells beside those are joined, and that with all of them left out the drawing is that of `--seeds 0`.
 - That the cells cover all of the frame but its clear areas, with no gap or overlap, and that hatching follows each one's longest wall, fills it and stays inside it. So it's only tested that no cell or hatch line enters an area.
 - That hatching is left out just beside the walls that are within half of `--line`, and that no cell loses all of it.
-- That the SVG has every needle that stays, and every cell, hatch line and edge of clear glass, to 0.0001 mm. The tests read it back and measure it.
+- That the SVG has every needle that stays, from end to end, and every cell, hatch line and edge of clear glass, to 0.0001 mm. The tests read it back and measure it.
 - That seeds, directions, starts, speeds and the gaps between offshoots stay in their ranges and fill them evenly.
 - Ties between patches, colors, the CSV, the options and their defaults, and that the same options give the same panel.

@@ -70,6 +70,7 @@ spec fn is_drawn(tips: [Tip], left_out: Set<Size>, needle: Size) -> Bool {
   not left_out.has(needle) and any tip in tips { tip.track.needle == needle and tip.has_grown() }
 }
 
+// An offshoot is cut from its root, and a seed's needle from its first tip's end to its second's.
 fn needle_cuts(tips: [Tip], left_out: Set<Size>) -> List<Cut> {
   proved require lengths.are_paired(tips)
 
@@ -80,9 +81,27 @@ fn needle_cuts(tips: [Tip], left_out: Set<Size>) -> List<Cut> {
   }
 
   var cuts = List<Cut>()
-  for tip in tips {
-    if not tip.has_grown() or left_out.has(tip.track.needle) { continue }
-    cuts.push(Cut { track: tip.track, from: tip.origin(), to: tip.end() })
+  for position, tip in tips {
+    invariant every needle: Size {
+      cuts.count(cut => cut.track.needle == needle)
+        == if is_drawn(tips, left_out, needle)
+            and any i in 0..position { tips[i].track.needle == needle } {
+              1
+            } else {
+              0
+            }
+    }
+
+    track = tip.track
+    if left_out.has(track.needle) { continue }
+    if track.parent is not none {
+      if tip.has_grown() { cuts.push(Cut { track, from: tip.origin(), to: tip.end() }) }
+    } else if position % 2 == 0 {
+      second = tips[position + 1]
+      if tip.has_grown() or second.has_grown() {
+        cuts.push(Cut { track, from: tip.end(), to: second.end() })
+      }
+    }
   }
 
   cuts

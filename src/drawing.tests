@@ -149,7 +149,7 @@ test "a seed that was grown over isn't drawn" {
   late = Ray { origin, start: 1, velocity: Velocity { x: 0, y: 10_000 } }
   expect drawn(frame, growth.grow(frame, [first, late], _ => none), fine)
       .elements("needles", "path")
-    == ["<path stroke-width='0.3' d='M2,3L8,3'/>", "<path stroke-width='0.3' d='M2,3L0,3'/>"]
+    == ["<path stroke-width='0.3' d='M8,3L0,3'/>"]
 }
 
 test "every cell is drawn with all its corners and all its hatch lines, in every palette" {

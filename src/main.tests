@@ -606,10 +606,9 @@ test "needles under 2 mm are left out, and the rest keep their rows and strokes"
 
     svg = printed("{options} --min-length 2")
     for needle, rows in whole {
-      for row in rows {
-        [_, _, x, y, _, end_x, end_y, ..] = row.split(',').list() else panic("a bad row")
-        expect svg.contains(" d='M{x},{y}L{end_x},{end_y}'/>") == tidy.has(needle)
-      }
+      (first, last) = (rows[0].split(',').list(), rows[rows.size - 1].split(',').list())
+      from = if rows.size == 2 { first[5..7] } else { first[2..4] }
+      expect svg.contains(" d='M{from.join(",")}L{last[5..7].join(",")}'/>") == tidy.has(needle)
     }
   })
 }
