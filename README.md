@@ -114,7 +114,7 @@ src/laws.stet states the rules about a finished panel, `grow` in src/growth.stet
 It's also proved that wherever patches cover a point, one of the smallest of them is chosen, and never a larger one. Whether a disc covers a point is measured in floats, and that measure is only tested, as is a seed's taking its patch's direction.
 
 For `--min-length`, it's proved that:
-- No tip stops in open glass once needles are left out, either. One that stays and records a needle ends on that needle, which stays too, and so does an offshoot's parent. The cells, the SVG and the CSV can't be made without a proof of this.
+- No tip stops in open glass once needles are left out, either. Every needle that stays ends on the frame, a clear area, or another needle that stays and has some length. The needle that it records stays, and so does its parent. The cells, the SVG and the CSV can't be made without a proof that those stay.
 - A needle is picked to be left out just when it's shorter than a cutoff and no needle that stays rests on it. Short needles that only hold each other are all picked.
 
 Turning the option's number into that cutoff, with its rounding to 0.0001 mm, is only tested.

@@ -372,3 +372,17 @@ test "that holds at any angle, and beside the short sides of discs" {
     ["20,40,6", "75,12,9", "50,8,0.3"].map(disc => Clearing.read(disc)?.area else panic("no disc"))
   expect_cells_drawn(feathers(each(0..6), style, fittings() + discs, each(0.0, 40.0)), style)
 }
+
+test "a tip that records a seed that never grew still ends on a needle in the file" {
+  scene = Scene(each(2385, 5820, 9238)).enlarged()
+  tips = scene.grow()
+  expect tips.any(tip => {
+    tip.has_grown()
+      and tip.stop.cause is :needle(blocker, _)
+      and not tips.any(half => half.track.needle == tips[blocker].track.needle and half.has_grown())
+  })
+
+  panel = drawn(scene.frame, tips, coarse, min_length: F64(each(0..12)) / 2.0)
+  expect_no_loose_end(panel)
+  expect_needles_drawn(panel)
+}

@@ -1,5 +1,5 @@
 // The spec's rules, as they apply to a finished panel. `growth.grow` is proved to keep them.
-part proofs/laws, proofs/overlaps
+part proofs/laws, proofs/overlaps, proofs/ends
 
 import ./areas { Area, Touch, is_touch }
 import ./collisions { Collision, Contact, Track, threat }
@@ -145,6 +145,36 @@ spec fn is_held(tips: [Tip], left_out: Set<Size>, tip: Tip) -> Bool {
 pub spec fn none_hangs(tips: [Tip], left_out: Set<Size>) -> Bool {
   every tip in tips {
     left_out.has(tip.track.needle) or is_held(tips, left_out, tip)
+  }
+}
+
+// Whether a tip ends on the frame, an area, or another needle that stays and has some length there.
+spec fn has_firm_end(
+  frame: Frame,
+  areas: [Area],
+  tips: [Tip],
+  left_out: Set<Size>,
+  tip: Tip,
+) -> Bool {
+  (ray, end) = (tip.track.ray, tip.stop.time)
+  (any side: Side { frame.clearance(side, ray, end) == 0 })
+    or (any area in areas { area.holds(ray, end) })
+    or any other in tips {
+      other.has_grown()
+        and not left_out.has(other.track.needle)
+        and any time: Time { meet(tip, end, other, time) }
+    }
+}
+
+// A tip may record a seed that never grew, which isn't drawn. Even so, as long as none hangs, every
+// tip that stays ends on something that is.
+pub spec fn end_on_what_is_drawn(frame: Frame, areas: [Area], tips: [Tip]) -> Bool {
+  every left_out: Set<Size> {
+    if none_hangs(tips, left_out) {
+      every tip in tips {
+        left_out.has(tip.track.needle) or has_firm_end(frame, areas, tips, left_out, tip)
+      }
+    }
   }
 }
 

@@ -191,6 +191,9 @@ pub fn Recipe.grow(self, variation: Int, max_needles: Limit = growth.no_limit) -
   claim if succeeds { result.size >= 2 * @seed_count }
   claim if succeeds { laws.grow_from(@scatter(variation), result) }
   claim if succeeds { laws.number_at_most(max_needles, result) }
+  claim if succeeds { laws.end_on_what_is_drawn(@frame, @areas, result) } by {
+    laws.ends_are_firm(@frame, @areas, @scatter(variation), result)
+  }
 
   // Scattering too many seeds could fill the memory before growth had counted them.
   if @seed_count > max_needles { fail TooManyNeedles {} }

@@ -136,7 +136,7 @@ pub proof fn Frame.holds_both(self, a: Ray, a_time: Time, b: Ray, b_time: Time) 
   }
 }
 
-proof fn Frame.is_as_clear(self, side: Side, a: Ray, a_time: Time, b: Ray, b_time: Time) {
+pub proof fn Frame.is_as_clear(self, side: Side, a: Ray, a_time: Time, b: Ray, b_time: Time) {
   require rays.same_place(a, a_time, b, b_time)
 
   claim @clearance(side, a, a_time).sign() == @clearance(side, b, b_time).sign()
