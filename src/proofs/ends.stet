@@ -60,12 +60,8 @@ proof fn Thinned.tip_is_firm(self, i: Size) {
 
   claim @is_firm(i)
 
-  @tip_is_lawful(i)
   stop = @panel.tips[i].stop
-  if stop.cause is :needle(j, _) {
-    @tip_is_lawful(j)
-    @meeting_is_firm(i, j, stop.blocker_time)
-  }
+  if stop.cause is :needle(j, _) { @meeting_is_firm(i, j, stop.blocker_time) }
 }
 
 proof fn Thinned.tip_is_lawful(self, i: Size) {
@@ -112,11 +108,11 @@ proof fn Thinned.meeting_is_firm(self, i: Size, j: Size, time: Time) {
 
   @tip_is_lawful(j)
   if b.has_grown() {
+    // It's drawn itself.
     @grown_is_firm(i, j, time)
   } else if b.track.parent is some(parent) {
     rays.starts_at_origin(a.track.ray, a.stop.time, b.track.ray, time)
     stem = tips[parent].track
-    rays.branch_is_at_an_angle(b.track.ray, stem.ray)
     rays.same_place_is_shared(a.track.ray, a.stop.time, b.track.ray, b.start(), stem.ray, b.start())
     if stem.needle == a.track.needle { @is_there_once(i, a.stop.time, parent, b.start()) }
     @grown_is_firm(i, parent, b.start())
@@ -126,6 +122,7 @@ proof fn Thinned.meeting_is_firm(self, i: Size, j: Size, time: Time) {
     @tip_is_lawful(half)
     prove meet(a, a.stop.time, tips[half], b.start())
     if tips[half].has_grown() {
+      // The other half is drawn from the same seed.
       @grown_is_firm(i, half, b.start())
     } else {
       // The two halves can't both have met this one needle head-on.
@@ -172,6 +169,7 @@ proof fn Thinned.point_is_firm(self, i: Size, j: Size) {
       if c.track.needle == a.track.needle {
         @is_there_once(k, time, i, end)
       } else if contact is :head_on {
+        // An oncoming needle was already growing.
         @grown_is_firm(i, k, time)
       } else {
         @meeting_is_firm(i, k, time)
