@@ -59,7 +59,7 @@ Reaching the limit takes time. `--offshoot-gap 0.01 --generations 10` is refused
 
 A million seeds take about a minute and up to 3 GB, and with many generations, halving `--offshoot-gap` makes about four times as many needles. With a higher limit, a panel that slowly fills the memory may be killed by the system, with no message.
 
-Needles that are all parallel are slower, since nothing stops them, and twice as many take four times as long. 10,000 take about 13 seconds, and so do 1,000 along a strip of 10000x10. A `--spread` of 1 avoids most of that in an ordinary frame.
+Needles that are all parallel are slower, since nothing stops them, and twice as many take four times as long. 10,000 take about 13 seconds, and so do 1,000 along a strip of 10000x10. For seeds, a `--spread` of 1 avoids most of that in an ordinary frame. But one needle's offshoots are parallel too, whatever the `--spread`: `--frame 10000x10000 --seeds 1 --generations 1 --offshoot-gap 0.4` grows 25,000 of them, and takes about 10 seconds.
 
 ## Clear glass
 
