@@ -33,7 +33,7 @@ None.
 - In a cell that bends or has a hole, a hatch line also ends at a corner that it only grazes. That means within 0.0001 mm, since the SVG couldn't tell them apart. A near wall that's square to the line has no stretch to leave out, so it doesn't break the line. A wall at exactly half of `--line` counts as near. A cell that would lose all its hatching only loses what's beside walls that stay within 0.0001 mm of it.
 - The numbers of `--clear` have to be in range as they're typed, so a size of 0.009 is refused. Each is then rounded by itself, with halves away from 0, and a polygon is judged by its rounded corners. A corner that's given twice in a row counts once. A polygon that doubles back along a side, or goes round twice, is refused.
 - The SVG has the group `clear` whenever `--clear` is given, even if there's no edge to draw.
-- A tip can record a seed that never grew, if that seed starts just where two needles meet head-on. Such a seed stays in `--tips` like any other that's rested on, and keeps the needles that stopped it, but it isn't drawn.
+- A tip can record a seed that never grew, as when that seed starts just where two needles meet head-on. Such a seed stays in `--tips` like any other that's rested on, and keeps the needles that stopped it, but it isn't drawn.
 - A needle's exact length is rounded for `--min-length`, with halves going up. The option's own number isn't rounded, so a needle of 2 mm is too short for 2.00001, and a seed that never grew is too short for anything above 0.
 - A range with three dots in a row, such as `0...5`, is refused, since it could end at 5 or at 0.5.
 - Exact arithmetic needs limits, so other values are refused: lengths are from 0.01 mm to 10 m, speeds from 0.1 to 1000 mm/s, starts from 0 to 86,400 s, offshoot angles from 1 to 179 degrees, and generations at most 10. Starts are rounded to a millisecond, speeds by at most 0.0001 mm/s, and directions by at most 0.05 degrees.

@@ -31,7 +31,7 @@ Lengths are in millimeters from the top left, and angles are in degrees, counter
 | `--max-needles N` | 1000000 | The most needles that a panel may have. One with more is refused |
 | `--min-length MM` | 0 | Needles that are shorter than this are left out, unless one that stays rests on them. It's from 0 to 10000 |
 | `--hatch MM` | 1.25 | The distance between hatch lines |
-| `--line MM` | 0.5 | The width of a seed's needle. Offshoots and hatching are thinner |
+| `--line MM` | 0.5 | The width of a seed's needle. Offshoots and hatching are thinner. It also sets how near a wall hatching is left out |
 | `--palette NAME` | frost | frost, prism, amber, or ink for black on white |
 | `--variation N` | 1 | Another number gives another panel |
 | `--tips` | | Lists the tips as CSV, instead of drawing |
@@ -138,7 +138,7 @@ It's proved that the list of strokes that the needles are drawn from has exactly
 - That areas change no seed, and no offshoot before they stop a tip.
 - That the SVG and the CSV lack just the needles that were picked to be left out, that the cells beside those are joined, and that with all of them left out the drawing is that of `--seeds 0`.
 - That the cells cover all of the frame but its clear areas, with no gap or overlap, and that hatching follows each one's longest wall, fills it and stays inside it. So it's only tested that no cell or hatch line enters an area.
-- That hatching is left out just beside the walls that are within half of `--line`, and that no cell loses all of it.
+- That in a cell that bends or has a hole, hatching is left out just beside the walls that are within half of `--line`, unless that would be all of it.
 - That the SVG has every needle that stays, from end to end, and every cell, hatch line and edge of clear glass, to 0.0001 mm. The tests read it back and measure it.
 - That seeds, directions, starts, speeds and the gaps between offshoots stay in their ranges and fill them evenly.
 - Ties between patches, colors, the CSV, the options and their defaults, and that the same options give the same panel.
