@@ -13,3 +13,12 @@ code=0
 [ "$code" = 2 ]
 grep -q -- --speed err
 cmp printed.svg saved.svg
+
+# A run that can't save makes no file or folder.
+mkdir empty
+code=0
+(cd empty && "$PROGRAM" --seeds 5 -o no/panel.svg) > out 2> err || code=$?
+[ "$code" = 1 ]
+[ ! -s out ]
+grep -q no/panel.svg err
+[ -z "$(ls -A empty)" ]

@@ -61,3 +61,22 @@ test "a cell that would lose all its hatching keeps it" with scenarios {
     expect printed(options) == expected("hatch_all_beside_walls.svg")
   })
 }
+
+test "lines follow an area's side if that's longest, and the color fades across it all"
+    with scenarios {
+  options =
+    "--frame 120x40 --seeds 0 --clear 0,0,110x10 --clear 60,30,60x10 --hatch 5" + " --palette prism"
+  with_tool(() => { expect printed(options) == expected("hatch_behind_wall.svg") })
+}
+
+test "a line is left out beside the short sides of a disc" with scenarios {
+  options = "--frame 12x4 --seeds 0 --clear 6,2,0.5 --hatch 0.5 --line 0.1 --palette ink"
+  with_tool(() => { expect printed(options) == expected("hatch_around_disc.svg") })
+}
+
+test "a line ends at a corner that it only touches" with scenarios {
+  options = "--frame 120x40 --seeds 0 --clear 50,10:60,20:50,30:40,20 --hatch 10 --palette ink"
+  with_tool(() => {
+    expect printed(options) == expected("hatch_touching_corners.svg")
+  })
+}

@@ -114,9 +114,16 @@ test "--out saves just what would be printed" with scenarios {
   with_tool(() => {
     expect run_command("--seeds 5 -o panel.svg") == CommandResult {}
     expect read_file("panel.svg") == printed("--seeds 5")
+  })
+}
+
+test "a run that can't save says why, and makes no file" with scenarios {
+  with_tool(() => {
     expect run_command("--seeds 5 -o no/panel.svg") == CommandResult {
       exit_code: 1,
       stderr: "needles: \"no/panel.svg\": no such file or folder\n",
     }
+
+    expect read_file("no/panel.svg") is none
   })
 }

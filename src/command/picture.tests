@@ -32,3 +32,15 @@ test "a seed's needle is one stroke, and offshoots run from their roots" with sc
   options = "--frame 60x40 --seeds 2 --offshoot-gap 20 --variation 31 --hatch 500 --palette ink"
   with_tool(() => { expect printed(options) == expected("one_stroke.svg") })
 }
+
+test "each cell is shaded by its grain, in the default palette" with scenarios {
+  options = "--frame 60x40 --seeds 2 --generations 0 --start 0..30 --speed 2..20 --variation 7"
+    + " --hatch 10"
+  with_tool(() => { expect printed(options) == expected("frost.svg") })
+}
+
+test "three generations of offshoots get thinner, in amber" with scenarios {
+  options = "--frame 60x40 --seeds 1 --offshoot-angle 60 --offshoot-gap 20 --generations 3"
+    + " --variation 116 --hatch 20 --palette amber"
+  with_tool(() => { expect printed(options) == expected("amber_offshoots.svg") })
+}
