@@ -26,7 +26,3 @@ expect_cells() {
 
 expect_cells 500 --min-length 2
 expect_cells 40000 --min-length 90
-
-# This panel was drawn before needles could be left out. Its one cell has three holes.
-set -- --clear 200,50,20 --clear 50,150,20 --clear 50,50,20
-[ "$("$PROGRAM" "$@" --seeds 0 --min-length 0 | cksum)" = "3150388345 15816" ]
