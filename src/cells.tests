@@ -1,18 +1,12 @@
 import ./areas { Area }
-import ./frames { Frame }
 import ./growth
-import ./lattice { Scene, polygon, rectangle }
-import ./rays { Point, units_per_mm }
+import ./lattice { Scene }
+import ./samples { frame_of, polygon, rectangle, seed }
 import ./tiling
-
-fn seed(x: Int, y: Int, dx: Int, dy: Int) -> Ray {
-  origin = Point { x: x * units_per_mm, y: y * units_per_mm }
-  Ray { origin, start: 0, velocity: Velocity { x: dx, y: dy } }
-}
 
 // The corners of the cells in a frame of 8 by 6 mm, in sorted order.
 fn corners(seeds: [Ray]) -> List<Text> {
-  frame = Frame { width: 8 * units_per_mm, height: 6 * units_per_mm }
+  frame = frame_of(8, 6)
   cells = enclosed_cells(Outline(frame), growth.grow(frame, seeds, _ => none))
   cells.map(cell => cell.corners.map(at => "{at.x},{at.y}").sorted().join(" ")).sorted()
 }
@@ -34,13 +28,13 @@ test "a needle may end in the frame's corners" {
 
 test "cells tile the frame, whatever the ties" {
   scene = Scene(each(0..2000))
-  tips = growth.grow(scene.frame, scene.seeds, track => scene.next_bud(track))
+  tips = scene.grow()
   tiling.expect_tiling(scene.frame, tips, enclosed_cells(Outline(scene.frame), tips))
 }
 
 // Each cell's number of corners and then those of its holes, in a frame of 20 by 10 mm.
 fn shapes(areas: [Area], seeds: [Ray] = [], left_out: [Size] = []) -> List<List<Int>> {
-  frame = Frame { width: 20 * units_per_mm, height: 10 * units_per_mm }
+  frame = frame_of(20, 10)
   tips = growth.grow(frame, seeds, _ => none, areas: areas)
   cells = enclosed_cells(Outline(frame, areas), tips, Set.of(left_out))
   tiling.expect_tiling(frame, lattice.without(tips, Set.of(left_out)), cells, areas)

@@ -1,7 +1,7 @@
-import ./rays { Point, Velocity }
+import ./samples { ray }
 
 fn track(needle: Int, x: Int, y: Int, dx: Int, dy: Int, start: Int = 0) -> Track {
-  Track { needle, ray: Ray { origin: Point { x, y }, start, velocity: Velocity { x: dx, y: dy } } }
+  Track { needle, ray: ray(x, y, dx, dy, start) }
 }
 
 // Why each of the two tips would stop.

@@ -2,13 +2,12 @@
 import colors
 import ./areas { Area }
 import ./cells
-import ./clearings { Clearing }
 import ./frames { Frame }
 import ./growth
-import ./lattice { Scene, rectangle }
+import ./lattice { Scene }
 import ./lengths { MinLength }
-import ./rays { Point, Ray, Velocity, units_per_mm }
-import ./recipes { Dimensions, Recipe, Span }
+import ./recipes { Recipe, Span }
+import ./samples { cleared, frame_of, polygon, recipe_for, rectangle, seed }
 import ./supports
 import ./tiling
 
@@ -48,14 +47,9 @@ fn feathers(
   min_length: MinLength = 0.0,
 ) -> Panel {
   recipe = Recipe {
-    frame: Dimensions { width: 90.1234, height: 60.0 }.frame(),
+    ..recipe_for(90.1234, 60.0),
     seed_count: 6,
-    patches: [],
-    spread: 0.0,
     starts: Span { low: 0.0, high: 3.0 },
-    speeds: Span { low: 5.0, high: 15.0 },
-    offshoot_gap: 12.0,
-    offshoot_angle: 70.0,
     generations: 3,
     areas,
   }
@@ -143,10 +137,8 @@ test "every needle is one stroke, whatever the ties, and even if one half has no
 }
 
 test "a seed that was grown over isn't drawn" {
-  frame = Frame { width: 8 * units_per_mm, height: 6 * units_per_mm }
-  origin = Point { x: 2 * units_per_mm, y: 3 * units_per_mm }
-  first = Ray { origin, start: 0, velocity: Velocity { x: 10_000, y: 0 } }
-  late = Ray { origin, start: 1, velocity: Velocity { x: 0, y: 10_000 } }
+  frame = frame_of(8, 6)
+  (first, late) = (seed(2, 3, 1, 0), seed(2, 3, 0, 1, start: 1))
   expect drawn(frame, growth.grow(frame, [first, late], _ => none), fine)
       .elements("needles", "path")
     == ["<path stroke-width='0.3' d='M8,3L0,3'/>"]
@@ -245,7 +237,7 @@ test "the hatching, the needles and the border have their widths and colors" {
 
 // An L that runs off the frame, a slanted plate, and specks that a cell may surround.
 fn fittings() -> List<Area> {
-  plate = lattice.polygon([(40, 20), (70, 30), (66, 42), (36, 32)])
+  plate = polygon([(40, 20), (70, 30), (66, 42), (36, 32)])
   List.filled_by(8, i => rectangle(5 + 10 * i, 52, 1, 1))
     + [rectangle(-5, 10, 25, 5), rectangle(15, 10, 5, 20), plate]
 }
@@ -316,7 +308,7 @@ test "in the file, cells tile the glass when short needles are left out, and hat
 }
 
 test "the edge of clear glass is drawn once, like a seed's needle, and not on the frame" {
-  frame = Frame { width: 8 * units_per_mm, height: 6 * units_per_mm }
+  frame = frame_of(8, 6)
   corner = rectangle(-1, 0, 3, 3)
   panel = drawn(frame, [], Style { ..fine, palette: :ink }, [corner, rectangle(1, 1, 1, 1), corner])
   expect panel.svg.contains(`<g id="clear" fill="none" stroke="#000000" `)
@@ -368,8 +360,7 @@ test "in the file, hatching is left out just beside the walls that are within ha
 
 test "that holds at any angle, and beside the short sides of discs" {
   style = Style { ..fine, hatch_spacing: 1.0, needle_width: each(0.5, 2.5, 200.0) }
-  discs =
-    ["20,40,6", "75,12,9", "50,8,0.3"].map(disc => Clearing.read(disc)?.area else panic("no disc"))
+  discs = cleared(["20,40,6", "75,12,9", "50,8,0.3"])
   expect_cells_drawn(feathers(each(0..6), style, fittings() + discs, each(0.0, 40.0)), style)
 }
 

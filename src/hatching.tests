@@ -1,11 +1,10 @@
 import vectors { vec2 }
 import ./areas { Area }
 import ./cells
-import ./frames { Frame }
-import ./growth
-import ./lattice { Scene, polygon, rectangle }
+import ./lattice { Scene }
 import ./outlines { Outline }
 import ./rays { units_per_mm }
+import ./samples { frame_of, polygon, rectangle }
 import ./tiling
 
 fn cell_of(corners: [(F64, F64)]) -> Cell { Cell { corners: corners.map(((x, y)) => vec2(x, y)) } }
@@ -33,7 +32,7 @@ test "a cell that rounds to a point or a line gets none" {
 
 test "every cell's lines are parallel to a longest wall, and end on its outline" {
   scene = Scene(each(0..300))
-  tips = growth.grow(scene.frame, scene.seeds, track => scene.next_bud(track))
+  tips = scene.grow()
   spacing = scene.frame.size().length() / 30.0
   slack = spacing * 1e-9
   for cell in cells.enclosed_cells(Outline(scene.frame), tips) {
@@ -53,7 +52,7 @@ test "every cell's lines are parallel to a longest wall, and end on its outline"
 
 // The lines of the one cell that's left of a frame of 12 by 4 mm.
 fn lines_around(areas: [Area], spacing: F64 = 1.0) -> List<Text> {
-  frame = Frame { width: 12 * units_per_mm, height: 4 * units_per_mm }
+  frame = frame_of(12, 4)
   [cell] = cells.enclosed_cells(Outline(frame, areas), []) else panic("not one cell")
   hatch(cell, spacing)
     .map(((from, to)) => { "{min(from.x, to.x)}..{max(from.x, to.x)} at {from.y}" })

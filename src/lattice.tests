@@ -4,7 +4,7 @@ import ./areas { Area }
 import ./collisions { Track }
 import ./films { Tip }
 import ./frames { Frame }
-import ./growth { Bud }
+import ./growth { Bud, Limit }
 import ./rays { Point, Ray, Velocity, units_per_mm }
 import ./supports
 
@@ -13,16 +13,6 @@ const compass = [(1, 0), (1, 1), (0, 1), (-1, 1), (-1, 0), (-1, -1), (0, -1), (1
 fn velocity(heading: Int, speed: Int) -> Velocity {
   (x, y) = compass[heading % 8]
   Velocity { x: x * speed, y: y * speed }
-}
-
-// An area whose corners are whole millimeters.
-pub fn polygon(corners: [(Int, Int)]) -> Area {
-  Area.of(corners.map(((x, y)) => Point { x: x * units_per_mm, y: y * units_per_mm }))
-    else panic("that's not an area")
-}
-
-pub fn rectangle(x: Int, y: Int, width: Int, height: Int) -> Area {
-  polygon([(x, y), (x + width, y), (x + width, y + height), (x, y + height)])
 }
 
 // Up to six small areas, whose sides go in the eight directions. Some run past the frame.
@@ -92,8 +82,8 @@ fn scaled(ray: Ray, factor: Int) -> Ray {
   }
 }
 
-pub fn Scene.grow(self) -> List<Tip> {
-  growth.grow(@frame, @seeds, track => @next_bud(track), areas: @areas)
+pub fn Scene.grow(self, max_needles: Limit = growth.no_limit) -> List<Tip> {
+  growth.grow(@frame, @seeds, track => @next_bud(track), max_needles, @areas)
 }
 
 // This depends only on the track, so it doesn't matter in what order it's asked.

@@ -1,19 +1,15 @@
 import ./frames { Frame }
 import ./growth { Bud }
 import ./lattice { Scene }
-import ./rays { Point, Ray, Velocity }
-import ./recipes { Dimensions, Recipe, Span }
+import ./rays { Velocity }
+import ./recipes { Recipe, Span }
+import ./samples { frame_of, ray, recipe_for, seed }
 
 fn left_out(tips: [Tip], min_length: MinLength) -> List<Size> {
   short_needles(tips, cutoff(min_length)).keys()
 }
 
-fn seed(x: Int, y: Int, dx: Int, dy: Int, start: Int = 0) -> Ray {
-  origin = Point { x: x * units_per_mm, y: y * units_per_mm }
-  Ray { origin, start, velocity: Velocity { x: dx * 10_000, y: dy * 10_000 } }
-}
-
-const pane = Frame { width: 8 * units_per_mm, height: 6 * units_per_mm }
+const pane = frame_of(8, 6)
 
 test cutoff {
   0.0      => 0
@@ -53,8 +49,7 @@ test "a length that's halfway between two steps rounds up, and one just under do
   steps = each(1..200) * 499_979
   (extra, stays) = each((499, false), (500, true))
   frame = Frame { width: steps * 1000 + extra, height: 100 }
-  ray = Ray { origin: Point { x: 77, y: 50 }, start: 3, velocity: Velocity { x: 99_991, y: 0 } }
-  tips = growth.grow(frame, [ray], _ => none)
+  tips = growth.grow(frame, [ray(77, 50, 99_991, 0, start: 3)], _ => none)
   expect left_out(tips, F64(steps) / 10_000.0).is_empty()
   expect left_out(tips, F64(steps + 1) / 10_000.0).is_empty() == stays
 }
@@ -72,15 +67,10 @@ fn measured(tips: [Tip]) -> Map<Size, F64> {
 test "at any angle and size, a needle stays at its own rounded length, and goes just above it" {
   side = each(0.5, 300.0, 7000.0)
   recipe = Recipe {
-    frame: Dimensions { width: side, height: side }.frame(),
-    seed_count: 12,
-    patches: [],
-    spread: 0.0,
+    ..recipe_for(side, side),
     starts: Span { low: each(0.0, 86_399.0), high: 86_400.0 },
     speeds: Span { low: 0.1, high: 1000.0 },
     offshoot_gap: side / 4.0,
-    offshoot_angle: 70.0,
-    generations: 2,
   }
 
   tips = recipe.grow(each(0..3))

@@ -157,17 +157,7 @@ test "and among generated ones" (number: Int) { expect_same_as_model(Scene.with_
 test "a scene is refused under any limit below the model's needles, and whole under any other" {
   scene = Scene(each(0..500))
   needles = Set.of(run_model(scene).tracks.map(track => track.needle)).size
-  whole = growth.grow(scene.frame, scene.seeds, track => scene.next_bud(track))
-  for limit in 0..needles {
-    expect growth.grow(
-      scene.frame,
-      scene.seeds,
-      track => scene.next_bud(track),
-      limit,
-    ) fails growth.TooManyNeedles {}
-  }
-
-  for limit in needles..needles + 3 {
-    expect growth.grow(scene.frame, scene.seeds, track => scene.next_bud(track), limit) == whole
-  }
+  whole = scene.grow()
+  for limit in 0..needles { expect scene.grow(limit) fails growth.TooManyNeedles {} }
+  for limit in needles..needles + 3 { expect scene.grow(limit) == whole }
 }

@@ -1,7 +1,6 @@
-import ./lattice { polygon, rectangle }
-import ./rays { units_per_mm }
+import ./samples { frame_of, polygon, rectangle }
 
-const frame = Frame { width: 8 * units_per_mm, height: 6 * units_per_mm }
+const frame = frame_of(8, 6)
 
 fn listed(walls: [List<Segment>]) -> Text {
   ends = walls.flat_map(segments => segments.map(segment => segment.ends()))

@@ -1,6 +1,4 @@
-fn ray(x: Int, y: Int, dx: Int, dy: Int, start: Int = 0) -> Ray {
-  Ray { origin: Point { x, y }, start, velocity: Velocity { x: dx, y: dy } }
-}
+import ./samples { ray }
 
 fn is_time(time: Time?, numerator: Int, denominator: Int = 1) -> Bool {
   time is some(found) and found.is_same(Time { numerator, denominator })

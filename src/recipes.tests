@@ -1,20 +1,17 @@
 import vectors { vec2 }
 import ./cells
-import ./clearings { Clearing }
 import ./lattice
 import ./outlines { Outline }
+import ./samples { cleared, frame_of, recipe_for }
 import ./tiling
 
 const plain = Recipe {
-  frame: Frame { width: 100 * units_per_mm, height: 60 * units_per_mm },
+  ..recipe_for(100.0, 60.0),
   seed_count: 200,
-  patches: [],
-  spread: 0.0,
   starts: Span { low: 2.0, high: 3.0 },
   speeds: Span { low: 5.0, high: 8.0 },
   offshoot_gap: 5.0,
   offshoot_angle: 60.0,
-  generations: 2,
 }
 
 fn speed_of(ray: Ray) -> F64 { F64(ray.velocity.dot(ray.velocity)).sqrt() / 10_000.0 }
@@ -233,7 +230,7 @@ test "offshoots leave at the given angle, on both sides, for the given generatio
 // One long needle, with thousands of offshoots and nothing in its way.
 const comb = Recipe {
   ..plain,
-  frame: Frame { width: 10_000 * units_per_mm, height: 60 * units_per_mm },
+  frame: frame_of(10_000, 60),
   seed_count: 1,
   patches: [Patch { center: vec2(0.0, 0.0), radius: 20_000.0, directions: [0.0] }],
   offshoot_gap: 2.0,
@@ -337,10 +334,6 @@ test "at any angles, no needles cross, and a tip stops on a needle that was ther
     arrival = blocker.start().seconds() + reach / speed_of(blocker.track.ray)
     expect arrival < tip.stop.time.seconds() + 1e-6
   }
-}
-
-fn cleared(shapes: [Str]) -> List<Area> {
-  shapes.map(shape => (Clearing.read(shape) else panic("{shape} was refused")).area)
 }
 
 test "areas leave every seed alone, and every offshoot that sprouts before they stop a tip" {

@@ -1,13 +1,7 @@
 import ./collisions { Track }
-import ./frames { Frame }
 import ./growth { Bud }
-import ./rays { Point, Ray, Velocity, units_per_mm }
-
-// It grows at 1 mm/s.
-fn seed(x: Int, y: Int, dx: Int, dy: Int) -> Ray {
-  origin = Point { x: x * units_per_mm, y: y * units_per_mm }
-  Ray { origin, start: 500, velocity: Velocity { x: dx * 10_000, y: dy * 10_000 } }
-}
+import ./rays { Ray, Velocity }
+import ./samples { frame_of, seed }
 
 fn bud(track: Track) -> Bud? {
   if track.needle != 2 { return none }
@@ -15,8 +9,10 @@ fn bud(track: Track) -> Bud? {
 }
 
 test "each tip has one row, with one cause" {
-  frame = Frame { width: 12 * units_per_mm, height: 8 * units_per_mm }
-  seeds = [seed(2, 4, 1, 0), seed(4, 2, 0, 1), seed(8, 4, -1, 0), seed(1, 1, 0, 1)]
+  frame = frame_of(12, 8)
+  seeds = [seed(2, 4, 1, 0), seed(4, 2, 0, 1), seed(8, 4, -1, 0), seed(1, 1, 0, 1)].map(
+    early => Ray { ..early, start: 500 }
+  )
   expect csv(growth.grow(frame, seeds, bud)) == """
     needle,parent,start_x,start_y,start_time,end_x,end_y,end_time,cause,stopped_by
     0,,2,4,0.500000,5,4,3.500000,head-on,2

@@ -8,7 +8,8 @@ import ./frames { Frame }
 import ./growth { Bud }
 import ./outlines { Outline }
 import ./rays { Point, Ray, Time, Velocity }
-import ./recipes { Dimensions, Recipe, Span }
+import ./recipes { Recipe, Span }
+import ./samples { recipe_for }
 import ./tiling
 
 data Ratio { top: i128, bottom: i128 } where bottom > 0
@@ -167,11 +168,8 @@ fn count_ties(tips: [Tip]) -> Int { tips.count(tip => tip.stop.cause is :needle(
 
 fn at_one_speed(side: F64) -> Recipe {
   Recipe {
-    frame: Dimensions { width: side, height: side }.frame(),
+    ..recipe_for(side, side),
     seed_count: 1,
-    patches: [],
-    spread: 4.0,
-    starts: Span { low: 0.0, high: 10.0 },
     speeds: Span { low: 5.0, high: 5.0 },
     offshoot_gap: 4.0,
     offshoot_angle: 90.0,

@@ -1,0 +1,51 @@
+// Seeds, frames, areas and recipes for tests to start from.
+import ./areas { Area }
+import ./clearings { Clearing }
+import ./frames { Frame }
+import ./rays { Point, Ray, Velocity, ticks_per_second, units_per_mm }
+import ./recipes { Dimensions, Recipe, Span }
+
+// A ray in the raw units of rays.stet, for tests of exact times. All that follows is in
+// millimeters.
+pub fn ray(x: Int, y: Int, dx: Int, dy: Int, start: Int = 0) -> Ray {
+  Ray { origin: Point { x, y }, start, velocity: Velocity { x: dx, y: dy } }
+}
+
+// Its velocity is in mm/s, and its start is in milliseconds.
+pub fn seed(x: Int, y: Int, dx: Int, dy: Int, start: Int = 0) -> Ray {
+  rate = units_per_mm / ticks_per_second
+  ray(x * units_per_mm, y * units_per_mm, dx * rate, dy * rate, start)
+}
+
+pub fn frame_of(width: Int, height: Int) -> Frame {
+  Frame { width: width * units_per_mm, height: height * units_per_mm }
+}
+
+pub fn polygon(corners: [(Int, Int)]) -> Area {
+  Area.of(corners.map(((x, y)) => Point { x: x * units_per_mm, y: y * units_per_mm }))
+    else panic("that's not an area")
+}
+
+pub fn rectangle(x: Int, y: Int, width: Int, height: Int) -> Area {
+  polygon([(x, y), (x + width, y), (x + width, y + height), (x, y + height)])
+}
+
+// The areas that `--clear` makes of these shapes.
+pub fn cleared(shapes: [Str]) -> List<Area> {
+  shapes.map(shape => (Clearing.read(shape) else panic("{shape} was refused")).area)
+}
+
+// An ordinary recipe, of which a test changes what it's about.
+pub fn recipe_for(width: F64, height: F64) -> Recipe {
+  Recipe {
+    frame: Dimensions { width, height }.frame(),
+    seed_count: 12,
+    patches: [],
+    spread: 0.0,
+    starts: Span { low: 0.0, high: 10.0 },
+    speeds: Span { low: 5.0, high: 15.0 },
+    offshoot_gap: 12.0,
+    offshoot_angle: 70.0,
+    generations: 2,
+  }
+}
