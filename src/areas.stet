@@ -1,7 +1,7 @@
 // Clear areas, as convex polygons in the exact arithmetic of rays.stet. An area includes its edge.
 part proofs/areas
 
-import ./rays { Point, Position, Ray, Time, Velocity }
+import ./rays { Ends, Point, Position, Ray, Time, Velocity }
 
 // Part of a ray's path, including both ends.
 pub data Stretch { from: Time, to: Time }
@@ -10,7 +10,7 @@ spec fn Stretch.has(self, time: Time) -> Bool { @from.rank() <= time.rank() <= @
 
 pub data Segment { ray: Ray, stretch: Stretch }
 
-pub fn Segment.ends(self) -> (Position, Position) {
+pub fn Segment.ends(self) -> Ends {
   (@ray.spot_at(@stretch.from).position(), @ray.spot_at(@stretch.to).position())
 }
 

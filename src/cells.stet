@@ -6,7 +6,7 @@ import ./areas { Segment }
 import ./films { Tip }
 import ./laws
 import ./outlines { Outline }
-import ./rays { Point, Position, Ray, Spot, Time, Velocity }
+import ./rays { Ends, Point, Position, Ray, Spot, Time, Velocity }
 
 // The corners run clockwise on the page, and those of a hole counterclockwise. A wall is the whole
 // straight side between two of them, however many needles end against its back. A needle with the
@@ -217,12 +217,12 @@ pub fn enclosed_cells(outline: Outline, tips: [Tip], left_out: Set<Size> = Set()
   cells
 }
 
-fn walls_around(corners: [Position]) -> List<(Position, Position)> {
+fn walls_around(corners: [Position]) -> List<Ends> {
   List.filled_by(corners.size, i => (corners[i], corners[(i + 1) % corners.size]))
 }
 
 // Returns each wall's two ends, with the cell on its right. The walls of holes come last.
-pub fn Cell.walls(self) -> List<(Position, Position)> {
+pub fn Cell.walls(self) -> List<Ends> {
   var walls = walls_around(@corners)
   for hole in @holes { walls.append(walls_around(hole)) }
   walls

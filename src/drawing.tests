@@ -6,6 +6,7 @@ import ./frames { Frame }
 import ./growth
 import ./lattice { Scene }
 import ./lengths { MinLength }
+import ./rays { Ends }
 import ./recipes { Recipe, Span }
 import ./samples { cleared, frame_of, polygon, recipe_for, rectangle, seed }
 import ./supports
@@ -13,8 +14,6 @@ import ./tiling
 
 // Half of the last decimal place, and a little for the floats themselves.
 const rounding = 0.000_050_001
-
-type Segment = (Position, Position)
 
 data Panel { frame: Frame, tips: List<Tip>, cells: List<Cell>, svg: Text }
 
@@ -79,9 +78,9 @@ fn corners_of(polygon: Str) -> List<Position> {
   between(polygon, "points='", "'").words().map(point)
 }
 
-fn segments_of(path: Str) -> List<Segment> {
-  between(path, " d='", "'").split('M').list()[1..].map(segment => {
-    (from, to) = segment.cut('L')
+fn strokes_of(path: Str) -> List<Ends> {
+  between(path, " d='", "'").split('M').list()[1..].map(part => {
+    (from, to) = part.cut('L')
     (point(from), point(to else ""))
   })
 }
@@ -90,10 +89,10 @@ fn is_at(drawn: Position, exact: Position) -> Bool {
   (drawn.x - exact.x).abs() <= rounding and (drawn.y - exact.y).abs() <= rounding
 }
 
-fn expect_segments(path: Str, exact: [Segment]) {
-  segments = segments_of(path)
-  expect segments.size == exact.size
-  for i, (from, to) in segments { expect is_at(from, exact[i].0) and is_at(to, exact[i].1) }
+fn expect_strokes(path: Str, exact: [Ends]) {
+  strokes = strokes_of(path)
+  expect strokes.size == exact.size
+  for i, (from, to) in strokes { expect is_at(from, exact[i].0) and is_at(to, exact[i].1) }
 }
 
 test millimeters {
@@ -120,7 +119,7 @@ fn expect_needles_drawn(panel: Panel) {
       else => panic("a needle has one tip or two")
     }
 
-    expect_segments(paths[i], [ends])
+    expect_strokes(paths[i], [ends])
     width = between(paths[i], "stroke-width='", "'")
     expect width == ["0.3", "0.21", "0.18", "0.165"][halves[0].track.generation]
   }
@@ -153,29 +152,17 @@ test "every cell is drawn with all its corners and all its hatch lines, in every
     corners = corners_of(polygons[i])
     expect corners.size == cell.corners.size
     for k, corner in corners { expect is_at(corner, cell.corners[k]) }
-    expect_segments(paths[i], hatching.hatch(cell, fine.hatch_spacing))
+    expect_strokes(paths[i], hatching.hatch(cell, fine.hatch_spacing))
   }
 }
 
 // How far a point is inside the line through a wall.
-fn height_above(wall: Segment, at: Position) -> F64 {
+fn height_above(wall: Ends, at: Position) -> F64 {
   (wall.1 - wall.0).normalize_or_zero().cross(at - wall.0)
 }
 
 // What the rounding of a wall's ends can add up to, across a cell.
 const slack = 0.001
-
-// Whether lines run along a wall, and divide the cell into bands that are about `spacing` deep.
-fn divides_evenly(lines: [Segment], cell: Cell, wall: Segment, spacing: F64) -> Bool {
-  depth = cell.corners.map(corner => height_above(wall, corner)).max() else 0.0
-  bands = F64(lines.size + 1)
-  for k, (from, to) in lines {
-    height = depth * F64(k + 1) / bands
-    if [from, to].any(end => (height_above(wall, end) - height).abs() > slack) { return false }
-  }
-
-  (bands - max(depth / spacing, 2.0)).abs() <= 0.5 + slack
-}
 
 test "in the file, hatching divides each cell evenly along its longest wall, from side to side" {
   spacing = each(0.4, 3.0)
@@ -183,20 +170,7 @@ test "in the file, hatching divides each cell evenly along its longest wall, fro
   paths = panel.elements("hatching", "path")
   for i, polygon in panel.elements("cells", "polygon") {
     cell = Cell { corners: corners_of(polygon) }
-    walls = cell.walls()
-    lines = segments_of(paths[i])
-
-    // A parallelogram has two.
-    longest =
-      walls.filter(a => walls.all(b => (b.1 - b.0).length() <= (a.1 - a.0).length() + slack))
-    expect longest.any(wall => divides_evenly(lines, cell, wall, spacing))
-    for (from, to) in lines {
-      expect from != to
-      for end in [from, to] {
-        clearance = walls.map(wall => height_above(wall, end)).min()
-        expect clearance is some(distance) and distance.abs() <= slack
-      }
-    }
+    tiling.expect_hatching(cell, strokes_of(paths[i]), spacing, slack)
   }
 }
 
@@ -253,7 +227,7 @@ fn Panel.rings(self) -> List<List<List<Position>>> {
 }
 
 // What's left of a hatch line without the stretches beside walls whose ends are both this near it.
-fn trimmed(line: Segment, walls: [Segment], margin: F64) -> List<Segment> {
+fn trimmed(line: Ends, walls: [Ends], margin: F64) -> List<Ends> {
   along = (line.1 - line.0).normalize_or_zero()
   var parts: List<(F64, F64)> = [(0.0, (line.1 - line.0).length())]
   for (from, to) in walls {
@@ -271,7 +245,7 @@ fn trimmed(line: Segment, walls: [Segment], margin: F64) -> List<Segment> {
 }
 
 // The lines that should be cut, out of those that would fill a cell if its walls had no width.
-fn lines_to_cut(cell: Cell, lines: List<Segment>, style: Style) -> List<Segment> {
+fn lines_to_cut(cell: Cell, lines: List<Ends>, style: Style) -> List<Ends> {
   if cell.is_convex { return lines }
   left = lines.flat_map(line => trimmed(line, cell.walls(), style.needle_width / 2.0))
   if left.is_empty() { lines } else { left }
@@ -282,12 +256,13 @@ fn expect_cells_drawn(panel: Panel, style: Style) {
   (shapes, paths) = (panel.rings(), panel.elements("hatching", "path"))
   expect shapes.size == panel.cells.size and paths.size == panel.cells.size
   for i, rings in shapes {
-    (walls, exact) = (Cell { corners: rings[0], holes: rings[1..] }.walls(), panel.cells[i].walls())
+    cell = Cell { ..panel.cells[i], corners: rings[0], holes: rings[1..] }
+    (walls, exact) = (cell.walls(), panel.cells[i].walls())
     expect walls.size == exact.size
     for k, (from, to) in walls { expect is_at(from, exact[k].0) and is_at(to, exact[k].1) }
     lines = hatching.hatch(panel.cells[i], style.hatch_spacing)
-    tiling.expect_hatching(walls, lines, style.hatch_spacing, slack)
-    expect_segments(paths[i], lines_to_cut(panel.cells[i], lines, style))
+    tiling.expect_hatching(cell, lines, style.hatch_spacing, slack)
+    expect_strokes(paths[i], lines_to_cut(panel.cells[i], lines, style))
   }
 }
 
@@ -322,9 +297,9 @@ test "the edge of clear glass is drawn once, like a seed's needle, and not on th
   expect not drawn(frame, [], fine).svg.contains("clear")
 }
 
-fn Panel.strokes(self, group: Str) -> List<Segment> {
+fn Panel.strokes(self, group: Str) -> List<Ends> {
   if not @svg.contains("<g id=\"{group}\"") { return [] }
-  @elements(group, "path").flat_map(path => segments_of(path))
+  @elements(group, "path").flat_map(path => strokes_of(path))
 }
 
 // A crowded scene, which may have ties, head-on meetings, and tips that stop as they start.

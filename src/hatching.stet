@@ -1,6 +1,6 @@
 // Fills a cell with lines that run along its longest wall.
 import ./cells { Cell }
-import ./rays { Position }
+import ./rays { Ends, Position }
 
 // How a cell lies on its longest wall. `along` is a unit vector. `base` is the start of that wall,
 // moved back level with any of the cell that's behind it, and the farthest corner is `depth` above.
@@ -24,7 +24,7 @@ pub fn grain_of(cell: Cell) -> Grain {
 // Returns the ends of each line. The spacing is stretched or squeezed so that the lines divide the
 // cell evenly, and even a narrow cell gets one. In a cell that bends or has a hole, a line is left
 // out beside a wall whose ends are both within `margin` of it, unless that would leave no hatching.
-pub fn hatch(cell: Cell, spacing: F64, margin: F64 = 0.0) -> List<(Position, Position)> {
+pub fn hatch(cell: Cell, spacing: F64, margin: F64 = 0.0) -> List<Ends> {
   grain = grain_of(cell)
   bands = max(2, (grain.depth / spacing).round().to_int() else panic("the spacing is too small"))
   levels = List.filled_by(bands - 1, line => grain.depth * F64(line + 1) / F64(bands))
@@ -38,7 +38,7 @@ pub fn hatch(cell: Cell, spacing: F64, margin: F64 = 0.0) -> List<(Position, Pos
 }
 
 // Returns where a convex cell's outline rises through a height, and where it falls back through it.
-fn chord(cell: Cell, heights: [F64], height: F64) -> (Position, Position)? {
+fn chord(cell: Cell, heights: [F64], height: F64) -> Ends? {
   var rising: Position? = none, falling: Position? = none
   for from, corner in cell.corners {
     to = (from + 1) % cell.corners.size
@@ -76,12 +76,7 @@ fn Contacts.add_graze(edit self, a: Mark, b: Mark) {
 }
 
 // Hatches a cell that bends or has a hole, where a line may leave the cell and come back.
-fn broken_lines(
-  cell: Cell,
-  grain: Grain,
-  levels: [F64],
-  margin: F64,
-) -> List<(Position, Position)> {
+fn broken_lines(cell: Cell, grain: Grain, levels: [F64], margin: F64) -> List<Ends> {
   // It's less in a hairline cell, which would otherwise be all wall.
   slack = min(resolution, grain.depth / 1000.0)
   reach = max(margin, slack)
@@ -110,9 +105,9 @@ fn broken_lines(
 }
 
 // A line is in the cell from each odd crossing to the next, apart from where it grazes a wall.
-fn Contacts.pieces(self, slack: F64) -> List<(Position, Position)> {
+fn Contacts.pieces(self, slack: F64) -> List<Ends> {
   grazes = @grazes.sorted_by(((near, _)) => near.distance)
-  var pieces = List<(Position, Position)>()
+  var pieces = List<Ends>()
   for pair in @crossings.sorted_by(mark => mark.distance).chunks(2) {
     var from = pair[0]
     to = pair[1]

@@ -128,7 +128,7 @@ test "however areas and needles lie, each cell is hatched evenly, all over and o
   tips = if each(false, true) { scene.grow() } else { [] }
   spacing = each(0.5, 0.7) / F64(units_per_mm)
   for cell in cells.enclosed_cells(Outline(scene.frame, scene.areas), tips) {
-    tiling.expect_hatching(cell.walls(), hatch(cell, spacing), spacing, slack: spacing * 1e-9)
+    tiling.expect_hatching(cell, hatch(cell, spacing), spacing, slack: spacing * 1e-9)
   }
 }
 
@@ -150,6 +150,6 @@ test "whichever needles are left out, each cell is hatched evenly, all over and 
   left_out = lattice.some_spare_needles(tips, each(0.2, 0.6, 0.9))
   spacing = each(0.5, 0.7) / F64(units_per_mm)
   for cell in cells.enclosed_cells(Outline(scene.frame, scene.areas), tips, left_out) {
-    tiling.expect_hatching(cell.walls(), hatch(cell, spacing), spacing, slack: spacing * 1e-9)
+    tiling.expect_hatching(cell, hatch(cell, spacing), spacing, slack: spacing * 1e-9)
   }
 }

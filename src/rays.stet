@@ -200,6 +200,9 @@ fn product(a: i128, b: Int) -> Integer { Integer.from_i128(a).mul_int(b) }
 // A position in millimeters. It's rounded, so it's only for drawing.
 pub type Position = Vec2<F64>
 
+// Where a wall or a stroke begins and ends.
+pub type Ends = (Position, Position)
+
 pub fn Point.position(self) -> Position { vec2(F64(@x), F64(@y)) / F64(units_per_mm) }
 
 pub fn Spot.position(self) -> Position {

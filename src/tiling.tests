@@ -6,18 +6,16 @@ import ./cells { Cell }
 import ./films { Tip }
 import ./frames { Frame }
 import ./outlines { Outline }
-import ./rays { Position }
-
-type Wall = (Position, Position)
+import ./rays { Ends, Position }
 
 fn is_close(a: F64, b: F64) -> Bool { (a - b).abs() <= 1e-9 * b }
 
-fn is_right_of(walls: [Wall], point: Position) -> Bool {
+fn is_right_of(walls: [Ends], point: Position) -> Bool {
   walls.all(((from, to)) => (to - from).cross(point - from) > 0.0)
 }
 
 // How many times the walls go clockwise around a point.
-fn winding(walls: [Wall], point: Position) -> Int {
+fn winding(walls: [Ends], point: Position) -> Int {
   walls.sum(((from, to)) => {
     side = (to - from).cross(point - from)
     if from.y <= point.y < to.y and side > 0.0 {
@@ -31,12 +29,12 @@ fn winding(walls: [Wall], point: Position) -> Int {
 }
 
 // An area's sides, clockwise.
-fn sides_of(area: Area) -> List<Wall> {
+fn sides_of(area: Area) -> List<Ends> {
   area.sides.map(side => side.ends()).map(((from, to)) => (to, from))
 }
 
 // The corners of the part of a convex shape that's to the right of a wall.
-fn cut(corners: [Position], wall: Wall) -> List<Position> {
+fn cut(corners: [Position], wall: Ends) -> List<Position> {
   var kept = List<Position>()
   for i, from in corners {
     to = corners[(i + 1) % corners.size]
@@ -49,7 +47,7 @@ fn cut(corners: [Position], wall: Wall) -> List<Position> {
 }
 
 // The area of a convex shape, less what each of these covers of it that no later one does.
-fn uncovered(corners: [Position], covers: [List<Wall>]) -> F64 {
+fn uncovered(corners: [Position], covers: [List<Ends>]) -> F64 {
   var area = 0.0
   if corners.is_empty() { return area }
   for i, from in corners { area += from.cross(corners[(i + 1) % corners.size]) / 2.0 }
@@ -108,31 +106,35 @@ pub fn expect_tiling(frame: Frame, tips: [Tip], cells: [Cell], areas: [Area] = [
   }
 }
 
-fn distance_to(wall: Wall, point: Position) -> F64 {
+fn distance_to(wall: Ends, point: Position) -> F64 {
   (from, to) = wall
   if from == to { return (point - from).length() }
   share = (to - from).dot(point - from) / (to - from).length_squared()
   (from.mix(to, share.clamp(0.0, 1.0)) - point).length()
 }
 
-pub fn touches(walls: [Wall], point: Position, slack: F64) -> Bool {
+pub fn touches(walls: [Ends], point: Position, slack: F64) -> Bool {
   walls.any(wall => distance_to(wall, point) <= slack)
 }
 
 // Whether the ends of `b` are well apart on either side of the line through `a`.
-fn straddles(a: Wall, b: Wall, slack: F64) -> Bool {
+fn straddles(a: Ends, b: Ends, slack: F64) -> Bool {
   heights = [b.0, b.1].map(end => (a.1 - a.0).normalize_or_zero().cross(end - a.0))
   min(heights[0], heights[1]) < -slack and max(heights[0], heights[1]) > slack
 }
 
-// Whether the lines lie on levels that run along a wall and divide the cell evenly, and cover each
-// level once wherever it's in the cell.
-fn fills(walls: [Wall], lines: [Wall], wall: Wall, spacing: F64, slack: F64) -> Bool {
+// Whether the lines lie in order on levels that run along a wall and divide the cell evenly, and
+// cover each level once wherever it's in the cell. A convex cell has one line on each.
+fn fills(cell: Cell, lines: [Ends], wall: Ends, spacing: F64, slack: F64) -> Bool {
+  walls = cell.walls()
   along = (wall.1 - wall.0).normalize_or_zero()
   heights = walls.map(((corner, _)) => along.cross(corner - wall.0)).sorted()
   reaches = walls.map(((corner, _)) => along.dot(corner - wall.0)).sorted()
   (low, depth) = (heights[0], heights[heights.size - 1] - heights[0])
-  [-slack, slack].any(error => {
+
+  // A depth that's about halfway between two numbers of bands may go either way.
+  leeway = min(slack, spacing / 1000.0)
+  [-leeway, leeway].any(error => {
     bands = max(2, ((depth + error) / spacing).round().to_int() else panic("too many bands"))
     var rng = random.new(1), placed = 0
     for band in 1..bands {
@@ -141,6 +143,8 @@ fn fills(walls: [Wall], lines: [Wall], wall: Wall, spacing: F64, slack: F64) -> 
         [from, to].all(end => (along.cross(end - wall.0) - level).abs() <= slack)
       })
 
+      if cell.is_convex and pieces.size != 1 { return false }
+      if lines[placed..].first_items(pieces.size) != pieces { return false }
       placed += pieces.size
       for _ in 0..8 {
         reach = reaches[0] + (reaches[reaches.size - 1] - reaches[0]) * rng.float()
@@ -155,12 +159,13 @@ fn fills(walls: [Wall], lines: [Wall], wall: Wall, spacing: F64, slack: F64) -> 
   })
 }
 
-// `walls` are all those of one cell. `slack` is what their rounding and the lines' can add up to.
-pub fn expect_hatching(walls: [Wall], lines: [Wall], spacing: F64, slack: F64) {
+// `slack` is what the rounding of the cell's corners and of the lines can add up to.
+pub fn expect_hatching(cell: Cell, lines: [Ends], spacing: F64, slack: F64) {
+  walls = cell.walls()
   longest = walls.map(((from, to)) => (to - from).length()).max() else panic("no walls")
   expect lines.size >= 1
   expect walls.any(wall => {
-    (wall.1 - wall.0).length() >= longest - slack and fills(walls, lines, wall, spacing, slack)
+    (wall.1 - wall.0).length() >= longest - slack and fills(cell, lines, wall, spacing, slack)
   })
 
   for line in lines {
