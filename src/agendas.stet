@@ -1,11 +1,12 @@
 // The events that are still to come, in the order in which they're settled.
+import ./collisions { TipIndex }
 import ./films { Stop }
 import ./rays { Ray, Time }
 
 // What will happen to a tip, unless something earlier rules it out.
 pub type Action = scout(Time) | stop(Stop) | sprout(Ray)
 
-pub data Event { tip: Size, action: Action }
+pub data Event { tip: TipIndex, action: Action }
 
 pub fn Event.time(self) -> Time {
   match @action {
@@ -15,7 +16,9 @@ pub fn Event.time(self) -> Time {
   }
 }
 
-pub spec fn Event.is_sprout_of(self, tip: Size) -> Bool { @tip == tip and @action is :sprout(_) }
+pub spec fn Event.is_sprout_of(self, tip: TipIndex) -> Bool {
+  @tip == tip and @action is :sprout(_)
+}
 
 // At one instant, scouting comes first, so that every stop at that instant is known. Of those, a
 // tip records the frame, or else an area, or else a needle. Sprouting comes last, so that a tip
@@ -69,7 +72,7 @@ pub type Agenda {
 }
   claim is_heap(@events.items(), comes_first)
   claim every event in @events.items() { @now.rank() <= event.time().rank() }
-  claim every tip: Size { @events.items().count(event => event.is_sprout_of(tip)) <= 1 }
+  claim every tip: TipIndex { @events.items().count(event => event.is_sprout_of(tip)) <= 1 }
 
 pub spec fn Agenda.has(self, event: Event) -> Bool {
   opaque
@@ -79,7 +82,7 @@ pub spec fn Agenda.has(self, event: Event) -> Bool {
   @events.items().has(event)
 }
 
-pub spec fn Agenda.has_no_sprout(self, tip: Size) -> Bool {
+pub spec fn Agenda.has_no_sprout(self, tip: TipIndex) -> Bool {
   every event: Event {
     if @has(event) { not event.is_sprout_of(tip) }
   }
@@ -91,7 +94,7 @@ pub fn Agenda.new() -> Agenda {
   Agenda {}
 }
 
-pub fn Agenda.schedule(edit self, tip: Size, action: Action) {
+pub fn Agenda.schedule(edit self, tip: TipIndex, action: Action) {
   proved require @now.rank() <= Event { tip, action }.time().rank()
   proved require if action is :sprout(_) { @has_no_sprout(tip) }
 

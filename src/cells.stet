@@ -3,6 +3,7 @@
 // Wherever needles meet, one of them goes straight through, or two meet head-on. So a cell only
 // bends or has a hole where it goes around a clear area.
 import ./areas { Segment }
+import ./collisions { NeedleNumber }
 import ./films { Tip }
 import ./laws
 import ./outlines { Outline }
@@ -179,7 +180,11 @@ fn Network.edge_left_of(self, point: Point, lines: [Line]) -> Size {
 }
 
 // `left_out` has the numbers of the needles that are no walls.
-pub fn enclosed_cells(outline: Outline, tips: [Tip], left_out: Set<Size> = Set()) -> List<Cell> {
+pub fn enclosed_cells(
+  outline: Outline,
+  tips: [Tip],
+  left_out: Set<NeedleNumber> = Set(),
+) -> List<Cell> {
   proved require laws.none_hangs(tips, left_out)
 
   lines = lines_of(outline, tips)

@@ -3,12 +3,18 @@ part proofs/collisions
 
 import ./rays { Meeting, Ray, Time }
 
-// One tip's way forward. Both tips of a seed have the same needle number.
+// Needles are numbered from 0, as the CSV shows them. Both tips of a seed have the same number.
+pub type NeedleNumber = Size
+
+// A tip's place in the list of all tips. That isn't its needle's number, since a seed has two.
+pub type TipIndex = Size
+
+// One tip's way forward.
 pub data Track {
-  needle: Size,
+  needle: NeedleNumber,
   ray: Ray,
-  parent: Size? = none,  // For an offshoot, the position of the tip that it sprouted from.
-  generation: Size = 0,  // 0 for a seed, 1 for its offshoots, and so on.
+  parent: TipIndex? = none,  // For an offshoot, the tip that it sprouted from.
+  generation: Size = 0,      // 0 for a seed, 1 for its offshoots, and so on.
 }
 
 // Why a tip has to give way to another needle.

@@ -5,7 +5,7 @@ import markup
 import random
 import vectors { vec2 }
 import ./cells { Cell }
-import ./collisions { Track }
+import ./collisions { NeedleNumber, Track }
 import ./films { Tip }
 import ./hatching { Grain }
 import ./laws
@@ -66,26 +66,26 @@ fn hatch_shape(cell: Cell, paint: Paint, style: Style) -> Html {
 data Cut { track: Track, from: Position, to: Position }
 
 // A needle that never grew has nothing to draw.
-spec fn is_drawn(tips: [Tip], left_out: Set<Size>, needle: Size) -> Bool {
+spec fn is_drawn(tips: [Tip], left_out: Set<NeedleNumber>, needle: NeedleNumber) -> Bool {
   not left_out.has(needle) and any tip in tips { tip.track.needle == needle and tip.has_grown() }
 }
 
 // An offshoot is cut from its root, and a seed's needle from its first tip's end to its second's.
-fn needle_cuts(tips: [Tip], left_out: Set<Size>) -> List<Cut> {
+fn needle_cuts(tips: [Tip], left_out: Set<NeedleNumber>) -> List<Cut> {
   proved require lengths.are_paired(tips)
 
   // Each needle that's drawn is one stroke, and no other has any.
-  claim every needle: Size {
+  claim every needle: NeedleNumber {
     result.count(cut => cut.track.needle == needle)
       == if is_drawn(tips, left_out, needle) { 1 } else { 0 }
   }
 
   var cuts = List<Cut>()
-  for position, tip in tips {
-    invariant every needle: Size {
+  for index, tip in tips {
+    invariant every needle: NeedleNumber {
       cuts.count(cut => cut.track.needle == needle)
         == if is_drawn(tips, left_out, needle)
-            and any i in 0..position { tips[i].track.needle == needle } {
+            and any i in 0..index { tips[i].track.needle == needle } {
               1
             } else {
               0
@@ -96,8 +96,8 @@ fn needle_cuts(tips: [Tip], left_out: Set<Size>) -> List<Cut> {
     if left_out.has(track.needle) { continue }
     if track.parent is not none {
       if tip.has_grown() { cuts.push(Cut { track, from: tip.origin(), to: tip.end() }) }
-    } else if position % 2 == 0 {
-      second = tips[position + 1]
+    } else if index % 2 == 0 {
+      second = tips[index + 1]
       if tip.has_grown() or second.has_grown() {
         cuts.push(Cut { track, from: tip.end(), to: second.end() })
       }
@@ -135,7 +135,7 @@ pub fn svg(
   tips: [Tip],
   cells: [Cell],
   style: Style,
-  left_out: Set<Size> = Set(),
+  left_out: Set<NeedleNumber> = Set(),
 ) -> Text {
   proved require lengths.are_paired(tips), laws.none_hangs(tips, left_out)
 

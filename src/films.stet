@@ -1,17 +1,17 @@
 // The record of a film as it grows: the tips so far, and why each has stopped.
 import ./areas { Touch }
-import ./collisions { Collision, Contact, Track }
+import ./collisions { Collision, Contact, TipIndex, Track }
 import ./frames { Side }
 import ./rays { Position, Time }
 
-// `blocker` is the position of another tip, whose needle was in the way.
-pub type Cause = frame(Side) | clear(area: Size) | needle(blocker: Size, contact: Contact)
+// `blocker` is another tip, whose needle was in the way.
+pub type Cause = frame(Side) | clear(area: Size) | needle(blocker: TipIndex, contact: Contact)
 
 // `blocker_time` says where the tip is on the ray of the needle or the side that stopped it. An
 // area has been there all along, and has no one ray, so for that it's just `time` again.
 pub data Stop { cause: Cause, time: Time, blocker_time: Time }
 
-pub fn Stop.against(blocker: Size, found: Collision) -> Stop {
+pub fn Stop.against(blocker: TipIndex, found: Collision) -> Stop {
   Stop {
     cause: :needle(blocker, found.contact),
     time: found.time,
@@ -52,8 +52,8 @@ pub type Film {
 
 pub fn Film.new() -> Film { Film {} }
 
-// Adds a growing tip, and returns its position.
-pub fn Film.add(edit self, track: Track) -> Size {
+// Adds a growing tip, and returns its index.
+pub fn Film.add(edit self, track: Track) -> TipIndex {
   claim @stops == old @stops + [none] and @tracks == old @tracks + [track]
   claim result == old @tracks.size and @now == old @now
 
@@ -62,15 +62,15 @@ pub fn Film.add(edit self, track: Track) -> Size {
   @tracks.size - 1
 }
 
-pub fn Film.is_growing(self, tip: Size) -> Bool { @stops[tip] is none }
+pub fn Film.is_growing(self, tip: TipIndex) -> Bool { @stops[tip] is none }
 
 // Whether a tip is still growing, or kept going at least until this time.
-fn Film.lasts_until(self, tip: Size, time: Time) -> Bool {
+fn Film.lasts_until(self, tip: TipIndex, time: Time) -> Bool {
   if @stops[tip] is some(stop) { not stop.time.is_before(time) } else { true }
 }
 
 // Whether nothing so far rules this stop out.
-pub fn Film.allows(self, tip: Size, stop: Stop) -> Bool {
+pub fn Film.allows(self, tip: TipIndex, stop: Stop) -> Bool {
   @is_growing(tip) and match stop.cause {
     :frame(_) | :clear(_) => true
     :needle(blocker, _) => @lasts_until(blocker, stop.blocker_time)
@@ -78,7 +78,7 @@ pub fn Film.allows(self, tip: Size, stop: Stop) -> Bool {
 }
 
 // Stops a tip, unless it has stopped already or its blocker never got that far.
-pub fn Film.settle(edit self, tip: Size, stop: Stop) {
+pub fn Film.settle(edit self, tip: TipIndex, stop: Stop) {
   require not stop.time.is_before(@now), "collisions are settled in time order"
   require stop.cause is :frame(_) or not stop.time.is_before(stop.blocker_time)
   proved require @now.rank() <= stop.time.rank()

@@ -2,6 +2,7 @@
 // with its neighbors and not with every other. Two stretches that share a point share a square.
 part proofs/grids
 
+import ./collisions { TipIndex }
 import ./frames { Frame }
 import ./rays { Point, Ray, Reach, Time }
 
@@ -11,12 +12,12 @@ pub type Grid {
   pub readonly side: Int,
   columns: Int,
   rows: Int,
-  squares: List<List<Size>>,
+  squares: List<List<TipIndex>>,
 }
   claim @side >= 1 and @columns == @frame.width / @side + 1 and @rows == @frame.height / @side + 1
 
 // Whether a tip is listed in the square that has this point.
-pub spec fn Grid.lists(self, tip: Size, point: Point) -> Bool {
+pub spec fn Grid.lists(self, tip: TipIndex, point: Point) -> Bool {
   opaque
 
   @squares.get(point.y / @side * @columns + point.x / @side) is some(square) and square.has(tip)
@@ -24,7 +25,7 @@ pub spec fn Grid.lists(self, tip: Size, point: Point) -> Bool {
 
 // Whether this has all that an earlier grid listed.
 pub spec fn Grid.keeps(self, earlier: Grid) -> Bool {
-  @frame == earlier.frame and every tip: Size {
+  @frame == earlier.frame and every tip: TipIndex {
     every point: Point {
       if earlier.lists(tip, point) { @lists(tip, point) }
     }
@@ -44,7 +45,14 @@ pub fn Grid.new(frame: Frame, capacity: Size) -> Grid {
   even_side = (F64(share) * F64(min(frame.width, frame.height))).sqrt().to_int()
   side = max(share, even_side else panic("a frame's area isn't finite"))
   (columns, rows) = (frame.width / side + 1, frame.height / side + 1)
-  Grid { frame, capacity, side, columns, rows, squares: List.filled(columns * rows, List<Size>()) }
+  Grid {
+    frame,
+    capacity,
+    side,
+    columns,
+    rows,
+    squares: List.filled(columns * rows, List<TipIndex>()),
+  }
 }
 
 // Returns the first and last of `count` columns or rows that lie between two coordinates, with a
@@ -56,23 +64,23 @@ fn Grid.span(self, a: Int, b: Int, count: Int) -> (Int, Int) {
 // Lists a tip in a block of squares, and returns the others there.
 fn Grid.enter_squares(
   edit self,
-  tip: Size,
+  tip: TipIndex,
   left: Int,
   right: Int,
   top: Int,
   bottom: Int,
-) -> List<Size> {
+) -> List<TipIndex> {
   claim @side == old @side
   claim @keeps(old self)
   claim every point: Point {
     if left <= point.x / @side <= right and top <= point.y / @side <= bottom {
-      @lists(tip, point) and every other: Size {
+      @lists(tip, point) and every other: TipIndex {
         if other != tip and (old self).lists(other, point) { result.has(other) }
       }
     }
   }
 
-  var neighbors = List<Size>()
+  var neighbors = List<TipIndex>()
   for row in top..bottom + 1 {
     for column in left..right + 1 {
       invariant keeps_listings(old @squares, @squares)
@@ -111,7 +119,7 @@ fn Grid.enter_squares(
 }
 
 // Lists a tip in the squares around its path between two reaches, and returns the others there.
-pub fn Grid.enter(edit self, tip: Size, ray: Ray, from: Reach, to: Reach) -> List<Size> {
+pub fn Grid.enter(edit self, tip: TipIndex, ray: Ray, from: Reach, to: Reach) -> List<TipIndex> {
   claim @keeps(old self)
 
   // It's listed at every point of the stretch, and no tip that's listed at one of them is missed.
@@ -120,7 +128,7 @@ pub fn Grid.enter(edit self, tip: Size, ray: Ray, from: Reach, to: Reach) -> Lis
   }
 
   claim every time: Time {
-    every other: Size {
+    every other: TipIndex {
       if is_on_stretch(@frame, ray, from, to, time)
           and other != tip
           and (old self).lists(other, rays.rounded_point(ray, time)) {
@@ -146,7 +154,7 @@ pub fn Grid.enter(edit self, tip: Size, ray: Ray, from: Reach, to: Reach) -> Lis
 }
 
 // Lists a tip along all of its path up to a reach.
-pub fn Grid.enter_path(edit self, tip: Size, ray: Ray, until: Reach) {
+pub fn Grid.enter_path(edit self, tip: TipIndex, ray: Ray, until: Reach) {
   claim @keeps(old self)
 
   claim every time: Time {

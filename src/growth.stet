@@ -3,7 +3,7 @@ part proofs/growth, proofs/offshoots
 
 import ./agendas { Agenda, Event }
 import ./areas { Area, Touch, first_touch, is_first_touch }
-import ./collisions { Collision, Track, collision, threat }
+import ./collisions { Collision, TipIndex, Track, collision, threat }
 import ./films { Film, Stop, Tip }
 import ./frames { Frame, Side }
 import ./grids { Grid }
@@ -33,10 +33,12 @@ type Growth {
   touches: ProofOnly<List<Touch?>> = proof_only([]),  // Where an area would.
 }
 
-fn Growth.horizon_time(self, tip: Size) -> Time { @film.tracks[tip].ray.time_at(@horizons[tip]) }
+fn Growth.horizon_time(self, tip: TipIndex) -> Time {
+  @film.tracks[tip].ray.time_at(@horizons[tip])
+}
 
 // A meeting that's beyond either tip's horizon is found again when that tip scouts further.
-fn Growth.foresee_collision(edit self, tip: Size, blocker: Size) {
+fn Growth.foresee_collision(edit self, tip: TipIndex, blocker: TipIndex) {
   proved require @is_sized(), @has_settled_the_past()
 
   claim @only_adds_stops_to(old self)
@@ -52,7 +54,7 @@ fn Growth.foresee_collision(edit self, tip: Size, blocker: Size) {
   if @film.allows(tip, stop) { @agenda.schedule(tip, :stop(stop)) }
 }
 
-fn Growth.meet_neighbors(edit self, tip: Size, neighbors: [Size]) {
+fn Growth.meet_neighbors(edit self, tip: TipIndex, neighbors: [TipIndex]) {
   proved require @is_sized(), @has_settled_the_past(), tip < @horizons.size
 
   claim @only_adds_stops_to(old self)
@@ -71,7 +73,7 @@ fn Growth.meet_neighbors(edit self, tip: Size, neighbors: [Size]) {
 }
 
 // Looks for collisions along the next stretch of a tip's path, before the tip grows along it.
-fn Growth.scout(edit self, tip: Size) {
+fn Growth.scout(edit self, tip: TipIndex) {
   proved require @is_sound(Event { tip, action: :scout(@agenda.now) })
 
   claim @is_sound(none)
@@ -126,7 +128,7 @@ fn Growth.refine_grid(edit self) {
   for tip, track in @film.tracks { @grid.enter_path(tip, track.ray, @horizons[tip]) }
 }
 
-fn Growth.foresee_offshoot(edit self, tip: Size, after: Tick, next_bud: fn(Track) -> Bud?) {
+fn Growth.foresee_offshoot(edit self, tip: TipIndex, after: Tick, next_bud: fn(Track) -> Bud?) {
   proved require @is_sound(none), @agenda.now.rank() <= Time.at(after).rank()
   proved require tip < @film.tracks.size,
     @film.tracks[tip].ray.start <= after,
@@ -173,7 +175,7 @@ fn Growth.add_tip(edit self, track: Track, next_bud: fn(Track) -> Bud?) {
   @foresee_offshoot(tip, track.ray.start, next_bud)
 }
 
-fn Growth.sprout(edit self, parent: Size, ray: Ray, next_bud: fn(Track) -> Bud?) {
+fn Growth.sprout(edit self, parent: TipIndex, ray: Ray, next_bud: fn(Track) -> Bud?) {
   spec event = Event { tip: parent, action: :sprout(ray) }
   proved require @is_sound(event),
     @is_first(event),
@@ -198,7 +200,7 @@ fn Growth.sprout(edit self, parent: Size, ray: Ray, next_bud: fn(Track) -> Bud?)
   if @needs_finer_grid() { @refine_grid() }
 }
 
-fn Growth.settle(edit self, tip: Size, stop: Stop) {
+fn Growth.settle(edit self, tip: TipIndex, stop: Stop) {
   spec event = Event { tip, action: :stop(stop) }
   proved require @is_sound(event), @is_first(event), @is_rooted()
 

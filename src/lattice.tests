@@ -1,7 +1,7 @@
 // Crowded little scenes on a lattice, in which ties, head-on meetings and shared seeds are common.
 import random
 import ./areas { Area }
-import ./collisions { Track }
+import ./collisions { NeedleNumber, Track }
 import ./films { Tip }
 import ./frames { Frame }
 import ./growth { Bud, Limit }
@@ -97,7 +97,7 @@ pub fn Scene.next_bud(self, track: Track) -> Bud? {
 }
 
 // Any of a panel's needles, whatever their lengths. Each is picked with this chance.
-pub fn some_needles(tips: [Tip], chance: F64) -> Set<Size> {
+pub fn some_needles(tips: [Tip], chance: F64) -> Set<NeedleNumber> {
   Set.of(tips.map(tip => tip.track.needle).filter(needle => {
     var rng = random.stream(tips.size, needle)
     rng.chance(chance)
@@ -105,10 +105,10 @@ pub fn some_needles(tips: [Tip], chance: F64) -> Set<Size> {
 }
 
 // Those that can be left out if any needle is too short with this chance.
-pub fn some_spare_needles(tips: [Tip], chance: F64) -> Set<Size> {
+pub fn some_spare_needles(tips: [Tip], chance: F64) -> Set<NeedleNumber> {
   supports.spare_needles(tips, some_needles(tips, chance))
 }
 
-pub fn without(tips: [Tip], left_out: Set<Size>) -> List<Tip> {
+pub fn without(tips: [Tip], left_out: Set<NeedleNumber>) -> List<Tip> {
   tips.filter(tip => not left_out.has(tip.track.needle))
 }

@@ -2,7 +2,7 @@
 part proofs/laws, proofs/overlaps, proofs/ends
 
 import ./areas { Area, Touch, is_touch }
-import ./collisions { Collision, Contact, Track, threat }
+import ./collisions { Collision, Contact, NeedleNumber, TipIndex, Track, threat }
 import ./films { Tip }
 import ./frames { Frame, Side }
 import ./rays { Meeting, Ray, Time, Velocity, same_place }
@@ -22,34 +22,34 @@ pub spec fn passes(tip: Tip, time: Time) -> Bool {
 
 // Seed n has two tips, which go opposite ways as needle n. Each other tip is an offshoot, and is a
 // needle of its own.
-pub spec fn is_numbered(seeds: [Ray], position: Int, track: Track) -> Bool {
-  require position >= 0
+pub spec fn is_numbered(seeds: [Ray], index: Int, track: Track) -> Bool {
+  require index >= 0
 
-  seed = seeds.get(position / 2)
-    else return track.parent is not none and track.needle == position - seeds.size
-  way = if position % 2 == 0 { 1 } else { -1 }
+  seed =
+    seeds.get(index / 2) else return track.parent is not none and track.needle == index - seeds.size
+  way = if index % 2 == 0 { 1 } else { -1 }
   velocity = Velocity { x: way * seed.velocity.x, y: way * seed.velocity.y }
-  track.parent is none and track.needle == position / 2 and track.ray == Ray { ..seed, velocity }
+  track.parent is none and track.needle == index / 2 and track.ray == Ray { ..seed, velocity }
 }
 
 // An offshoot leaves its parent at an angle, as the parent's tip goes by. No two leave it at once.
-pub spec fn is_rooted(tips: [Tip], position: Int) -> Bool {
-  require 0 <= position < tips.size
+pub spec fn is_rooted(tips: [Tip], index: Int) -> Bool {
+  require 0 <= index < tips.size
 
-  track = tips[position].track
+  track = tips[index].track
   parent = track.parent else return true
-  parent < position
+  parent < index
     and rays.branches_from(track.ray, tips[parent].track.ray)
     and Time.at(track.ray.start).is_before(tips[parent].stop.time)
-    and every other in 0..position {
+    and every other in 0..index {
       tips[other].track.parent != parent or tips[other].track.ray.start < track.ray.start
     }
 }
 
 // The tips are those of these seeds, and their offshoots.
 pub spec fn grow_from(seeds: [Ray], tips: [Tip]) -> Bool {
-  tips.size >= 2 * seeds.size and every position in 0..tips.size {
-    is_numbered(seeds, position, tips[position].track) and is_rooted(tips, position)
+  tips.size >= 2 * seeds.size and every index in 0..tips.size {
+    is_numbered(seeds, index, tips[index].track) and is_rooted(tips, index)
   }
 }
 
@@ -114,7 +114,7 @@ spec fn has_true_cause(frame: Frame, areas: [Area], tips: [Tip], tip: Tip) -> Bo
   reaches(tip, tip.stop.time) and match tip.stop.cause {
     :frame(side) => frame.clearance(side, tip.track.ray, tip.stop.time) == 0
     :clear(number) => areas.get(number) is some(area) and area.holds(tip.track.ray, tip.stop.time)
-    :needle(position, contact) => tips.get(position) is some(blocker)
+    :needle(index, contact) => tips.get(index) is some(blocker)
       and meet(tip, tip.stop.time, blocker, tip.stop.blocker_time)
       and is_contact(contact, tip, blocker)
   }
@@ -127,14 +127,14 @@ pub spec fn stop_for_cause(frame: Frame, areas: [Area], tips: [Tip]) -> Bool {
 
 // Whether a tip's root and its end are on needles that stay, unless it's a seed's, or ends on the
 // frame or an area.
-spec fn is_held(tips: [Tip], left_out: Set<Size>, tip: Tip) -> Bool {
-  (if tip.track.parent is some(position) {
-    tips.get(position) is some(parent)
+spec fn is_held(tips: [Tip], left_out: Set<NeedleNumber>, tip: Tip) -> Bool {
+  (if tip.track.parent is some(index) {
+    tips.get(index) is some(parent)
       and not left_out.has(parent.track.needle)
       and rays.branches_from(tip.track.ray, parent.track.ray)
   })
-    and if tip.stop.cause is :needle(position, _) {
-      tips.get(position) is some(blocker)
+    and if tip.stop.cause is :needle(index, _) {
+      tips.get(index) is some(blocker)
         and not left_out.has(blocker.track.needle)
         and meet(tip, tip.stop.time, blocker, tip.stop.blocker_time)
     }
@@ -142,7 +142,7 @@ spec fn is_held(tips: [Tip], left_out: Set<Size>, tip: Tip) -> Bool {
 
 // No tip stops or sprouts in open glass once these needles are left out, either. Whatever draws or
 // lists a panel requires this.
-pub spec fn none_hangs(tips: [Tip], left_out: Set<Size>) -> Bool {
+pub spec fn none_hangs(tips: [Tip], left_out: Set<NeedleNumber>) -> Bool {
   every tip in tips {
     left_out.has(tip.track.needle) or is_held(tips, left_out, tip)
   }
@@ -153,7 +153,7 @@ spec fn has_firm_end(
   frame: Frame,
   areas: [Area],
   tips: [Tip],
-  left_out: Set<Size>,
+  left_out: Set<NeedleNumber>,
   tip: Tip,
 ) -> Bool {
   (ray, end) = (tip.track.ray, tip.stop.time)
@@ -169,7 +169,7 @@ spec fn has_firm_end(
 // A tip may record a seed that never grew, which isn't drawn. Even so, as long as none hangs, every
 // tip that stays ends on something that is.
 pub spec fn end_on_what_is_drawn(frame: Frame, areas: [Area], tips: [Tip]) -> Bool {
-  every left_out: Set<Size> {
+  every left_out: Set<NeedleNumber> {
     if none_hangs(tips, left_out) {
       every tip in tips {
         left_out.has(tip.track.needle) or has_firm_end(frame, areas, tips, left_out, tip)

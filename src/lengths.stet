@@ -1,4 +1,5 @@
 // Finds the needles that are too short to etch.
+import ./collisions { NeedleNumber }
 import ./films { Tip }
 import ./rays { Ray, Spot, Time, are_closer_than, units_per_mm }
 import ./recipes { rounded }
@@ -40,7 +41,7 @@ spec fn ends_within(tip: Tip, distance: Int, ray: Ray, time: Time) -> Bool {
 }
 
 // Returns the numbers of the needles that are shorter than `cutoff`.
-pub fn short_needles(tips: [Tip], cutoff: Size) -> Set<Size> {
+pub fn short_needles(tips: [Tip], cutoff: Size) -> Set<NeedleNumber> {
   proved require are_paired(tips)
 
   // A seed's needle is short just when its two tips end too close together, and an offshoot just
@@ -61,27 +62,27 @@ pub fn short_needles(tips: [Tip], cutoff: Size) -> Set<Size> {
 
   claim if cutoff == 0 { result.is_empty() }
 
-  var short = Set<Size>()
+  var short = Set<NeedleNumber>()
   if cutoff == 0 { return short }
 
-  for position, tip in tips {
+  for index, tip in tips {
     invariant every i in 0..tips.size {
       if tips[i].track.parent is none and i % 2 == 0 {
         short.has(tips[i].track.needle)
-          == (i < position and are_closer_than(end_of(tips[i]), end_of(tips[i + 1]), cutoff))
+          == (i < index and are_closer_than(end_of(tips[i]), end_of(tips[i + 1]), cutoff))
       }
     }
 
     invariant every i in 0..tips.size {
       if tips[i].track.parent is not none {
         short.has(tips[i].track.needle)
-          == (i < position and are_closer_than(end_of(tips[i]), root_of(tips[i]), cutoff))
+          == (i < index and are_closer_than(end_of(tips[i]), root_of(tips[i]), cutoff))
       }
     }
 
     is_seed = tip.track.parent is none
-    if is_seed and position % 2 == 1 { continue }
-    other_end = if is_seed { end_of(tips[position + 1]) } else { root_of(tip) }
+    if is_seed and index % 2 == 1 { continue }
+    other_end = if is_seed { end_of(tips[index + 1]) } else { root_of(tip) }
     if end_of(tip).is_closer_than(other_end, cutoff) { short.add(tip.track.needle) }
   }
 

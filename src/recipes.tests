@@ -325,8 +325,8 @@ test "at any angles, no needles cross, and a tip stops on a needle that was ther
   for tip in tips {
     expect not tips.any(other => passes_through(tip, other) and passes_through(other, tip))
 
-    :needle(position, _) = tip.stop.cause else continue
-    blocker = tips[position]
+    :needle(index, _) = tip.stop.cause else continue
+    blocker = tips[index]
     reach = (tip.end() - blocker.origin()).dot(heading(blocker))
     expect (blocker.origin() + heading(blocker) * reach - tip.end()).length() < 1e-6
     expect -1e-6 < reach < length(blocker) + 1e-6

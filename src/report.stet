@@ -1,10 +1,11 @@
 // Lists tips as CSV, with where, when and why it stopped.
+import ./collisions { NeedleNumber }
 import ./drawing { millimeters }
 import ./films { Tip }
 import ./laws
 
 fn row(tip: Tip, tips: [Tip]) -> Text {
-  parent = tip.track.parent.map(position => "{tips[position].track.needle}") else ""
+  parent = tip.track.parent.map(index => "{tips[index].track.needle}") else ""
   (cause, obstacle) = match tip.stop.cause {
     :frame(side) => ("frame", "{side.name}")
     :clear(area) => ("clear", "{area}")
@@ -18,7 +19,7 @@ fn row(tip: Tip, tips: [Tip]) -> Text {
 }
 
 // A needle that's left out has no rows.
-pub fn csv(tips: [Tip], left_out: Set<Size> = Set()) -> Text {
+pub fn csv(tips: [Tip], left_out: Set<NeedleNumber> = Set()) -> Text {
   proved require laws.none_hangs(tips, left_out)
 
   var text = "needle,parent,start_x,start_y,start_time,end_x,end_y,end_time,cause,stopped_by\n"

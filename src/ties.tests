@@ -116,8 +116,8 @@ fn expect_true_cause(frame: Frame, areas: [Area], tip: Tip, tips: [Tip]) {
   match tip.stop.cause {
     :frame(side) => expect clearances.find(0) == Int(side)
     :clear(number) => expect not clearances.has(0) and touched == number
-    :needle(position, contact) => {
-      (blocker, arrival) = (tips[position], ratio(tip.stop.blocker_time))
+    :needle(index, contact) => {
+      (blocker, arrival) = (tips[index], ratio(tip.stop.blocker_time))
       expect not clearances.has(0) and touched is none and reaches(blocker, arrival)
       expect measure(blocker, arrival, 1, 0).compare(end[0]) == 0
       expect measure(blocker, arrival, 0, 1).compare(end[1]) == 0

@@ -4,7 +4,7 @@
 // step goes back to one that was there first, or to one that was already growing.
 part of laws
 
-spec data Thinned { panel: Panel, left_out: Set<Size> }
+spec data Thinned { panel: Panel, left_out: Set<NeedleNumber> }
 
 spec fn Thinned.is_lawful(self) -> Bool {
   opaque
@@ -14,11 +14,11 @@ spec fn Thinned.is_lawful(self) -> Bool {
     and none_hangs(@panel.tips, @left_out)
 }
 
-spec fn Thinned.stays(self, i: Size) -> Bool {
+spec fn Thinned.stays(self, i: TipIndex) -> Bool {
   @panel.tips.get(i) is some(tip) and not @left_out.has(tip.track.needle)
 }
 
-spec fn Thinned.is_firm(self, i: Size) -> Bool {
+spec fn Thinned.is_firm(self, i: TipIndex) -> Bool {
   opaque
 
   @panel.tips.get(i) is some(tip)
@@ -31,7 +31,7 @@ pub proof fn ends_are_firm(frame: Frame, areas: [Area], seeds: [Ray], tips: [Tip
   claim end_on_what_is_drawn(frame, areas, tips)
 
   panel = Panel { frame, areas, seeds, tips }
-  prove every left_out: Set<Size> {
+  prove every left_out: Set<NeedleNumber> {
     if none_hangs(tips, left_out) {
       every i in 0..tips.size {
         left_out.has(tips[i].track.needle) or has_firm_end(frame, areas, tips, left_out, tips[i])
@@ -55,7 +55,7 @@ proof fn Thinned.all_are_firm(self) {
   }
 }
 
-proof fn Thinned.tip_is_firm(self, i: Size) {
+proof fn Thinned.tip_is_firm(self, i: TipIndex) {
   require @is_lawful(), @stays(i)
 
   claim @is_firm(i)
@@ -64,7 +64,7 @@ proof fn Thinned.tip_is_firm(self, i: Size) {
   if stop.cause is :needle(j, _) { @meeting_is_firm(i, j, stop.blocker_time) }
 }
 
-proof fn Thinned.tip_is_lawful(self, i: Size) {
+proof fn Thinned.tip_is_lawful(self, i: TipIndex) {
   require @is_lawful(), @stays(i)
 
   spec (tips, tip) = (@panel.tips, @panel.tips[i])
@@ -77,7 +77,7 @@ proof fn Thinned.tip_is_lawful(self, i: Size) {
 }
 
 // A needle is only at a point once, and its two halves only share their seed.
-proof fn Thinned.is_there_once(self, i: Size, a_time: Time, j: Size, b_time: Time) {
+proof fn Thinned.is_there_once(self, i: TipIndex, a_time: Time, j: TipIndex, b_time: Time) {
   require @is_lawful(), i < @panel.tips.size, j < @panel.tips.size
 
   spec (a, b) = (@panel.tips[i], @panel.tips[j])
@@ -95,7 +95,7 @@ proof fn Thinned.is_there_once(self, i: Size, a_time: Time, j: Size, b_time: Tim
 }
 
 // A tip that ends on a needle that stays is firm, if that one has grown or was there first.
-proof fn Thinned.meeting_is_firm(self, i: Size, j: Size, time: Time) {
+proof fn Thinned.meeting_is_firm(self, i: TipIndex, j: TipIndex, time: Time) {
   require @is_lawful(), @stays(i), @stays(j)
 
   spec tips = @panel.tips
@@ -132,7 +132,7 @@ proof fn Thinned.meeting_is_firm(self, i: Size, j: Size, time: Time) {
   }
 }
 
-proof fn Thinned.grown_is_firm(self, i: Size, j: Size, time: Time) {
+proof fn Thinned.grown_is_firm(self, i: TipIndex, j: TipIndex, time: Time) {
   require @stays(i), @stays(j)
 
   spec (a, b) = (@panel.tips[i], @panel.tips[j])
@@ -143,7 +143,7 @@ proof fn Thinned.grown_is_firm(self, i: Size, j: Size, time: Time) {
 }
 
 // So is one that ends on a tip with no length, unless it's what that tip met head-on.
-proof fn Thinned.point_is_firm(self, i: Size, j: Size) {
+proof fn Thinned.point_is_firm(self, i: TipIndex, j: TipIndex) {
   require @is_lawful(), @stays(i), @stays(j)
 
   spec tips = @panel.tips

@@ -1,7 +1,7 @@
 // Why the squares around a stretch have every point on it.
 part of grids
 
-spec fn keeps_listings(before: [List<Size>], after: [List<Size>]) -> Bool {
+spec fn keeps_listings(before: [List<TipIndex>], after: [List<TipIndex>]) -> Bool {
   after.size == before.size and every at in 0..before.size {
     every tip in before[at] { after[at].has(tip) }
   }
@@ -9,11 +9,11 @@ spec fn keeps_listings(before: [List<Size>], after: [List<Size>]) -> Bool {
 
 // Whether a square now lists the tip, and those that it listed before are among the neighbors.
 spec fn is_visited(
-  before: [List<Size>],
-  after: [List<Size>],
+  before: [List<TipIndex>],
+  after: [List<TipIndex>],
   at: Int,
-  tip: Size,
-  neighbors: [Size],
+  tip: TipIndex,
+  neighbors: [TipIndex],
 ) -> Bool {
   0 <= at < before.size
     and at < after.size

@@ -30,7 +30,7 @@ spec fn Growth.is_first(self, first: Event) -> Bool {
 }
 
 // Whether the frame, an area or the pair rule calls for this stop, if nothing else happens first.
-spec fn Growth.is_possible(self, tip: Size, stop: Stop) -> Bool {
+spec fn Growth.is_possible(self, tip: TipIndex, stop: Stop) -> Bool {
   tip < @film.tracks.size and match stop.cause {
     :frame(side) => @frame.is_exit(@film.tracks[tip].ray, side, Meeting {
       time: stop.time,
@@ -49,7 +49,7 @@ spec fn Growth.events_are_possible(self, current: Event?) -> Bool {
   }
 }
 
-spec fn Growth.horizon(self, tip: Size) -> Int {
+spec fn Growth.horizon(self, tip: TipIndex) -> Int {
   require @is_sized(), tip < @horizons.size
 
   @film.tracks[tip].ray.time_at(@horizons[tip]).rank()
@@ -57,7 +57,7 @@ spec fn Growth.horizon(self, tip: Size) -> Int {
 
 // A growing tip is due to scout at its horizon, and to stop at the frame and at the first area that
 // it touches. So a stopped one passed none of those, and didn't get to one that outranks its cause.
-spec fn Growth.is_on_course(self, tip: Size, current: Event?) -> Bool {
+spec fn Growth.is_on_course(self, tip: TipIndex, current: Event?) -> Bool {
   require @is_sized(), tip < @horizons.size
 
   exit = @exits[tip]
@@ -88,7 +88,7 @@ spec fn Growth.tips_are_on_course(self, current: Event?) -> Bool {
   every tip in 0..@horizons.size { @is_on_course(tip, current) }
 }
 
-spec fn Growth.path_is_listed(self, tip: Size) -> Bool {
+spec fn Growth.path_is_listed(self, tip: TipIndex) -> Bool {
   require @is_sized(), tip < @horizons.size
 
   ray = @film.tracks[tip].ray
@@ -106,7 +106,7 @@ spec fn Growth.paths_are_listed(self) -> Bool {
 }
 
 // Whether the tip had stopped by the time of a collision, or the blocker stopped short of it.
-spec fn Growth.rules_out(self, tip: Size, blocker: Size, found: Collision) -> Bool {
+spec fn Growth.rules_out(self, tip: TipIndex, blocker: TipIndex, found: Collision) -> Bool {
   require tip < @film.stops.size, blocker < @film.stops.size
 
   (@film.stops[tip] is some(stop) and stop.time.rank() <= found.time.rank())
@@ -114,7 +114,7 @@ spec fn Growth.rules_out(self, tip: Size, blocker: Size, found: Collision) -> Bo
 }
 
 // Whether a collision is in the frame, and within both tips' horizons.
-spec fn Growth.can_see(self, tip: Size, blocker: Size, found: Collision) -> Bool {
+spec fn Growth.can_see(self, tip: TipIndex, blocker: TipIndex, found: Collision) -> Bool {
   require @is_sized(), tip < @horizons.size, blocker < @horizons.size
 
   @frame.holds(@film.tracks[tip].ray, found.time)
@@ -123,7 +123,7 @@ spec fn Growth.can_see(self, tip: Size, blocker: Size, found: Collision) -> Bool
 }
 
 // A collision that can be seen is on the agenda, unless it's ruled out.
-spec fn Growth.heeds(self, tip: Size, blocker: Size, current: Event?) -> Bool {
+spec fn Growth.heeds(self, tip: TipIndex, blocker: TipIndex, current: Event?) -> Bool {
   require @is_sized(), tip < @horizons.size, blocker < @horizons.size
 
   if threat(@film.tracks[tip], @film.tracks[blocker]) is some(found)
@@ -173,7 +173,13 @@ spec fn Growth.has_settled_the_past(self) -> Bool {
 }
 
 // A collision has been dealt with if all the scouting and stopping that's due comes after it.
-proof fn Growth.is_dealt_with(self, tip: Size, blocker: Size, found: Collision, current: Event?) {
+proof fn Growth.is_dealt_with(
+  self,
+  tip: TipIndex,
+  blocker: TipIndex,
+  found: Collision,
+  current: Event?,
+) {
   require @is_sound(current), tip < @horizons.size, blocker < @horizons.size
   require threat(@film.tracks[tip], @film.tracks[blocker]) == found
   require every event: Event {
@@ -191,7 +197,7 @@ proof fn Growth.is_dealt_with(self, tip: Size, blocker: Size, found: Collision, 
   @stays_inside(tip, found.time)
 }
 
-proof fn Growth.stays_inside(self, tip: Size, time: Time) {
+proof fn Growth.stays_inside(self, tip: TipIndex, time: Time) {
   require @is_sized(),
     tip < @horizons.size,
     @is_possible(tip, @exits[tip]),
@@ -231,7 +237,7 @@ proof fn Growth.past_is_settled(self, current: Event?) {
 }
 
 // Whether a collision between two tips, either way around, has just come into sight.
-spec fn Growth.has_new_meeting(self, before: Growth, tip: Size, other: Size) -> Bool {
+spec fn Growth.has_new_meeting(self, before: Growth, tip: TipIndex, other: TipIndex) -> Bool {
   require @is_sized(),
     tip < @horizons.size,
     other < @horizons.size,
@@ -247,7 +253,7 @@ spec fn Growth.has_new_meeting(self, before: Growth, tip: Size, other: Size) -> 
       and not before.can_see(other, tip, found))
 }
 
-proof fn Growth.new_meeting_is_listed(self, before: Growth, tip: Size, other: Size) {
+proof fn Growth.new_meeting_is_listed(self, before: Growth, tip: TipIndex, other: TipIndex) {
   require @is_sized(), tip < @horizons.size, other < @horizons.size, before.is_sized()
   require before.film == @film, before.frame == @frame, before.horizons[other] == @horizons[other]
   require before.path_is_listed(other), @has_new_meeting(before, tip, other)
@@ -310,16 +316,16 @@ proof fn Growth.ends_clear(self, tips: [Tip]) {
   }
 }
 
-proof fn Growth.tip_ends_clear(self, position: Size, tip: Tip) {
-  require @is_sized(), position < @horizons.size, @is_on_course(position, none)
-  require tip.track == @film.tracks[position], @film.stops[position] == tip.stop
+proof fn Growth.tip_ends_clear(self, index: TipIndex, tip: Tip) {
+  require @is_sized(), index < @horizons.size, @is_on_course(index, none)
+  require tip.track == @film.tracks[index], @film.stops[index] == tip.stop
 
   claim every area in @areas { laws.stays_out_of(area, tip) }
   claim laws.has_first_cause(@frame, @areas, tip)
 
-  (ray, exit) = (tip.track.ray, @exits[position])
+  (ray, exit) = (tip.track.ray, @exits[index])
   if tip.stop.cause is not :frame(_) {
-    @stays_inside(position, exit.time)
+    @stays_inside(index, exit.time)
     prove every side: Side { @frame.clearance(side, ray, tip.stop.time) > 0 } by {
       @frame.was_clear(side, ray, tip.stop.time, exit.time)
     }

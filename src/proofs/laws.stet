@@ -17,10 +17,10 @@ pub spec fn has_cause(frame: Frame, areas: [Area], tips: [Tip], tip: Tip) -> Boo
     :frame(side) =>
       frame.is_exit(ray, side, Meeting { time: stop.time, other_time: stop.blocker_time })
     :clear(area) => is_touch(areas, ray, stop.time, Touch { area, time: stop.time })
-    :needle(position, contact) => position < tips.size
-      and threat(tip.track, tips[position].track)
+    :needle(index, contact) => index < tips.size
+      and threat(tip.track, tips[index].track)
         == Collision { contact, time: stop.time, blocker_time: stop.blocker_time }
-      and stop.blocker_time.rank() <= tips[position].stop.time.rank()
+      and stop.blocker_time.rank() <= tips[index].stop.time.rank()
   }
 }
 
@@ -96,9 +96,7 @@ proof fn cause_is_true(frame: Frame, areas: [Area], tips: [Tip], tip: Tip) {
     })
   }
 
-  if stop.cause is :needle(position, _) {
-    collisions.contact_is_true(tip.track, tips[position].track)
-  }
+  if stop.cause is :needle(index, _) { collisions.contact_is_true(tip.track, tips[index].track) }
 }
 
 proof fn pair_never_crosses(a: Tip, b: Tip) {
@@ -107,7 +105,7 @@ proof fn pair_never_crosses(a: Tip, b: Tip) {
   claim not cross(a, b)
 }
 
-proof fn Panel.pair_gives_way(self, i: Size, j: Size) {
+proof fn Panel.pair_gives_way(self, i: TipIndex, j: TipIndex) {
   require @is_grown(), i < @tips.size, j < @tips.size
 
   claim gives_way(@tips[i], @tips[j])
@@ -126,7 +124,7 @@ proof fn Panel.pair_gives_way(self, i: Size, j: Size) {
   }
 }
 
-proof fn Panel.is_first_at_an_angle(self, i: Size, a_time: Time, j: Size, b_time: Time) {
+proof fn Panel.is_first_at_an_angle(self, i: TipIndex, a_time: Time, j: TipIndex, b_time: Time) {
   require @is_grown(), i < @tips.size, j < @tips.size
 
   spec (a, b) = (@tips[i], @tips[j])
@@ -144,7 +142,7 @@ proof fn Panel.is_first_at_an_angle(self, i: Size, a_time: Time, j: Size, b_time
 }
 
 // What's known of any two tips. If they're of one needle, they're a seed's two halves.
-proof fn Panel.pair_is_lawful(self, i: Size, j: Size) {
+proof fn Panel.pair_is_lawful(self, i: TipIndex, j: TipIndex) {
   require @is_grown(), i < @tips.size, j < @tips.size
 
   spec (a, b) = (@tips[i], @tips[j])
@@ -162,7 +160,7 @@ spec fn are_halves(a: Tip, b: Tip) -> Bool {
     and b.track.ray == Ray { ..a.track.ray, velocity: a.track.ray.velocity.reversed() }
 }
 
-proof fn Panel.tip_is_lawful(self, i: Size) {
+proof fn Panel.tip_is_lawful(self, i: TipIndex) {
   require @is_grown(), i < @tips.size
 
   spec tip = @tips[i]
@@ -174,6 +172,6 @@ proof fn Panel.tip_is_lawful(self, i: Size) {
   claim is_rooted(@tips, i)
 }
 
-spec fn other_half(i: Size) -> Int {
+spec fn other_half(i: TipIndex) -> Int {
   if i % 2 == 0 { i + 1 } else { i - 1 }
 }

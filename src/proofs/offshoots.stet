@@ -21,7 +21,7 @@ spec fn adds_an_offshoot(before: [Track], after: [Track]) -> Bool {
 }
 
 // Whether a ray branches from a tip's path, later than any of that tip's offshoots so far.
-spec fn Growth.is_bud(self, tip: Size, ray: Ray) -> Bool {
+spec fn Growth.is_bud(self, tip: TipIndex, ray: Ray) -> Bool {
   tip < @film.tracks.size
     and rays.branches_from(ray, @film.tracks[tip].ray)
     and every other in 0..@film.tracks.size {
@@ -42,7 +42,7 @@ spec fn Growth.adds_no_sprout_to(self, before: Growth) -> Bool {
 }
 
 // Whether the only new sprout, if there is one, branches from this tip after this tick.
-spec fn Growth.adds_a_sprout_to(self, before: Growth, tip: Size, after: Tick) -> Bool {
+spec fn Growth.adds_a_sprout_to(self, before: Growth, tip: TipIndex, after: Tick) -> Bool {
   tip < @film.tracks.size and every event: Event {
     if @agenda.has(event) and not before.agenda.has(event) and event.action is :sprout(ray) {
       event.tip == tip and after < ray.start and rays.branches_from(ray, @film.tracks[tip].ray)
@@ -51,7 +51,7 @@ spec fn Growth.adds_a_sprout_to(self, before: Growth, tip: Size, after: Tick) ->
 }
 
 // Whether none of the first `count` tips can stop this one, up to and including a tick.
-spec fn Growth.is_clear_through(self, tip: Size, tick: Tick, count: Int) -> Bool {
+spec fn Growth.is_clear_through(self, tip: TipIndex, tick: Tick, count: Int) -> Bool {
   tip < @film.tracks.size and count <= @film.tracks.size and every blocker in 0..count {
     if threat(@film.tracks[tip], @film.tracks[blocker]) is some(found)
         and found.time.rank() <= Time.at(tick).rank() {
@@ -60,7 +60,7 @@ spec fn Growth.is_clear_through(self, tip: Size, tick: Tick, count: Int) -> Bool
   }
 }
 
-spec fn Growth.offshoot_is_rooted(self, tip: Size) -> Bool {
+spec fn Growth.offshoot_is_rooted(self, tip: TipIndex) -> Bool {
   require tip < @film.tracks.size
 
   ray = @film.tracks[tip].ray
@@ -92,7 +92,7 @@ spec fn Growth.offshoots_are_in_order(self) -> Bool {
 }
 
 // Sprouting comes last in its instant, so every stop at that instant has been settled.
-proof fn Growth.has_no_stop_due(self, tip: Size, ray: Ray) {
+proof fn Growth.has_no_stop_due(self, tip: TipIndex, ray: Ray) {
   require @is_sound(none), @is_first(Event { tip, action: :sprout(ray) })
   require tip < @film.tracks.size, @film.stops[tip] is none
 
@@ -125,7 +125,7 @@ proof fn Growth.ends_rooted(self, seeds: [Ray], tips: [Tip]) {
   }
 }
 
-proof fn Growth.outlasts_root(self, seeds: [Ray], tips: [Tip], tip: Size, parent: Size) {
+proof fn Growth.outlasts_root(self, seeds: [Ray], tips: [Tip], tip: TipIndex, parent: TipIndex) {
   require @is_sized(), parent < @horizons.size, @is_on_course(parent, none)
   require laws.is_settled(@frame, @areas, tips), @is_rooted(), are_numbered(seeds, @film.tracks)
   require tips.size == @film.tracks.size, tip < tips.size, tips[tip].track.parent == parent

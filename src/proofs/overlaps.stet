@@ -5,7 +5,7 @@
 // it's the parent that has to give way.
 part of laws
 
-proof fn Panel.is_first_in_line(self, i: Size, a_time: Time, j: Size, b_time: Time) {
+proof fn Panel.is_first_in_line(self, i: TipIndex, a_time: Time, j: TipIndex, b_time: Time) {
   require @is_grown(), i < @tips.size, j < @tips.size
 
   spec (a, b) = (@tips[i], @tips[j])
@@ -31,7 +31,7 @@ proof fn Panel.is_first_in_line(self, i: Size, a_time: Time, j: Size, b_time: Ti
 }
 
 // A parent passes its offshoot's root, at an angle to it and to any tip on its line.
-proof fn Panel.parent_crosses(self, i: Size, parent: Size, j: Size, b_time: Time) {
+proof fn Panel.parent_crosses(self, i: TipIndex, parent: TipIndex, j: TipIndex, b_time: Time) {
   require @is_grown(), i < @tips.size, j < @tips.size
 
   spec (a, b) = (@tips[i], @tips[j])
@@ -55,7 +55,7 @@ proof fn Panel.parent_crosses(self, i: Size, parent: Size, j: Size, b_time: Time
 }
 
 // A tip only passes the origin of a needle on its line if it's there before that one starts.
-proof fn Panel.is_first_at_origin(self, i: Size, a_time: Time, j: Size) {
+proof fn Panel.is_first_at_origin(self, i: TipIndex, a_time: Time, j: TipIndex) {
   require @is_grown(), i < @tips.size, j < @tips.size
 
   spec (a, b) = (@tips[i], @tips[j])
@@ -83,7 +83,7 @@ proof fn Panel.is_first_at_origin(self, i: Size, a_time: Time, j: Size) {
 }
 
 // A tip doesn't grow at all if a needle on its line has got to its origin first.
-proof fn Panel.is_first_at_own_origin(self, i: Size, j: Size, b_time: Time) {
+proof fn Panel.is_first_at_own_origin(self, i: TipIndex, j: TipIndex, b_time: Time) {
   require @is_grown(), i < @tips.size, j < @tips.size
 
   spec (a, b) = (@tips[i], @tips[j])
@@ -105,7 +105,7 @@ proof fn Panel.is_first_at_own_origin(self, i: Size, j: Size, b_time: Time) {
 }
 
 // Two tips that go the same way never both grow up to one point.
-proof fn Panel.never_runs_along(self, i: Size, a_time: Time, j: Size, b_time: Time) {
+proof fn Panel.never_runs_along(self, i: TipIndex, a_time: Time, j: TipIndex, b_time: Time) {
   require @is_grown(), i < @tips.size, j < @tips.size
 
   spec (a, b) = (@tips[i], @tips[j])
@@ -132,7 +132,7 @@ proof fn Panel.never_runs_along(self, i: Size, a_time: Time, j: Size, b_time: Ti
 }
 
 // A tip never grows on from the origin of another that has grown the same way.
-proof fn Panel.never_follows(self, i: Size, a_time: Time, j: Size) {
+proof fn Panel.never_follows(self, i: TipIndex, a_time: Time, j: TipIndex) {
   require @is_grown(), i < @tips.size, j < @tips.size
 
   spec (a, b) = (@tips[i], @tips[j])
@@ -174,7 +174,7 @@ proof fn Panel.never_follows(self, i: Size, a_time: Time, j: Size) {
   }
 }
 
-proof fn Panel.never_pass_together(self, i: Size, j: Size, time: Time) {
+proof fn Panel.never_pass_together(self, i: TipIndex, j: TipIndex, time: Time) {
   require @is_grown(), i < @tips.size, j < @tips.size
 
   spec (a, b) = (@tips[i], @tips[j])
@@ -201,7 +201,7 @@ proof fn Panel.never_pass_together(self, i: Size, j: Size, time: Time) {
 }
 
 // A needle is only at a point once, apart from the origin that its halves share.
-proof fn Panel.halves_never_meet(self, i: Size, a_time: Time, j: Size, b_time: Time) {
+proof fn Panel.halves_never_meet(self, i: TipIndex, a_time: Time, j: TipIndex, b_time: Time) {
   require @is_grown(), i < @tips.size, j < @tips.size
 
   spec (a, b) = (@tips[i], @tips[j])
@@ -218,7 +218,7 @@ proof fn Panel.halves_never_meet(self, i: Size, a_time: Time, j: Size, b_time: T
 }
 
 // If a tip passes a point where an oncoming one has been, that one stopped before they could touch.
-proof fn Panel.stops_head_on(self, i: Size, a_time: Time, j: Size, b_time: Time) {
+proof fn Panel.stops_head_on(self, i: TipIndex, a_time: Time, j: TipIndex, b_time: Time) {
   require @is_grown(), i < @tips.size, j < @tips.size
 
   spec (a, b) = (@tips[i], @tips[j])
@@ -249,7 +249,7 @@ proof fn Panel.stops_head_on(self, i: Size, a_time: Time, j: Size, b_time: Time)
   }
 }
 
-proof fn Panel.is_first_when_facing(self, i: Size, a_time: Time, j: Size, b_time: Time) {
+proof fn Panel.is_first_when_facing(self, i: TipIndex, a_time: Time, j: TipIndex, b_time: Time) {
   require @is_grown(), i < @tips.size, j < @tips.size
 
   spec (a, b) = (@tips[i], @tips[j])
@@ -297,7 +297,7 @@ proof fn Panel.is_first_when_facing(self, i: Size, a_time: Time, j: Size, b_time
   }
 }
 
-proof fn Panel.has_time_at_end(self, i: Size, j: Size, k: Size, arrival: Time) {
+proof fn Panel.has_time_at_end(self, i: TipIndex, j: TipIndex, k: TipIndex, arrival: Time) {
   require @is_grown(), i < @tips.size, j < @tips.size
 
   spec (a, b) = (@tips[i], @tips[j])
@@ -325,7 +325,7 @@ proof fn Panel.has_time_at_end(self, i: Size, j: Size, k: Size, arrival: Time) {
 }
 
 // The same goes for a tip that ends at an area, which it came to across a side.
-proof fn Panel.has_time_at_area(self, i: Size, j: Size, number: Size, arrival: Time) {
+proof fn Panel.has_time_at_area(self, i: TipIndex, j: TipIndex, number: Size, arrival: Time) {
   require @is_grown(), i < @tips.size, j < @tips.size
 
   spec (a, b) = (@tips[i], @tips[j])
@@ -351,7 +351,7 @@ proof fn Panel.has_time_at_area(self, i: Size, j: Size, number: Size, arrival: T
 }
 
 // A tip doesn't pass a point where another has ended at an area.
-proof fn Panel.never_passes_area(self, i: Size, time: Time, j: Size, number: Size) {
+proof fn Panel.never_passes_area(self, i: TipIndex, time: Time, j: TipIndex, number: Size) {
   require @is_grown(), i < @tips.size, j < @tips.size
 
   spec (a, b) = (@tips[i], @tips[j])
@@ -366,7 +366,7 @@ proof fn Panel.never_passes_area(self, i: Size, time: Time, j: Size, number: Siz
 }
 
 // A tip only passes the end of an oncoming needle if it's there no later than that one.
-proof fn Panel.is_first_at_end(self, i: Size, a_time: Time, j: Size, k: Size) {
+proof fn Panel.is_first_at_end(self, i: TipIndex, a_time: Time, j: TipIndex, k: TipIndex) {
   require @is_grown(), i < @tips.size, j < @tips.size
 
   spec (a, b) = (@tips[i], @tips[j])
@@ -400,7 +400,7 @@ proof fn Panel.is_first_at_end(self, i: Size, a_time: Time, j: Size, k: Size) {
   }
 }
 
-proof fn Panel.pair_never_overlaps(self, i: Size, j: Size) {
+proof fn Panel.pair_never_overlaps(self, i: TipIndex, j: TipIndex) {
   require @is_grown(), i < @tips.size, j < @tips.size
 
   claim not overlap(@tips[i], @tips[j])
@@ -422,10 +422,10 @@ proof fn Panel.pair_never_overlaps(self, i: Size, j: Size) {
 
 proof fn Panel.never_meet_again(
   self,
-  i: Size,
+  i: TipIndex,
   a_time: Time,
   a_again: Time,
-  j: Size,
+  j: TipIndex,
   b_time: Time,
   b_again: Time,
 ) {
@@ -454,7 +454,7 @@ proof fn Panel.never_meet_again(
   }
 }
 
-proof fn Panel.is_not_late_when_facing(self, i: Size, a_time: Time, j: Size, b_time: Time) {
+proof fn Panel.is_not_late_when_facing(self, i: TipIndex, a_time: Time, j: TipIndex, b_time: Time) {
   require @is_grown(), i < @tips.size, j < @tips.size
 
   spec (a, b) = (@tips[i], @tips[j])
@@ -475,10 +475,10 @@ proof fn Panel.is_not_late_when_facing(self, i: Size, a_time: Time, j: Size, b_t
 // A tip doesn't get from a point where it's ahead of an oncoming one to a point where it's behind.
 proof fn Panel.stops_at_touch(
   self,
-  i: Size,
+  i: TipIndex,
   a_near: Time,
   a_far: Time,
-  j: Size,
+  j: TipIndex,
   b_near: Time,
   b_far: Time,
 ) {
