@@ -5,11 +5,11 @@ import markup
 import random
 import vectors { vec2 }
 import ./cells { Cell }
-import ./collisions { NeedleNumber, Track }
+import ./collisions { NeedleNumber }
 import ./films { Tip }
 import ./hatching { Grain }
 import ./laws
-import ./lengths
+import ./needles { Needles }
 import ./outlines { Outline }
 import ./palettes { Paint, Palette }
 import ./rays { Position }
@@ -63,45 +63,38 @@ fn hatch_shape(cell: Cell, paint: Paint, style: Style) -> Html {
 }
 
 // One cut along a needle.
-data Cut { track: Track, from: Position, to: Position }
+data Cut { needle: NeedleNumber, generation: Size, from: Position, to: Position }
 
 // A needle that never grew has nothing to draw.
 spec fn is_drawn(tips: [Tip], left_out: Set<NeedleNumber>, needle: NeedleNumber) -> Bool {
   not left_out.has(needle) and any tip in tips { tip.track.needle == needle and tip.has_grown() }
 }
 
-// An offshoot is cut from its root, and a seed's needle from its first tip's end to its second's.
-fn needle_cuts(tips: [Tip], left_out: Set<NeedleNumber>) -> List<Cut> {
-  proved require lengths.are_paired(tips)
+fn needle_cuts(needles: Needles, left_out: Set<NeedleNumber>) -> List<Cut> {
+  spec tips = needles.tips
 
   // Each needle that's drawn is one stroke, and no other has any.
   claim every needle: NeedleNumber {
-    result.count(cut => cut.track.needle == needle)
+    result.count(cut => cut.needle == needle)
       == if is_drawn(tips, left_out, needle) { 1 } else { 0 }
   }
 
   var cuts = List<Cut>()
-  for index, tip in tips {
-    invariant every needle: NeedleNumber {
-      cuts.count(cut => cut.track.needle == needle)
-        == if is_drawn(tips, left_out, needle)
-            and any i in 0..index { tips[i].track.needle == needle } {
-              1
-            } else {
-              0
-            }
+  for number in 0..needles.count() {
+    invariant every other: NeedleNumber {
+      cuts.count(cut => cut.needle == other)
+        == if other < number and is_drawn(tips, left_out, other) { 1 } else { 0 }
     }
 
-    track = tip.track
-    if left_out.has(track.needle) { continue }
-    if track.parent is not none {
-      if tip.has_grown() { cuts.push(Cut { track, from: tip.origin(), to: tip.end() }) }
-    } else if index % 2 == 0 {
-      second = tips[index + 1]
-      if tip.has_grown() or second.has_grown() {
-        cuts.push(Cut { track, from: tip.end(), to: second.end() })
-      }
-    }
+    needle = needles.get(number)
+    if left_out.has(number) or not needle.has_grown() { continue }
+    (from, to) = needle.ends()
+    cuts.push(Cut {
+      needle: number,
+      generation: needle.generation(),
+      from: from.position(),
+      to: to.position(),
+    })
   }
 
   cuts
@@ -109,7 +102,7 @@ fn needle_cuts(tips: [Tip], left_out: Set<NeedleNumber>) -> List<Cut> {
 
 // Each generation of offshoots is thinner.
 fn needle_shape(cut: Cut, style: Style) -> Html {
-  width = style.needle_width * (0.4 + 0.6 / F64(1 + cut.track.generation))
+  width = style.needle_width * (0.4 + 0.6 / F64(1 + cut.generation))
   "<path stroke-width='{millimeters(width)}' d='{stroke(cut.from, cut.to)}'/>\n"
 }
 
@@ -132,12 +125,12 @@ fn clear_group(outline: Outline, style: Style) -> Html {
 
 pub fn svg(
   outline: Outline,
-  tips: [Tip],
+  needles: Needles,
   cells: [Cell],
   style: Style,
   left_out: Set<NeedleNumber> = Set(),
 ) -> Text {
-  proved require lengths.are_paired(tips), laws.none_hangs(tips, left_out)
+  proved require laws.none_hangs(needles.tips, left_out)
 
   var fills = List<Html>(), hatches = List<Html>(), rng = random.new(0)
   for number, cell in cells {
@@ -156,7 +149,7 @@ pub fn svg(
     <g id="hatching" fill="none" stroke-width="{millimeters(style.hatch_width())}">
     {hatches}</g>
     <g id="needles" fill="none" stroke="{style.palette.needles}">
-    {needle_cuts(tips, left_out).map(cut => needle_shape(cut, style))}</g>
+    {needle_cuts(needles, left_out).map(cut => needle_shape(cut, style))}</g>
     {clear_group(outline, style)}<rect id="frame" width="{width}" height="{height}" fill="none" stroke="{style.palette.needles}" stroke-width="{millimeters(style.needle_width * 3.0)}"/>
     </svg>
 

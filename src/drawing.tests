@@ -28,13 +28,15 @@ fn drawn(
   min_length: MinLength = 0.0,
 ) -> Panel {
   outline = Outline(frame, areas)
-  left_out = supports.spare_needles(tips, lengths.short_needles(tips, lengths.cutoff(min_length)))
+  needles = Needles(tips)
+  left_out =
+    supports.spare_needles(needles, lengths.short_needles(needles, lengths.cutoff(min_length)))
   cells = cells.enclosed_cells(outline, tips, left_out)
   Panel {
     frame,
     tips: lattice.without(tips, left_out),
     cells,
-    svg: svg(outline, tips, cells, style, left_out),
+    svg: svg(outline, needles, cells, style, left_out),
   }
 }
 

@@ -5,6 +5,7 @@ import ./collisions { NeedleNumber, Track }
 import ./films { Tip }
 import ./frames { Frame }
 import ./growth { Bud, Limit }
+import ./needles { Needles }
 import ./rays { Point, Ray, Velocity, units_per_mm }
 import ./supports
 
@@ -106,7 +107,7 @@ pub fn some_needles(tips: [Tip], chance: F64) -> Set<NeedleNumber> {
 
 // Those that can be left out if any needle is too short with this chance.
 pub fn some_spare_needles(tips: [Tip], chance: F64) -> Set<NeedleNumber> {
-  supports.spare_needles(tips, some_needles(tips, chance))
+  supports.spare_needles(Needles(tips), some_needles(tips, chance))
 }
 
 pub fn without(tips: [Tip], left_out: Set<NeedleNumber>) -> List<Tip> {

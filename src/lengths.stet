@@ -1,7 +1,8 @@
 // Finds the needles that are too short to etch.
 import ./collisions { NeedleNumber }
 import ./films { Tip }
-import ./rays { Ray, Spot, Time, are_closer_than, units_per_mm }
+import ./needles { Needle, Needles }
+import ./rays { Ray, Time, are_closer_than, units_per_mm }
 import ./recipes { rounded }
 
 pub type MinLength = F64 where 0.0 <= it <= 10_000.0, "must be from 0 to 10000 mm"
@@ -20,36 +21,21 @@ pub fn cutoff(min_length: MinLength) -> Size {
   steps * units_per_step - units_per_step / 2
 }
 
-fn end_of(tip: Tip) -> Spot { tip.track.ray.spot_at(tip.stop.time) }
-
-fn root_of(tip: Tip) -> Spot { tip.track.ray.spot_at(tip.start()) }
-
-// Seed n's tips are at 2n and 2n + 1, and no other two tips are of one needle.
-pub spec fn are_paired(tips: [Tip]) -> Bool {
-  every i in 0..tips.size {
-    (if tips[i].track.parent is none and i % 2 == 0 { i + 1 < tips.size })
-      and every j in 0..tips.size {
-        (tips[i].track.needle == tips[j].track.needle)
-          == (i == j or (tips[i].track.parent is none and i / 2 == j / 2))
-      }
-  }
-}
-
 // Whether a tip stops less than a distance from where a ray is at some time.
 spec fn ends_within(tip: Tip, distance: Int, ray: Ray, time: Time) -> Bool {
   are_closer_than(tip.track.ray.spot_at(tip.stop.time), ray.spot_at(time), distance)
 }
 
 // Returns the numbers of the needles that are shorter than `cutoff`.
-pub fn short_needles(tips: [Tip], cutoff: Size) -> Set<NeedleNumber> {
-  proved require are_paired(tips)
+pub fn short_needles(needles: Needles, cutoff: Size) -> Set<NeedleNumber> {
+  spec tips = needles.tips
 
   // A seed's needle is short just when its two tips end too close together, and an offshoot just
   // when it ends too close to its root.
-  claim every i in 0..tips.size {
-    if tips[i].track.parent is none and i % 2 == 0 {
+  claim every i in 1..tips.size {
+    if tips[i].track.needle == tips[i - 1].track.needle {
       result.has(tips[i].track.needle)
-        == ends_within(tips[i], cutoff, tips[i + 1].track.ray, tips[i + 1].stop.time)
+        == ends_within(tips[i], cutoff, tips[i - 1].track.ray, tips[i - 1].stop.time)
     }
   }
 
@@ -65,26 +51,18 @@ pub fn short_needles(tips: [Tip], cutoff: Size) -> Set<NeedleNumber> {
   var short = Set<NeedleNumber>()
   if cutoff == 0 { return short }
 
-  for index, tip in tips {
-    invariant every i in 0..tips.size {
-      if tips[i].track.parent is none and i % 2 == 0 {
-        short.has(tips[i].track.needle)
-          == (i < index and are_closer_than(end_of(tips[i]), end_of(tips[i + 1]), cutoff))
-      }
+  for number in 0..needles.count() {
+    invariant every other in 0..needles.count() {
+      short.has(other) == (other < number and is_shorter_than(needles.get(other), cutoff))
     }
 
-    invariant every i in 0..tips.size {
-      if tips[i].track.parent is not none {
-        short.has(tips[i].track.needle)
-          == (i < index and are_closer_than(end_of(tips[i]), root_of(tips[i]), cutoff))
-      }
-    }
-
-    is_seed = tip.track.parent is none
-    if is_seed and index % 2 == 1 { continue }
-    other_end = if is_seed { end_of(tips[index + 1]) } else { root_of(tip) }
-    if end_of(tip).is_closer_than(other_end, cutoff) { short.add(tip.track.needle) }
+    if is_shorter_than(needles.get(number), cutoff) { short.add(number) }
   }
 
   short
+}
+
+fn is_shorter_than(needle: Needle, length: Size) -> Bool {
+  (from, to) = needle.ends()
+  to.is_closer_than(from, length)
 }

@@ -6,7 +6,7 @@ import ./recipes { Recipe, Span }
 import ./samples { frame_of, ray, recipe_for, seed }
 
 fn left_out(tips: [Tip], min_length: MinLength) -> List<Size> {
-  short_needles(tips, cutoff(min_length)).keys()
+  short_needles(Needles(tips), cutoff(min_length)).keys()
 }
 
 const pane = frame_of(8, 6)
@@ -84,7 +84,7 @@ test "at any angle and size, a needle stays at its own rounded length, and goes 
 test "needles are measured whole, whatever the ties" {
   tips = Scene.with_areas(each(0..500)).grow()
   least = each(1, 2, 5)
-  short = short_needles(tips, least)
+  short = short_needles(Needles(tips), least)
   for needle, length in measured(tips) {
     expect short.has(needle) == (length * F64(units_per_mm) < F64(least) - 1e-9)
   }

@@ -6,6 +6,7 @@ import ./clearings { Clearing }
 import ./drawing
 import ./growth
 import ./lengths { MinLength }
+import ./needles { Needles }
 import ./outlines { Outline }
 import ./palettes { Palette }
 import ./recipes { BranchAngle, Dimensions, Generations, Length, Patch, Recipe, Span, Speeds }
@@ -73,14 +74,20 @@ fn Options.recipe(self) -> Recipe {
 
 fn Options.output(self) -> Text {
   recipe = @recipe()
-  tips = recipe.grow(@variation, @max_needles)
-  short = lengths.short_needles(tips, lengths.cutoff(@min_length))
-  left_out = supports.spare_needles(tips, short)
-  if @tips { return report.csv(tips, left_out) }
+  needles = Needles(recipe.grow(@variation, @max_needles))
+  short = lengths.short_needles(needles, lengths.cutoff(@min_length))
+  left_out = supports.spare_needles(needles, short)
+  if @tips { return report.csv(needles.tips, left_out) }
 
   style = drawing.Style { palette: @palette, hatch_spacing: @hatch, needle_width: @line }
   outline = Outline(recipe.frame, recipe.areas)
-  drawing.svg(outline, tips, cells.enclosed_cells(outline, tips, left_out), style, left_out)
+  drawing.svg(
+    outline,
+    needles,
+    cells.enclosed_cells(outline, needles.tips, left_out),
+    style,
+    left_out,
+  )
 }
 
 fn report_too_many(limit: growth.Limit) -> u8 {

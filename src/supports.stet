@@ -1,7 +1,7 @@
 // Decides which short needles can go, and which have to stay because others rest on them.
 import ./collisions { NeedleNumber, TipIndex }
 import ./films { Tip }
-import ./lengths { are_paired }
+import ./needles { Needles }
 
 // Whether a tip's row in the CSV names a needle, as its parent or as what stopped it.
 spec fn rests_on(tips: [Tip], tip: Tip, needle: NeedleNumber) -> Bool {
@@ -41,33 +41,39 @@ spec fn has_all_that_can_go(
   }
 }
 
-// Takes the needle of one tip out of `spare`, and if it was there, puts all its tips in `waiting`.
-fn keep(tips: [Tip], index: TipIndex, edit spare: Set<NeedleNumber>, edit waiting: List<TipIndex>) {
-  proved require are_paired(tips)
+// Moves the needle of one tip from `spare` to `waiting`, unless it's known to stay already.
+fn keep(
+  tips: [Tip],
+  index: TipIndex,
+  edit spare: Set<NeedleNumber>,
+  edit waiting: List<NeedleNumber>,
+) {
+  needle = tips[index].track.needle
+  if spare.swap_remove(needle) { waiting.push(needle) }
+}
 
-  claim index < tips.size
+fn keep_supports(
+  tips: [Tip],
+  tip: Tip,
+  edit spare: Set<NeedleNumber>,
+  edit waiting: List<NeedleNumber>,
+) {
   claim every needle: NeedleNumber {
-    spare.has(needle) == ((old spare).has(needle) and not is_part_of(tips, index, needle))
+    spare.has(needle) == ((old spare).has(needle) and not rests_on(tips, tip, needle))
   }
 
-  claim every i: TipIndex {
-    waiting.has(i)
-      == ((old waiting).has(i)
-        or (is_part_of(tips, i, tips[index].track.needle)
-          and (old spare).has(tips[index].track.needle)))
+  claim every needle: NeedleNumber {
+    waiting.has(needle)
+      == ((old waiting).has(needle) or ((old spare).has(needle) and rests_on(tips, tip, needle)))
   }
 
-  track = tips[index].track
-  if not spare.swap_remove(track.needle) { return }
-  waiting.push(index)
-  if track.parent is none {
-    waiting.push(if index % 2 == 0 { index + 1 } else { index - 1 })
-  }
+  if tip.track.parent is some(parent) { keep(tips, parent, edit spare, edit waiting) }
+  if tip.stop.cause is :needle(blocker, _) { keep(tips, blocker, edit spare, edit waiting) }
 }
 
 // Returns the numbers of the needles to leave out, given those that are too short.
-pub fn spare_needles(tips: [Tip], short: Set<NeedleNumber>) -> Set<NeedleNumber> {
-  proved require are_paired(tips)
+pub fn spare_needles(needles: Needles, short: Set<NeedleNumber>) -> Set<NeedleNumber> {
+  spec tips = needles.tips
 
   // A needle is left out just when it's too short and no needle that stays rests on it.
   claim every needle: NeedleNumber {
@@ -80,18 +86,18 @@ pub fn spare_needles(tips: [Tip], short: Set<NeedleNumber>) -> Set<NeedleNumber>
   var spare = short
   if spare.is_empty() { return spare }
 
-  // The tips that stay, and may still rest on a needle in `spare`.
-  var waiting = List<TipIndex>()
-  for index, tip in tips {
-    invariant every i: TipIndex {
-      waiting.has(i) == (i < index and not short.has(tips[i].track.needle))
+  // The needles that stay, and may still rest on one in `spare`.
+  var waiting = List<NeedleNumber>()
+  for number in 0..needles.count() {
+    invariant every needle: NeedleNumber {
+      waiting.has(needle) == (needle < number and not short.has(needle))
     }
 
-    if not short.has(tip.track.needle) { waiting.push(index) }
+    if not short.has(number) { waiting.push(number) }
   }
 
   loop {
-    invariant every i in waiting { i < tips.size and not spare.has(tips[i].track.needle) }
+    invariant every needle in waiting { needle < needles.count() and not spare.has(needle) }
     invariant every needle: NeedleNumber {
       if spare.has(needle) {
         short.has(needle)
@@ -101,16 +107,22 @@ pub fn spare_needles(tips: [Tip], short: Set<NeedleNumber>) -> Set<NeedleNumber>
     }
 
     invariant every i in 0..tips.size {
-      spare.has(tips[i].track.needle) or waiting.has(i) or every needle: NeedleNumber {
-        not (spare.has(needle) and rests_on(tips, tips[i], needle))
-      }
+      spare.has(tips[i].track.needle)
+        or waiting.has(tips[i].track.needle)
+        or every needle: NeedleNumber {
+          not (spare.has(needle) and rests_on(tips, tips[i], needle))
+        }
     }
 
     invariant has_all_that_can_go(tips, short, spare)
 
-    index = waiting.pop() else return spare
-    tip = tips[index]
-    if tip.track.parent is some(parent) { keep(tips, parent, edit spare, edit waiting) }
-    if tip.stop.cause is :needle(blocker, _) { keep(tips, blocker, edit spare, edit waiting) }
+    number = waiting.pop() else return spare
+    match needles.get(number) {
+      :seed(first, second) => {
+        keep_supports(needles.tips, first, edit spare, edit waiting)
+        keep_supports(needles.tips, second, edit spare, edit waiting)
+      }
+      :offshoot(tip) => keep_supports(needles.tips, tip, edit spare, edit waiting)
+    }
   }
 }

@@ -26,7 +26,7 @@ test "just the short needles that no row which stays names are left out, whateve
   number = each(0..600)
   tips = (if each(false, true) { Scene.with_areas(number) } else { Scene(number) }).grow()
   short = lattice.some_needles(tips, each(0.3, 0.8))
-  expect spare_needles(tips, short).keys().sorted() == spare_by_rows(tips, short)
+  expect spare_needles(Needles(tips), short).keys().sorted() == spare_by_rows(tips, short)
 }
 
 test "one needle keeps a whole chain, however long" {
@@ -41,6 +41,6 @@ test "one needle keeps a whole chain, however long" {
   tips = growth.grow(Frame { width: 10 * count, height: 10 * count }, seeds, _ => none)
   long = each(0, 2500, count - 1)
   numbers = List<Size>.filled_by(count, n => n)
-  expect spare_needles(tips, Set.of(numbers.filter(n => n != long))).keys().sorted()
+  expect spare_needles(Needles(tips), Set.of(numbers.filter(n => n != long))).keys().sorted()
     == numbers[long + 1..]
 }
