@@ -3,10 +3,9 @@
 // Wherever needles meet, one of them goes straight through, or two meet head-on. So a cell only
 // bends or has a hole where it goes around a clear area.
 import ./areas { Segment }
-import ./collisions { NeedleNumber }
 import ./films { Tip }
-import ./laws
 import ./outlines { Outline }
+import ./patterns { Pattern }
 import ./rays { Ends, Point, Position, Ray, Spot, Time, Velocity }
 
 // The corners run clockwise on the page, and those of a hole counterclockwise. A wall is the whole
@@ -179,20 +178,13 @@ fn Network.edge_left_of(self, point: Point, lines: [Line]) -> Size {
   nearest?.0 else panic("a hole isn't in any cell")
 }
 
-// `left_out` has the numbers of the needles that are no walls.
-pub fn enclosed_cells(
-  outline: Outline,
-  tips: [Tip],
-  left_out: Set<NeedleNumber> = Set(),
-) -> List<Cell> {
-  proved require laws.none_hangs(tips, left_out)
-
+// A needle that's left out is no wall.
+pub fn enclosed_cells(outline: Outline, pattern: Pattern) -> List<Cell> {
+  tips = pattern.needles.tips
   lines = lines_of(outline, tips)
   var network = Network {}
   for number, line in lines {
-    if line.is_border or not left_out.has(tips[number].track.needle) {
-      network.add_line(number, line)
-    }
+    if line.is_border or pattern.keeps(tips[number]) { network.add_line(number, line) }
   }
 
   var cells = List<Cell>(), holes = List<(Size, Ring)>()

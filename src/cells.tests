@@ -1,13 +1,15 @@
 import ./areas { Area }
+import ./collisions { NeedleNumber }
 import ./growth
 import ./lattice { Scene }
-import ./samples { frame_of, polygon, rectangle, seed }
+import ./needles { Needles }
+import ./samples { frame_of, polygon, rectangle, seed, thinned_pattern, whole_pattern }
 import ./tiling
 
 // The corners of the cells in a frame of 8 by 6 mm, in sorted order.
 fn corners(seeds: [Ray]) -> List<Text> {
   frame = frame_of(8, 6)
-  cells = enclosed_cells(Outline(frame), growth.grow(frame, seeds, _ => none))
+  cells = enclosed_cells(Outline(frame), whole_pattern(growth.grow(frame, seeds, _ => none)))
   cells.map(cell => cell.corners.map(at => "{at.x},{at.y}").sorted().join(" ")).sorted()
 }
 
@@ -28,16 +30,16 @@ test "a needle may end in the frame's corners" {
 
 test "cells tile the frame, whatever the ties" {
   scene = Scene(each(0..2000))
-  tips = scene.grow()
-  tiling.expect_tiling(scene.frame, tips, enclosed_cells(Outline(scene.frame), tips))
+  tiling.expect_tiling(scene.frame, whole_pattern(scene.grow()))
 }
 
 // Each cell's number of corners and then those of its holes, in a frame of 20 by 10 mm.
-fn shapes(areas: [Area], seeds: [Ray] = [], left_out: [Size] = []) -> List<List<Int>> {
+fn shapes(areas: [Area], seeds: [Ray] = [], left_out: [NeedleNumber] = []) -> List<List<Int>> {
   frame = frame_of(20, 10)
   tips = growth.grow(frame, seeds, _ => none, areas: areas)
-  cells = enclosed_cells(Outline(frame, areas), tips, Set.of(left_out))
-  tiling.expect_tiling(frame, lattice.without(tips, Set.of(left_out)), cells, areas)
+  pattern = Pattern(Needles(tips), Set.of(left_out))
+  tiling.expect_tiling(frame, pattern, areas)
+  cells = enclosed_cells(Outline(frame, areas), pattern)
   cells.map(cell => [cell.corners.size].map(n => n) + cell.holes.map(hole => hole.size)).sorted()
 }
 
@@ -78,14 +80,12 @@ test "cells tile the glass that's left, however areas touch and overlap" {
   number = each(0..3000)
   frame = Scene(number).frame
   areas = lattice.scattered_areas(frame, number)
-  tiling.expect_tiling(frame, [], enclosed_cells(Outline(frame, areas), []), areas)
+  tiling.expect_tiling(frame, whole_pattern([]), areas)
 }
 
 test "cells tile it with needles too, whatever the ties" {
   scene = Scene.with_areas(each(0..3000))
-  tips = scene.grow()
-  cells = enclosed_cells(Outline(scene.frame, scene.areas), tips)
-  tiling.expect_tiling(scene.frame, tips, cells, scene.areas)
+  tiling.expect_tiling(scene.frame, whole_pattern(scene.grow()), scene.areas)
 }
 
 test "a needle that joins an area to the frame or to another has one cell on both sides" {
@@ -114,15 +114,12 @@ test "a hole goes with its cell when that's joined to another" {
 test "cells tile the glass whichever needles are left out, whatever the ties" {
   number = each(0..1500)
   scene = if each(false, true) { Scene.with_areas(number) } else { Scene(number) }
-  tips = scene.grow()
-  left_out = lattice.some_spare_needles(tips, each(0.2, 0.6, 0.9))
-  cells = enclosed_cells(Outline(scene.frame, scene.areas), tips, left_out)
-  tiling.expect_tiling(scene.frame, lattice.without(tips, left_out), cells, scene.areas)
+  tiling.expect_tiling(scene.frame, thinned_pattern(scene.grow(), each(0.2, 0.6, 0.9)), scene.areas)
 }
 
 test "with every needle left out, the cells are those of no needles, corner for corner" {
   scene = Scene.with_areas(each(0..1500))
   (outline, tips) = (Outline(scene.frame, scene.areas), scene.grow())
-  expect enclosed_cells(outline, tips, lattice.some_needles(tips, 1.0))
-    == enclosed_cells(outline, [])
+  expect enclosed_cells(outline, thinned_pattern(tips, 1.0))
+    == enclosed_cells(outline, whole_pattern([]))
 }

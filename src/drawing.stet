@@ -6,12 +6,10 @@ import random
 import vectors { vec2 }
 import ./cells { Cell }
 import ./collisions { NeedleNumber }
-import ./films { Tip }
 import ./hatching { Grain }
-import ./laws
-import ./needles { Needles }
 import ./outlines { Outline }
 import ./palettes { Paint, Palette }
+import ./patterns { Pattern }
 import ./rays { Position }
 
 pub data Style { palette: Palette, hatch_spacing: F64, needle_width: F64 }
@@ -66,28 +64,26 @@ fn hatch_shape(cell: Cell, paint: Paint, style: Style) -> Html {
 data Cut { needle: NeedleNumber, generation: Size, from: Position, to: Position }
 
 // A needle that never grew has nothing to draw.
-spec fn is_drawn(tips: [Tip], left_out: Set<NeedleNumber>, needle: NeedleNumber) -> Bool {
-  not left_out.has(needle) and any tip in tips { tip.track.needle == needle and tip.has_grown() }
+spec fn is_drawn(pattern: Pattern, needle: NeedleNumber) -> Bool {
+  not pattern.left_out.has(needle)
+    and any tip in pattern.needles.tips { tip.track.needle == needle and tip.has_grown() }
 }
 
-fn needle_cuts(needles: Needles, left_out: Set<NeedleNumber>) -> List<Cut> {
-  spec tips = needles.tips
-
+fn needle_cuts(pattern: Pattern) -> List<Cut> {
   // Each needle that's drawn is one stroke, and no other has any.
   claim every needle: NeedleNumber {
-    result.count(cut => cut.needle == needle)
-      == if is_drawn(tips, left_out, needle) { 1 } else { 0 }
+    result.count(cut => cut.needle == needle) == if is_drawn(pattern, needle) { 1 } else { 0 }
   }
 
   var cuts = List<Cut>()
-  for number in 0..needles.count() {
+  for number in 0..pattern.needles.count() {
     invariant every other: NeedleNumber {
       cuts.count(cut => cut.needle == other)
-        == if other < number and is_drawn(tips, left_out, other) { 1 } else { 0 }
+        == if other < number and is_drawn(pattern, other) { 1 } else { 0 }
     }
 
-    needle = needles.get(number)
-    if left_out.has(number) or not needle.has_grown() { continue }
+    needle = pattern.needles.get(number)
+    if pattern.left_out.has(number) or not needle.has_grown() { continue }
     (from, to) = needle.ends()
     cuts.push(Cut {
       needle: number,
@@ -123,15 +119,7 @@ fn clear_group(outline: Outline, style: Style) -> Html {
     """
 }
 
-pub fn svg(
-  outline: Outline,
-  needles: Needles,
-  cells: [Cell],
-  style: Style,
-  left_out: Set<NeedleNumber> = Set(),
-) -> Text {
-  proved require laws.none_hangs(needles.tips, left_out)
-
+pub fn svg(outline: Outline, pattern: Pattern, cells: [Cell], style: Style) -> Text {
   var fills = List<Html>(), hatches = List<Html>(), rng = random.new(0)
   for number, cell in cells {
     grain = hatching.grain_of(cell)
@@ -149,7 +137,7 @@ pub fn svg(
     <g id="hatching" fill="none" stroke-width="{millimeters(style.hatch_width())}">
     {hatches}</g>
     <g id="needles" fill="none" stroke="{style.palette.needles}">
-    {needle_cuts(needles, left_out).map(cut => needle_shape(cut, style))}</g>
+    {needle_cuts(pattern).map(cut => needle_shape(cut, style))}</g>
     {clear_group(outline, style)}<rect id="frame" width="{width}" height="{height}" fill="none" stroke="{style.palette.needles}" stroke-width="{millimeters(style.needle_width * 3.0)}"/>
     </svg>
 

@@ -2,20 +2,22 @@
 import colors
 import ./areas { Area }
 import ./cells
+import ./films { Tip }
 import ./frames { Frame }
 import ./growth
 import ./lattice { Scene }
 import ./lengths { MinLength }
+import ./needles { Needles }
 import ./rays { Ends }
 import ./recipes { Recipe, Span }
-import ./samples { cleared, frame_of, polygon, recipe_for, rectangle, seed }
+import ./samples { cleared, frame_of, kept_tips, polygon, recipe_for, rectangle, seed }
 import ./supports
 import ./tiling
 
 // Half of the last decimal place, and a little for the floats themselves.
 const rounding = 0.000_050_001
 
-data Panel { frame: Frame, tips: List<Tip>, cells: List<Cell>, svg: Text }
+data Panel { frame: Frame, pattern: Pattern, cells: List<Cell>, svg: Text }
 
 const fine = Style { palette: :frost, hatch_spacing: 0.4, needle_width: 0.3 }
 const coarse = Style { ..fine, hatch_spacing: 9.0 }
@@ -29,15 +31,10 @@ fn drawn(
 ) -> Panel {
   outline = Outline(frame, areas)
   needles = Needles(tips)
-  left_out =
-    supports.spare_needles(needles, lengths.short_needles(needles, lengths.cutoff(min_length)))
-  cells = cells.enclosed_cells(outline, tips, left_out)
-  Panel {
-    frame,
-    tips: lattice.without(tips, left_out),
-    cells,
-    svg: svg(outline, needles, cells, style, left_out),
-  }
+  short = lengths.short_needles(needles, lengths.cutoff(min_length))
+  pattern = Pattern(needles, supports.spare_needles(needles, short))
+  cells = cells.enclosed_cells(outline, pattern)
+  Panel { frame, pattern, cells, svg: svg(outline, pattern, cells, style) }
 }
 
 // It has three generations of offshoots, and cells of many sizes.
@@ -110,7 +107,7 @@ test millimeters {
 
 // The file has one stroke for each needle that has any length, in order, and from end to end.
 fn expect_needles_drawn(panel: Panel) {
-  needles = panel.tips.group_by(tip => tip.track.needle).values()
+  needles = kept_tips(panel.pattern).group_by(tip => tip.track.needle).values()
   grown = needles.filter(halves => halves.any(tip => tip.origin() != tip.end()))
   paths = panel.elements("needles", "path")
   expect paths.size == grown.size
@@ -129,7 +126,8 @@ fn expect_needles_drawn(panel: Panel) {
 
 test "every needle is one stroke, and each generation is thinner" {
   panel = feathers(each(0..4), min_length: each(0.0, 3.0))
-  expect panel.tips.any(tip => tip.track.generation == 3 and tip.origin() != tip.end())
+  expect kept_tips(panel.pattern)
+    .any(tip => tip.track.generation == 3 and tip.origin() != tip.end())
   expect_needles_drawn(panel)
 }
 
@@ -271,7 +269,7 @@ fn expect_cells_drawn(panel: Panel, style: Style) {
 test "in the file, cells tile the glass around clear areas, and hatching fills them" {
   style = Style { ..fine, palette: each(:frost, :ink), hatch_spacing: 1.0 }
   panel = feathers(each(0..4), style, fittings())
-  tiling.expect_tiling(panel.frame, panel.tips, panel.cells, fittings())
+  tiling.expect_tiling(panel.frame, panel.pattern, fittings())
   expect panel.cells.any(cell => not cell.holes.is_empty())
   expect_cells_drawn(panel, style)
 }
@@ -280,7 +278,7 @@ test "in the file, cells tile the glass when short needles are left out, and hat
   style = Style { ..fine, hatch_spacing: 1.0 }
   areas = if each(false, true) { fittings() } else { [] }
   panel = feathers(each(0..4), style, areas, min_length: each(3.0, 10.0, 25.0))
-  tiling.expect_tiling(panel.frame, panel.tips, panel.cells, areas)
+  tiling.expect_tiling(panel.frame, panel.pattern, areas)
   expect_cells_drawn(panel, style)
 }
 

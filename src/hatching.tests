@@ -4,7 +4,7 @@ import ./cells
 import ./lattice { Scene }
 import ./outlines { Outline }
 import ./rays { units_per_mm }
-import ./samples { frame_of, polygon, rectangle }
+import ./samples { frame_of, polygon, rectangle, thinned_pattern, whole_pattern }
 import ./tiling
 
 fn cell_of(corners: [(F64, F64)]) -> Cell { Cell { corners: corners.map(((x, y)) => vec2(x, y)) } }
@@ -35,7 +35,7 @@ test "every cell's lines are parallel to a longest wall, and end on its outline"
   tips = scene.grow()
   spacing = scene.frame.size().length() / 30.0
   slack = spacing * 1e-9
-  for cell in cells.enclosed_cells(Outline(scene.frame), tips) {
+  for cell in cells.enclosed_cells(Outline(scene.frame), whole_pattern(tips)) {
     walls = cell.walls().map(((from, to)) => (from, to - from))
     longest = walls.filter(a => walls.all(b => b.1.length() <= a.1.length() + slack))
     expect hatch(cell, spacing).size >= 1
@@ -53,7 +53,7 @@ test "every cell's lines are parallel to a longest wall, and end on its outline"
 // The lines of the one cell that's left of a frame of 12 by 4 mm.
 fn lines_around(areas: [Area], spacing: F64 = 1.0) -> List<Text> {
   frame = frame_of(12, 4)
-  [cell] = cells.enclosed_cells(Outline(frame, areas), []) else panic("not one cell")
+  [cell] = cells.enclosed_cells(Outline(frame, areas), whole_pattern([])) else panic("not one cell")
   hatch(cell, spacing)
     .map(((from, to)) => { "{min(from.x, to.x)}..{max(from.x, to.x)} at {from.y}" })
     .sorted()
@@ -127,7 +127,7 @@ test "however areas and needles lie, each cell is hatched evenly, all over and o
   scene = Scene.with_areas(each(0..600))
   tips = if each(false, true) { scene.grow() } else { [] }
   spacing = each(0.5, 0.7) / F64(units_per_mm)
-  for cell in cells.enclosed_cells(Outline(scene.frame, scene.areas), tips) {
+  for cell in cells.enclosed_cells(Outline(scene.frame, scene.areas), whole_pattern(tips)) {
     tiling.expect_hatching(cell, hatch(cell, spacing), spacing, slack: spacing * 1e-9)
   }
 }
@@ -146,10 +146,9 @@ test "a line breaks at a needle that touches nothing, and at its ends, and doesn
 test "whichever needles are left out, each cell is hatched evenly, all over and only inside" {
   number = each(0..300)
   scene = if each(false, true) { Scene.with_areas(number) } else { Scene(number) }
-  tips = scene.grow()
-  left_out = lattice.some_spare_needles(tips, each(0.2, 0.6, 0.9))
+  pattern = thinned_pattern(scene.grow(), each(0.2, 0.6, 0.9))
   spacing = each(0.5, 0.7) / F64(units_per_mm)
-  for cell in cells.enclosed_cells(Outline(scene.frame, scene.areas), tips, left_out) {
+  for cell in cells.enclosed_cells(Outline(scene.frame, scene.areas), pattern) {
     tiling.expect_hatching(cell, hatch(cell, spacing), spacing, slack: spacing * 1e-9)
   }
 }

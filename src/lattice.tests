@@ -1,13 +1,11 @@
 // Crowded little scenes on a lattice, in which ties, head-on meetings and shared seeds are common.
 import random
 import ./areas { Area }
-import ./collisions { NeedleNumber, Track }
+import ./collisions { Track }
 import ./films { Tip }
 import ./frames { Frame }
 import ./growth { Bud, Limit }
-import ./needles { Needles }
 import ./rays { Point, Ray, Velocity, units_per_mm }
-import ./supports
 
 const compass = [(1, 0), (1, 1), (0, 1), (-1, 1), (-1, 0), (-1, -1), (0, -1), (1, -1)]
 
@@ -95,21 +93,4 @@ pub fn Scene.next_bud(self, track: Track) -> Bud? {
   turn = [1, 2, 3, 5, 6, 7][(track.needle + heading) % 6]
   speed = (1 + track.needle / 2 % 2) * @step
   Bud { delay: 1 + track.needle % 3, velocity: velocity(heading + turn, speed) }
-}
-
-// Any of a panel's needles, whatever their lengths. Each is picked with this chance.
-pub fn some_needles(tips: [Tip], chance: F64) -> Set<NeedleNumber> {
-  Set.of(tips.map(tip => tip.track.needle).filter(needle => {
-    var rng = random.stream(tips.size, needle)
-    rng.chance(chance)
-  }))
-}
-
-// Those that can be left out if any needle is too short with this chance.
-pub fn some_spare_needles(tips: [Tip], chance: F64) -> Set<NeedleNumber> {
-  supports.spare_needles(Needles(tips), some_needles(tips, chance))
-}
-
-pub fn without(tips: [Tip], left_out: Set<NeedleNumber>) -> List<Tip> {
-  tips.filter(tip => not left_out.has(tip.track.needle))
 }

@@ -140,8 +140,8 @@ spec fn is_held(tips: [Tip], left_out: Set<NeedleNumber>, tip: Tip) -> Bool {
     }
 }
 
-// No tip stops or sprouts in open glass once these needles are left out, either. Whatever draws or
-// lists a panel requires this.
+// No tip stops or sprouts in open glass once these needles are left out, either. Every Pattern is
+// proved to keep this.
 pub spec fn none_hangs(tips: [Tip], left_out: Set<NeedleNumber>) -> Bool {
   every tip in tips {
     left_out.has(tip.track.needle) or is_held(tips, left_out, tip)

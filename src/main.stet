@@ -9,6 +9,7 @@ import ./lengths { MinLength }
 import ./needles { Needles }
 import ./outlines { Outline }
 import ./palettes { Palette }
+import ./patterns { Pattern }
 import ./recipes { BranchAngle, Dimensions, Generations, Length, Patch, Recipe, Span, Speeds }
 import ./recipes { Spread, Starts }
 import ./report
@@ -77,17 +78,12 @@ fn Options.output(self) -> Text {
   needles = Needles(recipe.grow(@variation, @max_needles))
   short = lengths.short_needles(needles, lengths.cutoff(@min_length))
   left_out = supports.spare_needles(needles, short)
-  if @tips { return report.csv(needles.tips, left_out) }
+  pattern = Pattern(needles, left_out)
+  if @tips { return report.csv(pattern) }
 
   style = drawing.Style { palette: @palette, hatch_spacing: @hatch, needle_width: @line }
   outline = Outline(recipe.frame, recipe.areas)
-  drawing.svg(
-    outline,
-    needles,
-    cells.enclosed_cells(outline, needles.tips, left_out),
-    style,
-    left_out,
-  )
+  drawing.svg(outline, pattern, cells.enclosed_cells(outline, pattern), style)
 }
 
 fn report_too_many(limit: growth.Limit) -> u8 {

@@ -1,8 +1,5 @@
 import vectors { vec2 }
-import ./cells
-import ./lattice
-import ./outlines { Outline }
-import ./samples { cleared, frame_of, recipe_for }
+import ./samples { cleared, frame_of, recipe_for, thinned_pattern, whole_pattern }
 import ./tiling
 
 const plain = Recipe {
@@ -296,11 +293,8 @@ test "cells tile the frame at the ends of every range" {
   }
 
   tips = recipe.grow(1)
-  tiling.expect_tiling(frame, tips, cells.enclosed_cells(Outline(frame), tips))
-
-  left_out = lattice.some_spare_needles(tips, 0.8)
-  joined = cells.enclosed_cells(Outline(frame), tips, left_out)
-  tiling.expect_tiling(frame, lattice.without(tips, left_out), joined)
+  tiling.expect_tiling(frame, whole_pattern(tips))
+  tiling.expect_tiling(frame, thinned_pattern(tips, 0.8))
 }
 
 // Where a tip's line meets another's, as a distance along the first, in millimeters.
@@ -377,5 +371,5 @@ test "cells tile the glass with areas at the ends of every range" {
   }
 
   tips = recipe.grow(1)
-  tiling.expect_tiling(frame, tips, cells.enclosed_cells(Outline(frame, areas), tips), areas)
+  tiling.expect_tiling(frame, whole_pattern(tips), areas)
 }

@@ -1,8 +1,7 @@
-// Lists tips as CSV, with where, when and why it stopped.
-import ./collisions { NeedleNumber }
+// Lists tips as CSV, with where, when and why each one stopped.
 import ./drawing { millimeters }
 import ./films { Tip }
-import ./laws
+import ./patterns { Pattern }
 
 fn row(tip: Tip, tips: [Tip]) -> Text {
   parent = tip.track.parent.map(index => "{tips[index].track.needle}") else ""
@@ -19,12 +18,11 @@ fn row(tip: Tip, tips: [Tip]) -> Text {
 }
 
 // A needle that's left out has no rows.
-pub fn csv(tips: [Tip], left_out: Set<NeedleNumber> = Set()) -> Text {
-  proved require laws.none_hangs(tips, left_out)
-
+pub fn csv(pattern: Pattern) -> Text {
+  tips = pattern.needles.tips
   var text = "needle,parent,start_x,start_y,start_time,end_x,end_y,end_time,cause,stopped_by\n"
   for tip in tips {
-    if not left_out.has(tip.track.needle) { text.add(row(tip, tips)) }
+    if pattern.keeps(tip) { text.add(row(tip, tips)) }
   }
 
   text

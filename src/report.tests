@@ -1,7 +1,7 @@
 import ./collisions { Track }
 import ./growth { Bud }
 import ./rays { Ray, Velocity }
-import ./samples { frame_of, seed }
+import ./samples { frame_of, seed, whole_pattern }
 
 fn bud(track: Track) -> Bud? {
   if track.needle != 2 { return none }
@@ -13,7 +13,7 @@ test "each tip has one row, with one cause" {
   seeds = [seed(2, 4, 1, 0), seed(4, 2, 0, 1), seed(8, 4, -1, 0), seed(1, 1, 0, 1)].map(
     early => Ray { ..early, start: 500 }
   )
-  expect csv(growth.grow(frame, seeds, bud)) == """
+  expect csv(whole_pattern(growth.grow(frame, seeds, bud))) == """
     needle,parent,start_x,start_y,start_time,end_x,end_y,end_time,cause,stopped_by
     0,,2,4,0.500000,5,4,3.500000,head-on,2
     0,,2,4,0.500000,0,4,2.500000,frame,left

@@ -1,9 +1,15 @@
-// Seeds, frames, areas and recipes for tests to start from.
+// Seeds, frames, areas, recipes and patterns for tests to start from.
+import random
 import ./areas { Area }
 import ./clearings { Clearing }
+import ./collisions { NeedleNumber }
+import ./films { Tip }
 import ./frames { Frame }
+import ./needles { Needles }
+import ./patterns { Pattern }
 import ./rays { Point, Ray, Velocity, ticks_per_second, units_per_mm }
 import ./recipes { Dimensions, Recipe, Span }
+import ./supports
 
 // A ray in the raw units of rays.stet, for tests of exact times. All that follows is in
 // millimeters.
@@ -48,4 +54,24 @@ pub fn recipe_for(width: F64, height: F64) -> Recipe {
     offshoot_angle: 70.0,
     generations: 2,
   }
+}
+
+pub fn whole_pattern(tips: [Tip]) -> Pattern { Pattern(Needles(tips), Set()) }
+
+// Any of a panel's needles, whatever their lengths. Each is picked with this chance.
+pub fn some_needles(tips: [Tip], chance: F64) -> Set<NeedleNumber> {
+  Set.of(tips.map(tip => tip.track.needle).filter(needle => {
+    var rng = random.stream(tips.size, needle)
+    rng.chance(chance)
+  }))
+}
+
+// What's left if any needle is too short with this chance.
+pub fn thinned_pattern(tips: [Tip], chance: F64) -> Pattern {
+  needles = Needles(tips)
+  Pattern(needles, supports.spare_needles(needles, some_needles(tips, chance)))
+}
+
+pub fn kept_tips(pattern: Pattern) -> List<Tip> {
+  pattern.needles.tips.filter(tip => not pattern.left_out.has(tip.track.needle))
 }

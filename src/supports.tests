@@ -3,10 +3,11 @@ import ./growth
 import ./lattice { Scene }
 import ./rays { Point, Ray, Velocity }
 import ./report
+import ./samples { some_needles, whole_pattern }
 
 // The ticket's rule, worked on the CSV: keep whatever a row that stays names, until that's all.
 fn spare_by_rows(tips: [Tip], short: Set<NeedleNumber>) -> List<NeedleNumber> {
-  csv = report.csv(tips)
+  csv = report.csv(whole_pattern(tips))
   rows = csv.lines()[1..].map(row => row.split(',').list())
   var spare = short.keys()
   loop {
@@ -25,7 +26,7 @@ fn spare_by_rows(tips: [Tip], short: Set<NeedleNumber>) -> List<NeedleNumber> {
 test "just the short needles that no row which stays names are left out, whatever the ties" {
   number = each(0..600)
   tips = (if each(false, true) { Scene.with_areas(number) } else { Scene(number) }).grow()
-  short = lattice.some_needles(tips, each(0.3, 0.8))
+  short = some_needles(tips, each(0.3, 0.8))
   expect spare_needles(Needles(tips), short).keys().sorted() == spare_by_rows(tips, short)
 }
 

@@ -2,14 +2,12 @@
 // and shares nothing with rays.stet.
 import random { Rng }
 import ./areas { Area }
-import ./cells
 import ./films { Tip }
 import ./frames { Frame }
 import ./growth { Bud }
-import ./outlines { Outline }
 import ./rays { Point, Ray, Time, Velocity }
 import ./recipes { Recipe, Span }
-import ./samples { recipe_for }
+import ./samples { recipe_for, whole_pattern }
 import ./tiling
 
 data Ratio { top: i128, bottom: i128 } where bottom > 0
@@ -161,7 +159,7 @@ fn expect_lawful(frame: Frame, tips: [Tip], areas: [Area] = []) {
     }
   }
 
-  tiling.expect_tiling(frame, tips, cells.enclosed_cells(Outline(frame, areas), tips), areas)
+  tiling.expect_tiling(frame, whole_pattern(tips), areas)
 }
 
 fn count_ties(tips: [Tip]) -> Int { tips.count(tip => tip.stop.cause is :needle(_, :tie)) }

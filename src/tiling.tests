@@ -2,11 +2,12 @@
 import random
 import vectors { vec2 }
 import ./areas { Area }
-import ./cells { Cell }
-import ./films { Tip }
+import ./cells { Cell, enclosed_cells }
 import ./frames { Frame }
 import ./outlines { Outline }
+import ./patterns { Pattern }
 import ./rays { Ends, Position }
+import ./samples { kept_tips }
 
 fn is_close(a: F64, b: F64) -> Bool { (a - b).abs() <= 1e-9 * b }
 
@@ -60,8 +61,10 @@ fn uncovered(corners: [Position], covers: [List<Ends>]) -> F64 {
   area
 }
 
-pub fn expect_tiling(frame: Frame, tips: [Tip], cells: [Cell], areas: [Area] = []) {
-  size = frame.size()
+// Finds a pattern's cells, and checks that they tile the glass.
+pub fn expect_tiling(frame: Frame, pattern: Pattern, areas: [Area] = []) {
+  (size, outline) = (frame.size(), Outline(frame, areas))
+  cells = enclosed_cells(outline, pattern)
   (walls, covers) = (cells.map(cell => cell.walls()), areas.map(sides_of))
   var area = 0.0, wall_length = 0.0, needle_length = 0.0, border_length = 2.0 * (size.x + size.y)
   for (from, to) in walls.flat_map(some_walls => copy some_walls) {
@@ -69,9 +72,8 @@ pub fn expect_tiling(frame: Frame, tips: [Tip], cells: [Cell], areas: [Area] = [
     wall_length += (to - from).length()
   }
 
-  for tip in tips { needle_length += (tip.end() - tip.origin()).length() }
+  for tip in kept_tips(pattern) { needle_length += (tip.end() - tip.origin()).length() }
   if not areas.is_empty() {
-    outline = Outline(frame, areas)
     border_length = 0.0
     for segments in outline.along_frame + outline.along_areas {
       for (from, to) in segments.map(part => part.ends()) { border_length += (to - from).length() }

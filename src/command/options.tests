@@ -3,10 +3,10 @@ import vectors { vec2 }
 import server/scenarios { CommandResult, read_file, run_command }
 import ../cells
 import ../drawing
-import ../needles { Needles }
 import ../outlines { Outline }
 import ../recipes { Dimensions, Patch, Recipe, Span }
 import ../report
+import ../samples { whole_pattern }
 import ./tool { printed, with_tool }
 
 test "the defaults are those in the README" with scenarios {
@@ -55,17 +55,17 @@ test "each option sets what it names, and nothing is lost on the way out" with s
     generations: 3,
   }
 
-  tips = recipe.grow(6)
+  pattern = whole_pattern(recipe.grow(6))
   style = drawing.Style { palette: :amber, hatch_spacing: 2.5, needle_width: 0.7 }
   outline = Outline(recipe.frame)
-  svg = drawing.svg(outline, Needles(tips), cells.enclosed_cells(outline, tips), style)
+  svg = drawing.svg(outline, pattern, cells.enclosed_cells(outline, pattern), style)
   options = "--frame 80x60 --seeds 9 --patch 20,30,25:10,75 --spread 12 --start 1..2 --speed 3..4"
     + " --offshoot-gap 15 --offshoot-angle 50 --generations 3 --variation 6"
     + " --palette amber --hatch 2.5 --line 0.7"
 
   with_tool(() => {
     expect printed(options) == svg
-    expect printed("{options} --tips") == report.csv(tips)
+    expect printed("{options} --tips") == report.csv(pattern)
   })
 }
 
