@@ -6,20 +6,18 @@ import random
 import vectors { vec2 }
 import ./cells { Cell }
 import ./collisions { NeedleNumber }
-import ./hatching { Grain }
+import ./grains { Grain, grain_of }
+import ./hatching
 import ./outlines { Outline }
 import ./palettes { Paint, Palette }
 import ./patterns { Pattern }
 import ./rays { Position }
+import ./recipes { Length }
 
-pub data Style { palette: Palette, hatch_spacing: F64, needle_width: F64 }
+pub data Style { palette: Palette, hatch_spacing: Length, needle_width: Length }
 
 // Hatch lines are thin enough not to be taken for needles, or to run together.
 fn Style.hatch_width(self) -> F64 { min(@needle_width, @hatch_spacing) / 3.0 }
-
-// A hatch line that's this near a wall would be cut under the wall's own line. The extra is so that
-// one at exactly half the width counts, however the floats are rounded.
-fn Style.wall_margin(self) -> F64 { @needle_width / 2.0 + 1e-9 }
 
 // To a tenth of a micrometer, which is finer than anyone etches.
 pub fn millimeters(length: F64) -> Text { length.to_fixed(4).trim_end_chars("0").trim_suffix(".") }
@@ -54,8 +52,8 @@ fn cell_shape(number: Int, cell: Cell, grain: Grain, paint: Paint) -> Html {
   "{gradient(id, grain, paint)}{filled_shape(cell, "url(#{id})")}"
 }
 
-fn hatch_shape(cell: Cell, paint: Paint, style: Style) -> Html {
-  lines = hatching.hatch(cell, style.hatch_spacing, style.wall_margin())
+fn hatch_shape(cell: Cell, grain: Grain, paint: Paint, style: Style) -> Html {
+  lines = hatching.hatch(cell, grain, style.hatch_spacing, style.needle_width)
   strokes = lines.map(((from, to)) => stroke(from, to)).join("")
   "<path stroke='{paint.hatching}' d='{strokes}'/>\n"
 }
@@ -122,10 +120,10 @@ fn clear_group(outline: Outline, style: Style) -> Html {
 pub fn svg(outline: Outline, pattern: Pattern, cells: [Cell], style: Style) -> Text {
   var fills = List<Html>(), hatches = List<Html>(), rng = random.new(0)
   for number, cell in cells {
-    grain = hatching.grain_of(cell)
+    grain = grain_of(cell)
     paint = style.palette.paint(grain.along, 2.0 * rng.float() - 1.0)
     fills.push(cell_shape(number, cell, grain, paint))
-    hatches.push(hatch_shape(cell, paint, style))
+    hatches.push(hatch_shape(cell, grain, paint, style))
   }
 
   size = outline.frame.size()

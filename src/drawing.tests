@@ -152,7 +152,7 @@ test "every cell is drawn with all its corners and all its hatch lines, in every
     corners = corners_of(polygons[i])
     expect corners.size == cell.corners.size
     for k, corner in corners { expect is_at(corner, cell.corners[k]) }
-    expect_strokes(paths[i], hatching.hatch(cell, fine.hatch_spacing))
+    expect_strokes(paths[i], hatching.fill(cell, grain_of(cell), fine.hatch_spacing))
   }
 }
 
@@ -191,7 +191,7 @@ test "each cell is colored by its own grain" {
   gradients = panel.elements("cells", "linearGradient")
   expect gradients.size == panel.cells.size
   for i, gradient in gradients {
-    grain = hatching.grain_of(panel.cells[i]).along
+    grain = grain_of(panel.cells[i]).along
     color = colors.parse(between(gradient, "stop-color=\"", "\"")) else panic("not a color")
     (_, a, b) = color.to_oklab()
     expect (b.atan2(a) - 2.0 * grain.y.atan2(grain.x)).cos() > 30.0.to_radians().cos()
@@ -260,7 +260,7 @@ fn expect_cells_drawn(panel: Panel, style: Style) {
     (walls, exact) = (cell.walls(), panel.cells[i].walls())
     expect walls.size == exact.size
     for k, (from, to) in walls { expect is_at(from, exact[k].0) and is_at(to, exact[k].1) }
-    lines = hatching.hatch(panel.cells[i], style.hatch_spacing)
+    lines = hatching.fill(panel.cells[i], grain_of(panel.cells[i]), style.hatch_spacing)
     tiling.expect_hatching(cell, lines, style.hatch_spacing, slack)
     expect_strokes(paths[i], lines_to_cut(panel.cells[i], lines, style))
   }

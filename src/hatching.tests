@@ -1,6 +1,7 @@
 import vectors { vec2 }
 import ./areas { Area }
 import ./cells
+import ./grains { grain_of }
 import ./lattice { Scene }
 import ./outlines { Outline }
 import ./rays { units_per_mm }
@@ -9,8 +10,16 @@ import ./tiling
 
 fn cell_of(corners: [(F64, F64)]) -> Cell { Cell { corners: corners.map(((x, y)) => vec2(x, y)) } }
 
-fn lines(cell: Cell, spacing: F64, margin: F64 = 0.0) -> List<Text> {
-  hatch(cell, spacing, margin).map(((from, to)) => "{from.x},{from.y} {to.x},{to.y}")
+fn filled(cell: Cell, spacing: F64) -> List<Ends> { fill(cell, grain_of(cell), spacing) }
+
+fn listed(strokes: [Ends]) -> List<Text> {
+  strokes.map(((from, to)) => "{from.x},{from.y} {to.x},{to.y}")
+}
+
+fn lines(cell: Cell, spacing: F64) -> List<Text> { listed(filled(cell, spacing)) }
+
+fn lines_to_cut(cell: Cell, spacing: F64, wall_width: Length) -> List<Text> {
+  listed(hatch(cell, grain_of(cell), spacing, wall_width))
 }
 
 test "lines follow the longest wall, and reach from wall to wall" {
@@ -38,8 +47,8 @@ test "every cell's lines are parallel to a longest wall, and end on its outline"
   for cell in cells.enclosed_cells(Outline(scene.frame), whole_pattern(tips)) {
     walls = cell.walls().map(((from, to)) => (from, to - from))
     longest = walls.filter(a => walls.all(b => b.1.length() <= a.1.length() + slack))
-    expect hatch(cell, spacing).size >= 1
-    for (from, to) in hatch(cell, spacing) {
+    expect filled(cell, spacing).size >= 1
+    for (from, to) in filled(cell, spacing) {
       expect (to - from).length() > slack
       expect longest.any(((_, wall)) => wall.cross(to - from).abs() <= slack * wall.length())
       for end in [from, to] {
@@ -54,7 +63,7 @@ test "every cell's lines are parallel to a longest wall, and end on its outline"
 fn lines_around(areas: [Area], spacing: F64 = 1.0) -> List<Text> {
   frame = frame_of(12, 4)
   [cell] = cells.enclosed_cells(Outline(frame, areas), whole_pattern([])) else panic("not one cell")
-  hatch(cell, spacing)
+  filled(cell, spacing)
     .map(((from, to)) => { "{min(from.x, to.x)}..{max(from.x, to.x)} at {from.y}" })
     .sorted()
 }
@@ -64,7 +73,7 @@ test "a line stops at a hole and resumes beyond it, and doesn't run along its si
     == ["0..4 at 1", "0..4 at 2", "0..4 at 3", "7..12 at 1", "7..12 at 2", "7..12 at 3"]
 }
 
-test "a line ends at a corner that it grazes, from either side" {
+test "a line ends at a corner that it only touches, from either side" {
   expect lines_around([polygon([(5, 1), (6, 2), (5, 3), (4, 2)])])
     == ["0..4 at 2", "0..5 at 1", "0..5 at 3", "5..12 at 1", "5..12 at 3", "6..12 at 2"]
 }
@@ -105,7 +114,11 @@ test "a line isn't drawn beside a wall that the SVG would put on it" {
 // The one line of a cell of 8 by 4 mm with this hole, whose walls count within 0.5 mm.
 fn lines_near(hole: [(F64, F64)]) -> List<Text> {
   cell = cell_of([(0.0, 0.0), (8.0, 0.0), (8.0, 4.0), (0.0, 4.0)])
-  lines(Cell { ..cell, holes: [cell_of(hole).corners], is_convex: false }, 2.0, margin: 0.5)
+  lines_to_cut(
+    Cell { ..cell, holes: [cell_of(hole).corners], is_convex: false },
+    2.0,
+    wall_width: 1.0,
+  )
 }
 
 test "a line is left out beside a wall whose ends are both near it, even one that it crosses" {
@@ -120,7 +133,7 @@ test "a line isn't broken by a near corner, or by a near wall that's square to i
 
 test "a cell that neither bends nor has a hole keeps the lines that are near its walls" {
   cell = cell_of([(0.0, 0.0), (8.0, 0.0), (8.0, 4.0), (0.0, 4.0)])
-  expect lines(cell, 1.0, margin: 1.5) == lines(cell, 1.0)
+  expect lines_to_cut(cell, 1.0, wall_width: 3.0) == lines(cell, 1.0)
 }
 
 test "however areas and needles lie, each cell is hatched evenly, all over and only inside" {
@@ -128,7 +141,7 @@ test "however areas and needles lie, each cell is hatched evenly, all over and o
   tips = if each(false, true) { scene.grow() } else { [] }
   spacing = each(0.5, 0.7) / F64(units_per_mm)
   for cell in cells.enclosed_cells(Outline(scene.frame, scene.areas), whole_pattern(tips)) {
-    tiling.expect_hatching(cell, hatch(cell, spacing), spacing, slack: spacing * 1e-9)
+    tiling.expect_hatching(cell, filled(cell, spacing), spacing, slack: spacing * 1e-9)
   }
 }
 
@@ -149,6 +162,6 @@ test "whichever needles are left out, each cell is hatched evenly, all over and 
   pattern = thinned_pattern(scene.grow(), each(0.2, 0.6, 0.9))
   spacing = each(0.5, 0.7) / F64(units_per_mm)
   for cell in cells.enclosed_cells(Outline(scene.frame, scene.areas), pattern) {
-    tiling.expect_hatching(cell, hatch(cell, spacing), spacing, slack: spacing * 1e-9)
+    tiling.expect_hatching(cell, filled(cell, spacing), spacing, slack: spacing * 1e-9)
   }
 }
