@@ -5,11 +5,8 @@
 // it touches.
 import ./cells { Cell }
 import ./grains { Grain }
+import ./measures { Length, resolution }
 import ./rays { Ends, Position }
-import ./recipes { Length }
-
-// The SVG can't tell apart two points that are closer than this, in millimeters.
-const resolution = 0.0001
 
 // Two points touch if they're within `touching` of each other, and a wall is near a line if both
 // its ends are within `near` of it.

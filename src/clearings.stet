@@ -2,8 +2,8 @@
 // which keeps the direction of every side within the range of a Velocity.
 import math { pi }
 import ./areas { Area }
+import ./measures { rounded }
 import ./rays { Point, units_per_mm }
-import ./recipes { rounded }
 
 type Millimeters = Decimal(2)
 type Corner = (Int, Int)

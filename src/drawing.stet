@@ -8,19 +8,16 @@ import ./cells { Cell }
 import ./collisions { NeedleNumber }
 import ./grains { Grain, grain_of }
 import ./hatching
+import ./measures { Length, millimeters }
 import ./outlines { Outline }
 import ./palettes { Paint, Palette }
 import ./patterns { Pattern }
 import ./rays { Position }
-import ./recipes { Length }
 
 pub data Style { palette: Palette, hatch_spacing: Length, needle_width: Length }
 
 // Hatch lines are thin enough not to be taken for needles, or to run together.
 fn Style.hatch_width(self) -> F64 { min(@needle_width, @hatch_spacing) / 3.0 }
-
-// To a tenth of a micrometer, which is finer than anyone etches.
-pub fn millimeters(length: F64) -> Text { length.to_fixed(4).trim_end_chars("0").trim_suffix(".") }
 
 fn pair(at: Position) -> Text { "{millimeters(at.x)},{millimeters(at.y)}" }
 

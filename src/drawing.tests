@@ -94,17 +94,6 @@ fn expect_strokes(path: Str, exact: [Ends]) {
   for i, (from, to) in strokes { expect is_at(from, exact[i].0) and is_at(to, exact[i].1) }
 }
 
-test millimeters {
-  0.0       => "0"
-  100.0     => "100"
-  0.5       => "0.5"
-  12.34567  => "12.3457"
-  0.0001    => "0.0001"
-  9.99996   => "10"
-  -3.25     => "-3.25"
-  9999.9999 => "9999.9999"
-}
-
 // The file has one stroke for each needle that has any length, in order, and from end to end.
 fn expect_needles_drawn(panel: Panel) {
   needles = kept_tips(panel.pattern).group_by(tip => tip.track.needle).values()

@@ -2,8 +2,8 @@
 import ./broken_lines
 import ./cells { Cell }
 import ./grains { Grain }
+import ./measures { Length }
 import ./rays { Ends, Position }
-import ./recipes { Length }
 
 // Returns the lines to cut. In a cell that bends or has a hole, none is cut under the line that's
 // drawn for a wall, unless that would leave no hatching.

@@ -1,9 +1,9 @@
 // Finds the needles that are too short to etch.
 import ./collisions { NeedleNumber }
 import ./films { Tip }
+import ./measures { rounded }
 import ./needles { Needle, Needles }
 import ./rays { Ray, Time, are_closer_than, units_per_mm }
-import ./recipes { rounded }
 
 pub type MinLength = F64 where 0.0 <= it <= 10_000.0, "must be from 0 to 10000 mm"
 

@@ -6,11 +6,12 @@ import ./clearings { Clearing }
 import ./drawing
 import ./growth
 import ./lengths { MinLength }
+import ./measures { Length }
 import ./needles { Needles }
 import ./outlines { Outline }
 import ./palettes { Palette }
 import ./patterns { Pattern }
-import ./recipes { BranchAngle, Dimensions, Generations, Length, Patch, Recipe, Span, Speeds }
+import ./recipes { BranchAngle, Dimensions, Generations, Patch, Recipe, Span, Speeds }
 import ./recipes { Spread, Starts }
 import ./report
 import ./supports

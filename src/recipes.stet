@@ -10,9 +10,9 @@ import ./films { Tip }
 import ./frames { Frame }
 import ./growth { Bud, Limit, TooManyNeedles }
 import ./laws
+import ./measures { Length, rounded, to_units }
 import ./rays { Point, Position, Ray, Velocity, ticks_per_second, units_per_mm }
 
-pub type Length = F64 where 0.01 <= it <= 10_000.0, "must be from 0.01 to 10000 mm"
 pub type Spread = F64 where 0.0 <= it <= 90.0, "must be from 0 to 90 degrees"
 pub type BranchAngle = F64 where 1.0 <= it <= 179.0, "must be from 1 to 179 degrees"
 pub type Generations = Int where 0 <= it <= 10
@@ -106,12 +106,6 @@ pub data Recipe {
   generations: Generations,
   areas: List<Area> = [],  // The clear glass.
 }
-
-pub fn rounded(x: F64) -> Int {
-  x.round().to_int() else panic("a number was outside its range")
-}
-
-fn to_units(length: Length) -> Int { rounded(length * F64(units_per_mm)) }
 
 fn Span.draw(self, edit rng: Rng) -> F64 { @low + (@high - @low) * rng.float() }
 

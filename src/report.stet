@@ -1,6 +1,6 @@
 // Lists tips as CSV, with where, when and why each one stopped.
-import ./drawing { millimeters }
 import ./films { Tip }
+import ./measures { millimeters }
 import ./patterns { Pattern }
 
 fn row(tip: Tip, tips: [Tip]) -> Text {
