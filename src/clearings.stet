@@ -28,17 +28,17 @@ pub Clearing is FromText {
 }
 
 // A number has to be in range before it's rounded.
-fn read_number(text: Str, least: F64) -> Int? {
+fn read_hundredths(text: Str, least: F64) -> Int? {
   number = try text.to_float()
   if not (least <= number <= 10_000.0) { return none }
   Millimeters.from_float(number, :half_up)?.units
 }
 
-fn read_size(text: Str) -> Int? { read_number(text, 0.01) }
+fn read_size(text: Str) -> Int? { read_hundredths(text, 0.01) }
 
 fn read_corner(text: Str) -> Corner? {
   (x, y) = text.cut(',')
-  (try read_number(x, -10_000.0), try read_number(try y, -10_000.0))
+  (try read_hundredths(x, -10_000.0), try read_hundredths(try y, -10_000.0))
 }
 
 fn read_polygon(text: Str) -> List<Corner>? {

@@ -8,8 +8,9 @@ import ./growth
 import ./lattice { Scene }
 import ./lengths { MinLength }
 import ./needles { Needles }
+import ./option_types { Span }
 import ./rays { Ends }
-import ./recipes { Recipe, Span }
+import ./recipes { Recipe }
 import ./samples { cleared, frame_of, kept_tips, polygon, recipe_for, rectangle, seed }
 import ./supports
 import ./tiling

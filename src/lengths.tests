@@ -1,8 +1,9 @@
 import ./frames { Frame }
 import ./growth { Bud }
 import ./lattice { Scene }
+import ./option_types { Span }
 import ./rays { Velocity }
-import ./recipes { Recipe, Span }
+import ./recipes { Recipe }
 import ./samples { frame_of, ray, recipe_for, seed }
 
 fn left_out(tips: [Tip], min_length: MinLength) -> List<Size> {

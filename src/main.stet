@@ -8,11 +8,11 @@ import ./growth
 import ./lengths { MinLength }
 import ./measures { Length }
 import ./needles { Needles }
+import ./option_types { BranchAngle, Dimensions, Generations, Patch, Span, Speeds, Spread, Starts }
 import ./outlines { Outline }
 import ./palettes { Palette }
 import ./patterns { Pattern }
-import ./recipes { BranchAngle, Dimensions, Generations, Patch, Recipe, Span, Speeds }
-import ./recipes { Spread, Starts }
+import ./recipes { Recipe }
 import ./report
 import ./supports
 

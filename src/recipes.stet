@@ -1,9 +1,6 @@
 // Turns what the etcher asks for into seeds and buds. Lengths here are in millimeters, times are in
 // seconds, and angles are in degrees, counterclockwise from the horizontal.
-//
-// The ranges are those that keep growth within the exact arithmetic of rays.stet.
 import random { Rng }
-import vectors { vec2 }
 import ./areas { Area }
 import ./collisions { Track }
 import ./films { Tip }
@@ -11,88 +8,8 @@ import ./frames { Frame }
 import ./growth { Bud, Limit, TooManyNeedles }
 import ./laws
 import ./measures { Length, rounded, to_units }
+import ./option_types { BranchAngle, Generations, Patch, Span, Speeds, Spread, Starts }
 import ./rays { Point, Position, Ray, Velocity, ticks_per_second, units_per_mm }
-
-pub type Spread = F64 where 0.0 <= it <= 90.0, "must be from 0 to 90 degrees"
-pub type BranchAngle = F64 where 1.0 <= it <= 179.0, "must be from 1 to 179 degrees"
-pub type Generations = Int where 0 <= it <= 10
-
-pub data Dimensions { width: Length, height: Length }
-
-pub Dimensions is Shown {
-  fn text(self) -> Text { "{@width}x{@height}" }
-}
-
-pub Dimensions is FromText {
-  misfit = "must be like 300x200, each from 0.01 to 10000 mm"
-
-  fn read(text: Str) -> Dimensions? {
-    [width, height] = (try read_numbers(text, 'x')) else return none
-    Dimensions { width: try Length.of(width), height: try Length.of(height) }
-  }
-}
-
-pub fn Dimensions.frame(self) -> Frame {
-  Frame { width: to_units(@width), height: to_units(@height) }
-}
-
-pub data Span { low: F64, high: F64 } where low <= high
-pub type Starts = Span where 0.0 <= it.low and it.high <= 86_400.0, "must be from 0 to 86400 s"
-pub type Speeds = Span where 0.1 <= it.low and it.high <= 1000.0, "must be from 0.1 to 1000 mm/s"
-
-pub Span is Shown {
-  fn text(self) -> Text { "{@low}..{@high}" }
-}
-
-pub Span is FromText {
-  misfit = "must be a number, or a range like 2..5 with the lower end first"
-
-  fn read(text: Str) -> Span? {
-    // A third dot would be taken for a decimal point, and 0...30 would end at 0.3.
-    if text.contains("...") { return none }
-
-    (first, second) = text.cut_text("..")
-    low = try read_number(first)
-    high = try read_number(second else first)
-    if low <= high { Span { low, high } } else { none }
-  }
-}
-
-// A disc in which seeds prefer these directions.
-pub data Patch { center: Position, radius: F64, directions: List<F64> } where directions.size > 0
-
-pub Patch is Shown {
-  fn text(self) -> Text {
-    angles = @directions.map(angle => "{angle}").join(",")
-    "{@center.x},{@center.y},{@radius}:{angles}"
-  }
-}
-
-pub Patch is FromText {
-  misfit = "must be X,Y,RADIUS:ANGLES, like 80,60,50:30,120, with a radius above 0"
-
-  fn read(text: Str) -> Patch? {
-    (disc, angles) = text.cut(':')
-    [x, y, radius] = (try read_numbers(disc, ',')) else return none
-    if radius <= 0.0 { return none }
-    Patch { center: vec2(x, y), radius, directions: try read_numbers(try angles, ',') }
-  }
-}
-
-fn Patch.distance_to(self, position: Position) -> F64 { (@center - position).length() }
-
-fn Patch.covers(self, position: Position) -> Bool { @distance_to(position) <= @radius }
-
-fn read_number(text: Str) -> F64? {
-  number = try text.to_float()
-  if number.is_finite() { number } else { none }
-}
-
-fn read_numbers(text: Str, separator: u8) -> List<F64>? {
-  var numbers = List<F64>()
-  for part in text.split(separator) { numbers.push(try read_number(part)) }
-  numbers
-}
 
 pub data Recipe {
   frame: Frame,
@@ -107,7 +24,7 @@ pub data Recipe {
   areas: List<Area> = [],  // The clear glass.
 }
 
-fn Span.draw(self, edit rng: Rng) -> F64 { @low + (@high - @low) * rng.float() }
+fn draw_from(span: Span, edit rng: Rng) -> F64 { span.low + (span.high - span.low) * rng.float() }
 
 fn velocity_of(degrees: F64, mm_per_second: F64) -> Velocity {
   rate = mm_per_second * F64(units_per_mm / ticks_per_second)
@@ -139,13 +56,13 @@ fn Recipe.patches_at(self, position: Position) -> List<Patch> {
 fn Recipe.draw_direction(self, position: Position, edit rng: Rng) -> F64 {
   directions = @patches_at(position).flat_map(patch => patch.directions)
   preferred = rng.choice(directions) else return 180.0 * rng.float()
-  preferred % 180.0 + Span { low: -@spread, high: @spread }.draw(edit rng)
+  preferred % 180.0 + draw_from(Span { low: -@spread, high: @spread }, edit rng)
 }
 
 fn Recipe.draw_seed(self, edit rng: Rng) -> Ray {
   origin = Point { x: rng.between(1, @frame.width - 1), y: rng.between(1, @frame.height - 1) }
-  start = rounded(@starts.draw(edit rng) * F64(ticks_per_second))
-  speed = @speeds.draw(edit rng)
+  start = rounded(draw_from(@starts, edit rng) * F64(ticks_per_second))
+  speed = draw_from(@speeds, edit rng)
   Ray { origin, start, velocity: velocity_of(@draw_direction(origin.position(), edit rng), speed) }
 }
 
@@ -153,12 +70,12 @@ fn Recipe.draw_bud(self, parent: Track, edit rng: Rng) -> Bud? {
   if parent.generation >= @generations { return none }
 
   velocity = parent.ray.velocity
-  gap = F64(to_units(@offshoot_gap)) * Span { low: 0.25, high: 1.75 }.draw(edit rng)
+  gap = F64(to_units(@offshoot_gap)) * draw_from(Span { low: 0.25, high: 1.75 }, edit rng)
   ticks = gap / F64(velocity.dot(velocity)).sqrt()
   turn = if rng.chance(0.5) { @offshoot_angle } else { -@offshoot_angle }
   Bud {
     delay: rounded(ticks.ceil()),
-    velocity: velocity_of(degrees_of(velocity) + turn, @speeds.draw(edit rng)),
+    velocity: velocity_of(degrees_of(velocity) + turn, draw_from(@speeds, edit rng)),
   }
 }
 

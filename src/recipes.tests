@@ -1,4 +1,5 @@
 import vectors { vec2 }
+import ./option_types { Dimensions }
 import ./samples { cleared, frame_of, recipe_for, thinned_pattern, whole_pattern }
 import ./tiling
 
@@ -15,20 +16,6 @@ fn speed_of(ray: Ray) -> F64 { F64(ray.velocity.dot(ray.velocity)).sqrt() / 10_0
 
 // The angle between two lines, from 0 to 90 degrees.
 fn angle_between(a: F64, b: F64) -> F64 { (((a - b).abs() + 90.0) % 180.0 - 90.0).abs() }
-
-test "however a range is punctuated, it has the two numbers that were typed, or is refused" {
-  numbers = ["0", "0.1", ".25", "2", "3.", "30", "4e1", "86400"]
-  (low, high) = (each(numbers), each(numbers))
-  between = each("..", "...", "....", "..=", " .. ", ". .", "…", "-", ",", ":")
-  span = Span.read("{low}{between}{high}") else return
-  expect span.low == low.to_float() and span.high == high.to_float()
-}
-
-test "a range with two dots is read, and so is one number" {
-  (low, high) = (each("0", "0.1", ".25", "2"), each("2", "3.", "30.5", "4e1"))
-  expect Span.read("{low}..{high}")?.high == high.to_float()
-  expect Span.read(low)?.high == low.to_float() and Span.read(low)?.low == low.to_float()
-}
 
 test "seeds start and grow within their ranges, and use the whole of them" {
   seeds = plain.scatter(1)

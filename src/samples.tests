@@ -6,9 +6,10 @@ import ./collisions { NeedleNumber }
 import ./films { Tip }
 import ./frames { Frame }
 import ./needles { Needles }
+import ./option_types { Dimensions, Span }
 import ./patterns { Pattern }
 import ./rays { Point, Ray, Velocity, ticks_per_second, units_per_mm }
-import ./recipes { Dimensions, Recipe, Span }
+import ./recipes { Recipe }
 import ./supports
 
 // A ray in the raw units of rays.stet, for tests of exact times. All that follows is in

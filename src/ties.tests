@@ -5,8 +5,9 @@ import ./areas { Area }
 import ./films { Tip }
 import ./frames { Frame }
 import ./growth { Bud }
+import ./option_types { Span }
 import ./rays { Point, Ray, Time, Velocity }
-import ./recipes { Recipe, Span }
+import ./recipes { Recipe }
 import ./samples { recipe_for, whole_pattern }
 import ./tiling
 

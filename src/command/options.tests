@@ -3,8 +3,9 @@ import vectors { vec2 }
 import server/scenarios { CommandResult, read_file, run_command }
 import ../cells
 import ../drawing
+import ../option_types { Dimensions, Patch, Span }
 import ../outlines { Outline }
-import ../recipes { Dimensions, Patch, Recipe, Span }
+import ../recipes { Recipe }
 import ../report
 import ../samples { whole_pattern }
 import ./tool { printed, with_tool }
