@@ -76,6 +76,18 @@ fn lines_of(outline: Outline, tips: [Tip]) -> List<Line> {
   lines
 }
 
+// A needle that's left out adds no edges.
+fn Network.new(lines: [Line], pattern: Pattern) -> Network {
+  var network = Network {}
+  for number, line in lines {
+    if line.is_border or pattern.keeps(pattern.needles.tips[number]) {
+      network.add_line(number, line)
+    }
+  }
+
+  network
+}
+
 fn Network.junction_at(edit self, spot: Spot) -> Size {
   if @junction_ids.get(spot) is some(id) { return id }
   id = @positions.size
@@ -149,6 +161,32 @@ fn Network.trace_ring(self, first: Size, number: Size, edit ring_of: [Size?]) ->
   Ring { corners, is_convex, is_hole: half_turns < 0 }
 }
 
+// Every ring of a network. The outside of a cell is kept as that cell, which has no holes yet.
+type Rings {
+  cells: List<Cell> = [],
+  holes: List<(Size, Ring)> = [],  // Each with its ring's number.
+  ring_of: List<Size?>,            // For each edge.
+  cell_of: List<Size?> = [],       // For each ring. A hole has none until it's placed.
+}
+
+fn Network.trace_rings(self) -> Rings {
+  var rings = Rings { ring_of: List.filled(@edges.size, none) }
+  for edge in 0..@edges.size {
+    if rings.ring_of[edge] is not none { continue }
+    number = rings.cell_of.size
+    ring = @trace_ring(edge, number, edit rings.ring_of)
+    if ring.is_hole {
+      rings.holes.push((number, ring))
+      rings.cell_of.push(none)
+    } else {
+      rings.cell_of.push(rings.cells.size)
+      rings.cells.push(Cell { corners: @positions_of(ring), is_convex: ring.is_convex })
+    }
+  }
+
+  rings
+}
+
 // A needle has to end against something, so a hole's leftmost point is the corner of an area.
 fn Network.leftmost_corner(self, hole: Ring) -> Point {
   whole = hole.corners.filter_map(corner => @junction_ids.key_at(corner).point())
@@ -178,40 +216,25 @@ fn Network.edge_left_of(self, point: Point, lines: [Line]) -> Size {
   nearest?.0 else panic("a hole isn't in any cell")
 }
 
-// A needle that's left out is no wall.
-pub fn enclosed_cells(outline: Outline, pattern: Pattern) -> List<Cell> {
-  tips = pattern.needles.tips
-  lines = lines_of(outline, tips)
-  var network = Network {}
-  for number, line in lines {
-    if line.is_border or pattern.keeps(tips[number]) { network.add_line(number, line) }
-  }
-
-  var cells = List<Cell>(), holes = List<(Size, Ring)>()
-  var ring_of = List<Size?>.filled(network.edges.size, none), cell_of = List<Size?>()
-  for edge in 0..network.edges.size {
-    if ring_of[edge] is not none { continue }
-    ring = network.trace_ring(edge, cell_of.size, edit ring_of)
-    if ring.is_hole {
-      holes.push((cell_of.size, ring))
-      cell_of.push(none)
-    } else {
-      cell_of.push(cells.size)
-      cells.push(Cell { corners: network.positions_of(ring), is_convex: ring.is_convex })
-    }
-  }
-
-  // What's to the left of a hole is its cell's outside, or another of its holes that's been placed.
-  for (number, hole) in holes.sorted_by(((_, hole)) => network.leftmost_corner(hole).x) {
-    neighbor = ring_of[network.edge_left_of(network.leftmost_corner(hole), lines)]
+// Gives each hole to the cell around it. They're taken from left to right, so what's to the left of
+// one is its cell's outside, or another of that cell's holes that's been placed.
+fn Rings.place_holes(edit self, network: Network, lines: [Line]) {
+  for (number, hole) in @holes.sorted_by(((_, hole)) => network.leftmost_corner(hole).x) {
+    neighbor = @ring_of[network.edge_left_of(network.leftmost_corner(hole), lines)]
       else panic("an edge wasn't traced")
-    cell = cell_of[neighbor] else panic("a hole was placed too soon")
-    cell_of[number] = cell
-    cells[cell].holes.push(network.positions_of(hole))
-    cells[cell].is_convex = false
+    cell = @cell_of[neighbor] else panic("a hole was placed too soon")
+    @cell_of[number] = cell
+    @cells[cell].holes.push(network.positions_of(hole))
+    @cells[cell].is_convex = false
   }
+}
 
-  cells
+pub fn enclosed_cells(outline: Outline, pattern: Pattern) -> List<Cell> {
+  lines = lines_of(outline, pattern.needles.tips)
+  network = Network(lines, pattern)
+  var rings = network.trace_rings()
+  rings.place_holes(network, lines)
+  rings.cells
 }
 
 fn walls_around(corners: [Position]) -> List<Ends> {
