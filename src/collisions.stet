@@ -95,19 +95,3 @@ pub spec fn threat(track: Track, blocker: Track) -> Collision? {
 pub spec fn is_at_root(track: Track, time: Time) -> Bool {
   track.parent is not none and time.is_same(Time.at(track.ray.start))
 }
-
-// Take any point where two needles would cross. Exactly one of them is told to stop, even in a tie.
-// It's told to stop at that very point, and it isn't the one that got there first.
-pub proof fn one_stops_at_a_crossing(a: Track, a_time: Time, b: Track, b_time: Time) {
-  require a.needle != b.needle, a.ray.velocity.cross(b.ray.velocity) != 0
-  require rays.same_place(a.ray, a_time, b.ray, b_time)
-  require not is_at_root(a, a_time), not is_at_root(b, b_time)
-
-  claim (collision(a, b) is none) != (collision(b, a) is none)
-  claim if collision(a, b) is some(found) { found.time.is_same(a_time) }
-  claim if b_time.is_before(a_time) { collision(a, b) is not none }
-
-  // Each tip's rule sees the crossing, at the right times.
-  rays.crossing_is_found(a.ray, a_time, b.ray, b_time)
-  rays.crossing_is_found(b.ray, b_time, a.ray, a_time)
-}

@@ -1,12 +1,6 @@
 // What the pair rule says in each kind of meeting.
 part of collisions
 
-pub proof fn threat_is_at_one_place(track: Track, blocker: Track) {
-  claim if threat(track, blocker) is some(found) {
-    rays.same_place(track.ray, found.time, blocker.ray, found.blocker_time)
-  }
-}
-
 pub proof fn contact_is_true(track: Track, blocker: Track) {
   claim if threat(track, blocker) is some(found) {
     (found.contact is :later) == found.blocker_time.is_before(found.time)

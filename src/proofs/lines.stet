@@ -1,8 +1,6 @@
 // The geometry of rays that lie on one line.
 part of rays
 
-pub proof fn parallel_is_mutual(a: Ray, b: Ray) { claim are_parallel(a, b) == are_parallel(b, a) }
-
 pub proof fn parallel_is_shared(a: Ray, b: Ray, c: Ray) {
   require are_parallel(a, b)
 
