@@ -2,10 +2,11 @@ import vectors { vec2 }
 import ./areas { Area }
 import ./cells
 import ./grains { grain_of }
+import ./growth
 import ./lattice { Scene }
 import ./outlines { Outline }
-import ./rays { units_per_mm }
-import ./samples { frame_of, polygon, rectangle, thinned_pattern, whole_pattern }
+import ./rays { Ray, units_per_mm }
+import ./samples { frame_of, polygon, rectangle, seed, thinned_pattern, whole_pattern }
 import ./tiling
 
 fn cell_of(corners: [(F64, F64)]) -> Cell { Cell { corners: corners.map(((x, y)) => vec2(x, y)) } }
@@ -60,9 +61,10 @@ test "every cell's lines are parallel to a longest wall, and end on its outline"
 }
 
 // The lines of the one cell that's left of a frame of 12 by 4 mm.
-fn lines_around(areas: [Area], spacing: F64 = 1.0) -> List<Text> {
+fn lines_around(areas: [Area], spacing: F64 = 1.0, seeds: [Ray] = []) -> List<Text> {
   frame = frame_of(12, 4)
-  [cell] = cells.enclosed_cells(Outline(frame, areas), whole_pattern([])) else panic("not one cell")
+  pattern = whole_pattern(growth.grow(frame, seeds, _ => none, areas: areas))
+  [cell] = cells.enclosed_cells(Outline(frame, areas), pattern) else panic("not one cell")
   filled(cell, spacing)
     .map(((from, to)) => { "{min(from.x, to.x)}..{max(from.x, to.x)} at {from.y}" })
     .sorted()
@@ -105,6 +107,11 @@ test "a needle ends a line, even with the same cell on both sides" {
   expect lines(slit, 1.0) == ["8,3 4,3", "2,3 0,3", "8,2 3,2", "3,2 0,2", "8,1 3,1", "3,1 0,1"]
 }
 
+test "a line doesn't run along a needle that has the same cell on both sides" {
+  expect lines_around([rectangle(4, 1, 3, 2)], seeds: [seed(9, 2, 1, 0)])
+    == ["0..4 at 1", "0..4 at 2", "0..4 at 3", "7..12 at 1", "7..12 at 3"]
+}
+
 test "a line isn't drawn beside a wall that the SVG would put on it" {
   hole = cell_of([(2.0, 1.00004), (2.0, 1.5), (5.0, 1.5), (5.0, 1.00004)]).corners
   cell = cell_of([(0.0, 0.0), (8.0, 0.0), (8.0, 2.0), (0.0, 2.0)])
@@ -143,17 +150,6 @@ test "however areas and needles lie, each cell is hatched evenly, all over and o
   for cell in cells.enclosed_cells(Outline(scene.frame, scene.areas), whole_pattern(tips)) {
     tiling.expect_hatching(cell, filled(cell, spacing), spacing, slack: spacing * 1e-9)
   }
-}
-
-// The lines of a cell of 8 by 4 mm, with a needle in it that touches nothing.
-fn lines_past(from: Position, to: Position) -> List<Text> {
-  cell = cell_of([(0.0, 0.0), (8.0, 0.0), (8.0, 4.0), (0.0, 4.0)])
-  lines(Cell { ..cell, holes: [[from, to]], is_convex: false }, 2.0)
-}
-
-test "a line breaks at a needle that touches nothing, and at its ends, and doesn't run along it" {
-  expect lines_past(vec2(3.0, 1.0), vec2(3.0, each(2.0, 3.0))) == ["0,2 3,2", "3,2 8,2"]
-  expect lines_past(vec2(3.0, 2.0), vec2(5.0, 2.0)) == ["0,2 3,2", "5,2 8,2"]
 }
 
 test "whichever needles are left out, each cell is hatched evenly, all over and only inside" {

@@ -6,7 +6,7 @@ import ./rays { Velocity }
 import ./recipes { Recipe }
 import ./samples { frame_of, ray, recipe_for, seed }
 
-fn left_out(tips: [Tip], min_length: MinLength) -> List<Size> {
+fn shorter_than(tips: [Tip], min_length: MinLength) -> List<NeedleNumber> {
   short_needles(Needles(tips), cutoff(min_length)).keys()
 }
 
@@ -36,28 +36,28 @@ test "a seed is measured from end to end, and an offshoot from its root" {
     if track.needle == 0 { Bud { delay: 5000, velocity: Velocity { x: 0, y: 7 } } } else { none }
   })
 
-  expect left_out(tips, 2.0).is_empty()
-  expect left_out(tips, 2.0001) == [1] and left_out(tips, 8.0) == [1]
-  expect left_out(tips, 8.0001) == [0, 1]
+  expect shorter_than(tips, 2.0).is_empty()
+  expect shorter_than(tips, 2.0001) == [1] and shorter_than(tips, 8.0) == [1]
+  expect shorter_than(tips, 8.0001) == [0, 1]
 }
 
 test "a seed that never grew has no length" {
   tips = growth.grow(pane, [seed(1, 4, 1, 0), seed(2, 4, 0, 1, start: 5000)], _ => none)
-  expect left_out(tips, 0.0).is_empty() and left_out(tips, 1e-9) == [1]
+  expect shorter_than(tips, 0.0).is_empty() and shorter_than(tips, 1e-9) == [1]
 }
 
 test "a length that's halfway between two steps rounds up, and one just under doesn't" {
   steps = each(1..200) * 499_979
-  (extra, stays) = each((499, false), (500, true))
+  (extra, rounds_up) = each((499, false), (500, true))
   frame = Frame { width: steps * 1000 + extra, height: 100 }
   tips = growth.grow(frame, [ray(77, 50, 99_991, 0, start: 3)], _ => none)
-  expect left_out(tips, F64(steps) / 10_000.0).is_empty()
-  expect left_out(tips, F64(steps + 1) / 10_000.0).is_empty() == stays
+  expect shorter_than(tips, F64(steps) / 10_000.0).is_empty()
+  expect shorter_than(tips, F64(steps + 1) / 10_000.0).is_empty() == rounds_up
 }
 
 // Adds up each needle's halves, in floats.
-fn measured(tips: [Tip]) -> Map<Size, F64> {
-  var lengths = Map<Size, F64>()
+fn measured(tips: [Tip]) -> Map<NeedleNumber, F64> {
+  var lengths = Map<NeedleNumber, F64>()
   for tip in tips {
     lengths.get_or_insert(tip.track.needle, 0.0) += (tip.end() - tip.origin()).length()
   }
@@ -65,7 +65,7 @@ fn measured(tips: [Tip]) -> Map<Size, F64> {
   lengths
 }
 
-test "at any angle and size, a needle stays at its own rounded length, and goes just above it" {
+test "at any angle and size, a needle is only short for more than its own rounded length" {
   side = each(0.5, 300.0, 7000.0)
   recipe = Recipe {
     ..recipe_for(side, side),
@@ -78,7 +78,7 @@ test "at any angle and size, a needle stays at its own rounded length, and goes 
   steps = measured(tips).values().map(length => (length * 10_000.0).round())
   for least in steps.flat_map(count => [count, count + 1.0]) {
     expected = List.filled_by(steps.size, needle => needle).filter(needle => steps[needle] < least)
-    expect left_out(tips, least / 10_000.0) == expected
+    expect shorter_than(tips, least / 10_000.0) == expected
   }
 }
 

@@ -5,7 +5,7 @@ import ./rays { Point, Ray, Velocity }
 import ./report
 import ./samples { some_needles, whole_pattern }
 
-// The ticket's rule, worked on the CSV: keep whatever a row that stays names, until that's all.
+// A slow model that only reads the CSV: keep whatever a row that stays names, until that's all.
 fn spare_by_rows(tips: [Tip], short: Set<NeedleNumber>) -> List<NeedleNumber> {
   csv = report.csv(whole_pattern(tips))
   rows = csv.lines()[1..].map(row => row.split(',').list())
