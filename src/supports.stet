@@ -52,6 +52,7 @@ fn keep(
   if spare.swap_remove(needle) { waiting.push(needle) }
 }
 
+// Keeps the needles that a tip rests on.
 fn keep_supports(
   tips: [Tip],
   tip: Tip,
