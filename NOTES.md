@@ -21,7 +21,7 @@ None.
 - Seeds are numbered from 0 as they're scattered, and offshoots after them as they sprout.
 - Seeds are scattered evenly over the frame, and changing a patch doesn't move any. One that's in no patch takes any direction.
 - Patches with the same radius and equally near centers pool their directions. A disc's rim counts as inside. Distances are measured in floats, so a disc whose center is over 1e154 mm away covers nothing.
-- An offshoot has one tip. It takes its direction from its parent and not from a patch, and draws its own speed.
+- An offshoot takes its direction from its parent and not from a patch, and draws its own speed.
 - From its start, and from each offshoot, a tip grows 0.25 to 1.75 times the average gap before it sprouts, rounded up to a millisecond of growth. So a seed lies between two such gaps.
 
 ### Meetings
@@ -41,5 +41,4 @@ None.
 - The numbers of `--clear` have to be in range as they're typed, so a size of 0.009 is refused. Each is then rounded by itself, with halves away from 0, and a polygon is judged by its rounded corners. A corner that's given twice in a row counts once. A polygon that doubles back along a side, or goes round twice, is refused.
 - When a needle's length is rounded for `--min-length`, halves go up. The option's own number isn't rounded, so a needle of 2 mm is too short for 2.00001, and a seed that never grew is too short for anything above 0.
 - A range with three dots in a row, such as `0...5`, is refused, since it could end at 5 or at 0.5.
-- Exact arithmetic needs limits, so other values are refused: lengths are from 0.01 mm to 10 m, speeds from 0.1 to 1000 mm/s, starts from 0 to 86,400 s, offshoot angles from 1 to 179 degrees, and generations at most 10.
 - Starts are rounded to a millisecond, speeds by at most 0.0001 mm/s, and directions by at most 0.05 degrees.
