@@ -115,7 +115,7 @@ A door of 900x2100 with 2,000 seeds and 50 clear discs takes under a second, or 
 
 ## What's proved, and what's only tested
 
-A proved rule holds for every panel that finishes growing, while a tested one has only been tried on examples. The proofs are about the exact middle line of each needle, before it's rounded for drawing. They ignore a line's width, so a drawn line can overlap another by half its width. So do the tests, except for hatching beside a wall.
+A proved rule holds for every panel that finishes growing, while a tested one has only been tried on examples. The proofs are about the exact middle line of each needle, before it's rounded for drawing. A drawn line can still reach half its width over another. The tests ignore that width too, except for hatching beside a wall.
 
 **These rules are proved of the needles as they grow,** before any is left out:
 - Needles never cross or overlap. Two share at most one point, and they never both grow on from it, unless one is an offshoot that's rooted there.
