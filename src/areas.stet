@@ -155,8 +155,10 @@ pub fn first_touch(areas: [Area], ray: Ray, until: Time) -> Touch? {
   path = Segment { ray, stretch: Stretch { from: Time.at(ray.start), to: until } }
   var first: Touch? = none
   for number, area in areas {
-    // `first` is the first touch of the areas so far.
+    // `first` is a touch of one of the areas so far.
     invariant if first is some(touch) { is_touch(areas, ray, until, touch) and touch.area < number }
+
+    // None of them is touched sooner.
     invariant every other in 0..number { is_no_sooner(areas, other, ray, until, first) }
 
     inside = area.overlap(path) else continue

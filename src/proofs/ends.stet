@@ -165,6 +165,8 @@ proof fn Thinned.point_is_firm(self, i: TipIndex, j: TipIndex) {
     :clear(area) => @panel.areas[area].holds_both(ray, end, b.track.ray, b.stop.time)
     :needle(k, contact) => {
       (c, time) = (tips[k], b.stop.blocker_time)
+
+      // What stopped the point is at this tip's end too.
       rays.same_place_is_shared(ray, end, b.track.ray, b.stop.time, c.track.ray, time)
       if c.track.needle == a.track.needle {
         @is_there_once(k, time, i, end)
